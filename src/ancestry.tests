@@ -68,3 +68,62 @@ test "of all events of up to four particles, just those with a loop are refused"
     }
   }
 }
+
+// `wanted` has an x for each particle to keep.
+fn prune(parents: [Span], wanted: Str) -> Pruned {
+  Family.of(parents).prune(wanted.bytes.map(mark => mark == 'x'))
+}
+
+test "a decay chain collapses onto the nearest particles that are left" {
+  chain = [nobody, nobody, span(0, 2), span(2, 3), span(3, 4), span(2, 3)]
+  expect prune(chain, "xx..xx")
+    == Pruned { kept: [0, 1, 4, 5], parents: [nobody, nobody, span(0, 2), span(0, 2)] }
+  expect prune(chain, "xx.xxx").parents == [nobody, nobody, span(0, 2), span(2, 3), span(0, 2)]
+}
+
+test "ancestors that are reached out of order still make one span" {
+  crossed = [nobody, nobody, nobody, span(0, 1), span(2, 3), span(1, 2), span(3, 6)]
+  expect prune(crossed, "xxx...x")
+    == Pruned { kept: [0, 1, 2, 6], parents: [nobody, nobody, nobody, span(0, 3)] }
+}
+
+test "parents stay if a span of their ancestors would take in a stranger" {
+  // The last particle descends from 0 and 2, but not from 1.
+  apart = [nobody, nobody, nobody, span(0, 1), span(2, 3), span(3, 5)]
+  expect prune(apart, "xxx..x") == Pruned { kept: [0, 1, 2, 3, 4, 5], parents: apart }
+}
+
+fn expect_same_descent(parents: [Span], wanted: [Bool]) {
+  pruned = Family.of(parents).prune(wanted)
+  before = descent_table(parents)
+  after = descent_table(pruned.parents)
+  expect pruned.kept.is_sorted() and Set.of(pruned.kept).size == pruned.parents.size
+  for particle, is_wanted in wanted { expect pruned.kept.has(particle) or not is_wanted }
+  for a, old_a in pruned.kept {
+    for b, old_b in pruned.kept { expect after[a][b] == before[old_a][old_b] }
+  }
+}
+
+test "every pruning of every event of up to four particles keeps descent" {
+  count = each(0..=4)
+  for parents in all_events(count) {
+    if has_loop(parents) { continue }
+    for choice in 0..1 << count {
+      expect_same_descent(parents, List.filled_by(count, bit => ((choice >> bit) & 1) == 1))
+    }
+  }
+}
+
+data Drawn { start: u8, size: u8, is_wanted: Bool }
+
+test "pruning a larger event keeps descent" (drawn: [Drawn; 14], is_backward: Bool) {
+  var parents = List<Span>()
+  for particle, choice in drawn {
+    start = Int(choice.start) % (particle + 1)
+    end = min(start + Int(choice.size) % 4, particle)
+    parents.push(if is_backward { span(14 - end, 14 - start) } else { span(start, end) })
+  }
+
+  if is_backward { parents.reverse() }
+  expect_same_descent(parents, drawn.map(choice => choice.is_wanted))
+}

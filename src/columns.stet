@@ -1,0 +1,38 @@
+// Reads a line of numbers from left to right. Each read returns none if the next column is missing
+// or isn't a number of that kind.
+import ./numbers { parse_real }
+
+pub type Columns { pub readonly line: [u8], pub readonly at: Size = 0 } where at <= line.size
+
+// An integer that pruning may change. `text` includes the spaces before it.
+pub data Field { number: Int, text: [u8] }
+
+const spaces = ascii_set(" \t")
+const not_spaces = ascii_set_where(c => c != ' ' and c != '\t')
+
+pub fn Columns.new(line: [u8]) -> Columns { Columns { line } }
+
+// Returns the next column, with the spaces before it.
+fn Columns.next(edit self) -> [u8] {
+  start = @at
+  @at = @line.skip(@line.skip(start, spaces), not_spaces)
+  @line[start..@at]
+}
+
+pub fn Columns.field(edit self) -> Field? {
+  text = @next()
+  Field { number: try text.trim_start().to_int(), text }
+}
+
+pub fn Columns.integer(edit self) -> Int? { @field()?.number }
+
+pub fn Columns.real(edit self) -> F64? { parse_real(@next().trim_start()) }
+
+pub fn Columns.is_finished(self) -> Bool { @line.skip(@at, spaces) == @line.size }
+
+// The column keeps its width if the number fits, so that the lines stay aligned.
+pub fn Field.changed_to(self, number: Size) -> List<u8> {
+  if number == @number { return copy @text }
+  space = if @text.first() is some(byte) and spaces.has(byte) { " " } else { "" }
+  "{space}{number}".pad_start(@text.size).into_bytes()
+}

@@ -1,0 +1,42 @@
+// The first line of a Les Houches event. It has six columns:
+//
+//   particle-count process weight scale QED-coupling QCD-coupling
+import ./columns { Columns, Field }
+
+pub type Header { pub readonly count: Field, pub readonly after_count: [u8] }
+  where count.number >= 0
+
+pub fn Header.parse(line: [u8]) -> Header? {
+  var columns = Columns(line)
+  count = try columns.field()
+  after_count = line[columns.at..]
+
+  _process = try columns.integer()
+  for _weight_scale_or_coupling in 0..4 { _ = try columns.real() }
+  if count.number < 0 or not columns.is_finished() { return none }
+
+  Header { count, after_count }
+}
+
+// Appends the header's line, with this count of particles in place of its own.
+pub fn Header.write(self, count: Size, edit output: List<u8>) {
+  output.extend(@count.changed_to(count))
+  output.extend(@after_count)
+  output.push('\n')
+}
+
+fn with_count(line: Str, count: Size) -> Text? {
+  var output = List<u8>()
+  (try Header.parse(line)).write(count, edit output)
+  output.into_text()
+}
+
+test "only the count changes" {
+  expect with_count(" 12  1 +5.0e+02 91. 7.5D-03 .118", 8) == "  8  1 +5.0e+02 91. 7.5D-03 .118\n"
+  expect with_count("5 1 -1 91 0 0", 4) == "4 1 -1 91 0 0\n"
+}
+
+test "refuses a header that isn't six numbers, or has a negative count" {
+  line = each("", "5 1 1 91 0", "5 1 1 91 0 0 0", "-5 1 1 91 0 0", "5 1 NaN 91 0 0")
+  expect Header.parse(line) is none
+}

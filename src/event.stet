@@ -1,0 +1,93 @@
+// Reads and checks the lines between <event> and </event>.
+import ./ancestry { Family, Loop, Span }
+import ./defect { Axis, Defect }
+import ./header { Header }
+import ./particle { Particle, Role }
+
+// How far momentum may be out of balance, as a fraction of the incoming energy.
+pub type Tolerance = F64 where it >= 0.0, "can't be negative"
+
+// An event that has passed every check.
+pub type Event {
+  pub readonly header: Header,
+  pub readonly particles: List<Particle>,
+  pub readonly family: Family,
+  pub readonly extra_lines: [List<u8>],  // What follows the particles, such as other weights.
+}
+
+// Fails with the event's first Defect.
+pub fn Event.read(lines: [List<u8>], tolerance: Tolerance) -> Event {
+  first_line = lines.first() else fail Defect.no_header
+  header = Header.parse(first_line) else fail Defect.unreadable_header
+  particles = read_particles(lines[1..], header.count.number)
+  family = read_family(particles)
+  check_balance(particles, tolerance)
+  Event { header, particles, family, extra_lines: lines[1 + particles.size..] }
+}
+
+fn is_comment_or_tag(line: [u8]) -> Bool { line.trim_start().first() is some('#' | '<') }
+
+fn read_particles(lines: [List<u8>], declared: Int) -> List<Particle> {
+  require declared >= 0
+
+  found = lines.find_where(line => is_comment_or_tag(line)) else lines.size
+  if found < declared { fail Defect.too_few_particles(found, declared) }
+
+  var particles = List<Particle>()
+  for at, line in lines[..declared] {
+    particles.push(Particle.parse(line) else fail Defect.unreadable_particle(at + 1))
+  }
+
+  // A particle among the extra lines would be copied with its old references.
+  if lines[declared..].any(line => Particle.parse(line) is not none) {
+    fail Defect.too_many_particles(declared)
+  }
+
+  particles
+}
+
+table may_be_parent(parent: Role, child: Role) -> Bool {
+  _      | :beam     => false
+  :beam  | :incoming => true
+  _      | :incoming => false
+  :final | _         => false
+  _      | _         => true
+}
+
+fn read_family(particles: [Particle]) -> Family {
+  var all_parents = List<Span>()
+  for at, child in particles {
+    is_incoming = child.role is :beam | :incoming
+    parents = child.parents(particles.size) else fail Defect.missing_parent(at + 1)
+    if parents.is_empty() and not is_incoming { fail Defect.no_parent(at + 1) }
+    if not particles[parents.start..parents.end].all(one => may_be_parent(one.role, child.role)) {
+      fail if is_incoming {
+        Defect.incoming_has_parent(at + 1)
+      } else {
+        Defect.final_parent(at + 1)
+      }
+    }
+
+    all_parents.push(parents)
+  }
+
+  Family.of(all_parents) catch Loop(found) { fail Defect.ancestry_loop(found.particle + 1) }
+}
+
+fn total(particles: [Particle], role: Role, axis: Axis) -> F64 {
+  var sum = 0.0
+  for particle in particles {
+    if particle.role == role { sum += particle.momentum[Int(axis)] }
+  }
+
+  sum
+}
+
+// Beams don't count, since their momentum would be counted again in the partons that they supply.
+fn check_balance(particles: [Particle], tolerance: Tolerance) {
+  allowed = tolerance * total(particles, :incoming, :energy)
+  for axis in Axis.all {
+    excess = total(particles, :final, axis) - total(particles, :incoming, axis)
+    if not (excess.is_finite() and excess.abs() <= allowed) { fail Defect.unbalanced(axis, excess) }
+  }
+}

@@ -1,0 +1,72 @@
+import ./samples { lines_of, top_pair, top_pair_with }
+
+fn defect_of(text: Str, tolerance: Tolerance = 1e-5) -> Defect? {
+  _ = Event.read(lines_of(text), tolerance) catch e { return e }
+  none
+}
+
+fn defect_with(original: Str, replacement: Str) -> Defect? {
+  defect_of(top_pair_with(original, replacement))
+}
+
+test "a sound event has its particles, and then any extra lines" {
+  lines = lines_of("{top_pair}\n# a comment\n<weights>\n1.0 2.0\n</weights>")
+  event = Event.read(lines, 0.0)
+  expect event.particles.map(particle => particle.type_code) == [21, 21, 6, -6, 24, 5, -11, 12]
+  expect event.extra_lines == lines[9..]
+}
+
+test "an event may have no particles" { expect defect_of("0 1 0. 0. 0. 0.") is none }
+
+test "the header has to give the number of particles" {
+  expect defect_of("") == :no_header
+  expect defect_with("8 1 +", "eight 1 +") == :unreadable_header
+  expect defect_with("8 1 +", "9 1 +") == :too_few_particles(8, 9)
+  expect defect_with("8 1 +", "7 1 +") == :too_many_particles(7)
+  expect defect_with("8 1 +", "9223372036854775807 1 +") is some(:too_few_particles(8, _))
+  expect defect_of(top_pair_with("8 1 +", "9 1 +") + "\n<rwgt>") == :too_few_particles(8, 9)
+  expect defect_of("{top_pair}\n# cut\n{top_pair}") == :too_many_particles(8)
+}
+
+test "a particle that can't be read is named" {
+  expect defect_with("+35.00", "NaN") == :unreadable_particle(5)
+}
+
+test "each kind of broken ancestry" {
+  expect defect_with(" 12  1  5  5", " 12  1  9  9") == :missing_parent(8)
+  expect defect_with(" 12  1  5  5", " 12  1  0  0") == :no_parent(8)
+  expect defect_with(" 24  2  3  3", " 24  2  0  0") == :no_parent(5)
+  expect defect_with(" 12  1  5  5", " 12  1  3  5") == :final_parent(8)
+  expect defect_with("-1  0  0 502", "-1  1  0 502") == :incoming_has_parent(2)
+  expect defect_with(" 24  2  3  3", " 24  2  5  5") == :ancestry_loop(5)
+  expect defect_with(" 6  2  1  2", " 6  2  5  5") == :ancestry_loop(3)
+}
+
+test "a beam supplies an incoming particle, and isn't in the balance" {
+  event = """
+    3 1 1 1 1 1
+    2212 -9 0 0 0 0 0 0 6500 6500 0 0 9
+    21 -1 1 0 0 0 0 0 10 10 0 0 9
+    21 1 2 0 0 0 0 0 10 10 0 0 9
+    """
+  expect defect_of(event) is none
+  expect defect_of(event.replace("-9 0", "-9 2")) == :incoming_has_parent(1)
+}
+
+test "each component of the momentum has to balance, in both directions" {
+  expect defect_with("+5.00 +15.0", "+6.00 +15.0") == :unbalanced(:px, 1.0)
+  expect defect_with("+5.00 +15.0", "+5.00 +14.0") == :unbalanced(:py, -1.0)
+  expect defect_with("-2.00e+02", "-2.50e+02") == :unbalanced(:pz, 50.0)
+  expect defect_with("60.0000", "59.5000") == :unbalanced(:energy, -0.5)
+}
+
+test "the tolerance is a fraction of the incoming energy" {
+  expect defect_with("60.0000", "60.0049") is none
+  expect defect_with("60.0000", "60.0051") is some(:unbalanced(:energy, _))
+  expect defect_of(top_pair_with("60.0000", "185.000"), tolerance: 0.25) is none
+}
+
+test "sums that overflow don't balance" {
+  event = top_pair.replace(" 3.00e+02", " 1e308").replace(" 2.00e+02", " 1e308")
+  expect defect_of(event) is some(:unbalanced(:energy, _))
+}

@@ -1,0 +1,24 @@
+// Events for the tests of several modules.
+
+// Two gluons make a top pair. The top decays to a b and a W, and the W to a positron and a
+// neutrino.
+pub const top_pair = """
+   8 1 +5.04e+02 1.73e+02 7.54e-03 1.18e-01
+   21 -1  0  0 501 502 +0.0 +0.0 +3.00e+02 3.00e+02 0.0 0. -1.
+   21 -1  0  0 502 503 -0.0 -0.0 -2.00e+02 2.00e+02 0.0 0. 1.
+    6  2  1  2 501   0 +40.0 +30.0 +60.00 260.000 173. 0. 0.
+   -6  1  1  2   0 503 -40.0 -30.0 +40.00 240.000 173. 0. 1.
+   24  2  3  3   0   0 +25.0 +10.0 +35.00 150.000 80.4 0. 0.
+    5  1  3  3 501   0 +15.0 +20.0 +25.00 110.000 4.70 0. -1.
+  -11  1  5  5   0   0 +20.0 -5.00 +.3D+02 90.0000 0.0 0. 1.
+   12  1  5  5   0   0 +5.00 +15.0 +5.000 60.0000 0.0 0. -1.
+  """
+
+pub fn lines_of(text: Str) -> List<List<u8>> { text.lines().map(line => copy line.bytes) }
+
+// Returns `top_pair` with one change.
+pub fn top_pair_with(original: Str, replacement: Str) -> Text {
+  require top_pair.count(original) == 1
+
+  top_pair.replace(original, replacement)
+}

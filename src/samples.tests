@@ -22,3 +22,14 @@ pub fn top_pair_with(original: Str, replacement: Str) -> Text {
 
   top_pair.replace(original, replacement)
 }
+
+// `top_pair` without its intermediate particles.
+pub const slim_top_pair = """
+   6 1 +5.04e+02 1.73e+02 7.54e-03 1.18e-01
+   21 -1  0  0 501 502 +0.0 +0.0 +3.00e+02 3.00e+02 0.0 0. -1.
+   21 -1  0  0 502 503 -0.0 -0.0 -2.00e+02 2.00e+02 0.0 0. 1.
+   -6  1  1  2   0 503 -40.0 -30.0 +40.00 240.000 173. 0. 1.
+    5  1  1  2 501   0 +15.0 +20.0 +25.00 110.000 4.70 0. -1.
+  -11  1  1  2   0   0 +20.0 -5.00 +.3D+02 90.0000 0.0 0. 1.
+   12  1  1  2   0   0 +5.00 +15.0 +5.000 60.0000 0.0 0. -1.
+  """

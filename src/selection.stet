@@ -1,0 +1,31 @@
+// Which particles the user needs.
+import ./particle { Role }
+
+// Which types of intermediate particle to keep. A type covers its antiparticle too.
+pub type Selection = keep_only(List<Int>) | remove_only(List<Int>)
+
+pub fn Selection.wants(self, role: Role, type_code: Int) -> Bool {
+  if role != :intermediate { return true }
+  match self {
+    :keep_only(types) => is_listed(type_code, types)
+    :remove_only(types) => not is_listed(type_code, types)
+  }
+}
+
+fn is_listed(type_code: Int, types: [Int]) -> Bool {
+  types.any(listed => listed == type_code or listed.checked_add(type_code) == 0)
+}
+
+test "only intermediate particles can be removed" {
+  selection = each(Selection.keep_only([]), Selection.remove_only([6]))
+  role = each(Role.all)
+  expect selection.wants(role, 6) == (role != :intermediate)
+}
+
+test "a type covers its antiparticle" {
+  types: List<Int> = [23, each(6, -6)]
+  type_code = each(6, -6, 24, Int.min_value())
+  is_top = type_code is 6 | -6
+  expect Selection.keep_only(types).wants(:intermediate, type_code) == is_top
+  expect Selection.remove_only(types).wants(:intermediate, type_code) != is_top
+}

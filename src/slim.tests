@@ -1,0 +1,51 @@
+import ./samples { lines_of, slim_top_pair, top_pair }
+
+fn slimmed(text: Str, selection: Selection) -> (Text, Outcome) {
+  var output = List<u8>()
+  outcome = slim(Event.read(lines_of(text), 0.0), selection, edit output)
+  (output.utf8_lossy(), outcome)
+}
+
+test "without its intermediate particles, everything comes from the incoming pair" {
+  outcome = Outcome { particles_before: 8, particles_after: 6, kept_for_ancestry: 0 }
+  expect slimmed(top_pair, :keep_only([])) == ("{slim_top_pair}\n", outcome)
+}
+
+test "references to a kept particle follow it to its new line" {
+  expected = """
+     7 1 +5.04e+02 1.73e+02 7.54e-03 1.18e-01
+     21 -1  0  0 501 502 +0.0 +0.0 +3.00e+02 3.00e+02 0.0 0. -1.
+     21 -1  0  0 502 503 -0.0 -0.0 -2.00e+02 2.00e+02 0.0 0. 1.
+     -6  1  1  2   0 503 -40.0 -30.0 +40.00 240.000 173. 0. 1.
+     24  2  1  2   0   0 +25.0 +10.0 +35.00 150.000 80.4 0. 0.
+      5  1  1  2 501   0 +15.0 +20.0 +25.00 110.000 4.70 0. -1.
+    -11  1  4  4   0   0 +20.0 -5.00 +.3D+02 90.0000 0.0 0. 1.
+     12  1  4  4   0   0 +5.00 +15.0 +5.000 60.0000 0.0 0. -1.
+    """
+  selection = each(Selection.keep_only([24]), Selection.remove_only([6]))
+  expect slimmed(top_pair, selection).0 == "{expected}\n"
+}
+
+test "an event that loses nothing is unchanged" {
+  expect slimmed(top_pair, :remove_only([])).0 == "{top_pair}\n"
+}
+
+test "extra lines are copied" {
+  extra = "<rwgt>\n <wgt id='1'> +4.9e+02 </wgt>\n</rwgt>\n# a comment\n"
+  expect slimmed("{top_pair}\n{extra}", :keep_only([])).0 == "{slim_top_pair}\n{extra}"
+}
+
+test "a particle that has to stay is counted" {
+  // Without the Z, the Higgs would need lines 1 and 4 as parents, but not the photon between them.
+  event = """
+    6 1 1 1 1 1
+    11 -1 0 0 0 0 0 0 5 5 0 0 9
+    -11 -1 0 0 0 0 0 0 -5 5 0 0 9
+    22 1 1 0 0 0 0 0 1 1 0 0 9
+    24 2 2 0 0 0 0 0 -5 5 0 0 9
+    23 2 1 0 0 0 0 0 4 4 0 0 9
+    25 1 4 5 0 0 0 0 -1 9 0 0 9
+    """
+  outcome = Outcome { particles_before: 6, particles_after: 6, kept_for_ancestry: 1 }
+  expect slimmed(event, :keep_only([24])) == ("{event}\n", outcome)
+}

@@ -1,0 +1,160 @@
+// Splits a Les Houches file into its events, as its lines arrive. It holds one event at a time.
+//
+//   <LesHouchesEvents version="3.0">
+//   ... </init>
+//   <event> ... </event>
+//   </LesHouchesEvents>
+
+// `line_number` is where the event starts in the file.
+pub type Piece =
+  | text(List<u8>)  // Whole lines that aren't in an event, to copy as they are.
+  | event(line_number: Int, opening_tag: List<u8>, lines: List<List<u8>>)
+  | fragment(line_number: Int)  // An event that has lost its start or its end.
+
+// The reasons to give up on a whole file.
+pub table Refusal | message: Str {
+  not_les_houches | "this isn't a Les Houches event file, or it's compressed"
+  no_init         | "the file is cut off before the end of its <init> block"
+  second_file     | "another file starts here, so slim each one by itself"
+  after_end       | "there's more after </LesHouchesEvents>"
+  event_groups    | "event groups aren't supported"
+}
+
+type State = before_file | in_preamble | between_events | in_event | in_fragment | after_file
+
+pub type Framer {
+  pub readonly line_number: Int = 0,
+  state: State = :before_file,
+  // The text before the first event. It's held back so that nothing is written unless it's whole.
+  preamble: List<u8> = [],
+  event_start: Int = 0,
+  opening_tag: List<u8> = [],
+  event_lines: List<List<u8>> = [],
+}
+
+pub const end_of_file = "</LesHouchesEvents>"
+
+type LineKind = file_start | file_end | event_start | event_end | event_group | comment | other
+
+pub fn Framer.new() -> Framer { Framer {} }
+
+// Takes the next line, and returns the pieces that it finishes. Fails with a Refusal.
+pub fn Framer.push(edit self, line: [u8]) -> List<Piece> {
+  @line_number += 1
+  var pieces = List<Piece>()
+  @step(line, edit pieces)
+  pieces
+}
+
+// Ends the input, and returns the pieces that are left. Fails with a Refusal.
+pub fn Framer.finish(edit self) -> List<Piece> {
+  if @state is :before_file | :in_preamble { fail Refusal.no_init }
+  var pieces = List<Piece>()
+  @abandon_event(edit pieces)
+  pieces
+}
+
+// A job that fails never writes the file's closing tag.
+pub fn Framer.has_seen_end(self) -> Bool { @state == :after_file }
+
+fn kind_of(line: [u8]) -> LineKind {
+  text = line.trim()
+  if text.ends_with("</event>") { return :event_end }
+  if text.is_empty() or text.starts_with("#") { return :comment }
+  if text.starts_with("<!--") and text.ends_with("-->") { return :comment }
+  if is_tag(text, "<event") { return :event_start }
+  if is_tag(text, "<eventgroup") { return :event_group }
+  if text.starts_with("<LesHouchesEvents") { return :file_start }
+  if text == end_of_file.bytes { return :file_end }
+  :other
+}
+
+// Whether the text is one whole tag, with or without attributes.
+fn is_tag(text: [u8], opening: Str) -> Bool {
+  rest = text.strip_prefix(opening) else return false
+  rest.find('>') == rest.size - 1 and (rest.size == 1 or rest[0].is_space())
+}
+
+fn Framer.step(edit self, line: [u8], edit pieces: List<Piece>) {
+  kind = kind_of(line)
+  match @state {
+    :before_file => {
+      if kind == :file_start {
+        @state = :in_preamble
+      } else if kind != :comment and not line.trim().starts_with("<?xml") {
+        fail Refusal.not_les_houches
+      }
+
+      @preamble.extend(concat([line, "\n"]))
+    }
+    :in_preamble => {
+      if kind == :file_start { fail Refusal.second_file }
+      if kind == :event_start { fail Refusal.no_init }
+      @preamble.extend(concat([line, "\n"]))
+      if line.trim().ends_with("</init>") {
+        pieces.push(:text(replace(edit @preamble, [])))
+        @state = :between_events
+      }
+    }
+    :between_events | :in_event | :in_fragment => @step_in_body(line, kind, edit pieces)
+    :after_file => {
+      if kind == :file_start { fail Refusal.second_file }
+      if kind != :comment { fail Refusal.after_end }
+      pieces.push(:text(concat([line, "\n"])))
+    }
+  }
+}
+
+fn Framer.step_in_body(edit self, line: [u8], kind: LineKind, edit pieces: List<Piece>) {
+  match kind {
+    :file_start => fail Refusal.second_file
+    // The events of a group only make sense together, so none of them could be left out.
+    :event_group => fail Refusal.event_groups
+    :file_end => {
+      @abandon_event(edit pieces)
+      pieces.push(:text(concat([line, "\n"])))
+      @state = :after_file
+    }
+    :event_start => {
+      @abandon_event(edit pieces)
+      @event_start = @line_number
+      @opening_tag = line
+      @state = :in_event
+    }
+    :event_end => {
+      @add_to_event(line.trim_end().strip_suffix("</event>") else panic("the line ends the event"))
+      @end_event(edit pieces)
+    }
+    :comment if @state == :between_events => pieces.push(:text(concat([line, "\n"])))
+    :comment | :other => @add_to_event(line)
+  }
+}
+
+fn Framer.add_to_event(edit self, line: [u8]) {
+  if @state == :between_events {
+    @event_start = @line_number
+    @state = :in_fragment
+  }
+
+  if @state == :in_event and not line.trim().is_empty() { @event_lines.push(line) }
+}
+
+fn Framer.end_event(edit self, edit pieces: List<Piece>) {
+  if @state == :in_event {
+    pieces.push(
+      :event(@event_start, replace(edit @opening_tag, []), replace(edit @event_lines, []))
+    )
+  } else {
+    pieces.push(:fragment(@event_start))
+  }
+
+  @state = :between_events
+}
+
+fn Framer.abandon_event(edit self, edit pieces: List<Piece>) {
+  if @state is :in_event | :in_fragment {
+    pieces.push(:fragment(@event_start))
+    @event_lines.clear()
+    @state = :between_events
+  }
+}

@@ -1,0 +1,56 @@
+const preamble = "<LesHouchesEvents>\n<init>\n</init>\n"
+
+// Describes each piece of the file in a few words.
+fn pieces_of(file: Str) -> List<Text> {
+  var framer = Framer(), pieces = List<Piece>()
+  for line in file.lines() { pieces.append(framer.push(line)) }
+  pieces.append(framer.finish())
+  pieces.map(piece => match piece {
+    :text(text) => text.utf8_lossy()
+    :event(line, tag, lines) => "{line}: {tag.utf8_lossy()} {lines.join("|").utf8_lossy()}"
+    :fragment(line) => "{line}: fragment"
+  })
+}
+
+fn pieces_after_preamble(body: Str) -> List<Text> { copy pieces_of(preamble + body)[1..] }
+
+test "a whole file is its preamble, its events and the text around them" {
+  start =
+    "<?xml version='1.0'?>\n<LesHouchesEvents version='3.0'>\n<initrwgt>\n</initrwgt>\n</init>\n"
+  body = "<event>\na\n\n# b\n</event>\n<!-- c -->\n <event n='2'>\n<d/></event>\n"
+  expect pieces_of("{start}{body}</LesHouchesEvents>\n# seed\n") == [
+    start,
+    "6: <event> a|# b",
+    "<!-- c -->\n",
+    "12:  <event n='2'> <d/>",
+    "</LesHouchesEvents>\n",
+    "# seed\n",
+  ]
+}
+
+test "an event that's never closed is a fragment" {
+  expect pieces_after_preamble(each("<event>\na\n", "<event>", "<event n='", "<eve"))
+    == ["4: fragment"]
+  expect pieces_after_preamble("<event>\na\n</LesHouchesEvents>")
+    == ["4: fragment", "</LesHouchesEvents>\n"]
+  expect pieces_after_preamble("<event>\na\n<event>\nb\n</event>")
+    == ["4: fragment", "6: <event> b"]
+}
+
+test "an event that's never opened is one fragment" {
+  expect pieces_after_preamble("a\n# b\nc\n</event>\n<event>\nd\n</event>")
+    == ["4: fragment", "8: <event> d"]
+  expect pieces_after_preamble("</event>") == ["4: fragment"]
+}
+
+test "files that can't be slimmed" {
+  expect pieces_of("5 1 1 1 1 1") fails :not_les_houches
+  expect pieces_of(
+    each("", "<LesHouchesEvents>\n<init>", "<LesHouchesEvents>\n<event>\n</init>")
+  ) fails :no_init
+  expect pieces_of(
+    each("<LesHouchesEvents>\n", preamble, "{preamble}{end_of_file}\n") + preamble
+  ) fails :second_file
+  expect pieces_after_preamble("{end_of_file}\n<event>") fails :after_end
+  expect pieces_after_preamble("<eventgroup nreal='1'>") fails :event_groups
+}

@@ -1,6 +1,7 @@
 // The reasons to leave an event out. Particles are numbered from 1 here, as they are in the file.
 
 pub type Defect =
+  | cut_off
   | no_header
   | too_few_particles(found: Int, declared: Int)
   | too_many_particles(declared: Int)
@@ -24,7 +25,7 @@ pub table Category | label: Str {
 
 pub fn Defect.category(self) -> Category {
   match self {
-    :no_header | :too_few_particles(_, _) => :incomplete
+    :cut_off | :no_header | :too_few_particles(_, _) => :incomplete
     :too_many_particles(_) | :unreadable_header | :unreadable_particle(_) => :malformed
     :missing_parent(_) | :no_parent(_) | :final_parent(_) => :broken_ancestry
     :incoming_has_parent(_) | :ancestry_loop(_) => :broken_ancestry
@@ -34,6 +35,7 @@ pub fn Defect.category(self) -> Category {
 
 pub fn Defect.message(self) -> Text {
   match self {
+    :cut_off => "it's cut off"
     :no_header => "it has no header"
     :too_few_particles(found, declared) => "it has {found} of {declared.with_noun("particle")}"
     :too_many_particles(declared) => "it has more than its {declared.with_noun("particle")}"

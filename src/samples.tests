@@ -33,3 +33,11 @@ pub const slim_top_pair = """
   -11  1  1  2   0   0 +20.0 -5.00 +.3D+02 90.0000 0.0 0. 1.
    12  1  1  2   0   0 +5.00 +15.0 +5.000 60.0000 0.0 0. -1.
   """
+
+pub const preamble = "<LesHouchesEvents version=\"3.0\">\n<init>\n2212 2212 6500 6500\n</init>\n"
+
+pub fn tagged(event: Str) -> Text { "<event>\n{event}\n</event>\n" }
+
+pub fn file_of(events: [Str]) -> Text {
+  "{preamble}{events.map(event => tagged(event)).join("")}</LesHouchesEvents>\n"
+}

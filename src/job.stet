@@ -1,0 +1,48 @@
+// Decides what's written for each piece of a file, and keeps count.
+import ./defect { Defect }
+import ./event { Event, Tolerance }
+import ./framing { Piece }
+import ./selection { Selection }
+import ./slim { slim }
+import ./summary { Summary }
+
+pub type Job { selection: Selection, tolerance: Tolerance, pub readonly summary: Summary }
+
+// An event that was left out.
+pub data Exclusion { line_number: Int, defect: Defect }
+
+pub fn Job.new(take selection: Selection, tolerance: Tolerance) -> Job {
+  Job { selection, tolerance, summary: Summary() }
+}
+
+// Appends what the piece becomes, or says why it's left out.
+pub fn Job.handle(edit self, piece: Piece, edit output: List<u8>) -> Exclusion? {
+  match piece {
+    :text(text) => output.extend(text)
+    :fragment(line_number) => return @exclude(line_number, :cut_off)
+    :event(line_number, opening_tag, lines) => {
+      event = Event.read(lines, @tolerance) catch defect { return @exclude(line_number, defect) }
+      output.extend(opening_tag)
+      output.push('\n')
+      @summary.count_kept(slim(event, @selection, edit output))
+      output.extend("</event>\n")
+    }
+  }
+
+  none
+}
+
+fn Job.exclude(edit self, line_number: Int, defect: Defect) -> Exclusion {
+  @summary.count_left_out(defect.category())
+  Exclusion { line_number, defect }
+}
+
+// Supplies the closing tag that a failed job never wrote, so that the output is a whole file.
+pub fn Job.close_cut_off_file(edit self, edit output: List<u8>) {
+  @summary.note_cut_off()
+  output.extend("{framing.end_of_file}\n")
+}
+
+pub fn Exclusion.message(self) -> Text {
+  "line {@line_number}: event left out ({@defect.category().label}): {@defect.message()}"
+}

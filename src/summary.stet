@@ -1,0 +1,39 @@
+// The counts that are printed at the end of a run.
+import ./defect { Category }
+import ./slim { Outcome }
+
+pub type Summary {
+  pub readonly events_kept: Int = 0,
+  pub readonly left_out: [Int; 4] = [0; 4],  // A count for each Category.
+  particles_before: Int = 0,
+  particles_after: Int = 0,
+  kept_for_ancestry: Int = 0,
+  is_cut_off: Bool = false,
+}
+
+pub fn Summary.new() -> Summary { Summary {} }
+
+pub fn Summary.count_kept(edit self, outcome: Outcome) {
+  @events_kept += 1
+  @particles_before += outcome.particles_before
+  @particles_after += outcome.particles_after
+  @kept_for_ancestry += outcome.kept_for_ancestry
+}
+
+pub fn Summary.count_left_out(edit self, category: Category) { @left_out[Int(category)] += 1 }
+
+pub fn Summary.note_cut_off(edit self) { @is_cut_off = true }
+
+pub fn Summary.is_clean(self) -> Bool { not @is_cut_off and @left_out.all(count => count == 0) }
+
+pub fn Summary.report(self) -> Text {
+  var lines: List<Text> = ["events: {@events_kept + @left_out.sum()} read, {@events_kept} kept"]
+  for category in Category.all { lines.push("  {category.label}: {@left_out[Int(category)]}") }
+  lines.push("particles in kept events: {@particles_before} read, {@particles_after} kept")
+  if @kept_for_ancestry > 0 {
+    lines.push("  kept only to preserve ancestry: {@kept_for_ancestry}")
+  }
+
+  if @is_cut_off { lines.push("the input is cut off: it has no closing tag") }
+  lines.join("\n")
+}

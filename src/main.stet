@@ -12,13 +12,18 @@ import ./selection { Selection }
 // Checks the events of a Les Houches file, and writes them without their intermediate particles.
 data Options {
   file: cli.FileOrDash?,        // the events, or standard input if it's left out
-  keep: List<Int>,              // keep intermediate particles of this type (may be repeated)
-  remove: List<Int>,            // remove only those of this type (may be repeated)
+  out: cli.File?,               // where to write, in place of standard output
+  check: Bool,                  // print the summary, and write no events
+  keep: List<Int>,              // keep intermediate particles of this type
+  remove: List<Int>,            // remove only those of this type
   tolerance: Tolerance = 1e-5,  // allowed imbalance, as a fraction of the incoming energy
-} where keep.is_empty() or remove.is_empty(), "--keep and --remove can't be used together"
+}
+  where keep.is_empty() or remove.is_empty(), "--keep and --remove can't be used together",
+    not check or out is none, "--check and --out can't be used together"
 
 Options is cli.Cli {
   file as "FILE",
+  out as "-o --out FILE",
   keep as "-k --keep TYPE",
   remove as "-r --remove TYPE",
   tolerance as "--tolerance FRACTION"
@@ -31,18 +36,37 @@ fn Options.selection(self) -> Selection {
 // Failures to read have their own type, so that any io.Error is a failure to write.
 type BadInput { message: Text }
 
-fn open_input(path: Path?) -> io.Reader {
-  io.reader_or_stdin(path) catch e { fail BadInput { message: "{e}" } }
+type Input {
+  reader: io.Reader,
+  stat: io.Stat?,               // None for a pipe on standard input.
+  redirected: io.File? = none,  // The file behind `< FILE`, which has to stay open for the reader.
 }
 
-fn next_line(edit input: io.Reader) -> List<u8>? {
-  input.read_line() catch e { fail BadInput { message: "{e}" } }
+fn Input.open(path: Path?) -> Input {
+  {
+    if path is some(named) {
+      return Input { reader: io.reader(named), stat: io.stat(named) }
+    }
+
+    file = io.open_stdin() else return Input { reader: io.stdin(), stat: none }
+    Input { reader: file.reader(), stat: file.stat(), redirected: file }
+  } catch e {
+    fail BadInput { message: "{e}" }
+  }
 }
 
-fn slim_file(edit input: io.Reader, edit job: Job, add: fn([u8]) fails io.Error) {
+fn Input.next_line(edit self) -> List<u8>? {
+  @reader.read_line() catch e { fail BadInput { message: "{e}" } }
+}
+
+fn Input.is_at(self, path: Path) -> Bool {
+  @stat is some(own) and io.stat(path) is some(other) and own.is_same_file(other)
+}
+
+fn slim_file(edit input: Input, edit job: Job, add: fn([u8]) fails io.Error) {
   var framer = Framer(), output = List<u8>()
   {
-    while next_line(edit input) is some(line) {
+    while input.next_line() is some(line) {
       handle_all(framer.push(line), edit job, edit output)
       add(output)
       output.clear()
@@ -64,8 +88,17 @@ fn handle_all(pieces: [Piece], edit job: Job, edit output: List<u8>) {
 }
 
 fn run(options: Options, edit job: Job) {
-  var input = open_input(options.file?.path())
-  io.with_stdout(add => slim_file(edit input, edit job, add))
+  var input = Input.open(options.file?.path())
+  if options.check {
+    return slim_file(edit input, edit job, _ => {})
+  }
+
+  out = options.out?.path()
+  if out is some(path) and input.is_at(path) {
+    fail BadInput { message: "the output would overwrite the input" }
+  }
+
+  io.save_or_print(out, add => slim_file(edit input, edit job, add))
 }
 
 fn main() -> u8 {

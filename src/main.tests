@@ -1,5 +1,7 @@
 // These tests run the real main on a simulated machine.
-import server/scenarios { CommandResult, run_command, start_command }
+import server/scenarios {
+  CommandResult, check_all_or_nothing, read_file, run_command, start_command, write_file,
+}
 import ./samples { file_of, preamble, slim_top_pair, tagged, top_pair, top_pair_with }
 
 fn with_tool(scene: fn()) {
@@ -76,7 +78,9 @@ test "a bad command line or an unusable input ends with 2" with scenarios {
       == CommandResult { exit_code: 2, stderr: "lheslim: \"x\": no such file or folder\n" }
     stderr = "lheslim: line 1: this isn't a Les Houches event file, or it's compressed\n"
     expect run_command("", input: "hello") == CommandResult { exit_code: 2, stderr }
-    for options in ["-k 6 -r 24", "-k top", "--tolerance -1", "--tolerance nan"] {
+    for options in [
+      "-k 6 -r 24", "--check -o out.lhe", "-k top", "--tolerance -1", "--tolerance nan",
+    ] {
       result = run_command("in.lhe {options}")
       expect result.exit_code == 2 and result.stdout == ""
     }
@@ -88,5 +92,37 @@ test "a reader that goes away ends the tool with 141" with scenarios {
     process = start_command("in.lhe")
     process.close_output()
     expect process.wait_for_exit(1m) == 141
+  })
+}
+
+test "--out saves the events, and --check only counts them" with scenarios {
+  with_tool(() => {
+    expect run_command("in.lhe --check") == CommandResult { stderr: clean_summary }
+    expect run_command("in.lhe -o out.lhe") == CommandResult { stderr: clean_summary }
+    expect read_file("out.lhe") == file_of([slim_top_pair])
+    expect run_command("in.lhe -o missing/out.lhe").exit_code == 3
+  })
+}
+
+test "the input is never overwritten" with scenarios {
+  stderr = "lheslim: the output would overwrite the input\n"
+  with_tool(() => {
+    expect run_command("in.lhe -o ./in.lhe") == CommandResult { exit_code: 2, stderr }
+    expect read_file("in.lhe") == file_of([top_pair])
+  })
+}
+
+test "a file that's refused partway leaves the old output alone" with scenarios {
+  with_tool(() => {
+    write_file("out.lhe", "old")
+    expect run_command("-o out.lhe", input: file_of([top_pair]).repeat(2)).exit_code == 2
+    expect read_file("out.lhe") == "old"
+  })
+}
+
+test "whatever fails, the output is the old file or the whole new one" with scenarios {
+  with_tool(() => {
+    write_file("out.lhe", "old")
+    check_all_or_nothing("in.lhe -o out.lhe")
   })
 }

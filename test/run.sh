@@ -29,6 +29,16 @@ mv out slim.lhe
 expect_exit 0 "$PROGRAM" < slim.lhe
 cmp slim.lhe out
 
+# The input is protected even when it has another name, or none.
+cp "$sample" in.lhe
+ln -s in.lhe link.lhe
+expect_exit 2 "$PROGRAM" in.lhe -o link.lhe
+expect_exit 2 "$PROGRAM" -o in.lhe < in.lhe
+cmp "$sample" in.lhe
+
+cat in.lhe | expect_exit 1 "$PROGRAM" -o piped.lhe
+cmp slim.lhe piped.lhe
+
 expect_exit 2 "$PROGRAM" missing
 expect_text err 'no such file or folder'
 

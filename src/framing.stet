@@ -42,8 +42,27 @@ pub fn Framer.new() -> Framer { Framer {} }
 pub fn Framer.push(edit self, line: [u8]) -> List<Piece> {
   @line_number += 1
   var pieces = List<Piece>()
-  @step(line, edit pieces)
+  if @splice_point(line) is some(at) {
+    @step(line[..at], edit pieces)
+    @step(line[at..], edit pieces)
+  } else {
+    @step(line, edit pieces)
+  }
+
   pieces
+}
+
+// A job can die in the middle of a line, and then whatever is appended to its file continues that
+// line. Returns where such an addition starts.
+fn Framer.splice_point(self, line: [u8]) -> Size? {
+  at = try line.find_last('<')
+  if line[..at].trim().is_empty() { return none }
+  match kind_of(line[at..]) {
+    :file_start => at
+    // The preamble's free text may mention these tags.
+    :event_start | :file_end if @state != :in_preamble => at
+    else => none
+  }
 }
 
 // Ends the input, and returns the pieces that are left. Fails with a Refusal.
@@ -73,6 +92,11 @@ fn kind_of(line: [u8]) -> LineKind {
 fn is_tag(text: [u8], opening: Str) -> Bool {
   rest = text.strip_prefix(opening) else return false
   rest.find('>') == rest.size - 1 and (rest.size == 1 or rest[0].is_space())
+}
+
+// What's left of the file's closing tag isn't the start of a lost event.
+fn is_torn_end(line: [u8]) -> Bool {
+  line.starts_with("</") and end_of_file.bytes.starts_with(line)
 }
 
 fn Framer.step(edit self, line: [u8], edit pieces: List<Piece>) {
@@ -126,6 +150,7 @@ fn Framer.step_in_body(edit self, line: [u8], kind: LineKind, edit pieces: List<
       @end_event(edit pieces)
     }
     :comment if @state == :between_events => pieces.push(:text(concat([line, "\n"])))
+    :other if @state == :between_events and is_torn_end(line) => {}
     :comment | :other => @add_to_event(line)
   }
 }

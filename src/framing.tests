@@ -54,3 +54,23 @@ test "files that can't be slimmed" {
   expect pieces_after_preamble("{end_of_file}\n<event>") fails :after_end
   expect pieces_after_preamble("<eventgroup nreal='1'>") fails :event_groups
 }
+
+test "what's appended to a torn line starts afresh" {
+  torn = each("<event>\n21 -1 0", "<event>\na\n</eve", "<event>\n# b", "<event n=", "<")
+  expect pieces_after_preamble("{torn}<event>\nc\n</event>")
+    == ["4: fragment", "{4 + torn.count("\n")}: <event> c"]
+  expect pieces_after_preamble(torn + end_of_file) == ["4: fragment", "{end_of_file}\n"]
+  expect pieces_after_preamble(torn + preamble) fails :second_file
+}
+
+test "a whole event doesn't need a line break after it" {
+  expect pieces_after_preamble("<event>\na\n</event><event>\nb\n</event>")
+    == ["4: <event> a", "6: <event> b"]
+}
+
+test "a torn closing tag is no event" { expect pieces_after_preamble("</LesHou") == [] }
+
+test "the preamble may mention tags" {
+  start = "<LesHouchesEvents>\nweights are in each <event>\n</init>\n"
+  expect pieces_of(start) == [start]
+}

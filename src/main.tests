@@ -126,3 +126,42 @@ test "whatever fails, the output is the old file or the whole new one" with scen
     check_all_or_nothing("in.lhe -o out.lhe")
   })
 }
+
+test "wherever a job dies, its whole events are kept and the torn one is counted" with scenarios {
+  whole = tagged(top_pair)
+  with_tool(() => {
+    // An event is complete at the > of its closing tag, so the longest cut stops just before that.
+    for size in 1..whole.size - 1 {
+      torn = preamble + whole + whole[..size]
+      died = run_command("", input: torn)
+      expect died.exit_code == 1 and died.stdout == file_of([slim_top_pair])
+      expect died.stderr.contains("events: 2 read, 1 kept\n  incomplete: 1\n")
+
+      // A torn line that has only spaces looks like the next tag's indentation, which is copied.
+      torn_line = torn.cut_last('\n').1 else panic("the preamble has lines")
+      indent = if torn_line.is_blank() { torn_line } else { "" }
+      slim = tagged(slim_top_pair)
+      resumed = run_command("", input: "{torn}{whole}</LesHouchesEvents>\n")
+      expect resumed.exit_code == 1
+        and resumed.stdout == "{preamble}{slim}{indent}{slim}</LesHouchesEvents>\n"
+      expect resumed.stderr.contains("events: 3 read, 2 kept\n  incomplete: 1\n")
+    }
+  })
+}
+
+test "a file that's cut between events is reported too" with scenarios {
+  stderr = "{clean_summary}the input is cut off: it has no closing tag\n"
+  with_tool(() => {
+    expect run_command("", input: preamble + tagged(top_pair))
+      == CommandResult { exit_code: 1, stdout: file_of([slim_top_pair]), stderr }
+  })
+}
+
+test "the summary says why an event wasn't pruned" with scenarios {
+  input = file_of(["{top_pair}\n<scales pt_clust_6='30.0'/>"])
+  with_tool(() => {
+    result = run_command("", input: input)
+    expect result.exit_code == 0 and result.stdout == input
+    expect result.stderr.ends_with("not pruned, since their tags refer to particle lines: 1\n")
+  })
+}

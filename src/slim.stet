@@ -7,19 +7,31 @@ import ./selection { Selection }
 pub data Outcome {
   particles_before: Size,
   particles_after: Size,
-  kept_for_ancestry: Size,  // Unwanted particles that had to stay.
+  kept_for_ancestry: Size,      // Unwanted particles that had to stay.
+  is_left_whole: Bool = false,  // It wasn't pruned, since its extra lines refer to particles.
 }
 
 // Appends the lines that go between <event> and </event>.
 pub fn slim(event: Event, selection: Selection, edit output: List<u8>) -> Outcome {
-  wanted = event.particles.map(particle => selection.wants(particle.role, particle.type_code))
+  selected = event.particles.map(particle => selection.wants(particle.role, particle.type_code))
+  is_left_whole = selected.has(false) and event.extra_lines.any(line => refers_to_particles(line))
+  wanted = selected.map(is_selected => is_selected or is_left_whole)
   pruned = event.family.prune(wanted)
   write(event, pruned, edit output)
   Outcome {
     particles_before: event.particles.size,
     particles_after: pruned.kept.size,
     kept_for_ancestry: pruned.kept.count(particle => not wanted[particle]),
+    is_left_whole,
   }
+}
+
+// Merging scales and clustering histories name particles by their lines, each generator in its own
+// way. After pruning they would silently describe the wrong particles.
+const reference_markers: List<Text> = ["pt_clust_", "pt_start_", "<clus", " pos=", " emitter="]
+
+fn refers_to_particles(line: [u8]) -> Bool {
+  reference_markers.any(marker => line.contains(marker))
 }
 
 fn write(event: Event, pruned: Pruned, edit output: List<u8>) {

@@ -49,3 +49,14 @@ test "a particle that has to stay is counted" {
   outcome = Outcome { particles_before: 6, particles_after: 6, kept_for_ancestry: 1 }
   expect slimmed(event, :keep_only([24])) == ("{event}\n", outcome)
 }
+
+test "an event whose tags refer to particle lines is left whole" {
+  tag = each(
+    "<scales pt_clust_6='30.0'></scales>",
+    "<scales pt_start_6='30.0'/>",
+    "<clus scale='91.2'>7 8</clus>",
+    "<scale stype='veto' pos='6'>30.0</scale>",
+  )
+  (text, outcome) = slimmed("{top_pair}\n{tag}", :keep_only([]))
+  expect text == "{top_pair}\n{tag}\n" and outcome.is_left_whole and outcome.kept_for_ancestry == 0
+}

@@ -8,6 +8,7 @@ pub type Summary {
   particles_before: Int = 0,
   particles_after: Int = 0,
   kept_for_ancestry: Int = 0,
+  left_whole: Int = 0,
   is_cut_off: Bool = false,
 }
 
@@ -18,6 +19,7 @@ pub fn Summary.count_kept(edit self, outcome: Outcome) {
   @particles_before += outcome.particles_before
   @particles_after += outcome.particles_after
   @kept_for_ancestry += outcome.kept_for_ancestry
+  if outcome.is_left_whole { @left_whole += 1 }
 }
 
 pub fn Summary.count_left_out(edit self, category: Category) { @left_out[Int(category)] += 1 }
@@ -32,6 +34,10 @@ pub fn Summary.report(self) -> Text {
   lines.push("particles in kept events: {@particles_before} read, {@particles_after} kept")
   if @kept_for_ancestry > 0 {
     lines.push("  kept only to preserve ancestry: {@kept_for_ancestry}")
+  }
+
+  if @left_whole > 0 {
+    lines.push("events not pruned, since their tags refer to particle lines: {@left_whole}")
   }
 
   if @is_cut_off { lines.push("the input is cut off: it has no closing tag") }

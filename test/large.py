@@ -1,0 +1,88 @@
+#!/usr/bin/env python3
+"""Runs the built program on a large file of random events, and judges the output from SPEC.md alone.
+
+Pass a number of events to try a larger file.
+"""
+import os
+import random
+import subprocess
+import sys
+
+KEPT_TYPE = 6
+PREAMBLE = '<LesHouchesEvents version="3.0">\n<init>\n2212 2212 6500 6500\n</init>\n'
+rng = random.Random(1)
+
+
+def make_event(intermediates):
+    """Returns the particles, each a list of 13 words. The last word tells them apart."""
+    finals = [[rng.uniform(-90, 90) for _ in range(3)] + [200] for _ in range(rng.randint(1, 9))]
+    half = [sum(axis) / 2 for axis in zip(*finals)]
+    rows = [(21, -1, 0, 0, half)] * 2
+    for momentum in [None] * intermediates + finals:
+        candidates = min(len(rows), 2 + intermediates)
+        first = rng.randint(1, candidates)
+        last = min(first + rng.choice([0, 0, 0, 1, 2]), candidates)
+        status = 1 if momentum else rng.choice([2, 3, -2])
+        rows.append((rng.choice([6, -6, 23, 24, 25]), status, first, last, momentum or half))
+
+    if rng.random() < 0.3:  # List the children before their parents.
+        end = len(rows) + 1
+        rows = [(t, s, last and end - last, first and end - first, p)
+                for t, s, first, last, p in reversed(rows)]
+
+    return [f"{t} {s} {first} {last} 0 0".split() + [f"{x:+.10e}" for x in p] + ["0.", "0.", f"{at}."]
+            for at, (t, s, first, last, p) in enumerate(rows)]
+
+
+def event_text(particles):
+    lines = "".join(" " + " ".join(words) + "\n" for words in particles)
+    return f"<event>\n {len(particles)} 1 1.0 91.2 0.0078 0.118\n{lines}</event>\n"
+
+
+def ancestors(particles, words):
+    found, waiting = set(), [words]
+    while waiting:
+        first, last = map(int, waiting.pop()[2:4])
+        for parent in particles[first - 1:last] if first else []:
+            if parent[-1] not in found:
+                found.add(parent[-1])
+                waiting.append(parent)
+    return found
+
+
+def check(before, after):
+    originals = {words[-1]: words for words in before}
+    kept = {words[-1] for words in after}
+    assert [words[-1] for words in after] == [name for name in originals if name in kept]
+    for words in before:
+        if abs(int(words[1])) == 1 or abs(int(words[0])) == KEPT_TYPE:
+            assert words[-1] in kept
+    for words in after:
+        original = originals[words[-1]]
+        assert words[:2] + words[4:] == original[:2] + original[4:]
+        assert ancestors(after, words) == ancestors(before, original) & kept
+
+
+count = int(sys.argv[1]) if len(sys.argv) > 1 else 20_000
+events = [make_event(rng.randint(0, 12)) for _ in range(count)] + [make_event(3_000)]
+torn = 0
+with open("large.lhe", "w") as file:
+    file.write(PREAMBLE)
+    for event in events:
+        text = event_text(event)
+        if rng.random() < 0.01:
+            file.write(text[:rng.randint(1, len(text) - 2)])
+            torn += 1
+        file.write(text)
+
+run = subprocess.run([os.environ["PROGRAM"], "large.lhe", "-k", str(KEPT_TYPE)],
+                     capture_output=True, text=True)
+assert run.returncode == 1, run.stderr
+assert f"events: {len(events) + torn} read, {len(events)} kept\n  incomplete: {torn}\n" in run.stderr
+
+written = run.stdout.split("<event>\n")[1:]
+assert len(written) == len(events)
+for before, text in zip(events, written):
+    header, *after = [line.split() for line in text.split("</event>")[0].splitlines()]
+    assert int(header[0]) == len(after)
+    check(before, after)

@@ -1,4 +1,5 @@
 // Who descends from whom in one event. Particles are numbered from 0 here, and from 1 in a file.
+part proofs/ancestry
 
 // The consecutive particles `start..end`, which leaves out `end`. A file can name a particle's
 // parents only in this form.
@@ -10,11 +11,33 @@ pub fn Span.size(self) -> Size { @end - @start }
 
 pub fn Span.is_empty(self) -> Bool { @start == @end }
 
+pub spec fn Span.has(self, particle: Int) -> Bool { @start <= particle < @end }
+
+pub spec data Steps { count: Int }
+
+// Whether some chain of parents leads from `child` to `ancestor`.
+pub spec fn descends(parents: [Span], child: Int, ancestor: Int) -> Bool {
+  any steps: Steps { descends_within(parents, child, ancestor, steps.count) }
+}
+
+pub spec fn descends_within(parents: [Span], child: Int, ancestor: Int, steps: Int) -> Bool {
+  decreases steps
+
+  if steps <= 0 or not (0 <= child < parents.size) { return false }
+  any parent in parents[child].start..parents[child].end {
+    parent == ancestor or descends_within(parents, parent, ancestor, steps - 1)
+  }
+}
+
 // The parents of each particle in an event, where nobody is their own ancestor.
 pub type Family {
   pub readonly parents: List<Span>,
-  order: List<Size>,  // Every particle, each after its parents.
+  order: List<Size>,           // Every particle, each after its parents.
+  rank: ProofOnly<List<Int>>,  // Where each particle is in `order`.
 }
+  claim is_ranked(@parents, @rank)
+  claim every particle, at in @rank { at < @order.size and @order[at] == particle }
+  claim every at, particle in @order { particle < @rank.size and @rank[particle] == at }
 
 // `particle` descends from itself, or from another that does.
 pub data Loop { particle: Size }
@@ -23,13 +46,20 @@ pub data Loop { particle: Size }
 // usual event takes one sweep.
 pub fn Family.of(take parents: List<Span>) -> Family {
   require parents.all(span => span.end <= parents.size)
+  claim if succeeds { result.parents == old parents }
 
   var order = List<Size>(), is_placed = List.filled(parents.size, false)
+  spec var rank = List.filled(parents.size, 0)
   while is_placed.find(false) is some(waiting) {
+    invariant is_partly_ordered(parents, is_placed, order, rank)
+
     placed_before = order.size
     for particle, span in parents {
+      invariant is_partly_ordered(parents, is_placed, order, rank)
+
       if not is_placed[particle] and not is_placed[span.start..span.end].has(false) {
         is_placed[particle] = true
+        spec rank[particle] = order.size
         order.push(particle)
       }
     }
@@ -37,7 +67,7 @@ pub fn Family.of(take parents: List<Span>) -> Family {
     if order.size == placed_before { fail Loop { particle: waiting } }
   }
 
-  Family { parents, order }
+  Family { parents, order, rank: proof_only(rank) }
 }
 
 // An event after pruning.
@@ -46,14 +76,37 @@ pub data Pruned {
   parents: List<Span>,  // Their parents, by the new numbers.
 }
 
+// The particles that are left are distinct ones of the event's, in their old order, and one of them
+// descends from another exactly when it did before.
+pub spec fn Pruned.preserves(self, original: [Span]) -> Bool {
+  @parents.size == @kept.size
+    and (every particle in @kept { particle < original.size })
+    and (every at in 1..@kept.size { @kept[at - 1] < @kept[at] })
+    and (every span in @parents { span.end <= @kept.size })
+    and every a in 0..@kept.size {
+      every b in 0..@kept.size {
+        descends(@parents, a, b) == descends(original, @kept[a], @kept[b])
+      }
+    }
+}
+
 // Removes the particles that aren't wanted, and gives each of the others its nearest remaining
 // ancestors as parents. Where those aren't consecutive, no file could name them, so that particle's
 // own parents stay too.
 pub fn Family.prune(self, wanted: [Bool]) -> Pruned {
   require wanted.size == @parents.size
+  claim result.preserves(@parents)
+  claim every particle in 0..wanted.size {
+    if wanted[particle] { result.kept.has(particle) }
+  }
 
   var is_kept = copy wanted
   loop {
+    invariant is_kept.size == wanted.size
+    invariant every particle in 0..wanted.size {
+      if wanted[particle] { is_kept[particle] }
+    }
+
     match @reconnect(is_kept) {
       :done(pruned) => return pruned
       :scattered(particle) => {
@@ -68,11 +121,17 @@ type Attempt = done(Pruned) | scattered(Size)
 
 fn Family.reconnect(self, is_kept: [Bool]) -> Attempt {
   require is_kept.size == @parents.size
+  claim if result is :done(pruned) { pruned.preserves(@parents) }
+  claim if result is :done(pruned) {
+    every particle in 0..is_kept.size { pruned.kept.has(particle) == is_kept[particle] }
+  }
 
   // `stand_ins` has what takes each particle's place as a parent: itself under its new number if
   // it's kept, and otherwise its nearest kept ancestors.
   var kept = List<Size>(), stand_ins = List.filled(is_kept.size, nobody)
   for particle in 0..is_kept.size {
+    invariant is_numbered(is_kept, kept, stand_ins, particle)
+
     if is_kept[particle] {
       stand_ins[particle] = Span { start: kept.size, end: kept.size + 1 }
       kept.push(particle)
@@ -80,7 +139,13 @@ fn Family.reconnect(self, is_kept: [Bool]) -> Attempt {
   }
 
   var nearest = List.filled(is_kept.size, nobody)
-  for particle in @order {
+  for at, particle in @order {
+    invariant is_numbered(is_kept, kept, stand_ins, is_kept.size)
+    invariant nearest.size == is_kept.size
+    invariant every done in 0..is_kept.size {
+      if @rank[done] < at { is_reconnected(@parents, is_kept, stand_ins, nearest, done) }
+    }
+
     parents = @parents[particle]
     joined = join(stand_ins[parents.start..parents.end]) else return :scattered(particle)
     nearest[particle] = joined
@@ -88,13 +153,30 @@ fn Family.reconnect(self, is_kept: [Bool]) -> Attempt {
   }
 
   parents = kept.map(particle => nearest[particle])
+  proof keeps_descent(Reconnection {
+    old_parents: @parents,
+    rank: @rank,
+    is_kept,
+    kept,
+    stand_ins,
+    nearest,
+    new_parents: parents,
+  })
+
   :done(Pruned { kept, parents })
 }
 
 // Returns the span that has just the particles in `spans`, or none if they leave a gap.
 fn join(spans: [Span]) -> Span? {
+  claim if result is some(joined) { is_union(joined, spans) }
+
+  sorted = spans.sorted_by(span => span.start)
   var joined = nobody
-  for span in spans.sorted_by(each_span => each_span.start) {
+  for at, span in sorted {
+    invariant is_union(joined, sorted[..at])
+    invariant joined == nobody
+      or (joined.start < joined.end and every later in sorted[at..] { joined.start <= later.start })
+
     if span.is_empty() { continue }
     if joined.is_empty() { joined = span }
     if span.start > joined.end { return none }

@@ -42,6 +42,16 @@ pub type Family {
 // `particle` descends from itself, or from another that does.
 pub data Loop { particle: Size }
 
+pub proof fn nobody_is_their_own_ancestor(family: Family, particle: Int) {
+  claim not descends(family.parents, particle, particle)
+
+  prove every steps: Steps {
+    not descends_within(family.parents, particle, particle, steps.count)
+  } by {
+    ancestors_rank_lower(family.parents, family.rank, particle, particle, steps.count)
+  }
+}
+
 // A parent may be listed after its child, so this sweeps the event until everyone has a place. The
 // usual event takes one sweep.
 pub fn Family.of(take parents: List<Span>) -> Family {
@@ -90,6 +100,10 @@ pub spec fn Pruned.preserves(self, original: [Span]) -> Bool {
     }
 }
 
+pub spec fn is_one_of_several(parents: [Span], parent: Int) -> Bool {
+  any span in parents { span.has(parent) and span.end - span.start >= 2 }
+}
+
 // Removes the particles that aren't wanted, and gives each of the others its nearest remaining
 // ancestors as parents. Where those aren't consecutive, no file could name them, so that particle's
 // own parents stay too.
@@ -124,6 +138,12 @@ fn Family.reconnect(self, is_kept: [Bool]) -> Attempt {
   claim if result is :done(pruned) { pruned.preserves(@parents) }
   claim if result is :done(pruned) {
     every particle in 0..is_kept.size { pruned.kept.has(particle) == is_kept[particle] }
+  }
+
+  claim if result is :scattered(child) {
+    child < @parents.size
+      and @parents[child].end - @parents[child].start >= 2
+      and any parent in @parents[child].start..@parents[child].end { not is_kept[parent] }
   }
 
   // `stand_ins` has what takes each particle's place as a parent: itself under its new number if
@@ -169,11 +189,17 @@ fn Family.reconnect(self, is_kept: [Bool]) -> Attempt {
 // Returns the span that has just the particles in `spans`, or none if they leave a gap.
 fn join(spans: [Span]) -> Span? {
   claim if result is some(joined) { is_union(joined, spans) }
+  claim if spans.size <= 1 or are_consecutive(spans) { result is not none }
 
   sorted = spans.sorted_by(span => span.start)
+  proof if are_consecutive(spans) {
+    permutation_sorted(sorted, spans, (a, b) => a.start < b.start)
+  }
+
   var joined = nobody
   for at, span in sorted {
     invariant is_union(joined, sorted[..at])
+    invariant if are_consecutive(spans) and at > 0 { joined.end == sorted[at - 1].end }
     invariant joined == nobody
       or (joined.start < joined.end and every later in sorted[at..] { joined.start <= later.start })
 

@@ -40,12 +40,22 @@ spec fn is_union(joined: Span, spans: [Span]) -> Bool {
     and (joined.start < joined.end or joined.end == 0)
 }
 
+spec fn are_consecutive(spans: [Span]) -> Bool {
+  (every span in spans { span.start < span.end })
+    and every at in 1..spans.size { spans[at - 1].end == spans[at].start }
+}
+
 // `kept` lists the kept particles below `limit` in order, and each stands in for itself.
 spec fn is_numbered(is_kept: [Bool], kept: [Size], stand_ins: [Span], limit: Int) -> Bool {
   stand_ins.size == is_kept.size
     and limit <= is_kept.size
     and (every span in stand_ins { span.end <= kept.size })
     and (every at in 1..kept.size { kept[at - 1] < kept[at] })
+    and (every particle in 1..limit {
+      if is_kept[particle - 1] and is_kept[particle] {
+        stand_ins[particle - 1].end == stand_ins[particle].start
+      }
+    })
     and (every number, particle in kept {
       particle < limit and is_kept[particle] and stand_ins[particle].start == number
     })
@@ -211,5 +221,23 @@ proof fn keeps_descent(r: Reconnection) {
     }
   } by {
     keeps_descent_of(r, a, b)
+  }
+}
+
+proof fn ancestors_rank_lower(parents: [Span], rank: [Int], child: Int, ancestor: Int, steps: Int) {
+  require is_ranked(parents, rank)
+  decreases steps
+  claim if descends_within(parents, child, ancestor, steps) {
+    0 <= ancestor < rank.size and rank[ancestor] < rank[child]
+  }
+
+  if steps > 0 and 0 <= child < parents.size {
+    prove every parent in parents[child].start..parents[child].end {
+      if descends_within(parents, parent, ancestor, steps - 1) {
+        0 <= ancestor < rank.size and rank[ancestor] < rank[parent]
+      }
+    } by {
+      ancestors_rank_lower(parents, rank, parent, ancestor, steps - 1)
+    }
   }
 }

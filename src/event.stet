@@ -14,9 +14,27 @@ pub type Event {
   pub readonly family: Family,
   pub readonly extra_lines: [List<u8>],  // What follows the particles, such as other weights.
 }
+  claim @particles.size == @header.count.number
+  claim has_sound_parents(@particles, @family.parents), @family.parents.size == @particles.size
+
+// Each span is the one that its particle's line names, and is in the event. Only an incoming
+// particle or a beam may have no parent, and no final particle has a child.
+pub spec fn has_sound_parents(particles: [Particle], all_parents: [Span]) -> Bool {
+  all_parents.size <= particles.size and every child, span in all_parents {
+    particles[child].names(span)
+      and span.end <= particles.size
+      and (span.start < span.end or particles[child].role is :beam | :incoming)
+      and every parent in span.start..span.end { particles[parent].role != :final }
+  }
+}
 
 // Fails with the event's first Defect.
 pub fn Event.read(lines: [List<u8>], tolerance: Tolerance) -> Event {
+  claim if succeeds {
+    result.particles.size < lines.size
+      and every at, particle in result.particles { particle.line() == lines[1 + at] }
+  }
+
   first_line = lines.first() else fail Defect.no_header
   header = Header.parse(first_line) else fail Defect.unreadable_header
   particles = read_particles(lines[1..], header.count.number)

@@ -17,6 +17,21 @@ pub fn Job.new(take selection: Selection, tolerance: Tolerance) -> Job {
 
 // Appends what the piece becomes, or says why it's left out.
 pub fn Job.handle(edit self, piece: Piece, edit output: List<u8>) -> Exclusion? {
+  claim if piece is :fragment(_) { result is some(exclusion) and exclusion.defect == :cut_off }
+
+  // An event that's left out writes nothing, and is counted once.
+  claim if result is some(exclusion) {
+    counted = Int(exclusion.defect.category())
+    output == old output and @summary.events_kept == old @summary.events_kept and every at in 0..4 {
+      @summary.left_out[at] == old @summary.left_out[at] + Int(at == counted)
+    }
+  }
+
+  claim if result is none and piece is :event(_, _, _) {
+    @summary.events_kept == old @summary.events_kept + 1
+      and @summary.left_out == old @summary.left_out
+  }
+
   match piece {
     :text(text) => output.extend(text)
     :fragment(line_number) => return @exclude(line_number, :cut_off)

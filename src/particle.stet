@@ -25,8 +25,14 @@ pub type Particle {
   pub readonly after_parents: [u8],
 }
 
+pub spec fn Particle.line(self) -> [u8] {
+  @before_parents + @first_parent.text + @last_parent.text + @after_parents
+}
+
 // Returns none unless the line has exactly thirteen numbers, and a status from the standard.
 pub fn Particle.parse(line: [u8]) -> Particle? {
+  claim if result is some(particle) { particle.line() == line }
+
   var columns = Columns(line)
   type_code = try columns.integer()
   role = try role_of(try columns.integer())
@@ -44,9 +50,19 @@ pub fn Particle.parse(line: [u8]) -> Particle? {
   Particle { type_code, role, momentum, before_parents, first_parent, last_parent, after_parents }
 }
 
+// Whether the particle's two references mean these parents.
+pub spec fn Particle.names(self, parents: Span) -> Bool {
+  first = @first_parent.number
+  last = @last_parent.number
+  if parents.start == parents.end { return first == 0 and last == 0 }
+  first == parents.start + 1 and (last == parents.end or (last == 0 and first == parents.end))
+}
+
 // Returns none if the references aren't a range of lines in an event of `count` particles. A single
 // parent may be written as `3 3` or as `3 0`.
 pub fn Particle.parents(self, count: Size) -> Span? {
+  claim if result is some(span) { span.end <= count and @names(span) }
+
   first = @first_parent.number
   last = if @last_parent.number == 0 { first } else { @last_parent.number }
   if first == 0 and last == 0 { return nobody }
@@ -56,6 +72,10 @@ pub fn Particle.parents(self, count: Size) -> Span? {
 
 // Appends the particle's line, with these parents in place of its own.
 pub fn Particle.write(self, parents: Span, edit output: List<u8>) {
+  // The text on both sides of the references is copied as it is.
+  claim (old output + @before_parents).is_prefix_of(output)
+  claim appears_at(output, @after_parents + "\n", output.size - @after_parents.size - 1)
+
   first = if parents.is_empty() { 0 } else { parents.start + 1 }
   omits_last = parents.is_empty() or (parents.size() == 1 and @last_parent.number == 0)
   output.extend(@before_parents)

@@ -4,7 +4,16 @@ import ./particle { Role }
 // Which types of intermediate particle to keep. A type covers its antiparticle too.
 pub type Selection = keep_only(List<Int>) | remove_only(List<Int>)
 
+pub spec fn Selection.types(self) -> [Int] {
+  match self {
+    :keep_only(types) | :remove_only(types) => types
+  }
+}
+
 pub fn Selection.wants(self, role: Role, type_code: Int) -> Bool {
+  spec is_named = any listed in @types() { listed == type_code or listed == -type_code }
+  claim result == (role != :intermediate or is_named == (self is :keep_only(_)))
+
   if role != :intermediate { return true }
   match self {
     :keep_only(types) => is_listed(type_code, types)

@@ -13,6 +13,16 @@ pub data Outcome {
 
 // Appends the lines that go between <event> and </event>.
 pub fn slim(event: Event, selection: Selection, edit output: List<u8>) -> Outcome {
+  // Whatever is written has every particle but the unwanted intermediate ones, and the same
+  // descent.
+  claim before write(written, pruned, _) {
+    pruned.preserves(written.family.parents) and every at, particle in written.particles {
+      if particle.role != :intermediate or selection.wants(particle.role, particle.type_code) {
+        pruned.kept.has(at)
+      }
+    }
+  }
+
   selected = event.particles.map(particle => selection.wants(particle.role, particle.type_code))
   is_left_whole = selected.has(false) and event.extra_lines.any(line => refers_to_particles(line))
   wanted = selected.map(is_selected => is_selected or is_left_whole)

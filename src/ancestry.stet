@@ -65,8 +65,6 @@ pub fn Family.of(take parents: List<Span>) -> Family {
 
     placed_before = order.size
     for particle, span in parents {
-      invariant is_partly_ordered(parents, is_placed, order, rank)
-
       if not is_placed[particle] and not is_placed[span.start..span.end].has(false) {
         is_placed[particle] = true
         spec rank[particle] = order.size
@@ -116,7 +114,6 @@ pub fn Family.prune(self, wanted: [Bool]) -> Pruned {
 
   var is_kept = copy wanted
   loop {
-    invariant is_kept.size == wanted.size
     invariant every particle in 0..wanted.size {
       if wanted[particle] { is_kept[particle] }
     }
@@ -161,7 +158,6 @@ fn Family.reconnect(self, is_kept: [Bool]) -> Attempt {
   var nearest = List.filled(is_kept.size, nobody)
   for at, particle in @order {
     invariant is_numbered(is_kept, kept, stand_ins, is_kept.size)
-    invariant nearest.size == is_kept.size
     invariant every done in 0..is_kept.size {
       if @rank[done] < at { is_reconnected(@parents, is_kept, stand_ins, nearest, done) }
     }
@@ -199,9 +195,6 @@ fn join(spans: [Span]) -> Span? {
   var joined = nobody
   for at, span in sorted {
     invariant is_union(joined, sorted[..at])
-    invariant if are_consecutive(spans) and at > 0 { joined.end == sorted[at - 1].end }
-    invariant joined == nobody
-      or (joined.start < joined.end and every later in sorted[at..] { joined.start <= later.start })
 
     if span.is_empty() { continue }
     if joined.is_empty() { joined = span }

@@ -126,38 +126,19 @@ proof fn nearest_leads_to_ancestors(
     == leads_to(r.new_parents, r.nearest[child], ancestor, new_steps)
 
   span = r.old_parents[child]
-  prove is_reconnected(r.old_parents, r.is_kept, r.stand_ins, r.nearest, child)
   prove every parent in span.start..span.end {
     (parent == r.kept[ancestor]
         or descends_within(r.old_parents, parent, r.kept[ancestor], old_steps - 1))
       == leads_to(r.new_parents, r.stand_ins[parent], ancestor, new_steps)
   } by {
-    prove is_reconnected(r.old_parents, r.is_kept, r.stand_ins, r.nearest, parent)
     if r.is_kept[parent] {
       nearest_leads_to_ancestors(r, parent, ancestor, old_steps - 1, new_steps - 1)
       number = r.stand_ins[parent].start
       prove r.new_parents[number] == r.nearest[parent]
-      prove descends_within(r.new_parents, number, ancestor, new_steps)
-        == leads_to(r.new_parents, r.nearest[parent], ancestor, new_steps - 1)
     } else {
       nearest_leads_to_ancestors(r, parent, ancestor, old_steps - 1, new_steps)
     }
   }
-
-  union_leads_to(r.new_parents, r.nearest[child], r.stand_ins, span, ancestor, new_steps)
-}
-
-proof fn union_leads_to(
-  parents: [Span],
-  joined: Span,
-  spans: [Span],
-  range: Span,
-  ancestor: Int,
-  steps: Int,
-) {
-  require range.end <= spans.size, is_union(joined, spans[range.start..range.end])
-  claim leads_to(parents, joined, ancestor, steps)
-    == any at in range.start..range.end { leads_to(parents, spans[at], ancestor, steps) }
 }
 
 proof fn more_steps_lose_nothing(

@@ -9,7 +9,7 @@
 pub type Piece =
   | text(List<u8>)  // Whole lines that aren't in an event, to copy as they are.
   | event(line_number: Int, opening_tag: List<u8>, lines: List<List<u8>>)
-  | fragment(line_number: Int)  // An event that has lost its start or its end.
+  | fragment(line_number: Int)  // An event that has lost its start, its end or a block between.
 
 // The reasons to give up on a whole file.
 pub table Refusal | message: Str {
@@ -79,6 +79,7 @@ pub fn Framer.has_seen_end(self) -> Bool { @state == :after_file }
 fn kind_of(line: [u8]) -> LineKind {
   text = line.trim()
   if text.ends_with("</event>") { return :event_end }
+  if has_lost_data(text) { return :other }
   if text.is_empty() or text.starts_with("#") { return :comment }
   if text.starts_with("<!--") and text.ends_with("-->") { return :comment }
   if is_tag(text, "<event") { return :event_start }
@@ -87,6 +88,10 @@ fn kind_of(line: [u8]) -> LineKind {
   if text == end_of_file.bytes { return :file_end }
   :other
 }
+
+// A block that never reached the disk reads as zero bytes. It can join the start of one event to
+// the end of another, and the result might pass every check.
+fn has_lost_data(line: [u8]) -> Bool { line.has(0) }
 
 // Whether the text is one whole tag, with or without attributes.
 fn is_tag(text: [u8], opening: Str) -> Bool {
@@ -158,6 +163,11 @@ fn Framer.step_in_body(edit self, line: [u8], kind: LineKind, edit pieces: List<
 fn Framer.add_to_event(edit self, line: [u8]) {
   if @state == :between_events {
     @event_start = @line_number
+    @state = :in_fragment
+  }
+
+  if has_lost_data(line) {
+    @event_lines.clear()
     @state = :in_fragment
   }
 

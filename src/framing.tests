@@ -74,3 +74,9 @@ test "the preamble may mention tags" {
   start = "<LesHouchesEvents>\nweights are in each <event>\n</init>\n"
   expect pieces_of(start) == [start]
 }
+
+test "zero bytes mark lost data, even in a comment or a tag" {
+  damaged = each("<event>\na\n<wgt>1\0\02</wgt>\n</event>", "<event n='\0'>\na\n</event>", "# a\0b")
+  expect pieces_after_preamble("{damaged}\n<event>\nc\n</event>")
+    == ["4: fragment", "{5 + damaged.count("\n")}: <event> c"]
+}

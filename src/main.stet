@@ -74,6 +74,7 @@ fn slim_file(edit input: Input, edit job: Job, add: fn([u8]) fails io.Error) {
 
     handle_all(framer.finish(), edit job, edit output)
   } catch Refusal(refusal) {
+    if framer.line_number == 0 { fail BadInput { message: "the input is empty" } }
     fail BadInput { message: "line {framer.line_number}: {refusal.message}" }
   }
 

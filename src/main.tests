@@ -78,6 +78,8 @@ test "a bad command line or an unusable input ends with 2" with scenarios {
       == CommandResult { exit_code: 2, stderr: "lheslim: \"x\": no such file or folder\n" }
     stderr = "lheslim: line 1: this isn't a Les Houches event file, or it's compressed\n"
     expect run_command("", input: "hello") == CommandResult { exit_code: 2, stderr }
+    expect run_command("")
+      == CommandResult { exit_code: 2, stderr: "lheslim: the input is empty\n" }
     for options in [
       "-k 6 -r 24", "--check -o out.lhe", "-k top", "--tolerance -1", "--tolerance nan",
     ] {

@@ -6,9 +6,13 @@
 - **What if an event can't be written without an unwanted particle?** LHE gives a particle's parents
   as one range of lines. If its nearest remaining ancestors wouldn't be on consecutive lines, exact
   ancestry wins: its own parents stay, and the summary counts them.
+- **What about tags that name particle lines?** Each generator has its own, so they aren't
+  renumbered. An event whose extra lines have `pt_clust_`, `pt_start_`, `<clus`, ` pos=` or
+  ` emitter=` is checked and written unpruned, and the summary counts it. Other extra lines are
+  assumed not to name particles.
 - **Are parents `3 5` a range or a pair?** They're read as the standard says: lines 3, 4 and 5.
-- **What happens to an event that fails a check?** SPEC.md only says that it's checked. It's left out
-  and counted, like an incomplete one.
+- **What happens to an event that fails a check?** SPEC.md only says that it's checked. It's left
+  out and counted, like an incomplete one.
 
 ## What must always hold
 1. One retained particle descends from another after pruning exactly when it did before.
@@ -17,3 +21,24 @@
 4. An incomplete event is left out whole and counted, and never costs me a complete one.
 5. No event with broken ancestry or unbalanced momentum is written.
 6. My input is never overwritten, and an output file is never left half written.
+
+## Other rules
+- Status -1 is incoming, -9 is a beam and 1 is final. These always stay. Statuses 2, 3 and -2 are
+  intermediate.
+- An event is **incomplete** if it lacks its opening or closing tag or its header, has fewer particles
+  than its header says, or has zero bytes in it. Stray text between events counts as one such event.
+- An event is **malformed** if its header isn't 6 finite numbers, a particle isn't 13 with a known
+  status, or it has more particles than its header says. Fortran's `1.5D+02` is a number.
+- **Ancestry is broken** by a reference outside the event, a backward range, a loop, a final particle
+  with a child, a final or intermediate one with no parent, a beam with a parent, or an incoming
+  particle whose parent isn't a beam. A parent may be listed after its child.
+- **Momentum** is compared between all incoming and all final particles, and not at each decay. Beams
+  aren't in the sum.
+- An event with several faults is counted once, under the first that's found.
+- An event that was appended to a torn line, as by a restarted job, is recovered.
+- The file's header, its `<init>` block, one-line comments and each event's extra lines are copied.
+  So a cross section or an event count in the header isn't corrected for events that are left out.
+- Blank lines within an event are dropped, and every line ends with LF.
+- A file is refused, with exit code 2, if it's cut off before `</init>`, is several files joined
+  together, has more than comments after its closing tag, or uses `<eventgroup>`. Anything that had
+  already gone to standard output is then incomplete.

@@ -43,8 +43,8 @@ the exact checks, and the two cases in which an unwanted particle stays.
 ## What's proved
 - After pruning, one particle descends from another exactly when it did before, and their order is
   the same. Pruning always ends.
-- Pruning keeps every incoming and final particle, and every one that you asked for. A particle
-  that's marked for removal can only stay if it's one of several parents of another.
+- Pruning keeps every incoming and final particle, and every one that you asked for. Any other can
+  only stay if it's one of a particle's several parents, or its event's tags refer to particle lines.
 - An event that passes the checks has as many particles as its header says. Every parent exists and
   isn't final, only incoming particles and beams lack one, and nobody is their own ancestor.
 - A particle's line is split around its two references without losing a byte. The line that's written

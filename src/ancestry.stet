@@ -112,18 +112,47 @@ pub fn Family.prune(self, wanted: [Bool]) -> Pruned {
     if wanted[particle] { result.kept.has(particle) }
   }
 
+  // So a chain of decays, where each particle has one parent, is always pruned in full.
+  claim every particle in result.kept { wanted[particle] or is_one_of_several(@parents, particle) }
+  claim terminates
+
   var is_kept = copy wanted
   loop {
     invariant every particle in 0..wanted.size {
       if wanted[particle] { is_kept[particle] }
     }
 
+    invariant every particle in 0..wanted.size {
+      if is_kept[particle] { wanted[particle] or is_one_of_several(@parents, particle) }
+    }
+
+    decreases is_kept.count(stays => not stays)
+
     match @reconnect(is_kept) {
       :done(pruned) => return pruned
-      :scattered(particle) => {
-        for parent in @parents[particle].start..@parents[particle].end { is_kept[parent] = true }
-      }
+      :scattered(particle) => keep_all(edit is_kept, @parents[particle])
     }
+  }
+}
+
+fn keep_all(edit is_kept: [Bool], span: Span) {
+  require span.end <= is_kept.size
+  claim every at in 0..is_kept.size { is_kept[at] == ((old is_kept)[at] or span.has(at)) }
+  claim if any at in span.start..span.end { not (old is_kept)[at] } {
+    is_kept.count(stays => not stays) < (old is_kept).count(stays => not stays)
+  }
+
+  for particle in span.start..span.end {
+    invariant every at in 0..is_kept.size {
+      is_kept[at] == ((old is_kept)[at] or span.start <= at < particle)
+    }
+
+    invariant is_kept.count(stays => not stays) <= (old is_kept).count(stays => not stays)
+    invariant if any at in span.start..particle { not (old is_kept)[at] } {
+      is_kept.count(stays => not stays) < (old is_kept).count(stays => not stays)
+    }
+
+    is_kept[particle] = true
   }
 }
 

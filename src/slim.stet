@@ -23,8 +23,17 @@ pub fn slim(event: Event, selection: Selection, edit output: List<u8>) -> Outcom
     }
   }
 
+  // The unwanted ones go, unless a tag or a particle with several parents may need them.
+  claim before write(written, pruned, _) {
+    tags_refer_to_particles(written) or every at in pruned.kept {
+      at < written.particles.size
+        and (selection.wants(written.particles[at].role, written.particles[at].type_code)
+          or ancestry.is_one_of_several(written.family.parents, at))
+    }
+  }
+
   selected = event.particles.map(particle => selection.wants(particle.role, particle.type_code))
-  is_left_whole = selected.has(false) and event.extra_lines.any(line => refers_to_particles(line))
+  is_left_whole = selected.has(false) and tags_refer_to_particles(event)
   wanted = selected.map(is_selected => is_selected or is_left_whole)
   pruned = event.family.prune(wanted)
   write(event, pruned, edit output)
@@ -40,8 +49,8 @@ pub fn slim(event: Event, selection: Selection, edit output: List<u8>) -> Outcom
 // way. After pruning they would silently describe the wrong particles.
 const reference_markers: List<Text> = ["pt_clust_", "pt_start_", "<clus", " pos=", " emitter="]
 
-fn refers_to_particles(line: [u8]) -> Bool {
-  reference_markers.any(marker => line.contains(marker))
+fn tags_refer_to_particles(event: Event) -> Bool {
+  event.extra_lines.any(line => reference_markers.any(marker => line.contains(marker)))
 }
 
 fn write(event: Event, pruned: Pruned, edit output: List<u8>) {

@@ -142,18 +142,7 @@ fn keep_all(edit is_kept: [Bool], span: Span) {
     is_kept.count(stays => not stays) < (old is_kept).count(stays => not stays)
   }
 
-  for particle in span.start..span.end {
-    invariant every at in 0..is_kept.size {
-      is_kept[at] == ((old is_kept)[at] or span.start <= at < particle)
-    }
-
-    invariant is_kept.count(stays => not stays) <= (old is_kept).count(stays => not stays)
-    invariant if any at in span.start..particle { not (old is_kept)[at] } {
-      is_kept.count(stays => not stays) < (old is_kept).count(stays => not stays)
-    }
-
-    is_kept[particle] = true
-  }
+  for particle in span.start..span.end { is_kept[particle] = true }
 }
 
 // `scattered` names a particle whose nearest kept ancestors aren't consecutive.

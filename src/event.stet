@@ -17,15 +17,41 @@ pub type Event {
   claim @particles.size == @header.count.number
   claim has_sound_parents(@particles, @family.parents), @family.parents.size == @particles.size
 
-// Each span is the one that its particle's line names, and is in the event. Only an incoming
-// particle or a beam may have no parent, and no final particle has a child.
+// Each span is the one that its particle's line names, and is in the event. A beam has no
+// parent, an incoming particle has only beams, any other has a parent, and no parent is final.
 pub spec fn has_sound_parents(particles: [Particle], all_parents: [Span]) -> Bool {
   all_parents.size <= particles.size and every child, span in all_parents {
-    particles[child].names(span)
-      and span.end <= particles.size
-      and (span.start < span.end or particles[child].role is :beam | :incoming)
-      and every parent in span.start..span.end { particles[parent].role != :final }
+    particles[child].names(span) and suits_role(particles, particles[child].role, span)
   }
+}
+
+pub spec fn suits_role(particles: [Particle], role: Role, parents: Span) -> Bool {
+  parents.end <= particles.size and match role {
+    :beam => parents.start == parents.end
+    :incoming => every parent in parents.start..parents.end { particles[parent].role == :beam }
+    :intermediate | :final => {
+      parents.start < parents.end
+        and every parent in parents.start..parents.end { particles[parent].role != :final }
+    }
+  }
+}
+
+// In px, py, pz and energy, the final particles' total is within `tolerance` times the incoming
+// energy of the incoming particles' total. The sums are in floating point, in the order of the
+// lines.
+pub spec fn is_balanced(particles: [Particle], tolerance: F64) -> Bool {
+  every axis in 0..4 {
+    excess = sum_of(particles, :final, axis) - sum_of(particles, :incoming, axis)
+    excess.is_finite() and excess.abs() <= tolerance * sum_of(particles, :incoming, 3)
+  }
+}
+
+spec fn sum_of(particles: [Particle], role: Role, axis: Int) -> F64 {
+  require 0 <= axis < 4
+
+  last = particles.last() else return 0.0
+  earlier = sum_of(particles[..particles.size - 1], role, axis)
+  if last.role == role { earlier + last.momentum[axis] } else { earlier }
 }
 
 // Fails with the event's first Defect.
@@ -34,6 +60,8 @@ pub fn Event.read(lines: [List<u8>], tolerance: Tolerance) -> Event {
     result.particles.size < lines.size
       and every at, particle in result.particles { particle.line() == lines[1 + at] }
   }
+
+  claim if succeeds { is_balanced(result.particles, tolerance) }
 
   first_line = lines.first() else fail Defect.no_header
   header = Header.parse(first_line) else fail Defect.unreadable_header
@@ -93,6 +121,8 @@ fn read_family(particles: [Particle]) -> Family {
 }
 
 fn total(particles: [Particle], role: Role, axis: Axis) -> F64 {
+  claim identical(result, sum_of(particles, role, Int(axis)))
+
   var sum = 0.0
   for particle in particles {
     if particle.role == role { sum += particle.momentum[Int(axis)] }
@@ -103,6 +133,8 @@ fn total(particles: [Particle], role: Role, axis: Axis) -> F64 {
 
 // Beams don't count, since their momentum would be counted again in the partons that they supply.
 fn check_balance(particles: [Particle], tolerance: Tolerance) {
+  claim succeeds == is_balanced(particles, tolerance)
+
   allowed = tolerance * total(particles, :incoming, :energy)
   for axis in Axis.all {
     excess = total(particles, :final, axis) - total(particles, :incoming, axis)

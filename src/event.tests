@@ -53,6 +53,25 @@ test "a beam supplies an incoming particle, and isn't in the balance" {
   expect defect_of(event.replace("-9 0", "-9 2")) == :incoming_has_parent(1)
 }
 
+test "a beam has no parent, an incoming particle's is a beam, and no other's is final" {
+  parent = each("-9 0", "-1 0", "2 1", "1 1")
+  child = each("-9", "-1", "2", "1")
+  event = """
+    3 1 1 1 1 1
+    21 -1 0 0 0 0 0 0 0 0 0 0 9
+    21 {parent} 0 0 0 0 0 0 0 0 0 9
+    21 {child} 2 0 0 0 0 0 0 0 0 0 9
+    """
+  expected: Defect? = match (parent, child) {
+    ("-9 0", "-1") => none
+    (_, "-9" | "-1") => :incoming_has_parent(3)
+    ("1 1", _) => :final_parent(3)
+    else => none
+  }
+
+  expect defect_of(event) == expected
+}
+
 test "each component of the momentum has to balance, in both directions" {
   expect defect_with("+5.00 +15.0", "+6.00 +15.0") == :unbalanced(:px, 1.0)
   expect defect_with("+5.00 +15.0", "+5.00 +14.0") == :unbalanced(:py, -1.0)
@@ -64,6 +83,17 @@ test "the tolerance is a fraction of the incoming energy" {
   expect defect_with("60.0000", "60.0049") is none
   expect defect_with("60.0000", "60.0051") is some(:unbalanced(:energy, _))
   expect defect_of(top_pair_with("60.0000", "185.000"), tolerance: 0.25) is none
+}
+
+test "the tolerance doesn't depend on the final energy" {
+  // 500 GeV comes in. As a fraction of what goes out, the first would pass and the second fail.
+  expect defect_of(top_pair_with("60.0000", "186.000"), tolerance: 0.25)
+    == :unbalanced(:energy, 126.0)
+  expect defect_of(top_pair_with("240.000", "115.000"), tolerance: 0.25) is none
+}
+
+test "an intermediate particle's momentum isn't in the balance" {
+  expect defect_with("150.000", "999.000") is none
 }
 
 test "sums that overflow don't balance" {

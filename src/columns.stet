@@ -1,5 +1,6 @@
 // Reads a line of numbers from left to right. Each read returns none if the next column is missing
 // or isn't a number of that kind.
+import ./layout { end_of_columns }
 import ./numbers { parse_real }
 
 pub type Columns { pub readonly line: [u8], pub readonly at: Size = 0 } where at <= line.size
@@ -11,6 +12,8 @@ const spaces = ascii_set(" \t")
 const not_spaces = ascii_set_where(c => c != ' ' and c != '\t')
 
 pub fn Columns.new(line: [u8]) -> Columns { Columns { line } }
+
+pub spec fn Columns.is_before(self, column: Int) -> Bool { @at == end_of_columns(@line, column) }
 
 // Returns the next column, with the spaces before it.
 fn Columns.next(edit self) -> [u8] {

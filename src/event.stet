@@ -54,13 +54,17 @@ spec fn sum_of(particles: [Particle], role: Role, axis: Int) -> F64 {
   if last.role == role { earlier + last.momentum[axis] } else { earlier }
 }
 
+// The lines are its header, its particles and its extra lines.
+pub spec fn Event.is_read_from(self, lines: [List<u8>]) -> Bool {
+  @particles.size < lines.size
+    and @header.is_read_from(lines[0])
+    and (every at, particle in @particles { particle.is_read_from(lines[1 + at]) })
+    and @extra_lines == lines[1 + @particles.size..]
+}
+
 // Fails with the event's first Defect.
 pub fn Event.read(lines: [List<u8>], tolerance: Tolerance) -> Event {
-  claim if succeeds {
-    result.particles.size < lines.size
-      and every at, particle in result.particles { particle.line() == lines[1 + at] }
-  }
-
+  claim if succeeds { result.is_read_from(lines) }
   claim if succeeds { is_balanced(result.particles, tolerance) }
 
   first_line = lines.first() else fail Defect.no_header
@@ -75,12 +79,20 @@ fn is_comment_or_tag(line: [u8]) -> Bool { line.trim_start().first() is some('#'
 
 fn read_particles(lines: [List<u8>], declared: Int) -> List<Particle> {
   require declared >= 0
+  claim if succeeds {
+    result.size == declared
+      and declared <= lines.size
+      and every at, particle in result { particle.is_read_from(lines[at]) }
+  }
 
   found = lines.find_where(line => is_comment_or_tag(line)) else lines.size
   if found < declared { fail Defect.too_few_particles(found, declared) }
 
   var particles = List<Particle>()
   for at, line in lines[..declared] {
+    invariant particles.size == at
+    invariant every done, particle in particles { particle.is_read_from(lines[done]) }
+
     particles.push(Particle.parse(line) else fail Defect.unreadable_particle(at + 1))
   }
 
@@ -101,6 +113,10 @@ table may_be_parent(parent: Role, child: Role) -> Bool {
 }
 
 fn read_family(particles: [Particle]) -> Family {
+  claim if succeeds {
+    result.parents.size == particles.size and has_sound_parents(particles, result.parents)
+  }
+
   var all_parents = List<Span>()
   for at, child in particles {
     is_incoming = child.role is :beam | :incoming

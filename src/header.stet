@@ -2,17 +2,33 @@
 //
 //   particle-count process weight scale QED-coupling QCD-coupling
 import ./columns { Columns, Field }
+import ./layout { end_of_columns, has_columns, integer_in }
 
 pub type Header { pub readonly count: Field, pub readonly after_count: [u8] }
   where count.number >= 0
 
+// The count is what the line's first column says.
+pub spec fn Header.is_read_from(self, line: [u8]) -> Bool {
+  @count.text + @after_count == line
+    and @count.text.size == end_of_columns(line, 1)
+    and integer_in(line, 0) == @count.number
+    and has_columns(line, 6)
+}
+
 pub fn Header.parse(line: [u8]) -> Header? {
+  claim if result is some(header) { header.is_read_from(line) }
+
   var columns = Columns(line)
   count = try columns.field()
   after_count = line[columns.at..]
 
   _process = try columns.integer()
-  for _weight_scale_or_coupling in 0..4 { _ = try columns.real() }
+  for weight_scale_or_coupling in 0..4 {
+    invariant columns.is_before(2 + weight_scale_or_coupling)
+
+    _ = try columns.real()
+  }
+
   if count.number < 0 or not columns.is_finished() { return none }
 
   Header { count, after_count }

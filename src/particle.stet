@@ -3,6 +3,8 @@
 //   type status first-parent last-parent color anticolor px py pz energy mass lifetime spin
 import ./ancestry { Span, nobody }
 import ./columns { Columns, Field }
+import ./layout { column, end_of_columns, has_columns, integer_in }
+import ./numbers { parse_real }
 
 pub type Role = beam | incoming | intermediate | final
 
@@ -29,9 +31,37 @@ pub spec fn Particle.line(self) -> [u8] {
   @before_parents + @first_parent.text + @last_parent.text + @after_parents
 }
 
+// Each field is what its own column of the line says.
+pub spec fn Particle.is_read_from(self, line: [u8]) -> Bool {
+  opaque
+
+  @line() == line
+    and @before_parents.size == end_of_columns(line, 2)
+    and @before_parents.size + @first_parent.text.size == end_of_columns(line, 3)
+    and line.size - @after_parents.size == end_of_columns(line, 4)
+    and integer_in(line, 0) == @type_code
+    and integer_in(line, 1) is some(status)
+    and @role.has_status(status)
+    and integer_in(line, 2) == @first_parent.number
+    and integer_in(line, 3) == @last_parent.number
+    and (every axis in 0..4 {
+      identical(parse_real(column(line, 6 + axis)), @momentum[axis])
+    })
+    and has_columns(line, 13)
+}
+
+pub spec fn Role.has_status(self, status: Int) -> Bool {
+  match self {
+    :beam => status == -9
+    :incoming => status == -1
+    :final => status == 1
+    :intermediate => status == -2 or status == 2 or status == 3
+  }
+}
+
 // Returns none unless the line has exactly thirteen numbers, and a status from the standard.
 pub fn Particle.parse(line: [u8]) -> Particle? {
-  claim if result is some(particle) { particle.line() == line }
+  claim if result is some(particle) { particle.is_read_from(line) }
 
   var columns = Columns(line)
   type_code = try columns.integer()
@@ -41,10 +71,28 @@ pub fn Particle.parse(line: [u8]) -> Particle? {
   last_parent = try columns.field()
   after_parents = line[columns.at..]
 
-  for _color in 0..2 { _ = try columns.integer() }
+  for color in 0..2 {
+    invariant columns.is_before(4 + color)
+
+    _ = try columns.integer()
+  }
+
   var momentum = [0.0; 4]
-  for axis in 0..4 { momentum[axis] = try columns.real() }
-  for _mass_lifetime_or_spin in 0..3 { _ = try columns.real() }
+  for axis in 0..4 {
+    invariant columns.is_before(6 + axis)
+    invariant every done in 0..axis {
+      identical(parse_real(column(line, 6 + done)), momentum[done])
+    }
+
+    momentum[axis] = try columns.real()
+  }
+
+  for mass_lifetime_or_spin in 0..3 {
+    invariant columns.is_before(10 + mass_lifetime_or_spin)
+
+    _ = try columns.real()
+  }
+
   if not columns.is_finished() { return none }
 
   Particle { type_code, role, momentum, before_parents, first_parent, last_parent, after_parents }

@@ -29,6 +29,15 @@ pub spec fn descends_within(parents: [Span], child: Int, ancestor: Int, steps: I
   }
 }
 
+// Every parent exists, and has a lower rank than its child. Only a loop rules that out.
+pub spec fn is_ranked(parents: [Span], rank: [Int]) -> Bool {
+  rank.size == parents.size and every child, span in parents {
+    rank[child] >= 0
+      and span.end <= parents.size
+      and every parent in span.start..span.end { rank[parent] < rank[child] }
+  }
+}
+
 // The parents of each particle in an event, where nobody is their own ancestor.
 pub type Family {
   pub readonly parents: List<Span>,
@@ -57,6 +66,9 @@ pub proof fn nobody_is_their_own_ancestor(family: Family, particle: Int) {
 pub fn Family.of(take parents: List<Span>) -> Family {
   require parents.all(span => span.end <= parents.size)
   claim if succeeds { result.parents == old parents }
+  claim every rank: List<Int> {
+    if is_ranked(old parents, rank) { succeeds }
+  }
 
   var order = List<Size>(), is_placed = List.filled(parents.size, false)
   spec var rank = List.filled(parents.size, 0)
@@ -65,6 +77,11 @@ pub fn Family.of(take parents: List<Span>) -> Family {
 
     placed_before = order.size
     for particle, span in parents {
+      invariant is_partly_ordered(parents, is_placed, order, rank), order.size >= placed_before
+      invariant order.size > placed_before or not is_placed[waiting]
+      invariant order.size > placed_before
+        or every passed in 0..particle { not is_ready(parents, is_placed, passed) }
+
       if not is_placed[particle] and not is_placed[span.start..span.end].has(false) {
         is_placed[particle] = true
         spec rank[particle] = order.size
@@ -72,7 +89,13 @@ pub fn Family.of(take parents: List<Span>) -> Family {
       }
     }
 
-    if order.size == placed_before { fail Loop { particle: waiting } }
+    if order.size == placed_before {
+      prove every other: List<Int> { not is_ranked(parents, other) } by {
+        some_particle_is_ready(parents, other, is_placed, waiting)
+      }
+
+      fail Loop { particle: waiting }
+    }
   }
 
   Family { parents, order, rank: proof_only(rank) }

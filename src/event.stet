@@ -1,5 +1,5 @@
 // Reads and checks the lines between <event> and </event>.
-import ./ancestry { Family, Loop, Span }
+import ./ancestry { Family, Loop, Span, is_ranked }
 import ./defect { Axis, Defect }
 import ./header { Header }
 import ./particle { Particle, Role }
@@ -117,6 +117,17 @@ fn read_family(particles: [Particle]) -> Family {
     result.parents.size == particles.size and has_sound_parents(particles, result.parents)
   }
 
+  // Sound ancestry is never refused.
+  claim every spans: List<Span> {
+    every rank: List<Int> {
+      if spans.size == particles.size
+          and has_sound_parents(particles, spans)
+          and is_ranked(spans, rank) {
+        succeeds
+      }
+    }
+  }
+
   var all_parents = List<Span>()
   for at, child in particles {
     is_incoming = child.role is :beam | :incoming
@@ -131,6 +142,16 @@ fn read_family(particles: [Particle]) -> Family {
     }
 
     all_parents.push(parents)
+  }
+
+  prove every spans: List<Span> {
+    every rank: List<Int> {
+      if spans.size == particles.size
+          and has_sound_parents(particles, spans)
+          and is_ranked(spans, rank) {
+        is_ranked(all_parents, rank)
+      }
+    }
   }
 
   Family.of(all_parents) catch Loop(found) { fail Defect.ancestry_loop(found.particle + 1) }

@@ -110,6 +110,9 @@ pub spec fn Particle.names(self, parents: Span) -> Bool {
 // parent may be written as `3 3` or as `3 0`.
 pub fn Particle.parents(self, count: Size) -> Span? {
   claim if result is some(span) { span.end <= count and @names(span) }
+  claim every span: Span {
+    if span.end <= count and @names(span) { result is not none }
+  }
 
   first = @first_parent.number
   last = if @last_parent.number == 0 { first } else { @last_parent.number }

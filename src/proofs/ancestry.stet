@@ -2,15 +2,6 @@
 // stand-ins, and the rest follows by induction on its rank.
 part of ancestry
 
-// Every parent exists, and has a lower rank than its child.
-spec fn is_ranked(parents: [Span], rank: [Int]) -> Bool {
-  rank.size == parents.size and every child, span in parents {
-    rank[child] >= 0
-      and span.end <= parents.size
-      and every parent in span.start..span.end { rank[parent] < rank[child] }
-  }
-}
-
 // Family's claims hold of the particles that have been placed so far.
 spec fn is_partly_ordered(parents: [Span], is_placed: [Bool], order: [Size], rank: [Int]) -> Bool {
   is_placed.size == parents.size
@@ -28,6 +19,32 @@ spec fn is_partly_ordered(parents: [Span], is_placed: [Bool], order: [Size], ran
             }
         }
     }
+}
+
+// The particle has no place yet, and all its parents have one.
+spec fn is_ready(parents: [Span], is_placed: [Bool], particle: Int) -> Bool {
+  0 <= particle < parents.size
+    and is_placed.size == parents.size
+    and parents[particle].end <= parents.size
+    and not is_placed[particle]
+    and every parent in parents[particle].start..parents[particle].end { is_placed[parent] }
+}
+
+proof fn some_particle_is_ready(parents: [Span], rank: [Int], is_placed: [Bool], waiting: Int) {
+  require is_placed.size == parents.size, 0 <= waiting < parents.size, not is_placed[waiting]
+  decreases if is_ranked(parents, rank) { rank[waiting] } else { 0 }
+  claim if is_ranked(parents, rank) {
+    any particle in 0..parents.size { is_ready(parents, is_placed, particle) }
+  }
+
+  if is_ranked(parents, rank) and not is_ready(parents, is_placed, waiting) {
+    prove every parent in parents[waiting].start..parents[waiting].end {
+      is_placed[parent]
+        or any particle in 0..parents.size { is_ready(parents, is_placed, particle) }
+    } by {
+      if not is_placed[parent] { some_particle_is_ready(parents, rank, is_placed, parent) }
+    }
+  }
 }
 
 spec fn is_union(joined: Span, spans: [Span]) -> Bool {

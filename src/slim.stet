@@ -25,10 +25,17 @@ pub fn slim(event: Event, selection: Selection, edit output: List<u8>) -> Outcom
 
   // The unwanted ones go, unless a tag or a particle with several parents may need them.
   claim before write(written, pruned, _) {
-    tags_refer_to_particles(written) or every at in pruned.kept {
+    names_particle_lines(written.extra_lines) or every at in pruned.kept {
       at < written.particles.size
         and (selection.wants(written.particles[at].role, written.particles[at].type_code)
           or ancestry.is_one_of_several(written.family.parents, at))
+    }
+  }
+
+  // No tag is left naming the wrong particle.
+  claim before write(written, pruned, _) {
+    if names_particle_lines(written.extra_lines) {
+      every at in 0..written.particles.size { pruned.kept.has(at) }
     }
   }
 
@@ -49,7 +56,20 @@ pub fn slim(event: Event, selection: Selection, edit output: List<u8>) -> Outcom
 // way. After pruning they would silently describe the wrong particles.
 const reference_markers: List<Text> = ["pt_clust_", "pt_start_", "<clus", " pos=", " emitter="]
 
+// NOTES.md's list, written out again so that the code's can't lose a marker unnoticed.
+pub spec fn names_particle_lines(extra_lines: [List<u8>]) -> Bool {
+  any line in extra_lines {
+    line.contains("pt_clust_")
+      or line.contains("pt_start_")
+      or line.contains("<clus")
+      or line.contains(" pos=")
+      or line.contains(" emitter=")
+  }
+}
+
 fn tags_refer_to_particles(event: Event) -> Bool {
+  claim result == names_particle_lines(event.extra_lines)
+
   event.extra_lines.any(line => reference_markers.any(marker => line.contains(marker)))
 }
 

@@ -56,7 +56,19 @@ test "an event whose tags refer to particle lines is left whole" {
     "<scales pt_start_6='30.0'/>",
     "<clus scale='91.2'>7 8</clus>",
     "<scale stype='veto' pos='6'>30.0</scale>",
+    "<scale stype='veto' emitter='6'>30.0</scale>",
   )
   (text, outcome) = slimmed("{top_pair}\n{tag}", :keep_only([]))
   expect text == "{top_pair}\n{tag}\n" and outcome.is_left_whole and outcome.kept_for_ancestry == 0
+}
+
+test "a tag that refers to particle lines counts wherever it is among the extra lines" {
+  event = "{top_pair}\n# a comment\n<scales>\n  <scale pos='6'>30.0</scale>\n</scales>"
+  expect slimmed(event, :keep_only([])).0 == "{event}\n"
+  expect not slimmed(event, :remove_only([])).1.is_left_whole  // It had nothing to lose.
+}
+
+test "tags that only look like those don't stop the pruning" {
+  tag = each("<scales muf='91.2' mur='91.2'/>", "<wgt id='xpos=1'>1.0</wgt>", "# cluster 7")
+  expect slimmed("{top_pair}\n{tag}", :keep_only([])).0 == "{slim_top_pair}\n{tag}\n"
 }

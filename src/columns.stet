@@ -33,9 +33,10 @@ pub fn Columns.real(edit self) -> F64? { parse_real(@next().trim_start()) }
 
 pub fn Columns.is_finished(self) -> Bool { @line.skip(@at, spaces) == @line.size }
 
-// The column keeps its width if the number fits, so that the lines stay aligned.
+// The column keeps the space or tab that it starts with. It keeps its width too if the number fits,
+// so that the lines stay aligned.
 pub fn Field.changed_to(self, number: Size) -> List<u8> {
   if number == @number { return copy @text }
-  space = if @text.first() is some(byte) and spaces.has(byte) { " " } else { "" }
-  "{space}{number}".pad_start(@text.size).into_bytes()
+  space = if @text.first() is some(byte) and spaces.has(byte) { @text[..1] } else { @text[..0] }
+  concat([space, "{number}".pad_start(@text.size - space.size)])
 }

@@ -50,6 +50,7 @@ fn with_count(line: Str, count: Size) -> Text? {
 test "only the count changes" {
   expect with_count(" 12  1 +5.0e+02 91. 7.5D-03 .118", 8) == "  8  1 +5.0e+02 91. 7.5D-03 .118\n"
   expect with_count("5 1 -1 91 0 0", 4) == "4 1 -1 91 0 0\n"
+  expect with_count("\t5\t1 -1 91 0 0", 4) == "\t4\t1 -1 91 0 0\n"
 }
 
 test "refuses a header that isn't six numbers, or has a negative count" {

@@ -66,6 +66,13 @@ test "a longer reference widens its column" {
   expect rewritten(with_references("3 0"), 9, 11) == with_references("10 11") + "\n"
 }
 
+test "a changed reference keeps the tab before it, whether or not it fills its column" {
+  (references, start, end, expected) =
+    each(("\t3\t4", 0, 2, "\t1\t2"), ("\t3\t4", 9, 11, "\t10\t11"), ("\t12\t13", 0, 2, "\t 1\t 2"))
+  rest = "\t0\t0\t1\t2\t3\t4\t0\t0\t9"
+  expect rewritten("11\t1{references}{rest}", start, end) == "11\t1{expected}{rest}\n"
+}
+
 test "a single parent keeps its style" {
   expect rewritten(with_references("3 0"), 0, 1) == with_references("1 0") + "\n"
   expect rewritten(with_references("3 3"), 0, 1) == with_references("1 1") + "\n"

@@ -1,6 +1,6 @@
 // Reads a line of numbers from left to right. Each read returns none if the next column is missing
 // or isn't a number of that kind.
-import ./layout { end_of_columns }
+import ./layout { blanks, end_of_columns, spells }
 import ./numbers { parse_real }
 
 pub type Columns { pub readonly line: [u8], pub readonly at: Size = 0 } where at <= line.size
@@ -36,7 +36,18 @@ pub fn Columns.is_finished(self) -> Bool { @line.skip(@at, spaces) == @line.size
 // The column keeps the space or tab that it starts with. It keeps its width too if the number fits,
 // so that the lines stay aligned.
 pub fn Field.changed_to(self, number: Size) -> List<u8> {
+  claim if spells(@text, @number) { spells(result, number) }
+  claim if @text.size > 0 and blanks.has(@text[0]) { result.size > 0 and result[0] == @text[0] }
+  claim @text.has('\n') or not result.has('\n')
+
   if number == @number { return copy @text }
   space = if @text.first() is some(byte) and spaces.has(byte) { @text[..1] } else { @text[..0] }
-  concat([space, "{number}".pad_start(@text.size - space.size)])
+  padded = "{number}".pad_start(@text.size - space.size)
+  proof layout.padded_number_is_spelled(
+    space + padded,
+    space,
+    padded.size - signed_decimal(number).size,
+    number,
+  )
+  concat([space, padded])
 }

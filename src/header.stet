@@ -2,14 +2,16 @@
 //
 //   particle-count process weight scale QED-coupling QCD-coupling
 import ./columns { Columns, Field }
-import ./layout { end_of_columns, has_columns, integer_in }
+import ./layout { differs_only_in, end_of_columns, has_columns, integer_in }
 
 pub type Header { pub readonly count: Field, pub readonly after_count: [u8] }
   where count.number >= 0
 
+pub spec fn Header.line(self) -> [u8] { @count.text + @after_count }
+
 // The count is what the line's first column says.
 pub spec fn Header.is_read_from(self, line: [u8]) -> Bool {
-  @count.text + @after_count == line
+  @line() == line
     and @count.text.size == end_of_columns(line, 1)
     and integer_in(line, 0) == @count.number
     and has_columns(line, 6)
@@ -34,11 +36,29 @@ pub fn Header.parse(line: [u8]) -> Header? {
   Header { count, after_count }
 }
 
+// `written` is the header's line, with nothing changed but its count, which reads as `count`.
+pub spec fn Header.is_rewritten_as(self, written: [u8], count: Int) -> Bool {
+  differs_only_in(written, @line(), 0, 1) and integer_in(written, 0) == count
+}
+
 // Appends the header's line, with this count of particles in place of its own.
 pub fn Header.write(self, count: Size, edit output: List<u8>) {
-  output.extend(@count.changed_to(count))
+  claim output.size > old output.size
+    and output == old output + output[old output.size..output.size - 1] + "\n"
+  claim if @is_read_from(@line()) {
+    @is_rewritten_as(output[old output.size..output.size - 1], count)
+  }
+
+  count_text = @count.changed_to(count)
+  output.extend(count_text)
   output.extend(@after_count)
   output.push('\n')
+  spec written = count_text + @after_count
+  prove output[old output.size..output.size - 1] == written
+  proof if @is_read_from(@line()) {
+    layout.column_stands_alone(@line(), 0, @count.text, @count.number)
+    layout.reads_in_place(written, 0, [], count_text, @after_count, count)
+  }
 }
 
 fn with_count(line: Str, count: Size) -> Text? {

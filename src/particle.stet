@@ -1,9 +1,11 @@
 // One particle line of a Les Houches event. It has thirteen columns:
 //
 //   type status first-parent last-parent color anticolor px py pz energy mass lifetime spin
+part proofs/particle
+
 import ./ancestry { Span, nobody }
 import ./columns { Columns, Field }
-import ./layout { column, end_of_columns, has_columns, integer_in }
+import ./layout { column, differs_only_in, end_of_columns, has_columns, integer_in }
 import ./numbers { parse_real }
 
 pub type Role = beam | incoming | intermediate | final
@@ -36,6 +38,7 @@ pub spec fn Particle.is_read_from(self, line: [u8]) -> Bool {
   opaque
 
   @line() == line
+    and line.size <= Size.max_items()
     and @before_parents.size == end_of_columns(line, 2)
     and @before_parents.size + @first_parent.text.size == end_of_columns(line, 3)
     and line.size - @after_parents.size == end_of_columns(line, 4)
@@ -100,8 +103,10 @@ pub fn Particle.parse(line: [u8]) -> Particle? {
 
 // Whether the particle's two references mean these parents.
 pub spec fn Particle.names(self, parents: Span) -> Bool {
-  first = @first_parent.number
-  last = @last_parent.number
+  are_references_to(@first_parent.number, @last_parent.number, parents)
+}
+
+spec fn are_references_to(first: Int, last: Int, parents: Span) -> Bool {
   if parents.start == parents.end { return first == 0 and last == 0 }
   first == parents.start + 1 and (last == parents.end or (last == 0 and first == parents.end))
 }
@@ -121,17 +126,41 @@ pub fn Particle.parents(self, count: Size) -> Span? {
   Span { start: first - 1, end: last }
 }
 
+// `written` is the particle's line, with nothing changed but its two references, which read as
+// these parents.
+pub spec fn Particle.is_rewritten_as(self, written: [u8], parents: Span) -> Bool {
+  differs_only_in(written, @line(), 2, 4)
+    and integer_in(written, 2) is some(first)
+    and integer_in(written, 3) is some(last)
+    and are_references_to(first, last, parents)
+}
+
 // Appends the particle's line, with these parents in place of its own.
 pub fn Particle.write(self, parents: Span, edit output: List<u8>) {
   // The text on both sides of the references is copied as it is.
   claim (old output + @before_parents).is_prefix_of(output)
   claim appears_at(output, @after_parents + "\n", output.size - @after_parents.size - 1)
 
+  claim output.size > old output.size
+    and output == old output + output[old output.size..output.size - 1] + "\n"
+  claim if @is_read_from(@line()) {
+    @is_rewritten_as(output[old output.size..output.size - 1], parents)
+  }
+
   first = if parents.is_empty() { 0 } else { parents.start + 1 }
   omits_last = parents.is_empty() or (parents.size() == 1 and @last_parent.number == 0)
+  last = if omits_last { 0 } else { parents.end }
+  first_text = @first_parent.changed_to(first)
+  last_text = @last_parent.changed_to(last)
   output.extend(@before_parents)
-  output.extend(@first_parent.changed_to(first))
-  output.extend(@last_parent.changed_to(if omits_last { 0 } else { parents.end }))
+  output.extend(first_text)
+  output.extend(last_text)
   output.extend(@after_parents)
   output.push('\n')
+  spec written = @before_parents + first_text + last_text + @after_parents
+  prove output[old output.size..output.size - 1] == written
+  proof if @is_read_from(@line()) {
+    references_stand_alone(self)
+    references_read_back(self, written, first_text, first, last_text, last)
+  }
 }

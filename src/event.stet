@@ -14,6 +14,8 @@ pub type Event {
   pub readonly family: Family,
   pub readonly extra_lines: [List<u8>],  // What follows the particles, such as other weights.
 }
+  claim @header.is_read_from(@header.line())
+  claim every particle in @particles { particle.is_read_from(particle.line()) }
   claim @particles.size == @header.count.number
   claim has_sound_parents(@particles, @family.parents), @family.parents.size == @particles.size
 

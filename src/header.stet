@@ -11,6 +11,8 @@ pub spec fn Header.line(self) -> [u8] { @count.text + @after_count }
 
 // The count is what the line's first column says.
 pub spec fn Header.is_read_from(self, line: [u8]) -> Bool {
+  opaque
+
   @line() == line
     and @count.text.size == end_of_columns(line, 1)
     and integer_in(line, 0) == @count.number
@@ -38,6 +40,8 @@ pub fn Header.parse(line: [u8]) -> Header? {
 
 // `written` is the header's line, with nothing changed but its count, which reads as `count`.
 pub spec fn Header.is_rewritten_as(self, written: [u8], count: Int) -> Bool {
+  opaque
+
   differs_only_in(written, @line(), 0, 1) and integer_in(written, 0) == count
 }
 

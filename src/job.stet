@@ -3,7 +3,7 @@ import ./defect { Defect }
 import ./event { Event, Tolerance }
 import ./framing { Piece }
 import ./selection { Selection }
-import ./slim { slim }
+import ./slim { is_slimmed, slim }
 import ./summary { Summary }
 
 pub type Job { selection: Selection, tolerance: Tolerance, pub readonly summary: Summary }
@@ -32,6 +32,22 @@ pub fn Job.handle(edit self, piece: Piece, edit output: List<u8>) -> Exclusion? 
       and @summary.left_out == old @summary.left_out
   }
 
+  // A whole event is written if it passes the checks, and only then.
+  claim if piece is :event(_, opening_tag, lines) {
+    if Event.read(lines, old @tolerance) returns event {
+      result is none and any body: List<u8> {
+        output == old output + opening_tag + "\n" + body + "</event>\n"
+          and is_slimmed(body, event, old @selection)
+      }
+    } else {
+      result is not none
+    }
+  }
+
+  claim if piece is :text(text) {
+    result is none and output == old output + text and @summary == old @summary
+  }
+
   match piece {
     :text(text) => output.extend(text)
     :fragment(line_number) => return @exclude(line_number, :cut_off)
@@ -39,7 +55,10 @@ pub fn Job.handle(edit self, piece: Piece, edit output: List<u8>) -> Exclusion? 
       event = Event.read(lines, @tolerance) catch defect { return @exclude(line_number, defect) }
       output.extend(opening_tag)
       output.push('\n')
+      spec start = output.size
       @summary.count_kept(slim(event, @selection, edit output))
+      spec body = output[start..]
+      prove output == old output + opening_tag + "\n" + body and is_slimmed(body, event, @selection)
       output.extend("</event>\n")
     }
   }

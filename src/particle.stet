@@ -129,6 +129,8 @@ pub fn Particle.parents(self, count: Size) -> Span? {
 // `written` is the particle's line, with nothing changed but its two references, which read as
 // these parents.
 pub spec fn Particle.is_rewritten_as(self, written: [u8], parents: Span) -> Bool {
+  opaque
+
   differs_only_in(written, @line(), 2, 4)
     and integer_in(written, 2) is some(first)
     and integer_in(written, 3) is some(last)

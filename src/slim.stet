@@ -11,33 +11,58 @@ pub data Outcome {
   is_left_whole: Bool = false,  // It wasn't pruned, since its extra lines refer to particles.
 }
 
+// `text` is the event with just the particles that should stay, and the same descent among them.
+pub spec fn is_slimmed(text: [u8], event: Event, selection: Selection) -> Bool {
+  any pruned: Pruned {
+    pruned.preserves(event.family.parents)
+      and keeps_the_right_ones(pruned.kept, event, selection)
+      and is_text_of(text, event, pruned)
+  }
+}
+
+// Incoming, final and wanted particles stay, and all do if a tag names their lines. Any other goes,
+// unless a particle with several parents may need it.
+pub spec fn keeps_the_right_ones(kept: [Size], event: Event, selection: Selection) -> Bool {
+  every at, particle in event.particles {
+    if particle.role != :intermediate
+        or selection.wants(particle.role, particle.type_code)
+        or names_particle_lines(event.extra_lines) {
+      kept.has(at)
+    } else {
+      not kept.has(at) or ancestry.is_one_of_several(event.family.parents, at)
+    }
+  }
+}
+
+pub spec data Lines { items: List<List<u8>> }
+
+pub spec fn joined(lines: [List<u8>]) -> [u8] { lines.flat_map(line => line + "\n") }
+
+// `text` is a header that counts the kept particles, then the line of each, naming its new parents,
+// and then the event's extra lines.
+pub spec fn is_text_of(text: [u8], event: Event, pruned: Pruned) -> Bool {
+  any lines: Lines {
+    text == joined(lines.items) + joined(event.extra_lines)
+      and lines.items.size == 1 + pruned.kept.size
+      and are_lines_of(lines.items, event, pruned)
+  }
+}
+
+// These are the header and the first of the kept particles, or all of them.
+pub spec fn are_lines_of(lines: [List<u8>], event: Event, pruned: Pruned) -> Bool {
+  1 <= lines.size <= 1 + pruned.kept.size
+    and pruned.parents.size == pruned.kept.size
+    and event.header.is_rewritten_as(lines[0], pruned.kept.size)
+    and every at in 0..lines.size - 1 {
+      pruned.kept[at] < event.particles.size
+        and event.particles[pruned.kept[at]].is_rewritten_as(lines[1 + at], pruned.parents[at])
+    }
+}
+
 // Appends the lines that go between <event> and </event>.
 pub fn slim(event: Event, selection: Selection, edit output: List<u8>) -> Outcome {
-  // Whatever is written has every particle but the unwanted intermediate ones, and the same
-  // descent.
-  claim before write(written, pruned, _) {
-    pruned.preserves(written.family.parents) and every at, particle in written.particles {
-      if particle.role != :intermediate or selection.wants(particle.role, particle.type_code) {
-        pruned.kept.has(at)
-      }
-    }
-  }
-
-  // The unwanted ones go, unless a tag or a particle with several parents may need them.
-  claim before write(written, pruned, _) {
-    names_particle_lines(written.extra_lines) or every at in pruned.kept {
-      at < written.particles.size
-        and (selection.wants(written.particles[at].role, written.particles[at].type_code)
-          or ancestry.is_one_of_several(written.family.parents, at))
-    }
-  }
-
-  // No tag is left naming the wrong particle.
-  claim before write(written, pruned, _) {
-    if names_particle_lines(written.extra_lines) {
-      every at in 0..written.particles.size { pruned.kept.has(at) }
-    }
-  }
+  claim (old output).is_prefix_of(output)
+  claim is_slimmed(output[old output.size..], event, selection)
 
   selected = event.particles.map(particle => selection.wants(particle.role, particle.type_code))
   is_left_whole = selected.has(false) and tags_refer_to_particles(event)
@@ -74,13 +99,27 @@ fn tags_refer_to_particles(event: Event) -> Bool {
 }
 
 fn write(event: Event, pruned: Pruned, edit output: List<u8>) {
+  proved require pruned.parents.size == pruned.kept.size
+  claim (old output).is_prefix_of(output)
+  claim is_text_of(output[old output.size..], event, pruned)
+
   event.header.write(pruned.kept.size, edit output)
+  spec var lines = Lines { items: [output[old output.size..output.size - 1]] }
   for at, particle in pruned.kept {
+    invariant output == old output + joined(lines.items), lines.items.size == 1 + at
+    invariant are_lines_of(lines.items, event, pruned)
+
+    spec start = output.size
     event.particles[particle].write(pruned.parents[at], edit output)
+    spec lines = Lines { items: lines.items + [output[start..output.size - 1]] }
   }
 
-  for line in event.extra_lines {
+  for at, line in event.extra_lines {
+    invariant output == old output + joined(lines.items) + joined(event.extra_lines[..at])
+
     output.extend(line)
     output.push('\n')
   }
+
+  prove output[old output.size..] == joined(lines.items) + joined(event.extra_lines)
 }

@@ -42,14 +42,30 @@ pub fn Framer.new() -> Framer { Framer {} }
 pub fn Framer.push(edit self, line: [u8]) -> List<Piece> {
   @line_number += 1
   var pieces = List<Piece>()
-  if @splice_point(line) is some(at) {
+  var rest = line
+  if @end_of_closing_tag(line) is some(at) and not line[at..].trim().is_empty() {
     @step(line[..at], edit pieces)
-    @step(line[at..], edit pieces)
-  } else {
-    @step(line, edit pieces)
+    rest = line[at..]
   }
 
+  if @splice_point(rest) is some(at) {
+    @step(rest[..at], edit pieces)
+    rest = rest[at..]
+  }
+
+  @step(rest, edit pieces)
   pieces
+}
+
+// An event or the preamble is whole at the > of its closing tag, whatever follows on that line.
+fn Framer.end_of_closing_tag(self, line: [u8]) -> Size? {
+  if @state == :in_preamble {
+    return line.size - (try line.trim_start().strip_prefix("</init>")).size
+  }
+
+  at = try line.find_bytes("</event>")
+  if kind_of(line) == :comment { return none }
+  at + "</event>".size
 }
 
 // A job can die in the middle of a line, and then whatever is appended to its file continues that

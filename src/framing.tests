@@ -68,10 +68,36 @@ test "a whole event doesn't need a line break after it" {
     == ["4: <event> a", "6: <event> b"]
 }
 
+test "a whole event is kept, whatever is appended to its closing tag" {
+  event = each("<event>\na\n</event>", "<event>\na</event>")
+  appended = each("<", "<eve", " <event n=", "<event>", "\0\0\0", "Killed")
+  expect pieces_after_preamble(event + appended)
+    == ["4: <event> a", "{4 + event.count("\n")}: fragment"]
+
+  line = 4 + event.count("\n")
+  expect pieces_after_preamble("{event}{appended}<event>\nb\n</event>")
+    == ["4: <event> a", "{line}: fragment", "{line}: <event> b"]
+  expect pieces_after_preamble("{event}</LesHou") == ["4: <event> a"]
+  expect pieces_after_preamble("{event} <!-- c -->") == ["4: <event> a", " <!-- c -->\n"]
+}
+
+test "an event may be appended to the end of the preamble" {
+  expect pieces_of("{preamble.trim_end()}<event>\na\n</event>") == [preamble, "3: <event> a"]
+  expect pieces_of("{preamble.trim_end()}<eve<event>\na\n</event>")
+    == [preamble, "3: fragment", "3: <event> a"]
+}
+
+test "a comment may mention tags" {
+  comment = each("# up to </event> or so", "<!-- <event> and </event> -->")
+  expect pieces_after_preamble("{comment}\n<event>\n{comment}\n</event>")
+    == ["{comment}\n", "5: <event> {comment}"]
+}
+
 test "a torn closing tag is no event" { expect pieces_after_preamble("</LesHou") == [] }
 
 test "the preamble may mention tags" {
-  start = "<LesHouchesEvents>\nweights are in each <event>\n</init>\n"
+  start =
+    "<LesHouchesEvents>\nweights are in each <event>\nafter </init> and </event> too\n</init>\n"
   expect pieces_of(start) == [start]
 }
 

@@ -4,6 +4,9 @@
 //   ... </init>
 //   <event> ... </event>
 //   </LesHouchesEvents>
+part proofs/framing
+
+import ./layout
 
 // `line_number` is where the event starts in the file.
 pub type Piece =
@@ -31,6 +34,7 @@ pub type Framer {
   opening_tag: List<u8> = [],
   event_lines: List<List<u8>> = [],
 }
+  claim @state == :in_event or @event_lines.is_empty()
 
 pub const end_of_file = "</LesHouchesEvents>"
 
@@ -40,30 +44,92 @@ pub fn Framer.new() -> Framer { Framer {} }
 
 // Takes the next line, and returns the pieces that it finishes. Fails with a Refusal.
 pub fn Framer.push(edit self, line: [u8]) -> List<Piece> {
+  claim if succeeds { @line_number == old @line_number + 1 }
+  claim if succeeds and (old @is_past_preamble() or line.trim() == "</init>") {
+    @is_past_preamble()
+  }
+
+  // An opening tag starts an event, a plain line adds to it, and a closing tag hands it over.
+  claim if succeeds and old @is_past_preamble() and opens_event(line) { @has_just_opened(line) }
+  claim if old @state == :in_event and is_plain(line) { succeeds and @has_added(old self, line) }
+  claim if succeeds and old @state == :in_event and closes_event(line) {
+    result.size > 0 and (old self).holds(result[0], [])
+  }
+
+  // There's no other way to start one, add to it or hand it over.
+  claim if succeeds and @state == :in_event {
+    @has_just_opened(line) or (@has_added(old self, line) and is_inner(line) and result.size == 0)
+  }
+
+  claim if succeeds {
+    every at, piece in result {
+      if piece is :event(_, _, _) { at == 0 and (old self).is_closed_by(line, piece) }
+    }
+  }
+
+  // An event that has started is never forgotten.
+  claim if succeeds and old @is_pending() {
+    (@is_pending() and @event_start == old @event_start)
+      or (result.size > 0 and result[0].start() == old @event_start)
+  }
+
+  // Between the preamble and the file's closing tag, no line but these gets the file refused.
+  claim if fails and old @is_in_body() {
+    line.contains("LesHouchesEvents") or line.contains("<eventgroup")
+  }
+
   @line_number += 1
   var pieces = List<Piece>()
   var rest = line
-  if @end_of_closing_tag(line) is some(at) and not line[at..].trim().is_empty() {
-    @step(line[..at], edit pieces)
-    rest = line[at..]
+  closing_end = @end_of_closing_tag(line)
+  proof if closing_end is some(end) and @state != :in_preamble {
+    splits_after_closing_tag(line, end)
   }
 
+  if closing_end is some(at) and not line[at..].trim().is_empty() {
+    @step(line[..at], edit pieces)
+    rest = line[at..]
+    proof part_has_no_more(line, at)
+  }
+
+  proof if line.trim() == "</init>" { preamble_ends_on_its_own_line(line) }
   if @splice_point(rest) is some(at) {
+    proof part_has_no_more(rest, at)
+    proof finds_closing_tag(rest[..at])
     @step(rest[..at], edit pieces)
     rest = rest[at..]
   }
 
+  proof finds_closing_tag(rest)
   @step(rest, edit pieces)
   pieces
 }
 
 // An event or the preamble is whole at the > of its closing tag, whatever follows on that line.
 fn Framer.end_of_closing_tag(self, line: [u8]) -> Size? {
+  claim if result is some(end) { end <= line.size }
+  claim if result is some(end) and @state != :in_preamble { appears_at(line, "</event>", end - 8) }
+  claim if closes_event(line) and @state != :in_preamble {
+    result is some(end) and end >= 8 and line[..end - 8].trim().size == 0
+  }
+
+  claim if line.trim() == "</init>" and result is some(end) { line[end..].trim().size == 0 }
+
+  proof trimmed_is_a_part(line)
+  prove if closes_event(line) {
+    appears_at(line, "</event>", line.skip(0, layout.whitespace))
+  }
+
   if @state == :in_preamble {
+    proof if line.trim() == "</init>" {
+      trimmed_is_a_part(line[line.skip(0, layout.whitespace) + 7..])
+    }
+
     return line.size - (try line.trim_start().strip_prefix("</init>")).size
   }
 
   at = try line.find_bytes("</event>")
+  proof trimmed_is_a_part(line[..at])
   if kind_of(line) == :comment { return none }
   at + "</event>".size
 }
@@ -71,7 +137,14 @@ fn Framer.end_of_closing_tag(self, line: [u8]) -> Size? {
 // A job can die in the middle of a line, and then whatever is appended to its file continues that
 // line. Returns where such an addition starts.
 fn Framer.splice_point(self, line: [u8]) -> Size? {
+  claim if result is some(at) {
+    line.find_last('<') == at and kind_of(line[at..]) is :file_start | :event_start | :file_end
+  }
+
+  claim if @state != :in_preamble and opens_event(line) { is_opening_tag(line[(result else 0)..]) }
+
   at = try line.find_last('<')
+  proof if line[..at].trim().size == 0 { blank_start_is_trimmed(line, at) }
   if line[..at].trim().is_empty() { return none }
   match kind_of(line[at..]) {
     :file_start => at
@@ -83,6 +156,10 @@ fn Framer.splice_point(self, line: [u8]) -> Size? {
 
 // Ends the input, and returns the pieces that are left. Fails with a Refusal.
 pub fn Framer.finish(edit self) -> List<Piece> {
+  claim succeeds == old @is_past_preamble()
+  claim if succeeds and old @is_pending() { result == [Piece.fragment(old @event_start)] }
+  claim if succeeds and not old @is_pending() { result.size == 0 }
+
   if @state is :before_file | :in_preamble { fail Refusal.no_init }
   var pieces = List<Piece>()
   @abandon_event(edit pieces)
@@ -93,6 +170,19 @@ pub fn Framer.finish(edit self) -> List<Piece> {
 pub fn Framer.has_seen_end(self) -> Bool { @state == :after_file }
 
 fn kind_of(line: [u8]) -> LineKind {
+  claim (result == :event_start) == is_opening_tag(line)
+  claim (result == :event_end) == line.trim().ends_with("</event>")
+  claim if result is :file_start | :file_end { line.contains("LesHouchesEvents") }
+  claim if result == :event_group { line.contains("<eventgroup") }
+  claim if result is :event_start | :event_group { line.contains("<event") }
+  claim if result == :comment { not closes_event(line) }
+  claim if result == :event_end { line.contains("</event>") }
+
+  proof trimmed_is_a_part(line)
+  prove if line.trim() == end_of_file.bytes {
+    appears_at(line, "LesHouchesEvents", line.skip(0, layout.whitespace) + 2)
+  }
+
   text = line.trim()
   if text.ends_with("</event>") { return :event_end }
   if has_lost_data(text) { return :other }
@@ -121,6 +211,14 @@ fn is_torn_end(line: [u8]) -> Bool {
 }
 
 fn Framer.step(edit self, line: [u8], edit pieces: List<Piece>) {
+  claim if succeeds { @has_stepped(old self, line, kind_of(line)) }
+  claim if succeeds {
+    (old pieces).is_prefix_of(pieces)
+      and @has_given(old self, line, kind_of(line), pieces[old pieces.size..])
+  }
+
+  claim if fails and old @is_in_body() { kind_of(line) is :file_start | :event_group }
+
   kind = kind_of(line)
   match @state {
     :before_file => {

@@ -4,7 +4,7 @@
 //   ... </init>
 //   <event> ... </event>
 //   </LesHouchesEvents>
-part proofs/framing
+part proofs/framing, proofs/whole_file
 
 import ./layout
 

@@ -1,11 +1,10 @@
+import ./samples { lines_of }
+
 const preamble = "<LesHouchesEvents>\n<init>\n</init>\n"
 
 // Describes each piece of the file in a few words.
 fn pieces_of(file: Str) -> List<Text> {
-  var framer = Framer(), pieces = List<Piece>()
-  for line in file.lines() { pieces.append(framer.push(line)) }
-  pieces.append(framer.finish())
-  pieces.map(piece => match piece {
+  frame(lines_of(file)).map(piece => match piece {
     :text(text) => text.utf8_lossy()
     :event(line, tag, lines) => "{line}: {tag.utf8_lossy()} {lines.join("|").utf8_lossy()}"
     :fragment(line) => "{line}: fragment"

@@ -14,11 +14,15 @@ spec fn is_opening_tag(text: [u8]) -> Bool {
 
 // The line ends with an opening tag, whatever comes before it.
 spec fn opens_event(line: [u8]) -> Bool {
+  opaque
+
   line.find_last('<') is some(at) and is_opening_tag(line[at..])
 }
 
 // The line has no zero bytes, and none of the tags that mark out events and files.
 spec fn is_plain(line: [u8]) -> Bool {
+  opaque
+
   not (line.has(0)
     or line.contains("<event")
     or line.contains("</event>")
@@ -30,6 +34,8 @@ spec fn closes_event(line: [u8]) -> Bool { line.trim().starts_with("</event>") }
 
 // The line shows no sign that an event was torn, or had ended.
 spec fn is_inner(line: [u8]) -> Bool {
+  opaque
+
   not (line.has(0) or opens_event(line) or line.trim().ends_with("</event>"))
 }
 

@@ -4,8 +4,10 @@
 - **Which format?** SPEC.md names none. Its description fits Les Houches event files (LHE), which
   most generators write, so that's what is read and written.
 - **What if an event can't be written without an unwanted particle?** LHE gives a particle's parents
-  as one range of lines. If its nearest remaining ancestors wouldn't be on consecutive lines, exact
-  ancestry wins: its own parents stay, and the summary counts them.
+  as one range of lines. If a remaining particle's nearest remaining ancestors wouldn't be on
+  consecutive lines, exact ancestry wins: its own parents stay, and the summary counts them. If it
+  inherits that gap from a removed ancestor, that ancestor's parents stay. They all stay, even where
+  fewer would do.
 - **What about tags that name particle lines?** Each generator has its own, so they aren't
   renumbered. An event whose extra lines have `pt_clust_`, `pt_start_`, `<clus`, ` pos=` or
   ` emitter=` is checked and written unpruned, and the summary counts it. Other extra lines are

@@ -125,9 +125,31 @@ pub spec fn is_one_of_several(parents: [Span], parent: Int) -> Bool {
   any span in parents { span.has(parent) and span.end - span.start >= 2 }
 }
 
+// `ancestor` is kept, and some chain of parents leads to it through removed particles alone.
+pub spec fn Family.is_nearest(self, is_kept: [Bool], child: Int, ancestor: Int) -> Bool {
+  decreases @rank.get(child) else 0
+
+  if not (0 <= child < @parents.size and is_kept.size == @parents.size) { return false }
+  any parent in @parents[child].start..@parents[child].end {
+    if is_kept[parent] { parent == ancestor } else { @is_nearest(is_kept, parent, ancestor) }
+  }
+}
+
+// The child's nearest kept ancestors have a kept stranger between them, so no span could name them.
+pub spec fn Family.has_gap(self, is_kept: [Bool], child: Int) -> Bool {
+  opaque
+
+  any stranger in 0..is_kept.size {
+    is_kept[stranger]
+      and not @is_nearest(is_kept, child, stranger)
+      and (any lower in 0..stranger { @is_nearest(is_kept, child, lower) })
+      and any higher in stranger + 1..is_kept.size { @is_nearest(is_kept, child, higher) }
+  }
+}
+
 // Removes the particles that aren't wanted, and gives each of the others its nearest remaining
-// ancestors as parents. Where those aren't consecutive, no file could name them, so that particle's
-// own parents stay too.
+// ancestors as parents. Where those aren't consecutive, no file could name them, so the parents of
+// the particle where that gap starts stay too.
 pub fn Family.prune(self, wanted: [Bool]) -> Pruned {
   require wanted.size == @parents.size
   claim result.preserves(@parents)
@@ -168,7 +190,7 @@ fn keep_all(edit is_kept: [Bool], span: Span) {
   for particle in span.start..span.end { is_kept[particle] = true }
 }
 
-// `scattered` names a particle whose nearest kept ancestors aren't consecutive.
+// `scattered` names a particle whose own parents have to stay.
 type Attempt = done(Pruned) | scattered(Size)
 
 fn Family.reconnect(self, is_kept: [Bool]) -> Attempt {
@@ -178,70 +200,143 @@ fn Family.reconnect(self, is_kept: [Bool]) -> Attempt {
     every particle in 0..is_kept.size { pruned.kept.has(particle) == is_kept[particle] }
   }
 
-  claim if result is :scattered(child) {
-    child < @parents.size
-      and @parents[child].end - @parents[child].start >= 2
-      and any parent in @parents[child].start..@parents[child].end { not is_kept[parent] }
-  }
+  claim if result is :scattered(child) { @is_start_of_gap(is_kept, child) }
 
-  // `stand_ins` has what takes each particle's place as a parent: itself under its new number if
-  // it's kept, and otherwise its nearest kept ancestors.
-  var kept = List<Size>(), stand_ins = List.filled(is_kept.size, nobody)
+  var kept = List<Size>(), new_numbers = List.filled(is_kept.size, Size(0))
   for particle in 0..is_kept.size {
-    invariant is_numbered(is_kept, kept, stand_ins, particle)
+    invariant is_numbered(is_kept, kept, new_numbers, particle)
 
-    if is_kept[particle] {
-      stand_ins[particle] = Span { start: kept.size, end: kept.size + 1 }
-      kept.push(particle)
-    }
+    new_numbers[particle] = kept.size
+    if is_kept[particle] { kept.push(particle) }
   }
 
-  var nearest = List.filled(is_kept.size, nobody)
+  // `stand_ins` has what takes a removed particle's place as a parent, which is its nearest kept
+  // ancestors. Those needn't be consecutive, since a child's other parents may fill the gaps.
+  var stand_ins = List.filled(is_kept.size, List<Span>())
+  var parents = List.filled(kept.size, nobody)
+  var found = List<Span>(), nearest = List<Span>()  // These are reused, to save allocating.
   for at, particle in @order {
-    invariant is_numbered(is_kept, kept, stand_ins, is_kept.size)
+    invariant stand_ins.size == is_kept.size, parents.size == kept.size
     invariant every done in 0..is_kept.size {
-      if @rank[done] < at { is_reconnected(@parents, is_kept, stand_ins, nearest, done) }
+      if @rank[done] < at {
+        if is_kept[done] {
+          @are_nearest(is_kept, kept, done, [parents[new_numbers[done]]])
+        } else {
+          @are_nearest(is_kept, kept, done, stand_ins[done])
+            and (stand_ins[done].size > 1) == @has_gap(is_kept, done)
+        }
+      }
     }
 
-    parents = @parents[particle]
-    joined = join(stand_ins[parents.start..parents.end]) else return :scattered(particle)
-    nearest[particle] = joined
-    if not is_kept[particle] { stand_ins[particle] = joined }
+    invariant every one in 0..is_kept.size {
+      if is_kept[one] { stand_ins[one].size == 0 }
+    }
+
+    invariant every one in 0..is_kept.size {
+      if not is_kept[one] {
+        every span in stand_ins[one] { span.start < span.end }
+      }
+    }
+
+    found.clear()
+    for parent in @parents[particle].start..@parents[particle].end {
+      invariant every span in found { span.start < span.end <= kept.size }
+      invariant every number in 0..kept.size {
+        covers(found, number) == any earlier in @parents[particle].start..parent {
+          @is_or_leads_to(is_kept, earlier, kept[number])
+        }
+      }
+
+      if is_kept[parent] {
+        found.push(Span { start: new_numbers[parent], end: new_numbers[parent] + 1 })
+      } else {
+        prove @are_nearest(is_kept, kept, parent, stand_ins[parent])
+        found.extend(stand_ins[parent])
+      }
+    }
+
+    prove @are_nearest(is_kept, kept, particle, found)
+    join(edit found, edit nearest)
+    prove @are_nearest(is_kept, kept, particle, nearest)
+    proof gap_shows_in_spans(self, is_kept, kept, new_numbers, particle, nearest)
+    if not is_kept[particle] {
+      stand_ins[particle] = nearest
+    } else if nearest.size <= 1 {
+      parents[new_numbers[particle]] = nearest.first() else nobody
+    } else {
+      return :scattered(@start_of_gap(proof_only(is_kept), stand_ins, particle))
+    }
   }
 
-  parents = kept.map(particle => nearest[particle])
   proof keeps_descent(Reconnection {
-    old_parents: @parents,
-    rank: @rank,
+    family: self,
     is_kept,
     kept,
-    stand_ins,
-    nearest,
+    new_numbers,
     new_parents: parents,
   })
 
   :done(Pruned { kept, parents })
 }
 
-// Returns the span that has just the particles in `spans`, or none if they leave a gap.
-fn join(spans: [Span]) -> Span? {
-  claim if result is some(joined) { is_union(joined, spans) }
-  claim if spans.size <= 1 or are_consecutive(spans) { result is not none }
-
-  sorted = spans.sorted_by(span => span.start)
-  proof if are_consecutive(spans) {
-    permutation_sorted(sorted, spans, (a, b) => a.start < b.start)
+// Follows a gap up through the removed particles that passed it on.
+fn Family.start_of_gap(
+  self,
+  is_kept: ProofOnly<List<Bool>>,
+  stand_ins: [List<Span>],
+  scattered: Size,
+) -> Size {
+  proved require scattered < @parents.size,
+    is_kept.size == @parents.size,
+    stand_ins.size == @parents.size
+  proved require is_kept[scattered] and @has_gap(is_kept, scattered)
+  proved require every one in 0..@parents.size {
+    if @rank[one] < @rank[scattered] {
+      (stand_ins[one].size > 1) == (not is_kept[one] and @has_gap(is_kept, one))
+    }
   }
 
-  var joined = nobody
-  for at, span in sorted {
-    invariant is_union(joined, sorted[..at])
+  claim @is_start_of_gap(is_kept, result)
+  claim terminates
 
-    if span.is_empty() { continue }
-    if joined.is_empty() { joined = span }
-    if span.start > joined.end { return none }
-    joined.end = max(joined.end, span.end)
+  var particle = scattered
+  loop {
+    invariant particle < @parents.size, @rank[particle] <= @rank[scattered]
+    invariant @has_gap(is_kept, particle)
+    decreases @rank[particle]
+
+    proof gap_has_a_cause(self, is_kept, particle)
+    parents = @parents[particle]
+    at = stand_ins[parents.start..parents.end].find_where(spans => spans.size > 1)
+      else return particle
+    particle = parents.start + at
+  }
+}
+
+// Sets `joined` to the fewest spans that have just the particles in `spans`, which it sorts.
+fn join(edit spans: [Span], edit joined: List<Span>) {
+  proved require every span in spans { span.start < span.end }
+  claim are_apart(joined)
+  claim every number: Int { covers(joined, number) == covers(old spans, number) }
+  claim every span in joined {
+    any given in old spans { given.end == span.end }
   }
 
-  joined
+  spans.sort_by(span => span.start)
+  joined.clear()
+  for at, span in spans {
+    invariant are_apart(joined)
+    invariant every number: Int { covers(joined, number) == covers(spans[..at], number) }
+    invariant every one in joined {
+      any given in spans[..at] { given.end == one.end }
+    }
+
+    invariant joined.size == 0 or (at > 0 and joined[joined.size - 1].start <= spans[at - 1].start)
+
+    if edit joined.last() is some(last) and span.start <= last.end {
+      last.end = max(last.end, span.end)
+    } else {
+      joined.push(span)
+    }
+  }
 }

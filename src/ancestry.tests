@@ -93,6 +93,21 @@ test "parents stay if a span of their ancestors would take in a stranger" {
   expect prune(apart, "xxx..x") == Pruned { kept: [0, 1, 2, 3, 4, 5], parents: apart }
 }
 
+test "a gap that no remaining particle inherits keeps nobody" {
+  // Particle 5 descends from 0 and 2, but not from 1.
+  apart: List<Span> = [nobody, nobody, nobody, span(0, 1), span(2, 3), span(3, 5)]
+  expect prune(apart, "xxx...").kept == [0, 1, 2]
+
+  // The last particle's other parent fills the gap.
+  expect prune(apart + [span(1, 2), span(5, 7)], "xxx....x")
+    == Pruned { kept: [0, 1, 2, 7], parents: [nobody, nobody, nobody, span(0, 3)] }
+}
+
+test "a gap that's inherited is mended where it starts" {
+  apart: List<Span> = [nobody, nobody, nobody, span(0, 1), span(2, 3), span(3, 5)]
+  expect prune(apart + [span(5, 6), span(6, 7)], "xxx....x").kept == [0, 1, 2, 3, 4, 7]
+}
+
 fn expect_same_descent(parents: [Span], wanted: [Bool]) {
   pruned = Family.of(parents).prune(wanted)
   before = descent_table(parents)

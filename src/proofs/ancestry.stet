@@ -1,5 +1,5 @@
-// Why pruning keeps descent. Each particle's new parents are the union of its old parents'
-// stand-ins, and the rest follows by induction on its rank.
+// Why pruning keeps descent. Each particle's new parents are its nearest kept ancestors, and the
+// rest follows by induction on its rank.
 part of ancestry
 
 // Family's claims hold of the particles that have been placed so far.
@@ -47,85 +47,156 @@ proof fn some_particle_is_ready(parents: [Span], rank: [Int], is_placed: [Bool],
   }
 }
 
-spec fn is_union(joined: Span, spans: [Span]) -> Bool {
-  (every particle in joined.start..joined.end {
-    any span in spans { span.has(particle) }
-  })
-    and (every span in spans {
-      span.start == span.end or (joined.start <= span.start and span.end <= joined.end)
-    })
-    and (joined.start < joined.end or joined.end == 0)
+spec fn covers(spans: [Span], number: Int) -> Bool {
+  any span in spans { span.has(number) }
 }
 
-spec fn are_consecutive(spans: [Span]) -> Bool {
-  (every span in spans { span.start < span.end })
-    and every at in 1..spans.size { spans[at - 1].end == spans[at].start }
+// The spans are in order, none is empty, and no two touch.
+spec fn are_apart(spans: [Span]) -> Bool {
+  every later in 0..spans.size {
+    spans[later].start < spans[later].end
+      and every earlier in 0..later { spans[earlier].end < spans[later].start }
+  }
 }
 
-// `kept` lists the kept particles below `limit` in order, and each stands in for itself.
-spec fn is_numbered(is_kept: [Bool], kept: [Size], stand_ins: [Span], limit: Int) -> Bool {
-  stand_ins.size == is_kept.size
+// `kept` lists the kept particles below `limit` in order, and `new_numbers` says where each is.
+spec fn is_numbered(is_kept: [Bool], kept: [Size], new_numbers: [Size], limit: Int) -> Bool {
+  new_numbers.size == is_kept.size
     and limit <= is_kept.size
-    and (every span in stand_ins { span.end <= kept.size })
-    and (every at in 1..kept.size { kept[at - 1] < kept[at] })
-    and (every particle in 1..limit {
-      if is_kept[particle - 1] and is_kept[particle] {
-        stand_ins[particle - 1].end == stand_ins[particle].start
-      }
+    and (every later in 0..kept.size {
+      every earlier in 0..later { kept[earlier] < kept[later] }
     })
     and (every number, particle in kept {
-      particle < limit and is_kept[particle] and stand_ins[particle].start == number
+      particle < limit and is_kept[particle] and new_numbers[particle] == number
     })
     and every particle in 0..limit {
       if is_kept[particle] {
-        stand_ins[particle].end == stand_ins[particle].start + 1
-          and kept[stand_ins[particle].start] == particle
+        new_numbers[particle] < kept.size and kept[new_numbers[particle]] == particle
       }
     }
 }
 
-spec fn is_reconnected(
-  parents: [Span],
+spec fn Family.is_or_leads_to(self, is_kept: [Bool], parent: Int, ancestor: Int) -> Bool {
+  0 <= parent < is_kept.size
+    and if is_kept[parent] { parent == ancestor } else { @is_nearest(is_kept, parent, ancestor) }
+}
+
+// The spans have just the child's nearest kept ancestors, by their new numbers.
+spec fn Family.are_nearest(self, is_kept: [Bool], kept: [Size], child: Int, spans: [Span]) -> Bool {
+  (every span in spans { span.end <= kept.size }) and every number in 0..kept.size {
+    covers(spans, number) == @is_nearest(is_kept, child, kept[number])
+  }
+}
+
+spec fn Family.is_start_of_gap(self, is_kept: [Bool], child: Int) -> Bool {
+  0 <= child < @parents.size
+    and is_kept.size == @parents.size
+    and @parents[child].end - @parents[child].start >= 2
+    and any parent in @parents[child].start..@parents[child].end { not is_kept[parent] }
+}
+
+proof fn nearest_is_kept(family: Family, is_kept: [Bool], child: Int, ancestor: Int) {
+  require 0 <= child < family.parents.size, is_kept.size == family.parents.size
+  decreases family.rank[child]
+  claim if family.is_nearest(is_kept, child, ancestor) {
+    0 <= ancestor < is_kept.size and is_kept[ancestor]
+  }
+
+  prove every parent in family.parents[child].start..family.parents[child].end {
+    if family.is_nearest(is_kept, parent, ancestor) {
+      0 <= ancestor < is_kept.size and is_kept[ancestor]
+    }
+  } by {
+    nearest_is_kept(family, is_kept, parent, ancestor)
+  }
+}
+
+proof fn gap_shows_in_spans(
+  family: Family,
   is_kept: [Bool],
-  stand_ins: [Span],
-  nearest: [Span],
+  kept: [Size],
+  new_numbers: [Size],
   child: Int,
-) -> Bool {
-  0 <= child < parents.size
-    and parents[child].end <= parents.size
-    and is_kept.size == parents.size
-    and stand_ins.size == parents.size
-    and nearest.size == parents.size
-    and is_union(nearest[child], stand_ins[parents[child].start..parents[child].end])
-    and (is_kept[child] or stand_ins[child] == nearest[child])
+  spans: [Span],
+) {
+  require 0 <= child < family.parents.size, is_kept.size == family.parents.size
+  require is_numbered(is_kept, kept, new_numbers, is_kept.size)
+  require family.are_nearest(is_kept, kept, child, spans), are_apart(spans)
+  claim family.has_gap(is_kept, child) == (spans.size > 1)
+
+  if spans.size > 1 {
+    prove covers(spans, spans[0].start)
+      and covers(spans, spans[1].start)
+      and not covers(spans, spans[0].end)
+    prove family.is_nearest(is_kept, child, kept[spans[0].start])
+    prove family.is_nearest(is_kept, child, kept[spans[1].start])
+    prove not family.is_nearest(is_kept, child, kept[spans[0].end])
+  } else {
+    prove every one in 0..is_kept.size {
+      family.is_nearest(is_kept, child, one)
+        == (is_kept[one] and spans.size == 1 and spans[0].has(new_numbers[one]))
+    } by {
+      nearest_is_kept(family, is_kept, child, one)
+      if is_kept[one] {
+        prove covers(spans, new_numbers[one]) == family.is_nearest(is_kept, child, one)
+      }
+    }
+  }
+}
+
+// A gap takes a removed parent, and a lone parent can only pass one on.
+proof fn gap_has_a_cause(family: Family, is_kept: [Bool], child: Int) {
+  require 0 <= child < family.parents.size, is_kept.size == family.parents.size
+  require family.has_gap(is_kept, child)
+
+  spec span = family.parents[child]
+  claim any parent in span.start..span.end { not is_kept[parent] }
+  claim span.end - span.start >= 2 or family.has_gap(is_kept, span.start)
+
+  if every parent in span.start..span.end { is_kept[parent] } {
+    prove every one in 0..is_kept.size { family.is_nearest(is_kept, child, one) == span.has(one) }
+  } else if span.end - span.start == 1 {
+    prove every one in 0..is_kept.size {
+      family.is_nearest(is_kept, child, one) == family.is_nearest(is_kept, span.start, one)
+    }
+  }
 }
 
 spec data Reconnection {
-  old_parents: List<Span>,
-  rank: List<Int>,
+  family: Family,
   is_kept: List<Bool>,
   kept: List<Size>,
-  stand_ins: List<Span>,
-  nearest: List<Span>,
+  new_numbers: List<Size>,
   new_parents: List<Span>,
 }
 
 spec fn Reconnection.is_finished(self) -> Bool {
-  is_ranked(@old_parents, @rank)
-    and @is_kept.size == @old_parents.size
-    and @nearest.size == @old_parents.size
-    and is_numbered(@is_kept, @kept, @stand_ins, @is_kept.size)
-    and (every child in 0..@old_parents.size {
-      is_reconnected(@old_parents, @is_kept, @stand_ins, @nearest, child)
-    })
+  @is_kept.size == @family.parents.size
+    and is_numbered(@is_kept, @kept, @new_numbers, @is_kept.size)
     and @new_parents.size == @kept.size
-    and every number, particle in @kept { @new_parents[number] == @nearest[particle] }
+    and every number, particle in @kept {
+      @family.are_nearest(@is_kept, @kept, particle, [@new_parents[number]])
+    }
 }
 
-// Whether `ancestor` is in the span, or is within `steps` of a particle that is.
-spec fn leads_to(parents: [Span], span: Span, ancestor: Int, steps: Int) -> Bool {
-  any one in span.start..span.end {
-    one == ancestor or descends_within(parents, one, ancestor, steps)
+// Whether `ancestor` is among the child's nearest kept ancestors, or is within `steps` of one.
+spec fn Reconnection.leads_to(self, child: Int, ancestor: Int, steps: Int) -> Bool {
+  any one in 0..@kept.size {
+    @family.is_nearest(@is_kept, child, @kept[one])
+      and (one == ancestor or descends_within(@new_parents, one, ancestor, steps))
+  }
+}
+
+proof fn new_parents_are_nearest(r: Reconnection, child: Int, ancestor: Int, steps: Int) {
+  require r.is_finished(), 0 <= child < r.kept.size, steps > 0
+  claim descends_within(r.new_parents, child, ancestor, steps)
+    == r.leads_to(r.kept[child], ancestor, steps - 1)
+
+  prove r.family.are_nearest(r.is_kept, r.kept, r.kept[child], [r.new_parents[child]])
+  prove every one in 0..r.kept.size {
+    r.new_parents[child].has(one) == r.family.is_nearest(r.is_kept, r.kept[child], r.kept[one])
+  } by {
+    prove covers([r.new_parents[child]], one) == r.new_parents[child].has(one)
   }
 }
 
@@ -136,22 +207,24 @@ proof fn nearest_leads_to_ancestors(
   old_steps: Int,
   new_steps: Int,
 ) {
-  require r.is_finished(), 0 <= child < r.rank.size, 0 <= ancestor < r.kept.size
-  require old_steps > r.rank[child], new_steps >= r.rank[child]
-  decreases r.rank[child]
-  claim descends_within(r.old_parents, child, r.kept[ancestor], old_steps)
-    == leads_to(r.new_parents, r.nearest[child], ancestor, new_steps)
+  require r.is_finished(), 0 <= child < r.family.rank.size, 0 <= ancestor < r.kept.size
+  require old_steps > r.family.rank[child], new_steps >= r.family.rank[child]
+  decreases r.family.rank[child]
+  claim descends_within(r.family.parents, child, r.kept[ancestor], old_steps)
+    == r.leads_to(child, ancestor, new_steps)
 
-  span = r.old_parents[child]
+  span = r.family.parents[child]
   prove every parent in span.start..span.end {
     (parent == r.kept[ancestor]
-        or descends_within(r.old_parents, parent, r.kept[ancestor], old_steps - 1))
-      == leads_to(r.new_parents, r.stand_ins[parent], ancestor, new_steps)
+        or descends_within(r.family.parents, parent, r.kept[ancestor], old_steps - 1))
+      == any one in 0..r.kept.size {
+        r.family.is_or_leads_to(r.is_kept, parent, r.kept[one])
+          and (one == ancestor or descends_within(r.new_parents, one, ancestor, new_steps))
+      }
   } by {
     if r.is_kept[parent] {
       nearest_leads_to_ancestors(r, parent, ancestor, old_steps - 1, new_steps - 1)
-      number = r.stand_ins[parent].start
-      prove r.new_parents[number] == r.nearest[parent]
+      new_parents_are_nearest(r, r.new_numbers[parent], ancestor, new_steps)
     } else {
       nearest_leads_to_ancestors(r, parent, ancestor, old_steps - 1, new_steps)
     }
@@ -190,24 +263,25 @@ proof fn chain_shows_descent(parents: [Span], child: Int, ancestor: Int, steps: 
 
 proof fn keeps_descent_of(r: Reconnection, a: Int, b: Int) {
   require r.is_finished(), 0 <= a < r.kept.size, 0 <= b < r.kept.size
-  claim descends(r.new_parents, a, b) == descends(r.old_parents, r.kept[a], r.kept[b])
+  claim descends(r.new_parents, a, b) == descends(r.family.parents, r.kept[a], r.kept[b])
 
   prove every steps: Steps {
     (if descends_within(r.new_parents, a, b, steps.count) {
-      descends(r.old_parents, r.kept[a], r.kept[b])
+      descends(r.family.parents, r.kept[a], r.kept[b])
     })
-      and if descends_within(r.old_parents, r.kept[a], r.kept[b], steps.count) {
+      and if descends_within(r.family.parents, r.kept[a], r.kept[b], steps.count) {
         descends(r.new_parents, a, b)
       }
   } by {
-    enough = max(steps.count, r.rank[r.kept[a]] + 1)
+    enough = max(steps.count, r.family.rank[r.kept[a]] + 1)
     more_steps_lose_nothing(r.new_parents, a, b, steps.count, enough)
-    more_steps_lose_nothing(r.old_parents, r.kept[a], r.kept[b], steps.count, enough)
+    more_steps_lose_nothing(r.family.parents, r.kept[a], r.kept[b], steps.count, enough)
     nearest_leads_to_ancestors(r, r.kept[a], b, enough, enough - 1)
+    new_parents_are_nearest(r, a, b, enough)
     prove descends_within(r.new_parents, a, b, enough)
-      == descends_within(r.old_parents, r.kept[a], r.kept[b], enough)
+      == descends_within(r.family.parents, r.kept[a], r.kept[b], enough)
     chain_shows_descent(r.new_parents, a, b, Steps { count: enough })
-    chain_shows_descent(r.old_parents, r.kept[a], r.kept[b], Steps { count: enough })
+    chain_shows_descent(r.family.parents, r.kept[a], r.kept[b], Steps { count: enough })
   }
 }
 
@@ -215,7 +289,7 @@ proof fn keeps_descent(r: Reconnection) {
   require r.is_finished()
   claim every a in 0..r.kept.size {
     every b in 0..r.kept.size {
-      descends(r.new_parents, a, b) == descends(r.old_parents, r.kept[a], r.kept[b])
+      descends(r.new_parents, a, b) == descends(r.family.parents, r.kept[a], r.kept[b])
     }
   } by {
     keeps_descent_of(r, a, b)

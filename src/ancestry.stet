@@ -147,6 +147,46 @@ pub spec fn Family.has_gap(self, is_kept: [Bool], child: Int) -> Bool {
   }
 }
 
+// The particle has a gap, and is either kept or passes it on to one that is.
+pub spec fn Family.is_unwritable(self, is_kept: [Bool], particle: Int) -> Bool {
+  decreases @order.size - (@rank.get(particle) else 0)
+
+  if not (0 <= particle < @parents.size and is_kept.size == @parents.size) { return false }
+  @has_gap(is_kept, particle)
+    and (is_kept[particle] or any child in 0..@parents.size {
+      @parents[child].has(particle) and @is_unwritable(is_kept, child)
+    })
+}
+
+// For each particle, whether it's wanted or is a parent of one of `children`.
+pub spec fn Family.with_parents_of(self, wanted: [Bool], children: [Size]) -> [Bool] {
+  range_list(0, wanted.size).map(
+    particle => wanted[particle]
+      or any child in children { child < @parents.size and @parents[child].has(particle) }
+  )
+}
+
+pub spec data Reasons { particles: List<Size> }
+
+// Each of the reasons was unwritable with just the wanted particles and the earlier reasons'
+// parents.
+pub spec fn Family.are_forced(self, wanted: [Bool], reasons: [Size]) -> Bool {
+  every at, particle in reasons {
+    @is_unwritable(@with_parents_of(wanted, reasons[..at]), particle)
+  }
+}
+
+// Starting from the wanted particles, others were only added as the parents of an unwritable one.
+pub spec fn Family.keeps_only_needed(self, wanted: [Bool], kept: [Size]) -> Bool {
+  opaque
+
+  any reasons: Reasons {
+    @are_forced(wanted, reasons.particles) and every particle in 0..wanted.size {
+      kept.has(particle) == @with_parents_of(wanted, reasons.particles)[particle]
+    }
+  }
+}
+
 // Removes the particles that aren't wanted, and gives each of the others its nearest remaining
 // ancestors as parents. Where those aren't consecutive, no file could name them, so the parents of
 // the particle where that gap starts stay too.
@@ -159,10 +199,24 @@ pub fn Family.prune(self, wanted: [Bool]) -> Pruned {
 
   // So a chain of decays, where each particle has one parent, is always pruned in full.
   claim every particle in result.kept { wanted[particle] or is_one_of_several(@parents, particle) }
+  claim @keeps_only_needed(wanted, result.kept)
+
+  // If the wanted particles can be written by themselves, no other stays.
+  claim if every particle in 0..wanted.size {
+    not (wanted[particle] and @has_gap(wanted, particle))
+  } {
+    every particle in result.kept { wanted[particle] }
+  }
+
   claim terminates
 
   var is_kept = copy wanted
+  spec var reasons = Reasons { particles: [] }
   loop {
+    invariant is_kept == @with_parents_of(wanted, reasons.particles)
+    invariant @are_forced(wanted, reasons.particles)
+    invariant is_kept == wanted
+      or any particle in 0..wanted.size { wanted[particle] and @has_gap(wanted, particle) }
     invariant every particle in 0..wanted.size {
       if wanted[particle] { is_kept[particle] }
     }
@@ -175,7 +229,11 @@ pub fn Family.prune(self, wanted: [Bool]) -> Pruned {
 
     match @reconnect(is_kept) {
       :done(pruned) => return pruned
-      :scattered(particle) => keep_all(edit is_kept, @parents[particle])
+      :scattered(particle) => {
+        proof one_more_reason(self, wanted, reasons.particles, particle)
+        keep_all(edit is_kept, @parents[particle])
+        spec reasons = Reasons { particles: reasons.particles + [particle] }
+      }
     }
   }
 }
@@ -201,6 +259,9 @@ fn Family.reconnect(self, is_kept: [Bool]) -> Attempt {
   }
 
   claim if result is :scattered(child) { @is_start_of_gap(is_kept, child) }
+  claim if result is :scattered(_) {
+    any particle in 0..is_kept.size { is_kept[particle] and @has_gap(is_kept, particle) }
+  }
 
   var kept = List<Size>(), new_numbers = List.filled(is_kept.size, Size(0))
   for particle in 0..is_kept.size {
@@ -302,7 +363,7 @@ fn Family.start_of_gap(
   var particle = scattered
   loop {
     invariant particle < @parents.size, @rank[particle] <= @rank[scattered]
-    invariant @has_gap(is_kept, particle)
+    invariant @is_unwritable(is_kept, particle)
     decreases @rank[particle]
 
     proof gap_has_a_cause(self, is_kept, particle)

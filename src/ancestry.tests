@@ -108,30 +108,52 @@ test "a gap that's inherited is mended where it starts" {
   expect prune(apart + [span(5, 6), span(6, 7)], "xxx....x").kept == [0, 1, 2, 3, 4, 7]
 }
 
-fn expect_same_descent(parents: [Span], wanted: [Bool]) {
+// The plain model: whether each wanted particle's nearest wanted ancestors are consecutive.
+fn is_writable(parents: [Span], wanted: [Bool]) -> Bool {
+  left = List.filled_by(wanted.size, particle => particle).filter(particle => wanted[particle])
+  left.all(child => {
+    // No chain goes on through a wanted particle, apart from the child itself.
+    cut = List.filled_by(parents.size, one => if wanted[one] and one != child {
+      nobody
+    } else {
+      parents[one]
+    })
+
+    descent = descent_table(cut)
+    runs =
+      left.map(one => descent[child][one]).chunks_by(is_nearest => is_nearest).count(run => run[0])
+    runs <= 1
+  })
+}
+
+fn expect_right_pruning(parents: [Span], wanted: [Bool]) {
   pruned = Family.of(parents).prune(wanted)
   before = descent_table(parents)
   after = descent_table(pruned.parents)
   expect pruned.kept.is_sorted() and Set.of(pruned.kept).size == pruned.parents.size
   for particle, is_wanted in wanted { expect pruned.kept.has(particle) or not is_wanted }
+  expect pruned.kept.all(particle => wanted[particle]) == is_writable(parents, wanted)
   for a, old_a in pruned.kept {
     for b, old_b in pruned.kept { expect after[a][b] == before[old_a][old_b] }
   }
 }
 
-test "every pruning of every event of up to four particles keeps descent" {
+test "every pruning of every event of up to four particles keeps descent, and no more if it can" {
   count = each(0..=4)
   for parents in all_events(count) {
     if has_loop(parents) { continue }
     for choice in 0..1 << count {
-      expect_same_descent(parents, List.filled_by(count, bit => ((choice >> bit) & 1) == 1))
+      expect_right_pruning(parents, List.filled_by(count, bit => ((choice >> bit) & 1) == 1))
     }
   }
 }
 
 data Drawn { start: u8, size: u8, is_wanted: Bool }
 
-test "pruning a larger event keeps descent" (drawn: [Drawn; 14], is_backward: Bool) {
+test "pruning a larger event keeps descent, and no more if it can" (
+  drawn: [Drawn; 14],
+  is_backward: Bool,
+) {
   var parents = List<Span>()
   for particle, choice in drawn {
     start = Int(choice.start) % (particle + 1)
@@ -140,5 +162,5 @@ test "pruning a larger event keeps descent" (drawn: [Drawn; 14], is_backward: Bo
   }
 
   if is_backward { parents.reverse() }
-  expect_same_descent(parents, drawn.map(choice => choice.is_wanted))
+  expect_right_pruning(parents, drawn.map(choice => choice.is_wanted))
 }

@@ -20,17 +20,23 @@ pub spec fn is_slimmed(text: [u8], event: Event, selection: Selection) -> Bool {
   }
 }
 
-// Incoming, final and wanted particles stay, and all do if a tag names their lines. Any other goes,
-// unless a particle with several parents may need it.
+// Incoming, final and selected particles stay, and all do if a tag names their lines. Any other
+// goes, unless it's one of several parents, which an unwritable particle needs.
 pub spec fn keeps_the_right_ones(kept: [Size], event: Event, selection: Selection) -> Bool {
-  every at, particle in event.particles {
-    if particle.role != :intermediate
-        or selection.wants(particle.role, particle.type_code)
-        or names_particle_lines(event.extra_lines) {
-      kept.has(at)
-    } else {
-      not kept.has(at) or ancestry.is_one_of_several(event.family.parents, at)
-    }
+  any wanted: List<Bool> {
+    wanted.size == event.particles.size
+      and event.family.keeps_only_needed(wanted, kept)
+      and every at, particle in event.particles {
+        wanted[at]
+            == (particle.role != :intermediate
+              or selection.wants(particle.role, particle.type_code)
+              or names_particle_lines(event.extra_lines))
+          and if wanted[at] {
+            kept.has(at)
+          } else {
+            not kept.has(at) or ancestry.is_one_of_several(event.family.parents, at)
+          }
+      }
   }
 }
 

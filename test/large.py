@@ -1,5 +1,6 @@
 #!/usr/bin/env python3
-"""Runs the built program on a large file of random events, and judges the output from SPEC.md alone.
+"""Runs the built program on a large file of random events, and judges the output from SPEC.md and
+NOTES.md alone.
 
 Pass a number of events to try a larger file.
 """
@@ -39,28 +40,58 @@ def event_text(particles):
     return f"<event>\n {len(particles)} 1 1.0 91.2 0.0078 0.118\n{lines}</event>\n"
 
 
+def parents(particles, words):
+    first, last = map(int, words[2:4])
+    return particles[first - 1:last] if first else []
+
+
 def ancestors(particles, words):
     found, waiting = set(), [words]
     while waiting:
-        first, last = map(int, waiting.pop()[2:4])
-        for parent in particles[first - 1:last] if first else []:
+        for parent in parents(particles, waiting.pop()):
             if parent[-1] not in found:
                 found.add(parent[-1])
                 waiting.append(parent)
     return found
 
 
+def nearest(particles, words, kept):
+    """Returns the ancestors in `kept` that are reached through no other one."""
+    found, waiting = set(), [words]
+    while waiting:
+        for parent in parents(particles, waiting.pop()):
+            if parent[-1] not in found:
+                found.add(parent[-1])
+                if parent[-1] not in kept:
+                    waiting.append(parent)
+    return found & kept
+
+
+def is_writable(particles, kept):
+    left = [words for words in particles if words[-1] in kept]
+    line_of = {words[-1]: at for at, words in enumerate(left)}
+    all_lines = ([line_of[name] for name in nearest(particles, words, kept)] for words in left)
+    return all(not lines or max(lines) - min(lines) + 1 == len(lines) for lines in all_lines)
+
+
 def check(before, after):
+    """Returns how many unwanted particles stayed."""
     originals = {words[-1]: words for words in before}
     kept = {words[-1] for words in after}
     assert [words[-1] for words in after] == [name for name in originals if name in kept]
-    for words in before:
-        if abs(int(words[1])) == 1 or abs(int(words[0])) == KEPT_TYPE:
-            assert words[-1] in kept
     for words in after:
         original = originals[words[-1]]
         assert words[:2] + words[4:] == original[:2] + original[4:]
         assert ancestors(after, words) == ancestors(before, original) & kept
+        assert {parent[-1] for parent in parents(after, words)} == nearest(before, original, kept)
+
+    wanted = {words[-1] for words in before
+              if abs(int(words[1])) == 1 or abs(int(words[0])) == KEPT_TYPE}
+    groups = (parents(before, words) for words in before)
+    one_of_several = {parent[-1] for group in groups if len(group) > 1 for parent in group}
+    assert wanted <= kept <= wanted | one_of_several
+    assert (kept == wanted) == is_writable(before, wanted)
+    return len(kept - wanted)
 
 
 count = int(sys.argv[1]) if len(sys.argv) > 1 else 20_000
@@ -82,7 +113,14 @@ assert f"events: {len(events) + torn} read, {len(events)} kept\n  incomplete: {t
 
 written = run.stdout.split("<event>\n")[1:]
 assert len(written) == len(events)
+total_before, total_after, unwanted = 0, 0, 0
 for before, text in zip(events, written):
     header, *after = [line.split() for line in text.split("</event>")[0].splitlines()]
     assert int(header[0]) == len(after)
-    check(before, after)
+    unwanted += check(before, after)
+    total_before += len(before)
+    total_after += len(after)
+
+assert total_after < total_before and unwanted > 0
+assert (f"particles in kept events: {total_before} read, {total_after} kept\n"
+        f"  kept only to preserve ancestry: {unwanted}\n") in run.stderr

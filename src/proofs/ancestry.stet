@@ -91,6 +91,7 @@ spec fn Family.are_nearest(self, is_kept: [Bool], kept: [Size], child: Int, span
 spec fn Family.is_start_of_gap(self, is_kept: [Bool], child: Int) -> Bool {
   0 <= child < @parents.size
     and is_kept.size == @parents.size
+    and @is_unwritable(is_kept, child)
     and @parents[child].end - @parents[child].start >= 2
     and any parent in @parents[child].start..@parents[child].end { not is_kept[parent] }
 }
@@ -160,6 +161,14 @@ proof fn gap_has_a_cause(family: Family, is_kept: [Bool], child: Int) {
       family.is_nearest(is_kept, child, one) == family.is_nearest(is_kept, span.start, one)
     }
   }
+}
+
+proof fn one_more_reason(family: Family, wanted: [Bool], reasons: [Size], particle: Size) {
+  require family.are_forced(wanted, reasons)
+  require family.is_unwritable(family.with_parents_of(wanted, reasons), particle)
+  claim family.are_forced(wanted, reasons + [particle])
+
+  prove every at in 0..=reasons.size { (reasons + [particle])[..at] == reasons[..at] }
 }
 
 spec data Reconnection {

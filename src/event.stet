@@ -1,5 +1,7 @@
 // Reads and checks the lines between <event> and </event>.
-import ./ancestry { Family, Loop, Span, is_ranked }
+part proofs/event
+
+import ./ancestry { Family, Loop, Pruned, Span, Steps, descends, descends_within, is_ranked }
 import ./defect { Axis, Defect }
 import ./header { Header }
 import ./particle { Particle, Role }
@@ -75,6 +77,41 @@ pub fn Event.read(lines: [List<u8>], tolerance: Tolerance) -> Event {
   family = read_family(particles)
   check_balance(particles, tolerance)
   Event { header, particles, family, extra_lines: lines[1 + particles.size..] }
+}
+
+// Pruning doesn't undo the checks. What's left has sound parents and no loop, and balances.
+pub proof fn stays_sound(event: Event, pruned: Pruned, tolerance: F64) {
+  require pruned.preserves(event.family.parents),
+    keeps_all_but_intermediates(pruned.kept, event.particles)
+
+  spec left = particles_at(event.particles, pruned.kept)
+  claim every at, span in pruned.parents { suits_role(left, left[at].role, span) } by {
+    keeps_suitable_parents(event, pruned, at)
+  }
+
+  claim every at in 0..left.size { not descends(pruned.parents, at, at) } by {
+    ancestry.nobody_is_their_own_ancestor(event.family, pruned.kept[at])
+  }
+
+  claim is_balanced(left, tolerance) == is_balanced(event.particles, tolerance) by {
+    prove every axis in 0..4 {
+      identical(sum_of(left, :final, axis), sum_of(event.particles, :final, axis))
+        and identical(sum_of(left, :incoming, axis), sum_of(event.particles, :incoming, axis))
+    } by {
+      keeps_sum(event.particles, pruned.kept, :final, axis)
+      keeps_sum(event.particles, pruned.kept, :incoming, axis)
+    }
+  }
+}
+
+spec fn keeps_all_but_intermediates(kept: [Size], particles: [Particle]) -> Bool {
+  every at, particle in particles { particle.role == :intermediate or kept.has(at) }
+}
+
+spec fn particles_at(particles: [Particle], kept: [Size]) -> [Particle] {
+  require every at in kept { at < particles.size }
+
+  kept.map(at => particles[at])
 }
 
 fn is_comment_or_tag(line: [u8]) -> Bool { line.trim_start().first() is some('#' | '<') }

@@ -322,3 +322,43 @@ proof fn ancestors_rank_lower(parents: [Span], rank: [Int], child: Int, ancestor
     }
   }
 }
+
+pub proof fn descends_from_parent(parents: [Span], child: Int, parent: Int) {
+  require 0 <= child < parents.size, parents[child].has(parent)
+  claim descends(parents, child, parent)
+
+  chain_shows_descent(parents, child, parent, Steps { count: 1 })
+}
+
+proof fn descends_through_parent(parents: [Span], child: Int, parent: Int, ancestor: Int) {
+  require 0 <= child < parents.size, parents[child].has(parent)
+  claim if descends(parents, parent, ancestor) { descends(parents, child, ancestor) }
+
+  prove every steps: Steps {
+    if descends_within(parents, parent, ancestor, steps.count) {
+      descends(parents, child, ancestor)
+    }
+  } by {
+    chain_shows_descent(parents, child, ancestor, Steps { count: steps.count + 1 })
+  }
+}
+
+// A particle that has a parent descends from one that has none.
+pub proof fn descends_from_a_root(family: Family, child: Int) {
+  require 0 <= child < family.parents.size, family.parents[child].start < family.parents[child].end
+  decreases family.rank[child]
+  claim any root, span in family.parents {
+    span.start == span.end and descends(family.parents, child, root)
+  }
+
+  parent = family.parents[child].start
+  descends_from_parent(family.parents, child, parent)
+  if family.parents[parent].start < family.parents[parent].end {
+    descends_from_a_root(family, parent)
+    prove every root in 0..family.parents.size {
+      if descends(family.parents, parent, root) { descends(family.parents, child, root) }
+    } by {
+      descends_through_parent(family.parents, child, parent, root)
+    }
+  }
+}

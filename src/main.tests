@@ -64,6 +64,13 @@ test "each bad event is left out, named and counted" with scenarios {
   })
 }
 
+test "the default tolerance is a hundred thousandth of the incoming energy" with scenarios {
+  with_tool(() => {
+    expect run_command("", input: file_of([top_pair_with("60.0000", "60.0049")])).exit_code == 0
+    expect run_command("", input: file_of([top_pair_with("60.0000", "60.0051")])).exit_code == 1
+  })
+}
+
 test "the tolerance can be widened" with scenarios {
   input = file_of([top_pair_with("60.0000", "60.5000")])
   with_tool(() => {
@@ -148,6 +155,54 @@ test "wherever a job dies, its whole events are kept and the torn one is counted
         and resumed.stdout == "{preamble}{slim}{indent}{slim}</LesHouchesEvents>\n"
       expect resumed.stderr.contains("events: 3 read, 2 kept\n  incomplete: 1\n")
     }
+  })
+}
+
+type Damage = cut(size: u16) | zeroed(start: u16, size: u8) | unbalanced
+
+// A whole event, perhaps without its last line break, and then perhaps a damaged one.
+data Stretch { has_line_break: Bool, damage: Damage? }
+
+fn damaged(damage: Damage) -> Text {
+  whole = tagged(top_pair).trim_end()
+  match damage {
+    // Spaces at the end of a torn line would be copied, as the test above shows.
+    :cut(size) => copy whole[..1 + Int(size) % (whole.size - 1)].trim_end_chars(" ")
+    :zeroed(offset, size) => {
+      start = Int(offset) % whole.size
+      end = min(start + 1 + size, whole.size)
+      "{whole[..start]}{"\0".repeat(end - start)}{whole[end..]}"
+    }
+    :unbalanced => tagged(top_pair_with("60.0000", "61.0000"))
+  }
+}
+
+test "no damage costs a whole event, or goes uncounted" (stretches: [Stretch; 6]) with scenarios {
+  var input = copy preamble, incomplete = 0, unbalanced = 0
+  for stretch in stretches {
+    input += if stretch.has_line_break {
+      tagged(top_pair)
+    } else {
+      copy tagged(top_pair).trim_end()
+    }
+
+    damage = stretch.damage else continue
+    input += damaged(damage)
+    if damage == :unbalanced { unbalanced += 1 } else { incomplete += 1 }
+  }
+
+  counts = """
+    events: {6 + incomplete + unbalanced} read, 6 kept
+      incomplete: {incomplete}
+      malformed: 0
+      broken ancestry: 0
+      unbalanced momentum: {unbalanced}
+
+    """
+  with_tool(() => {
+    result = run_command("", input: "{input}</LesHouchesEvents>\n")
+    expect result.stdout == file_of([slim_top_pair; 6])
+    expect result.stderr.contains(counts) and result.exit_code == Int(incomplete + unbalanced > 0)
   })
 }
 

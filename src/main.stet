@@ -9,6 +9,15 @@ import ./framing { Framer, Piece, Refusal }
 import ./job { Job }
 import ./selection { Selection }
 
+// A file is only written by one save, and only once it's been found not to be the input. Telling
+// whether two names are the same file is only tested.
+claim before io.save_or_print(out, _) {
+  io.save_or_print never called
+    and if out is some(path) { last Input.is_at(_, asked) returned false and asked == path }
+}
+
+claim never uses files except [files.read, io.save_or_print]
+
 // Checks the events of a Les Houches file, and writes them without their intermediate particles.
 data Options {
   file: cli.FileOrDash?,        // the events, or standard input if it's left out

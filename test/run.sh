@@ -32,7 +32,10 @@ cmp slim.lhe out
 # The input is protected even when it has another name, or none.
 cp "$sample" in.lhe
 ln -s in.lhe link.lhe
+ln in.lhe hard.lhe
 expect_exit 2 "$PROGRAM" in.lhe -o link.lhe
+expect_exit 2 "$PROGRAM" link.lhe -o in.lhe
+expect_exit 2 "$PROGRAM" in.lhe -o hard.lhe
 expect_exit 2 "$PROGRAM" -o in.lhe < in.lhe
 cmp "$sample" in.lhe
 

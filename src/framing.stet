@@ -128,6 +128,12 @@ fn Framer.end_of_closing_tag(self, line: [u8]) -> Size? {
     return line.size - (try line.trim_start().strip_prefix("</init>")).size
   }
 
+  // Numbers and weights have no v, and it's much quicker to look for one byte.
+  prove every start in 0..line.size + 1 {
+    if appears_at(line, "</event>", start) { line[start + 3] == 'v' }
+  }
+
+  if not line.has('v') { return none }
   at = try line.find_bytes("</event>")
   proof trimmed_is_a_part(line[..at])
   if kind_of(line) == :comment { return none }

@@ -73,8 +73,6 @@ pub fn Family.of(take parents: List<Span>) -> Family {
   var order = List<Size>(), is_placed = List.filled(parents.size, false)
   spec var rank = List.filled(parents.size, 0)
   while is_placed.find(false) is some(waiting) {
-    invariant is_partly_ordered(parents, is_placed, order, rank)
-
     placed_before = order.size
     for particle, span in parents {
       invariant is_partly_ordered(parents, is_placed, order, rank), order.size >= placed_before
@@ -215,11 +213,6 @@ pub fn Family.prune(self, wanted: [Bool]) -> Pruned {
   loop {
     invariant is_kept == @with_parents_of(wanted, reasons.particles)
     invariant @are_forced(wanted, reasons.particles)
-    invariant is_kept == wanted
-      or any particle in 0..wanted.size { wanted[particle] and @has_gap(wanted, particle) }
-    invariant every particle in 0..wanted.size {
-      if wanted[particle] { is_kept[particle] }
-    }
 
     invariant every particle in 0..wanted.size {
       if is_kept[particle] { wanted[particle] or is_one_of_several(@parents, particle) }
@@ -230,7 +223,6 @@ pub fn Family.prune(self, wanted: [Bool]) -> Pruned {
     match @reconnect(is_kept) {
       :done(pruned) => return pruned
       :scattered(particle) => {
-        proof one_more_reason(self, wanted, reasons.particles, particle)
         keep_all(edit is_kept, @parents[particle])
         spec reasons = Reasons { particles: reasons.particles + [particle] }
       }
@@ -277,7 +269,6 @@ fn Family.reconnect(self, is_kept: [Bool]) -> Attempt {
   var parents = List.filled(kept.size, nobody)
   var found = List<Span>(), nearest = List<Span>()  // These are reused, to save allocating.
   for at, particle in @order {
-    invariant stand_ins.size == is_kept.size, parents.size == kept.size
     invariant every done in 0..is_kept.size {
       if @rank[done] < at {
         if is_kept[done] {
@@ -363,6 +354,8 @@ fn Family.start_of_gap(
   var particle = scattered
   loop {
     invariant particle < @parents.size, @rank[particle] <= @rank[scattered]
+
+    // The gap still reaches the kept particle that we started from.
     invariant @is_unwritable(is_kept, particle)
     decreases @rank[particle]
 
@@ -386,13 +379,10 @@ fn join(edit spans: [Span], edit joined: List<Span>) {
   spans.sort_by(span => span.start)
   joined.clear()
   for at, span in spans {
-    invariant are_apart(joined)
     invariant every number: Int { covers(joined, number) == covers(spans[..at], number) }
     invariant every one in joined {
       any given in spans[..at] { given.end == one.end }
     }
-
-    invariant joined.size == 0 or (at > 0 and joined[joined.size - 1].start <= spans[at - 1].start)
 
     if edit joined.last() is some(last) and span.start <= last.end {
       last.end = max(last.end, span.end)

@@ -98,6 +98,7 @@ pub proof fn stays_sound(event: Event, pruned: Pruned, tolerance: F64) {
       identical(sum_of(left, :final, axis), sum_of(event.particles, :final, axis))
         and identical(sum_of(left, :incoming, axis), sum_of(event.particles, :incoming, axis))
     } by {
+      // Both sums have the same terms in the same order, so they even round alike.
       keeps_sum(event.particles, pruned.kept, :final, axis)
       keeps_sum(event.particles, pruned.kept, :incoming, axis)
     }
@@ -129,9 +130,6 @@ fn read_particles(lines: [List<u8>], declared: Int) -> List<Particle> {
 
   var particles = List<Particle>()
   for at, line in lines[..declared] {
-    invariant particles.size == at
-    invariant every done, particle in particles { particle.is_read_from(lines[done]) }
-
     particles.push(Particle.parse(line) else fail Defect.unreadable_particle(at + 1))
   }
 

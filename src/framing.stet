@@ -115,16 +115,11 @@ fn Framer.end_of_closing_tag(self, line: [u8]) -> Size? {
 
   claim if line.trim() == "</init>" and result is some(end) { line[end..].trim().size == 0 }
 
-  proof trimmed_is_a_part(line)
   prove if closes_event(line) {
     appears_at(line, "</event>", line.skip(0, layout.whitespace))
   }
 
   if @state == :in_preamble {
-    proof if line.trim() == "</init>" {
-      trimmed_is_a_part(line[line.skip(0, layout.whitespace) + 7..])
-    }
-
     return line.size - (try line.trim_start().strip_prefix("</init>")).size
   }
 
@@ -135,7 +130,6 @@ fn Framer.end_of_closing_tag(self, line: [u8]) -> Size? {
 
   if not line.has('v') { return none }
   at = try line.find_bytes("</event>")
-  proof trimmed_is_a_part(line[..at])
   if kind_of(line) == :comment { return none }
   at + "</event>".size
 }
@@ -150,7 +144,6 @@ fn Framer.splice_point(self, line: [u8]) -> Size? {
   claim if @state != :in_preamble and opens_event(line) { is_opening_tag(line[(result else 0)..]) }
 
   at = try line.find_last('<')
-  proof if line[..at].trim().size == 0 { blank_start_is_trimmed(line, at) }
   if line[..at].trim().is_empty() { return none }
   match kind_of(line[at..]) {
     :file_start => at
@@ -184,7 +177,6 @@ fn kind_of(line: [u8]) -> LineKind {
   claim if result == :comment { not closes_event(line) }
   claim if result == :event_end { line.contains("</event>") }
 
-  proof trimmed_is_a_part(line)
   prove if line.trim() == end_of_file.bytes {
     appears_at(line, "LesHouchesEvents", line.skip(0, layout.whitespace) + 2)
   }

@@ -55,10 +55,7 @@ pub fn Job.handle(edit self, piece: Piece, edit output: List<u8>) -> Exclusion? 
       event = Event.read(lines, @tolerance) catch defect { return @exclude(line_number, defect) }
       output.extend(opening_tag)
       output.push('\n')
-      spec start = output.size
       @summary.count_kept(slim(event, @selection, edit output))
-      spec body = output[start..]
-      prove output == old output + opening_tag + "\n" + body and is_slimmed(body, event, @selection)
       output.extend("</event>\n")
     }
   }

@@ -126,6 +126,4 @@ fn write(event: Event, pruned: Pruned, edit output: List<u8>) {
     output.extend(line)
     output.push('\n')
   }
-
-  prove output[old output.size..] == joined(lines.items) + joined(event.extra_lines)
 }

@@ -129,18 +129,12 @@ proof fn gap_shows_in_spans(
     prove covers(spans, spans[0].start)
       and covers(spans, spans[1].start)
       and not covers(spans, spans[0].end)
-    prove family.is_nearest(is_kept, child, kept[spans[0].start])
-    prove family.is_nearest(is_kept, child, kept[spans[1].start])
-    prove not family.is_nearest(is_kept, child, kept[spans[0].end])
   } else {
     prove every one in 0..is_kept.size {
       family.is_nearest(is_kept, child, one)
         == (is_kept[one] and spans.size == 1 and spans[0].has(new_numbers[one]))
     } by {
       nearest_is_kept(family, is_kept, child, one)
-      if is_kept[one] {
-        prove covers(spans, new_numbers[one]) == family.is_nearest(is_kept, child, one)
-      }
     }
   }
 }
@@ -153,22 +147,6 @@ proof fn gap_has_a_cause(family: Family, is_kept: [Bool], child: Int) {
   spec span = family.parents[child]
   claim any parent in span.start..span.end { not is_kept[parent] }
   claim span.end - span.start >= 2 or family.has_gap(is_kept, span.start)
-
-  if every parent in span.start..span.end { is_kept[parent] } {
-    prove every one in 0..is_kept.size { family.is_nearest(is_kept, child, one) == span.has(one) }
-  } else if span.end - span.start == 1 {
-    prove every one in 0..is_kept.size {
-      family.is_nearest(is_kept, child, one) == family.is_nearest(is_kept, span.start, one)
-    }
-  }
-}
-
-proof fn one_more_reason(family: Family, wanted: [Bool], reasons: [Size], particle: Size) {
-  require family.are_forced(wanted, reasons)
-  require family.is_unwritable(family.with_parents_of(wanted, reasons), particle)
-  claim family.are_forced(wanted, reasons + [particle])
-
-  prove every at in 0..=reasons.size { (reasons + [particle])[..at] == reasons[..at] }
 }
 
 spec data Reconnection {
@@ -200,13 +178,6 @@ proof fn new_parents_are_nearest(r: Reconnection, child: Int, ancestor: Int, ste
   require r.is_finished(), 0 <= child < r.kept.size, steps > 0
   claim descends_within(r.new_parents, child, ancestor, steps)
     == r.leads_to(r.kept[child], ancestor, steps - 1)
-
-  prove r.family.are_nearest(r.is_kept, r.kept, r.kept[child], [r.new_parents[child]])
-  prove every one in 0..r.kept.size {
-    r.new_parents[child].has(one) == r.family.is_nearest(r.is_kept, r.kept[child], r.kept[one])
-  } by {
-    prove covers([r.new_parents[child]], one) == r.new_parents[child].has(one)
-  }
 }
 
 proof fn nearest_leads_to_ancestors(
@@ -232,6 +203,7 @@ proof fn nearest_leads_to_ancestors(
       }
   } by {
     if r.is_kept[parent] {
+      // A kept parent takes a step of the new chain too, and a removed one doesn't.
       nearest_leads_to_ancestors(r, parent, ancestor, old_steps - 1, new_steps - 1)
       new_parents_are_nearest(r, r.new_numbers[parent], ancestor, new_steps)
     } else {

@@ -59,16 +59,7 @@ proof fn keeps_suitable_parents(event: Event, pruned: Pruned, child: Int) {
   if role is :intermediate | :final {
     ancestry.descends_from_a_root(event.family, pruned.kept[child])
     prove any root in 0..pruned.kept.size { descends(pruned.parents, child, root) }
-    prove span.start < span.end
   }
-}
-
-proof fn last_is_highest(kept: [Size]) {
-  require every at in 1..kept.size { kept[at - 1] < kept[at] }
-  decreases kept.size
-  claim every at in 0..kept.size - 1 { kept[at] < kept[kept.size - 1] }
-
-  if kept.size > 1 { last_is_highest(kept[..kept.size - 1]) }
 }
 
 proof fn keeps_sum(particles: [Particle], kept: [Size], role: Role, axis: Int) {
@@ -80,7 +71,6 @@ proof fn keeps_sum(particles: [Particle], kept: [Size], role: Role, axis: Int) {
 
   if particles.size > 0 {
     last = particles.size - 1
-    last_is_highest(kept)
     earlier = if kept.size > 0 and kept[kept.size - 1] == last {
       kept[..kept.size - 1]
     } else {

@@ -148,24 +148,10 @@ proof fn trimmed_is_a_part(line: [u8]) {
   claim (line.trim().size == 0) == (start == line.size)
 }
 
-proof fn blank_start_is_trimmed(line: [u8], at: Int) {
-  require 0 <= at <= line.size, line[..at].trim().size == 0
-  claim line.trim() == line[at..].trim()
-  claim line.has(0) == line[at..].has(0)
-
-  trimmed_is_a_part(line)
-  trimmed_is_a_part(line[..at])
-  trimmed_is_a_part(line[at..])
-}
-
 // Splitting a line makes no new tags.
 proof fn part_has_no_more(line: [u8], at: Int) {
   require 0 <= at <= line.size
   claim mentions_no_more(line[..at], line), mentions_no_more(line[at..], line)
-
-  part_contains(line, at, "<event")
-  part_contains(line, at, "<eventgroup")
-  part_contains(line, at, "LesHouchesEvents")
 }
 
 spec fn mentions_no_more(part: [u8], line: [u8]) -> Bool {
@@ -174,25 +160,10 @@ spec fn mentions_no_more(part: [u8], line: [u8]) -> Bool {
     and if part.contains("LesHouchesEvents") { line.contains("LesHouchesEvents") }
 }
 
-proof fn part_contains(line: [u8], at: Int, word: [u8]) {
-  require 0 <= at <= line.size
-  claim if line[..at].contains(word) or line[at..].contains(word) { line.contains(word) }
-
-  prove every start in 0..at + 1 {
-    if appears_at(line[..at], word, start) { appears_at(line, word, start) }
-  }
-
-  prove every start in 0..line.size - at + 1 {
-    if appears_at(line[at..], word, start) { appears_at(line, word, at + start) }
-  }
-}
-
 proof fn finds_closing_tag(text: [u8]) {
   claim if text.trim().ends_with("</event>") {
     appears_at(text, "</event>", before_closing_tag(text).size)
   }
-
-  trimmed_is_a_part(text)
 }
 
 // The text is the event's last line, its closing tag, and then nothing but whitespace.
@@ -209,16 +180,6 @@ proof fn ends_in_closing_tag(text: [u8], at: Int) {
   require appears_at(text, "</event>", at), text[at + 8..].trim().size == 0
   claim text.trim().ends_with("</event>"), before_closing_tag(text) == text[..at]
   claim text.has(0) == text[..at].has(0), text.find_last('<') == at
-
-  trimmed_is_a_part(text)
-  trimmed_is_a_part(text[at + 8..])
-  prove every later in at + 8..text.size { text[later].is_space() } by {
-    prove text[at + 8..][later - at - 8] == text[later]
-  }
-
-  prove text[at] == '<' and text[at + 7] == '>'
-  prove text.skip_back(layout.whitespace) == at + 8
-  prove every later in at + 1..at + 8 { text[later] != '<' and text[later] != 0 }
 }
 
 proof fn splits_after_closing_tag(line: [u8], end: Int) {
@@ -228,23 +189,11 @@ proof fn splits_after_closing_tag(line: [u8], end: Int) {
   claim if opens_event(line) { opens_event(line[end..]) and line[end..].trim().size > 0 }
   claim if line[..end - 8].trim().size == 0 { not line[..end - 8].has(0) }
 
-  trimmed_is_a_part(line[..end - 8])
   trimmed_is_a_part(line[end..])
   ends_in_closing_tag(line[..end], end - 8)
-  ends_in_closing_tag(line[..end][end - 8..], 0)
   if line[end..].trim().size == 0 {
     ends_in_closing_tag(line, end - 8)
     ends_in_closing_tag(line[end - 8..], 0)
-  }
-
-  if opens_event(line) and line.find_last('<') is some(at) {
-    trimmed_is_a_part(line[at..])
-    prove line[end - 8] == '<' and line[end - 7] == '/'
-    prove line[at + 1] == 'e'
-    prove at >= end
-    prove line[end..][at - end] == '<'
-    prove line[end..].find_last('<') == at - end
-    prove line[end..][at - end..] == line[at..]
   }
 }
 
@@ -253,11 +202,4 @@ proof fn preamble_ends_on_its_own_line(line: [u8]) {
   require line.trim() == "</init>"
   claim line.find_last('<') is some(at) and line[at..].trim() == "</init>"
   claim not line.contains("</event>")
-
-  trimmed_is_a_part(line)
-  start = line.skip(0, layout.whitespace)
-  prove appears_at(line, "</init>", start) and line[start + 2] == 'i'
-  prove every at in 0..line.size { (line[at] == '<') == (at == start) }
-  trimmed_is_a_part(line[..start])
-  blank_start_is_trimmed(line, start)
 }

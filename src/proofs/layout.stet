@@ -24,13 +24,6 @@ pub proof fn reads_in_place(
   require spells(text, number), ends_column(after)
   claim end_of_columns(line, index + 1) == before.size + text.size
   claim integer_in(line, index) == number
-
-  start = text.skip(0, blanks)
-  prove start < text.size
-  prove every at in 0..text.size { line[before.size + at] == text[at] }
-  prove line.skip(before.size, blanks) == before.size + start
-  prove line.skip(before.size + start, marks) == before.size + text.size
-  prove line[before.size..before.size + text.size] == text
 }
 
 // Where some columns end depends on nothing past the byte that follows them.
@@ -51,14 +44,4 @@ pub proof fn padded_number_is_spelled(text: [u8], space: [u8], padding: Int, num
   require number >= 0, every byte in space { blanks.has(byte) }
   require text == space + repeated_byte(' ', padding) + signed_decimal(number)
   claim spells(text, number), not text.has('\n')
-
-  digits = signed_decimal(number)
-  int_reads_back(number, 0)
-  prove digits.size > 0 and every byte in digits { '0' <= byte <= '9' }
-  start = text.size - digits.size
-  prove every at in 0..start { blanks.has(text[at]) }
-  prove every at in start..text.size { '0' <= text[at] <= '9' }
-  prove text.skip(0, blanks) == start
-  prove text.skip(start, marks) == text.size
-  prove text.trim_start_chars(whitespace) == digits
 }

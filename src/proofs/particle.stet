@@ -16,6 +16,7 @@ proof fn references_stand_alone(particle: Particle) {
   claim can_replace(particle.first_parent.text, particle.first_parent.number, particle.first_parent)
   claim can_replace(particle.last_parent.text, particle.last_parent.number, particle.last_parent)
 
+  // The references are columns 2 and 3.
   layout.column_stands_alone(
     particle.line(),
     2,
@@ -47,9 +48,7 @@ proof fn references_read_back(
 
   before = particle.before_parents
   after = particle.after_parents
-  prove end_of_columns(particle.line(), 2) == before.size
   prove end_of_columns(particle.line(), 4) == particle.line().size - after.size
-  prove layout.ends_column(after)
   layout.same_start_same_columns(particle.line(), written, 2, before.size + 1)
   layout.reads_in_place(written, 2, before, first_text, last_text + after, first)
   layout.reads_in_place(written, 3, before + first_text, last_text, after, last)

@@ -53,8 +53,6 @@ pub fn frame(lines: [List<u8>]) -> List<Piece> {
         and is_untorn(lines, framer.event_start - 1, framer.opening_tag, at)
     }
 
-    invariant every piece in pieces { is_faithful(piece, lines) }
-    invariant are_events_in_order(pieces)
     invariant every piece in pieces {
       if piece is :event(start, _, _) {
         start <= at and (framer.state != :in_event or start < framer.event_start)

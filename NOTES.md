@@ -12,6 +12,9 @@
   renumbered. An event whose extra lines have `pt_clust_`, `pt_start_`, `<clus`, ` pos=` or
   ` emitter=` is checked and written unpruned, and the summary counts it. Other extra lines are
   assumed not to name particles.
+- **What if a comment ends with `<event>` or `</event>`?** That's just how a torn comment looks with a
+  tag appended, so it's taken as the tag. Inside an event, that cuts the event short, despite rule 4.
+  A comment that mentions either tag before its end is only a comment.
 - **Are parents `3 5` a range or a pair?** They're read as the standard says: lines 3, 4 and 5.
 - **What happens to an event that fails a check?** SPEC.md only says that it's checked. It's left
   out and counted, like an incomplete one.
@@ -37,7 +40,11 @@
 - **Momentum** is compared between all incoming and all final particles, and not at each decay. Beams
   aren't in the sum.
 - An event with several faults is counted once, under the first that's found.
-- An event that was appended to a torn line, as by a restarted job, is recovered.
+- An event that was appended to a torn line, as by a restarted job, is recovered. An event is whole at
+  the `>` of `</event>`, and the preamble at that of `</init>`, whatever follows on the line.
+- Damaged events in a row may count as one, unless a whole opening tag ends a line between them.
+- A reference or a count that changes keeps the space or tab that its column starts with, and the
+  column's width if it fits.
 - The file's header, its `<init>` block, one-line comments and each event's extra lines are copied.
   So a cross section or an event count in the header isn't corrected for events that are left out.
 - Blank lines within an event are dropped, and every line ends with LF.

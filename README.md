@@ -41,25 +41,60 @@ It holds one event in memory at a time: a file of 130 MB took 1.5 s and under 15
 the exact checks, and the two cases in which an unwanted particle stays.
 
 ## What's proved
-- After pruning, one particle descends from another exactly when it did before, and their order is
-  the same. Pruning always ends.
-- Pruning keeps every incoming and final particle, and every one that you asked for. Any other can
-  only stay if it's one of a particle's several parents, or its event's tags refer to particle lines.
-- An event that passes the checks has as many particles as its header says. Every parent exists and
-  isn't final, only incoming particles and beams lack one, and nobody is their own ancestor.
-- A particle's line is split around its two references without losing a byte. The line that's written
-  starts and ends with the same text as it had on either side of them.
-- An event that's found to be cut off is left out. One that's left out, for any reason, writes
-  nothing and is counted once.
+**Finding the events** in a file's lines, unless the file is refused:
+- A whole event is found, with all its lines, whatever comes before its opening tag or after its
+  closing tag. That covers an event which comes after a line that's just `</init>`, whose `</event>`
+  starts a line, and whose other lines have no zero byte, `<event`, `</event>` or `LesHouchesEvents`.
+- Whatever is taken for an event is all the text from an opening tag to a closing one, but for blank
+  lines. It has no zero byte, none of its inner lines ends with either tag, and it's taken once.
+- After `</init>`, each line that ends with an opening tag starts an event that's either found or
+  reported as cut off.
+- Among the events, only a line with `LesHouchesEvents` or `<eventgroup` can get the file refused.
+
+**Checking an event:**
+- Its count, and each particle's type, status and references, are what their columns say. Each
+  momentum is read from its own column.
+- An event that passes has as many particles as its header says, and every parent exists. A beam has
+  no parent, an incoming particle has only beams, any other has a parent, no parent is final, and
+  nobody is their own ancestor.
+- Its final and incoming particles balance in px, py, pz and energy, to within the tolerance times
+  the incoming energy. That's of sums in 64-bit floating point, so huge values that cancel can hide a
+  small imbalance.
+- Those two checks, of ancestry and of momentum, refuse nothing else. What's left after pruning still
+  keeps the same rules.
+- An event is written if it passes, and only then. One that's left out, for any reason, writes nothing
+  and is counted once.
+
+**The text that's written for an event:**
+- It's the opening tag, the header, a line for each kept particle in the same order, the extra lines
+  and the closing tag. The header's count reads as the number of those particles.
+- By the references as they're written, one particle descends from another exactly when it did before.
+- Apart from the count and the references, each line is the same byte for byte.
+- It has every incoming and final particle, every beam, and every particle that you asked for. If its
+  extra lines have one of the markers in NOTES.md, it has them all.
+- If those can be written by themselves, each with its nearest remaining ancestors on consecutive
+  lines, no other particle stays. Otherwise others are added only as the several parents of a particle
+  that had a gap among those ancestors, and that either stayed or passed the gap on to one that did.
+  That needn't be the fewest that would do.
+- Pruning always ends.
+
+**Saving:** the program writes a file only by one save, and only after its check has said that the
+file isn't the input.
 
 ## What's only tested
-- Finding the events in a file, and seeing that one is cut off. A test cuts an event at every byte.
-- Reading the columns and the status codes, writing the new references, and assembling the lines of
-  the output. A script compares 20,000 random events with the originals, digit for digit and
-  ancestor for ancestor.
-- The momentum check, the rule that incoming particles come only from beams, and that sound events
-  pass the checks.
-- Seeing that an event's tags refer to its particle lines.
-- That the input isn't overwritten, and that a kill or a power cut never leaves half an output file.
+- The loop in main that reads lines, passes them on and writes what comes back, and how the options
+  reach the checks. The claims on a whole file are proved of a loop that feeds the same code from a
+  list.
+- That a good preamble is accepted and copied, that stray text is counted, and finding an event whose
+  closing tag follows other text. Tests cut an event at every byte, and mix whole, cut and zeroed ones.
+- Turning a column's digits into a floating-point number, that well-formed lines are accepted, and
+  that a particle beyond the header's count is noticed.
+- That the new parents are the nearest remaining ancestors, and not just ones that give the same
+  descent. A script compares 20,000 random events with the originals, for that, for their digits and
+  for which particles went.
+- That a changed column keeps its width.
+- The summary's text and its counts of particles, the category of each fault, and the exit code.
+- Seeing that two names are the same file, and that a kill or a power cut never leaves half an output
+  file.
 
 All the test files are synthetic. None came from a real generator.

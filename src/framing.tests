@@ -92,6 +92,13 @@ test "a comment may mention tags" {
     == ["{comment}\n", "5: <event> {comment}"]
 }
 
+test "a comment that ends with a tag can't be told from a torn one" {
+  expect pieces_after_preamble("<event>\na\n# see <event>\nb\n</event>")
+    == ["4: fragment", "6: <event> b"]
+  expect pieces_after_preamble("<event>\na\n# see </event>\nb\n</event>")
+    == ["4: <event> a|# see ", "7: fragment"]
+}
+
 test "a torn closing tag is no event" { expect pieces_after_preamble("</LesHou") == [] }
 
 test "the preamble may mention tags" {

@@ -43,8 +43,9 @@ the exact checks, and the two cases in which an unwanted particle stays.
 ## What's proved
 **Finding the events** in a file's lines, unless the file is refused:
 - A whole event is found, with all its lines, whatever comes before its opening tag or after its
-  closing tag. That covers an event which comes after a line that's just `</init>`, whose `</event>`
-  starts a line, and whose other lines have no zero byte, `<event`, `</event>` or `LesHouchesEvents`.
+  closing tag. That covers an event which comes after a line that's just `</init>`, whose opening tag
+  ends a line and whose closing tag starts one, and whose lines between have no zero byte, `<event`,
+  `</event>` or `LesHouchesEvents`.
 - Whatever is taken for an event is all the text from an opening tag to a closing one, but for blank
   lines. It has no zero byte, none of its inner lines ends with either tag, and it's taken once.
 - After `</init>`, each line that ends with an opening tag starts an event that's either found or

@@ -39,6 +39,9 @@ expect_exit 2 "$PROGRAM" in.lhe -o hard.lhe
 expect_exit 2 "$PROGRAM" -o in.lhe < in.lhe
 cmp "$sample" in.lhe
 
+expect_exit 2 sh -c '"$PROGRAM" in.lhe >> in.lhe'
+cmp "$sample" in.lhe
+
 cat in.lhe | expect_exit 1 "$PROGRAM" -o piped.lhe
 cmp slim.lhe piped.lhe
 

@@ -9,11 +9,12 @@ import ./framing { Framer, Piece, Refusal }
 import ./job { Job }
 import ./selection { Selection }
 
-// A file is only written by one save, and only once it's been found not to be the input. Telling
-// whether two names are the same file is only tested.
+// The events are written in one go, to a file or to standard output, and only once that's been
+// found not to be the input. Telling whether two names are the same file is only tested.
 claim before io.save_or_print(out, _) {
   io.save_or_print never called
-    and if out is some(path) { last Input.is_at(_, asked) returned false and asked == path }
+    and last Input.is_at(_, asked) returned false
+    and asked == destination(out)
 }
 
 claim never uses files except [files.read, io.save_or_print]
@@ -71,6 +72,8 @@ fn Input.next_line(edit self) -> List<u8>? {
 fn Input.is_at(self, path: Path) -> Bool {
   @stat is some(own) and io.stat(path) is some(other) and own.is_same_file(other)
 }
+
+fn destination(out: Path?) -> Path { out else "/dev/stdout" }
 
 fn slim_file(edit input: Input, edit job: Job, add: fn([u8]) fails io.Error) {
   var framer = Framer(), output = List<u8>()

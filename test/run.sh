@@ -33,14 +33,15 @@ cmp slim.lhe out
 cp "$sample" in.lhe
 ln -s in.lhe link.lhe
 ln in.lhe hard.lhe
-expect_exit 2 "$PROGRAM" in.lhe -o link.lhe
-expect_exit 2 "$PROGRAM" link.lhe -o in.lhe
-expect_exit 2 "$PROGRAM" in.lhe -o hard.lhe
-expect_exit 2 "$PROGRAM" -o in.lhe < in.lhe
-cmp "$sample" in.lhe
-
-expect_exit 2 sh -c '"$PROGRAM" in.lhe >> in.lhe'
-cmp "$sample" in.lhe
+for input in in.lhe link.lhe '< in.lhe' '- <> in.lhe' '/dev/stdin < in.lhe'; do
+  for way in '-o' '>>' '1<>' '-o /dev/stdout >>'; do
+    for output in in.lhe link.lhe hard.lhe; do
+      expect_exit 2 sh -c "\"\$PROGRAM\" $input $way $output"
+      expect_text err 'the input'
+      cmp "$sample" in.lhe
+    done
+  done
+done
 
 cat in.lhe | expect_exit 1 "$PROGRAM" -o piped.lhe
 cmp slim.lhe piped.lhe

@@ -79,8 +79,8 @@ the exact checks, and the two cases in which an unwanted particle stays.
   That needn't be the fewest that would do.
 - Pruning always ends.
 
-**Saving:** the program writes a file only by one save, and only after its check has said that the
-file isn't the input.
+**Saving:** events go to one file or to standard output, and only after a check has said that this
+isn't the input.
 
 ## What's only tested
 - The loop in main that reads lines, passes them on and writes what comes back, and how the options

@@ -48,7 +48,7 @@ type BadInput { message: Text }
 
 type Input {
   reader: io.Reader,
-  stat: io.Stat?,               // None for a pipe on standard input.
+  stat: io.Stat?,
   redirected: io.File? = none,  // The file behind `< FILE`, which has to stay open for the reader.
 }
 
@@ -58,7 +58,7 @@ fn Input.open(path: Path?) -> Input {
       return Input { reader: io.reader(named), stat: io.stat(named) }
     }
 
-    file = io.open_stdin() else return Input { reader: io.stdin(), stat: none }
+    file = io.open_stdin() else return Input { reader: io.stdin(), stat: io.stat("/dev/stdin") }
     Input { reader: file.reader(), stat: file.stat(), redirected: file }
   } catch e {
     fail BadInput { message: "{e}" }
@@ -69,8 +69,12 @@ fn Input.next_line(edit self) -> List<u8>? {
   @reader.read_line() catch e { fail BadInput { message: "{e}" } }
 }
 
+// A terminal or a socket can be both input and output, since what's written isn't read back.
 fn Input.is_at(self, path: Path) -> Bool {
-  @stat is some(own) and io.stat(path) is some(other) and own.is_same_file(other)
+  own = @stat else return false
+  own.kind is not :char_device | :socket
+    and io.stat(path) is some(other)
+    and own.is_same_file(other)
 }
 
 fn destination(out: Path?) -> Path { out else "/dev/stdout" }
@@ -107,8 +111,8 @@ fn run(options: Options, edit job: Job) {
   }
 
   out = options.out?.path()
-  if out is some(path) and input.is_at(path) {
-    fail BadInput { message: "the output would overwrite the input" }
+  if input.is_at(destination(out)) {
+    fail BadInput { message: "the output is the same file as the input" }
   }
 
   io.save_or_print(out, add => slim_file(edit input, edit job, add))

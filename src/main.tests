@@ -114,7 +114,7 @@ test "--out saves the events, and --check only counts them" with scenarios {
 }
 
 test "the input is never overwritten" with scenarios {
-  stderr = "lheslim: the output would overwrite the input\n"
+  stderr = "lheslim: the output is the same file as the input\n"
   with_tool(() => {
     expect run_command("in.lhe -o ./in.lhe") == CommandResult { exit_code: 2, stderr }
     expect read_file("in.lhe") == file_of([top_pair])

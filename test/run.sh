@@ -43,6 +43,10 @@ for input in in.lhe link.lhe '< in.lhe' '- <> in.lhe' '/dev/stdin < in.lhe'; do
   done
 done
 
+# Like a terminal, this device may be on both sides.
+expect_exit 2 sh -c '"$PROGRAM" < /dev/null > /dev/null'
+expect_text err 'the input is empty'
+
 cat in.lhe | expect_exit 1 "$PROGRAM" -o piped.lhe
 cmp slim.lhe piped.lhe
 

@@ -112,3 +112,8 @@ test "zero bytes mark lost data, even in a comment or a tag" {
   expect pieces_after_preamble("{damaged}\n<event>\nc\n</event>")
     == ["4: fragment", "{5 + damaged.count("\n")}: <event> c"]
 }
+
+test "an <init> block that's commented out doesn't take the place of the real one" {
+  start = "<LesHouchesEvents>\n<!--\n<init>\nold\n</init>\n-->\n<init>\nnew\n</init>\n"
+  expect pieces_of(start).join("") == start
+}

@@ -222,3 +222,29 @@ test "the summary says why an event wasn't pruned" with scenarios {
     expect result.stderr.ends_with("not pruned, since their tags refer to particle lines: 1\n")
   })
 }
+
+// What a header may say about the format.
+table Remark    | text: Str {
+  plain         | "made by hand"
+  blank         | ""
+  ends_in_init  | "the beams are in <init> ... </init>"
+  init_start    | "<init>"
+  init_end      | "</init>"
+  hash_comment  | "# up to </init>"
+  event_mention | "weights are in each <event>"
+  ends_in_event | "and then come <event> ... </event>"
+}
+
+test "the header and the <init> block are copied, whatever the header says" (remarks: [Remark; 4])
+    with scenarios {
+  (opening, closing) = each(("<!--", "-->"), ("<header>", "</header>"))
+  header = "{opening}\n{remarks.map(remark => remark.text).join("\n")}\n{closing}\n"
+  with_tool(() => {
+    expect run_command("", input: with_header(header, top_pair))
+      == CommandResult { stdout: with_header(header, slim_top_pair), stderr: clean_summary }
+  })
+}
+
+fn with_header(header: Str, event: Str) -> Text {
+  file_of([event]).replace("<init>", "{header}<init>")
+}

@@ -47,6 +47,8 @@
   column's width if it fits.
 - The file's header, its `<init>` block, one-line comments and each event's extra lines are copied.
   So a cross section or an event count in the header isn't corrected for events that are left out.
+- A `</init>` in the `<header>` or in a `<!-- -->` comment is only text. So a file is refused if
+  either is still open at its first event.
 - Blank lines within an event are dropped, and every line ends with LF.
 - A file is refused, with exit code 2, if it's cut off before `</init>`, is several files joined
   together, has more than comments after its closing tag, or uses `<eventgroup>`. Anything that had

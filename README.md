@@ -43,9 +43,9 @@ the exact checks, and the two cases in which an unwanted particle stays.
 ## What's proved
 **Finding the events** in a file's lines, unless the file is refused:
 - A whole event is found, with all its lines, whatever comes before its opening tag or after its
-  closing tag. That covers an event which comes after a line that's just `</init>`, whose opening tag
-  ends a line and whose closing tag starts one, and whose lines between have no zero byte, `<event`,
-  `</event>` or `LesHouchesEvents`.
+  closing tag. That covers an event which comes after a line that's just `</init>` (outside the header
+  and any comment), whose opening tag ends a line and whose closing tag starts one, and whose lines
+  between have no zero byte, `<event`, `</event>` or `LesHouchesEvents`.
 - Whatever is taken for an event is all the text from an opening tag to a closing one, but for blank
   lines. It has no zero byte, none of its inner lines ends with either tag, and it's taken once.
 - After `</init>`, each line that ends with an opening tag starts an event that's either found or
@@ -86,8 +86,8 @@ isn't the input.
 - The loop in main that reads lines, passes them on and writes what comes back, and how the options
   reach the checks. The claims on a whole file are proved of a loop that feeds the same code from a
   list.
-- That a good preamble is accepted and copied, that stray text is counted, and finding an event whose
-  closing tag follows other text. Tests cut an event at every byte, and mix whole, cut and zeroed ones.
+- That a good preamble is accepted and copied, seeing where its header and comments end, that stray
+  text is counted, and finding an event whose closing tag follows other text. Tests cut an event at every byte, and mix whole, cut and zeroed ones.
 - Turning a column's digits into a floating-point number, that well-formed lines are accepted, and
   that a particle beyond the header's count is noticed.
 - That the new parents are the nearest remaining ancestors, and not just ones that give the same

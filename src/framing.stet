@@ -6,6 +6,7 @@
 //   </LesHouchesEvents>
 part proofs/framing, proofs/whole_file
 
+import ./enclosure { Enclosure }
 import ./layout
 
 // `line_number` is where the event starts in the file.
@@ -18,6 +19,7 @@ pub type Piece =
 pub table Refusal | message: Str {
   not_les_houches | "this isn't a Les Houches event file, or it's compressed"
   no_init         | "the file is cut off before the end of its <init> block"
+  event_in_header | "an event starts before the header, or a comment near it, has ended"
   second_file     | "another file starts here, so slim each one by itself"
   after_end       | "there's more after </LesHouchesEvents>"
   event_groups    | "event groups aren't supported"
@@ -30,6 +32,7 @@ pub type Framer {
   state: State = :before_file,
   // The text before the first event. It's held back so that nothing is written unless it's whole.
   preamble: List<u8> = [],
+  enclosure: Enclosure = :nothing,  // Of the preamble's latest line.
   event_start: Int = 0,
   opening_tag: List<u8> = [],
   event_lines: List<List<u8>> = [],
@@ -45,9 +48,11 @@ pub fn Framer.new() -> Framer { Framer {} }
 // Takes the next line, and returns the pieces that it finishes. Fails with a Refusal.
 pub fn Framer.push(edit self, line: [u8]) -> List<Piece> {
   claim if succeeds { @line_number == old @line_number + 1 }
-  claim if succeeds and (old @is_past_preamble() or line.trim() == "</init>") {
+  claim if succeeds and (old @is_past_preamble() or ends_preamble(old @enclosure, line)) {
     @is_past_preamble()
   }
+
+  claim if succeeds and not @is_past_preamble() { @enclosure == (old @enclosure).after(line) }
 
   // An opening tag starts an event, a plain line adds to it, and a closing tag hands it over.
   claim if succeeds and old @is_past_preamble() and opens_event(line) { @has_just_opened(line) }
@@ -86,6 +91,10 @@ pub fn Framer.push(edit self, line: [u8]) -> List<Piece> {
     splits_after_closing_tag(line, end)
   }
 
+  if @state == :before_file or (@state == :in_preamble and closing_end is none) {
+    @enclosure = @enclosure.after(line)
+  }
+
   if closing_end is some(at) and not line[at..].trim().is_empty() {
     @step(line[..at], edit pieces)
     rest = line[at..]
@@ -120,6 +129,7 @@ fn Framer.end_of_closing_tag(self, line: [u8]) -> Size? {
   }
 
   if @state == :in_preamble {
+    if @enclosure != :nothing { return none }
     return line.size - (try line.trim_start().strip_prefix("</init>")).size
   }
 
@@ -230,9 +240,12 @@ fn Framer.step(edit self, line: [u8], edit pieces: List<Piece>) {
     }
     :in_preamble => {
       if kind == :file_start { fail Refusal.second_file }
-      if kind == :event_start { fail Refusal.no_init }
+      if kind == :event_start {
+        fail if @enclosure == :nothing { Refusal.no_init } else { Refusal.event_in_header }
+      }
+
       @preamble.extend(concat([line, "\n"]))
-      if line.trim().ends_with("</init>") {
+      if @enclosure == :nothing and line.trim().ends_with("</init>") {
         pieces.push(:text(replace(edit @preamble, [])))
         @state = :between_events
       }

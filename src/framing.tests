@@ -50,6 +50,9 @@ test "files that can't be slimmed" {
   expect pieces_of(
     each("<LesHouchesEvents>\n", preamble, "{preamble}{end_of_file}\n") + preamble
   ) fails :second_file
+  expect pieces_of(
+    "<LesHouchesEvents>\n{each("<header>", "<!--")}\n</init>\n<event>"
+  ) fails :event_in_header
   expect pieces_after_preamble("{end_of_file}\n<event>") fails :after_end
   expect pieces_after_preamble("<eventgroup nreal='1'>") fails :event_groups
 }
@@ -82,7 +85,7 @@ test "a whole event is kept, whatever is appended to its closing tag" {
 
 test "an event may be appended to the end of the preamble" {
   expect pieces_of("{preamble.trim_end()}<event>\na\n</event>") == [preamble, "3: <event> a"]
-  expect pieces_of("{preamble.trim_end()}<eve<event>\na\n</event>")
+  expect pieces_of("{preamble.trim_end()}{each("<eve", "<!-- to")}<event>\na\n</event>")
     == [preamble, "3: fragment", "3: <event> a"]
 }
 

@@ -39,6 +39,11 @@ spec fn is_inner(line: [u8]) -> Bool {
   not (line.has(0) or opens_event(line) or line.trim().ends_with("</event>"))
 }
 
+// The line is just </init>, and isn't in a comment or the header.
+spec fn ends_preamble(enclosure: Enclosure, line: [u8]) -> Bool {
+  line.trim() == "</init>" and enclosure.after(line) == :nothing
+}
+
 spec fn unless_blank(line: [u8]) -> List<List<u8>> {
   if line.trim().size == 0 { [] } else { [line] }
 }
@@ -92,7 +97,9 @@ spec fn Framer.is_in_body(self) -> Bool { @state is :between_events | :in_event 
 // What one step does to the state.
 spec fn Framer.has_stepped(self, earlier: Framer, line: [u8], kind: LineKind) -> Bool {
   @line_number == earlier.line_number
-    and (if earlier.is_past_preamble() or line.trim() == "</init>" { @is_past_preamble() })
+    and @enclosure == earlier.enclosure
+    and (if earlier.is_past_preamble() { @is_past_preamble() })
+    and (if earlier.enclosure == :nothing and line.trim() == "</init>" { @is_past_preamble() })
     and (if earlier.is_in_body() and kind != :file_end { @is_in_body() })
     and (if earlier.is_past_preamble() and kind == :event_start { @state == :in_event })
     and (if earlier.state == :in_event and kind is :comment | :other and not line.has(0) {

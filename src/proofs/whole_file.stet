@@ -33,8 +33,10 @@ pub fn frame(lines: [List<u8>]) -> List<Piece> {
   for at, line in lines {
     invariant framer.line_number == at
     invariant every init in 0..at {
-      if ends_preamble(lines[init]) { framer.is_past_preamble() }
+      if ends_preamble(enclosure_after(lines[..init]), lines[init]) { framer.is_past_preamble() }
     }
+
+    invariant framer.is_past_preamble() or framer.enclosure == enclosure_after(lines[..at])
 
     invariant every first in 0..at {
       if is_intact(lines, first, at) { framer.is_open_since(lines[..at], first) }
@@ -72,13 +74,16 @@ pub fn frame(lines: [List<u8>]) -> List<Piece> {
   pieces
 }
 
-spec fn ends_preamble(line: [u8]) -> Bool { line.trim() == "</init>" }
+spec fn enclosure_after(lines: [List<u8>]) -> Enclosure {
+  last = lines.last() else return :nothing
+  enclosure_after(lines[..lines.size - 1]).after(last)
+}
 
 // Line `first`, counting from 0, comes after the preamble and ends with an opening tag.
 spec fn starts_event(lines: [List<u8>], first: Int) -> Bool {
   0 <= first < lines.size
     and opens_event(lines[first])
-    and any init in 0..first { ends_preamble(lines[init]) }
+    and any init in 0..first { ends_preamble(enclosure_after(lines[..init]), lines[init]) }
 }
 
 // An event starts on line `first`, and has only plain lines before line `last`.

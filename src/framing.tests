@@ -120,3 +120,9 @@ test "an <init> block that's commented out doesn't take the place of the real on
   start = "<LesHouchesEvents>\n<!--\n<init>\nold\n</init>\n-->\n<init>\nnew\n</init>\n"
   expect pieces_of(start).join("") == start
 }
+
+test "a comment of several lines is no event" {
+  comment = "<!--\n seed 7\n-->\n"
+  expect pieces_after_preamble(comment) == [comment]
+  expect pieces_after_preamble("{end_of_file}\n{comment}") == ["{end_of_file}\n", comment]
+}

@@ -223,7 +223,7 @@ test "the summary says why an event wasn't pruned" with scenarios {
   })
 }
 
-// What a header may say about the format.
+// What a header or a comment may say about the format.
 table Remark    | text: Str {
   plain         | "made by hand"
   blank         | ""
@@ -247,4 +247,24 @@ test "the header and the <init> block are copied, whatever the header says" (rem
 
 fn with_header(header: Str, event: Str) -> Text {
   file_of([event]).replace("<init>", "{header}<init>")
+}
+
+// Among the events, a line that ends with one of their tags is taken as that tag (NOTES.md).
+fn comment_of(remarks: [Remark]) -> Text {
+  lines = remarks.filter(remark => not remark.text.ends_with("event>")).map(remark => remark.text)
+  "<!-- {lines.join("\n")} -->\n"
+}
+
+test "comments are copied wherever they are, and nothing is reported" (remarks: [List<Remark>; 5])
+    with scenarios {
+  comments = remarks.map(lines => comment_of(lines))
+  with_tool(() => {
+    expect run_command("", input: with_comments(comments, top_pair))
+      == CommandResult { stdout: with_comments(comments, slim_top_pair), stderr: clean_summary }
+  })
+}
+
+fn with_comments(comments: [Text], event: Str) -> Text {
+  body = "{comments[0]}{comments[1]}{tagged(event)}{comments[2]}"
+  "{preamble}{body}</LesHouchesEvents>\n{comments[3]}{comments[4]}"
 }

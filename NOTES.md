@@ -45,10 +45,12 @@
 - Damaged events in a row may count as one, unless a whole opening tag ends a line between them.
 - A reference or a count that changes keeps the space or tab that its column starts with, and the
   column's width if it fits.
-- The file's header, its `<init>` block, one-line comments and each event's extra lines are copied.
+- The file's header, its `<init>` block, comments and each event's extra lines are copied.
   So a cross section or an event count in the header isn't corrected for events that are left out.
 - A `</init>` in the `<header>` or in a `<!-- -->` comment is only text. So a file is refused if
   either is still open at its first event.
+- A `<!--` comment between events that's never closed is stray text. Before `<LesHouchesEvents>`, a
+  comment can have only one line.
 - Blank lines within an event are dropped, and every line ends with LF.
 - A file is refused, with exit code 2, if it's cut off before `</init>`, is several files joined
   together, has more than comments after its closing tag, or uses `<eventgroup>`. Anything that had

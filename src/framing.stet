@@ -33,11 +33,14 @@ pub type Framer {
   // The text before the first event. It's held back so that nothing is written unless it's whole.
   preamble: List<u8> = [],
   enclosure: Enclosure = :nothing,  // Of the preamble's latest line.
+  // An XML comment outside the events. It's held back too, since it's damage if it never ends.
+  open_comment: List<u8> = [],
   event_start: Int = 0,
   opening_tag: List<u8> = [],
   event_lines: List<List<u8>> = [],
 }
   claim @state == :in_event or @event_lines.is_empty()
+  claim @state is :between_events | :after_file or @open_comment.is_empty()
 
 pub const end_of_file = "</LesHouchesEvents>"
 
@@ -165,12 +168,16 @@ fn Framer.splice_point(self, line: [u8]) -> Size? {
 
 // Ends the input, and returns the pieces that are left. Fails with a Refusal.
 pub fn Framer.finish(edit self) -> List<Piece> {
-  claim succeeds == old @is_past_preamble()
-  claim if succeeds and old @is_pending() { result == [Piece.fragment(old @event_start)] }
-  claim if succeeds and not old @is_pending() { result.size == 0 }
+  spec is_in_comment = (old @open_comment).size > 0
+  claim succeeds == (old @is_past_preamble() and not (is_in_comment and old @has_seen_end()))
+  claim if succeeds {
+    result
+      == if old @is_pending() or is_in_comment { [Piece.fragment(old @event_start)] } else { [] }
+  }
 
   if @state is :before_file | :in_preamble { fail Refusal.no_init }
   var pieces = List<Piece>()
+  @abandon_comment()
   @abandon_event(edit pieces)
   pieces
 }
@@ -228,6 +235,9 @@ fn Framer.step(edit self, line: [u8], edit pieces: List<Piece>) {
   claim if fails and old @is_in_body() { kind_of(line) is :file_start | :event_group }
 
   kind = kind_of(line)
+  if @belongs_to_comment(line, kind) { return @add_to_comment(line, edit pieces) }
+
+  @abandon_comment()
   match @state {
     :before_file => {
       if kind == :file_start {
@@ -259,7 +269,33 @@ fn Framer.step(edit self, line: [u8], edit pieces: List<Piece>) {
   }
 }
 
+// A tag interrupts a comment, since the job may have died while writing it.
+fn Framer.belongs_to_comment(self, line: [u8], kind: LineKind) -> Bool {
+  @state is :between_events | :after_file
+    and kind is :comment | :other
+    and (not @open_comment.is_empty() or line.trim_start().starts_with("<!--"))
+    and not has_lost_data(line)
+}
+
+fn Framer.add_to_comment(edit self, line: [u8], edit pieces: List<Piece>) {
+  proved require @state is :between_events | :after_file
+
+  if @open_comment.is_empty() { @event_start = @line_number }
+  @open_comment.extend(concat([line, "\n"]))
+  if line.trim_end().ends_with("-->") { pieces.push(:text(replace(edit @open_comment, []))) }
+}
+
+// A comment that never ends is stray text.
+fn Framer.abandon_comment(edit self) {
+  if @open_comment.is_empty() { return }
+  if @state == :after_file { fail Refusal.after_end }
+  @open_comment.clear()
+  @state = :in_fragment
+}
+
 fn Framer.step_in_body(edit self, line: [u8], kind: LineKind, edit pieces: List<Piece>) {
+  proved require @open_comment.is_empty()
+
   match kind {
     :file_start => fail Refusal.second_file
     // The events of a group only make sense together, so none of them could be left out.
@@ -286,6 +322,8 @@ fn Framer.step_in_body(edit self, line: [u8], kind: LineKind, edit pieces: List<
 }
 
 fn Framer.add_to_event(edit self, line: [u8]) {
+  proved require @open_comment.is_empty()
+
   if @state == :between_events {
     @event_start = @line_number
     @state = :in_fragment

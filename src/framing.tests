@@ -126,3 +126,11 @@ test "a comment of several lines is no event" {
   expect pieces_after_preamble(comment) == [comment]
   expect pieces_after_preamble("{end_of_file}\n{comment}") == ["{end_of_file}\n", comment]
 }
+
+test "a comment that never ends is a fragment, and hides no event" {
+  torn = each("<!-- seed", "<!--\nseed\n", "<!--\n\0\n-->\n")
+  expect pieces_after_preamble(torn) == ["4: fragment"]
+  expect pieces_after_preamble("{torn}<event>\na\n</event>")
+    == ["4: fragment", "{4 + torn.count("\n")}: <event> a"]
+  expect pieces_after_preamble("{end_of_file}\n{torn}") fails :after_end
+}

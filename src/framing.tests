@@ -134,3 +134,12 @@ test "a comment that never ends is a fragment, and hides no event" {
     == ["4: fragment", "{4 + torn.count("\n")}: <event> a"]
   expect pieces_after_preamble("{end_of_file}\n{torn}") fails :after_end
 }
+
+test "a comment may mention the file's opening tag" {
+  comment = "<!-- in the <LesHouchesEvents> format -->\n"
+  expect pieces_after_preamble(comment) == [comment]
+}
+
+test "another file is noticed even if its first line goes on" {
+  expect pieces_after_preamble("<event>\n21 -1<LesHouchesEvents><header>\n") fails :second_file
+}

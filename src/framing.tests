@@ -143,3 +143,13 @@ test "a comment may mention the file's opening tag" {
 test "another file is noticed even if its first line goes on" {
   expect pieces_after_preamble("<event>\n21 -1<LesHouchesEvents><header>\n") fails :second_file
 }
+
+test "wherever a file is cut, another that's appended to it is noticed" {
+  first = "{preamble}<!--\n a\n-->\n<event n='1'>\na\n# b\n</event>\n{end_of_file}\n# c\n"
+  declaration = each("", "<?xml version='1.0'?>", "<?xml version='1.0'?>\n")
+  more = each(">", " version='3.0'>", "\n version='3.0'>", "><header></header>", "> <!-- d -->")
+  second = "{declaration}<LesHouchesEvents{more}\n<init>\n</init>\n<event>\ne\n</event>\n"
+  for size in "<LesHouchesEvents>\n".size..=first.size {
+    expect pieces_of(first[..size] + second) fails :second_file | :after_end
+  }
+}

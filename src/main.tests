@@ -233,6 +233,7 @@ table Remark    | text: Str {
   hash_comment  | "# up to </init>"
   event_mention | "weights are in each <event>"
   ends_in_event | "and then come <event> ... </event>"
+  file_mention  | "it's all in <LesHouchesEvents version='3.0'>, as usual"
 }
 
 test "the header and the <init> block are copied, whatever the header says" (remarks: [Remark; 4])

@@ -51,6 +51,8 @@
   either is still open at its first event.
 - A `<!--` comment between events that's never closed is stray text. Before `<LesHouchesEvents>`, a
   comment can have only one line.
+- `<LesHouchesEvents>` starts another file if it starts or ends a line, or if a tag follows it on the
+  line, outside a `<!-- -->` comment. Elsewhere it's only a mention.
 - Blank lines within an event are dropped, and every line ends with LF.
 - A file is refused, with exit code 2, if it's cut off before `</init>`, is several files joined
   together, has more than comments after its closing tag, or uses `<eventgroup>`. Anything that had

@@ -87,6 +87,8 @@ pub fn Framer.push(edit self, line: [u8]) -> List<Piece> {
   }
 
   @line_number += 1
+  if @state != :before_file and starts_a_file(line) { fail Refusal.second_file }
+
   var pieces = List<Piece>()
   var rest = line
   closing_end = @end_of_closing_tag(line)
@@ -115,6 +117,22 @@ pub fn Framer.push(edit self, line: [u8]) -> List<Piece> {
   proof finds_closing_tag(rest)
   @step(rest, edit pieces)
   pieces
+}
+
+// A file may have been appended to a torn line. Its opening tag then ends the line or leads to
+// another tag, where one that's only mentioned is followed by words or by the end of its comment.
+fn starts_a_file(line: [u8]) -> Bool {
+  claim if result { line.contains("LesHouchesEvents") }
+
+  if not line.has('H') { return false }  // It's much quicker to look for one byte.
+  var rest = line
+  while rest.cut_bytes("<LesHouchesEvents").1 is some(attributes) {
+    rest = attributes.cut('>').1 else return true
+    is_in_comment = rest.contains("-->") and not rest.contains("<!--")
+    if rest.trim_start().first() is none | some('<') and not is_in_comment { return true }
+  }
+
+  false
 }
 
 // An event or the preamble is whole at the > of its closing tag, whatever follows on that line.
@@ -159,7 +177,7 @@ fn Framer.splice_point(self, line: [u8]) -> Size? {
   at = try line.find_last('<')
   if line[..at].trim().is_empty() { return none }
   match kind_of(line[at..]) {
-    :file_start => at
+    :file_start if @state == :before_file => at
     // The preamble's free text may mention these tags.
     :event_start | :file_end if @state != :in_preamble => at
     else => none

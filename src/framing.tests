@@ -136,7 +136,7 @@ test "a comment that never ends is a fragment, and hides no event" {
 }
 
 test "a comment may mention the file's opening tag" {
-  comment = "<!-- in the <LesHouchesEvents> format -->\n"
+  comment = "<!-- in the <LesHouchesEvents> {each("format", "", "<init>")} -->\n"
   expect pieces_after_preamble(comment) == [comment]
 }
 

@@ -72,3 +72,8 @@ test "tags that only look like those don't stop the pruning" {
   tag = each("<scales muf='91.2' mur='91.2'/>", "<wgt id='xpos=1'>1.0</wgt>", "# cluster 7")
   expect slimmed("{top_pair}\n{tag}", :keep_only([])).0 == "{slim_top_pair}\n{tag}\n"
 }
+
+test "an attribute that names a particle line may follow a tab" {
+  event = "{top_pair}\n<scale\tpos='6'>30.0</scale>"
+  expect slimmed(event, :keep_only([])).0 == "{event}\n"
+}

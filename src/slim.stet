@@ -1,6 +1,7 @@
 // Prunes a checked event, and writes what's left.
 import ./ancestry { Pruned }
 import ./event { Event }
+import ./layout
 import ./selection { Selection }
 
 // What became of one event's particles.
@@ -93,8 +94,16 @@ pub spec fn names_particle_lines(extra_lines: [List<u8>]) -> Bool {
     line.contains("pt_clust_")
       or line.contains("pt_start_")
       or line.contains("<clus")
-      or line.contains(" pos=")
-      or line.contains(" emitter=")
+      or sets_attribute(line, "pos")
+      or sets_attribute(line, "emitter")
+  }
+}
+
+// The line has this name and then an =, with any spacing that XML allows.
+pub spec fn sets_attribute(line: [u8], name: [u8]) -> Bool {
+  any at, byte in line {
+    start = line[..at].skip_back(layout.whitespace) - name.size
+    byte == '=' and appears_at(line, name, start) and (start == 0 or line[start - 1].is_space())
   }
 }
 

@@ -9,9 +9,9 @@
   inherits that gap from a removed ancestor, that ancestor's parents stay. They all stay, even where
   fewer would do.
 - **What about tags that name particle lines?** Each generator has its own, so they aren't
-  renumbered. An event whose extra lines have `pt_clust_`, `pt_start_`, `<clus`, ` pos=` or
-  ` emitter=` is checked and written unpruned, and the summary counts it. Other extra lines are
-  assumed not to name particles.
+  renumbered. An event whose extra lines have `pt_clust_`, `pt_start_`, `<clus`, or a `pos` or
+  `emitter` attribute, is checked and written unpruned, and the summary counts it. Other extra lines
+  are assumed not to name particles.
 - **What if a comment ends with `<event>` or `</event>`?** That's just how a torn comment looks with a
   tag appended, so it's taken as the tag. Inside an event, that cuts the event short, despite rule 4.
   A comment that mentions either tag before its end is only a comment.

@@ -86,7 +86,7 @@ pub fn slim(event: Event, selection: Selection, edit output: List<u8>) -> Outcom
 
 // Merging scales and clustering histories name particles by their lines, each generator in its own
 // way. After pruning they would silently describe the wrong particles.
-const reference_markers: List<Text> = ["pt_clust_", "pt_start_", "<clus", " pos=", " emitter="]
+const reference_markers: List<Text> = ["pt_clust_", "pt_start_", "<clus"]
 
 // NOTES.md's list, written out again so that the code's can't lose a marker unnoticed.
 pub spec fn names_particle_lines(extra_lines: [List<u8>]) -> Bool {
@@ -110,7 +110,24 @@ pub spec fn sets_attribute(line: [u8], name: [u8]) -> Bool {
 fn tags_refer_to_particles(event: Event) -> Bool {
   claim result == names_particle_lines(event.extra_lines)
 
-  event.extra_lines.any(line => reference_markers.any(marker => line.contains(marker)))
+  event.extra_lines.any(
+    line => reference_markers.any(marker => line.contains(marker))
+      or has_attribute(line, "pos")
+      or has_attribute(line, "emitter")
+  )
+}
+
+fn has_attribute(line: [u8], name: [u8]) -> Bool {
+  claim result == sets_attribute(line, name)
+
+  if not line.contains(name) { return false }  // Most lines are weights, and this is quicker.
+  for at, byte in line {
+    if byte != '=' { continue }
+    before = line[..at].trim_end().strip_suffix(name) else continue
+    if before.is_empty() or before[before.size - 1].is_space() { return true }
+  }
+
+  false
 }
 
 fn write(event: Event, pruned: Pruned, edit output: List<u8>) {

@@ -73,7 +73,8 @@ test "tags that only look like those don't stop the pruning" {
   expect slimmed("{top_pair}\n{tag}", :keep_only([])).0 == "{slim_top_pair}\n{tag}\n"
 }
 
-test "an attribute that names a particle line may follow a tab" {
-  event = "{top_pair}\n<scale\tpos='6'>30.0</scale>"
+test "an attribute that names a particle line counts however it's spaced" {
+  attribute = "{each(" ", "\t", "\n")}{each("pos", "emitter")}{each("=", " = ", "\t=")}'6'"
+  event = "{top_pair}\n<scale{attribute}>30.0</scale>"
   expect slimmed(event, :keep_only([])).0 == "{event}\n"
 }

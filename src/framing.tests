@@ -153,3 +153,8 @@ test "wherever a file is cut, another that's appended to it is noticed" {
     expect pieces_of(first[..size] + second) fails :second_file | :after_end
   }
 }
+
+test "an attribute of an event may have a > in it" {
+  tag = "<event process='p p > t t~'>"
+  expect pieces_after_preamble("{tag}\na\n</event>") == ["4: {tag} a"]
+}

@@ -158,3 +158,26 @@ test "an attribute of an event may have a > in it" {
   tag = "<event process='p p > t t~'>"
   expect pieces_after_preamble("{tag}\na\n</event>") == ["4: {tag} a"]
 }
+
+// XML only forbids a < in a value, and the quote that's around it.
+table Mark | text: Str {
+  letter   | "t"
+  space    | " "
+  greater  | ">"
+  equals   | "="
+  slash    | "/"
+  dashes   | "--"
+  hash     | "#"
+  quote    | "\""
+}
+
+test "an event is found whatever its attributes say, and not if its tag is torn" (
+  values: List<[Mark; 3]>,
+) {
+  attributes = values.map(marks => " a='{marks.map(mark => mark.text).join("")}'").join("")
+  tag = "<event{attributes}{each(">", " >")}"
+  expect pieces_after_preamble("{tag}\na\n</event>") == ["4: {tag} a"]
+  for size in 1..tag.size {
+    expect pieces_after_preamble("{tag[..size]}{tag}\na\n</event>") == ["4: fragment", "4: {tag} a"]
+  }
+}

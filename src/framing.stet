@@ -235,7 +235,12 @@ fn has_lost_data(line: [u8]) -> Bool { line.has(0) }
 // Whether the text is one whole tag, with or without attributes.
 fn is_tag(text: [u8], opening: Str) -> Bool {
   rest = text.strip_prefix(opening) else return false
-  rest.find('>') == rest.size - 1 and (rest.size == 1 or rest[0].is_space())
+  attributes = rest.strip_suffix(">") else return false
+  if attributes.is_empty() { return true }
+
+  // A quoted value may have a > in it, but not a <.
+  ends_with_value = attributes.trim_end().last() is some('"' | '\'') and not attributes.has('<')
+  attributes[0].is_space() and (ends_with_value or not attributes.has('>'))
 }
 
 // What's left of the file's closing tag isn't the start of a lost event.

@@ -6,10 +6,18 @@ spec fn is_opening_tag(text: [u8]) -> Bool {
   tag = text.trim()
   tag.size > 6
     and tag.starts_with("<event")
-    and (tag[6] == '>' or tag[6].is_space())
-    and tag.find('>') == tag.size - 1
+    and tag.ends_with(">")
+    and (tag.size == 7 or tag[6].is_space())
+    and (tag.find('>') == tag.size - 1 or ends_with_attribute(tag))
     and not tag.ends_with("</event>")
     and not text.has(0)
+}
+
+// The tag's last > follows a quoted value, and no other tag starts before it.
+spec fn ends_with_attribute(tag: [u8]) -> Bool {
+  tag.size > 0
+    and tag.find_last('<') == 0
+    and tag[..tag.size - 1].trim_end().last() is some('"' | '\'')
 }
 
 // The line ends with an opening tag, whatever comes before it.

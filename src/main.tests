@@ -269,3 +269,13 @@ fn with_comments(comments: [Text], event: Str) -> Text {
   body = "{comments[0]}{comments[1]}{tagged(event)}{comments[2]}"
   "{preamble}{body}</LesHouchesEvents>\n{comments[3]}{comments[4]}"
 }
+
+test "zero bytes in the <init> block are reported" with scenarios {
+  stderr =
+    "{clean_summary}the header or the <init> block has zero bytes, so some of it may be lost\n"
+  stdout = file_of([slim_top_pair]).replace("6500", "\0\0\0\0")
+  with_tool(() => {
+    expect run_command("", input: file_of([top_pair]).replace("6500", "\0\0\0\0"))
+      == CommandResult { exit_code: 1, stdout, stderr }
+  })
+}

@@ -45,7 +45,11 @@ pub fn Job.handle(edit self, piece: Piece, edit output: List<u8>) -> Exclusion? 
   }
 
   claim if piece is :text(text) {
-    result is none and output == old output + text and @summary == old @summary
+    result is none
+      and output == old output + text
+      and @summary.events_kept == old @summary.events_kept
+      and @summary.left_out == old @summary.left_out
+      and if text.has(0) { not @summary.is_clean() } else { @summary == old @summary }
   }
 
   match piece {

@@ -279,3 +279,12 @@ test "zero bytes in the <init> block are reported" with scenarios {
       == CommandResult { exit_code: 1, stdout, stderr }
   })
 }
+
+test "wherever a file is zeroed, it's never called clean" with scenarios {
+  whole = with_header("<header>\n<!-- a -->\n</header>\n", "{top_pair}\n# b") + "<!--\nc\n-->\n"
+  with_tool(() => {
+    for at in 0..whole.size {
+      expect run_command("--check", input: "{whole[..at]}\0{whole[at + 1..]}").exit_code is 1 | 2
+    }
+  })
+}

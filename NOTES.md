@@ -53,6 +53,7 @@
   comment can have only one line.
 - `<LesHouchesEvents>` starts another file if it starts or ends a line, or if a tag follows it on the
   line, outside a `<!-- -->` comment. Elsewhere it's only a mention.
+- Zero bytes in the header or the `<init>` block are copied, and the summary reports them.
 - Blank lines within an event are dropped, and every line ends with LF.
 - A file is refused, with exit code 2, if it's cut off before `</init>`, is several files joined
   together, has more than comments after its closing tag, or uses `<eventgroup>`. Anything that had

@@ -33,7 +33,7 @@ standard error. So a compressed file goes through a pipe, here keeping its tops 
 | Exit code | Meaning |
 |-|-|
 | 0 | Every event was kept, and the input was complete. |
-| 1 | Events were left out, or the input was cut off. The output is still a complete, closed file. |
+| 1 | Events were left out, the input was cut off, or its header has zero bytes. The output is still a closed file. |
 | 2 | The command line or the input can't be used. |
 | 3 | The output couldn't be written. |
 

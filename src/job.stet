@@ -53,7 +53,11 @@ pub fn Job.handle(edit self, piece: Piece, edit output: List<u8>) -> Exclusion? 
   }
 
   match piece {
-    :text(text) => output.extend(text)
+    :text(text) => {
+      // Only the preamble is passed on with zero bytes in it, since the events can't do without it.
+      if text.has(0) { @summary.note_damaged_preamble() }
+      output.extend(text)
+    }
     :fragment(line_number) => return @exclude(line_number, :cut_off)
     :event(line_number, opening_tag, lines) => {
       event = Event.read(lines, @tolerance) catch defect { return @exclude(line_number, defect) }

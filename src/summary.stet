@@ -10,6 +10,7 @@ pub type Summary {
   kept_for_ancestry: Int = 0,
   left_whole: Int = 0,
   is_cut_off: Bool = false,
+  has_damaged_preamble: Bool = false,
 }
 
 pub fn Summary.new() -> Summary { Summary {} }
@@ -26,7 +27,11 @@ pub fn Summary.count_left_out(edit self, category: Category) { @left_out[Int(cat
 
 pub fn Summary.note_cut_off(edit self) { @is_cut_off = true }
 
-pub fn Summary.is_clean(self) -> Bool { not @is_cut_off and @left_out.all(count => count == 0) }
+pub fn Summary.note_damaged_preamble(edit self) { @has_damaged_preamble = true }
+
+pub fn Summary.is_clean(self) -> Bool {
+  not @is_cut_off and not @has_damaged_preamble and @left_out.all(count => count == 0)
+}
 
 pub fn Summary.report(self) -> Text {
   var lines: List<Text> = ["events: {@events_kept + @left_out.sum()} read, {@events_kept} kept"]
@@ -38,6 +43,10 @@ pub fn Summary.report(self) -> Text {
 
   if @left_whole > 0 {
     lines.push("events not pruned, since their tags refer to particle lines: {@left_whole}")
+  }
+
+  if @has_damaged_preamble {
+    lines.push("the header or the <init> block has zero bytes, so some of it may be lost")
   }
 
   if @is_cut_off { lines.push("the input is cut off: it has no closing tag") }

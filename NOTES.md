@@ -12,9 +12,22 @@
   renumbered. An event whose extra lines have `pt_clust_`, `pt_start_`, `<clus`, or a `pos` or
   `emitter` attribute, is checked and written unpruned, and the summary counts it. Other extra lines
   are assumed not to name particles.
-- **What if a comment ends with `<event>` or `</event>`?** That's just how a torn comment looks with a
-  tag appended, so it's taken as the tag. Inside an event, that cuts the event short, despite rule 4.
-  A comment that mentions either tag before its end is only a comment.
+- **Should beam remnants count in the balance?** A final particle that comes straight from a beam is
+  in the final sum, though the beam isn't in the incoming one. So an event with remnants is left out as
+  unbalanced, even if it balances against its beams. They could be left out of the sum instead.
+- **What if a comment among the events has their tags?** A line that ends with `<event>` or `</event>`
+  looks just like a torn comment with a tag appended, so it's taken as the tag. So is a `</event>`
+  anywhere in a comment of several lines. A comment can then cost its event, or get it written without
+  its later weights, despite rule 4. And an event that's commented out is written like any other. Each
+  case is reported as a cut-off event. Trusting comments instead would let a torn one hide whole events.
+- **Should a file be salvaged if a restarted job began it again, or if a message or zero bytes follow
+  its closing tag?** It's refused, so none of its whole events is written, despite rule 4. A second
+  start could be accepted if its `<init>` block is the same, and a tail could be dropped and reported.
+- **Should extra lines be checked?** They're copied unread, so an event that was torn in its weights
+  and then closed by a script passes as whole. A line that reads as a particle makes the event
+  malformed, even if it's 13 whole-number weights, and a surplus particle that can't be read is copied.
+- **Should `-o` refuse to replace a file?** It replaces any but the input, and can't see what's behind
+  a pipe. So `cat a.lhe | lheslim -o a.lhe` replaces the original, despite rule 6.
 - **Are parents `3 5` a range or a pair?** They're read as the standard says: lines 3, 4 and 5.
 - **What happens to an event that fails a check?** SPEC.md only says that it's checked. It's left
   out and counted, like an incomplete one.
@@ -39,6 +52,7 @@
   particle whose parent isn't a beam. A parent may be listed after its child.
 - **Momentum** is compared between all incoming and all final particles, and not at each decay. Beams
   aren't in the sum.
+- An `<event>` tag has to end its line, and its attributes have to be on that line.
 - An event with several faults is counted once, under the first that's found.
 - An event that was appended to a torn line, as by a restarted job, is recovered. An event is whole at
   the `>` of `</event>`, and the preamble at that of `</init>`, whatever follows on the line.
@@ -48,12 +62,14 @@
 - The file's header, its `<init>` block, comments and each event's extra lines are copied.
   So a cross section or an event count in the header isn't corrected for events that are left out.
 - A `</init>` in the `<header>` or in a `<!-- -->` comment is only text. So a file is refused if
-  either is still open at its first event.
+  either is still open at a line that's just an `<event>` tag.
 - A `<!--` comment between events that's never closed is stray text. Before `<LesHouchesEvents>`, a
   comment can have only one line.
 - `<LesHouchesEvents>` starts another file if it starts or ends a line, or if a tag follows it on the
   line, outside a `<!-- -->` comment. Elsewhere it's only a mention.
 - Zero bytes in the header or the `<init>` block are copied, and the summary reports them.
+- A run that's killed can leave a hidden `.saving~` file beside its output. The next run with that
+  output clears it.
 - Blank lines within an event are dropped, and every line ends with LF.
 - A file is refused, with exit code 2, if it's cut off before `</init>`, is several files joined
   together, has more than comments after its closing tag, or uses `<eventgroup>`. Anything that had

@@ -24,7 +24,7 @@ standard error. So a compressed file goes through a pipe, here keeping its tops 
 
 | Option | Meaning |
 |-|-|
-| `-o`, `--out FILE` | Save to this file, whole or not at all. It can't be the input. |
+| `-o`, `--out FILE` | Save to this file, whole or not at all. It can't be the input, but one that's piped in isn't recognized. |
 | `-k`, `--keep TYPE` | Keep intermediate particles of this PDG type, and their antiparticles. Repeatable. |
 | `-r`, `--remove TYPE` | Instead, remove only those of this type, and their antiparticles. Repeatable. |
 | `--tolerance FRACTION` | How far px, py, pz and energy may each be out of balance, as a fraction of the incoming energy. The default is 0.00001. |
@@ -41,6 +41,8 @@ It holds one event in memory at a time: a file of 130 MB took 1.5 s and under 15
 the exact checks, and the two cases in which an unwanted particle stays.
 
 ## What's proved
+The proofs are about runs that finish. That no input crashes the program is only tested.
+
 **Finding the events** in a file's lines, unless the file is refused:
 - A whole event is found, with all its lines, whatever comes before its opening tag or after its
   closing tag. That covers an event which comes after a line that's just `</init>` (outside the header
@@ -48,7 +50,7 @@ the exact checks, and the two cases in which an unwanted particle stays.
   between have no zero byte, `<event`, `</event>` or `LesHouchesEvents`.
 - Whatever is taken for an event is all the text from an opening tag to a closing one, but for blank
   lines. It has no zero byte, none of its inner lines ends with either tag, and it's taken once.
-- After `</init>`, each line that ends with an opening tag starts an event that's either found or
+- After that `</init>`, each line that ends with an opening tag starts an event that's either found or
   reported as cut off.
 - Among the events, only a line with `LesHouchesEvents` or `<eventgroup` can get the file refused.
 
@@ -63,8 +65,8 @@ the exact checks, and the two cases in which an unwanted particle stays.
   small imbalance.
 - Those two checks, of ancestry and of momentum, refuse nothing else. What's left after pruning still
   keeps the same rules.
-- An event is written if it passes, and only then. One that's left out, for any reason, writes nothing
-  and is counted once.
+- An event is written if it passes, and only then. One that fails, or is reported as cut off, writes
+  nothing and adds one to the count.
 
 **The text that's written for an event:**
 - It's the opening tag, the header, a line for each kept particle in the same order, the extra lines
@@ -86,8 +88,10 @@ isn't the input.
 - The loop in main that reads lines, passes them on and writes what comes back, and how the options
   reach the checks. The claims on a whole file are proved of a loop that feeds the same code from a
   list.
-- That a good preamble is accepted and copied, seeing where its header and comments end, that stray
-  text is counted, and finding an event whose closing tag follows other text. Tests cut an event at every byte, and mix whole, cut and zeroed ones.
+- All the text outside the events: that the header, the `<init>` block and comments are copied and
+  nothing else is, seeing where each ends, counting stray text, and noticing a second file.
+- That a torn event is reported just once, and finding an event whose closing tag follows other text.
+  Tests cut an event at every byte, and mix whole, cut and zeroed ones.
 - Turning a column's digits into a floating-point number, that well-formed lines are accepted, and
   that a particle beyond the header's count is noticed.
 - That the new parents are the nearest remaining ancestors, and not just ones that give the same

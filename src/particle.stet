@@ -161,7 +161,6 @@ pub fn Particle.write(self, parents: Span, edit output: List<u8>) {
   output.push('\n')
   spec written = @before_parents + first_text + last_text + @after_parents
   proof if @is_read_from(@line()) {
-    references_stand_alone(self)
     references_read_back(self, written, first_text, first, last_text, last)
   }
 }

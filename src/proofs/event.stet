@@ -78,9 +78,5 @@ proof fn keeps_sum(particles: [Particle], kept: [Size], role: Role, axis: Int) {
     }
 
     keeps_sum(particles[..last], earlier, role, axis)
-    prove identical(
-      particles_at(particles, kept)[..earlier.size],
-      particles_at(particles[..last], earlier),
-    )
   }
 }

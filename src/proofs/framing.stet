@@ -156,13 +156,6 @@ spec fn before_closing_tag(line: [u8]) -> [u8] {
   line[..max(line.skip_back(layout.whitespace) - 8, 0)]
 }
 
-proof fn trimmed_is_a_part(line: [u8]) {
-  spec start = line.skip(0, layout.whitespace)
-  spec end = line.skip_back(layout.whitespace)
-  claim if line.trim().size > 0 { start < end and line.trim() == line[start..end] }
-  claim (line.trim().size == 0) == (start == line.size)
-}
-
 // Splitting a line makes no new tags.
 proof fn part_has_no_more(line: [u8], at: Int) {
   require 0 <= at <= line.size
@@ -204,12 +197,7 @@ proof fn splits_after_closing_tag(line: [u8], end: Int) {
   claim if opens_event(line) { opens_event(line[end..]) and line[end..].trim().size > 0 }
   claim if line[..end - 8].trim().size == 0 { not line[..end - 8].has(0) }
 
-  trimmed_is_a_part(line[end..])
   ends_in_closing_tag(line[..end], end - 8)
-  if line[end..].trim().size == 0 {
-    ends_in_closing_tag(line, end - 8)
-    ends_in_closing_tag(line[end - 8..], 0)
-  }
 }
 
 // So such a line is never split.

@@ -11,26 +11,6 @@ spec fn can_replace(text: [u8], number: Int, field: Field) -> Bool {
     and (field.text.has('\n') or not text.has('\n'))
 }
 
-proof fn references_stand_alone(particle: Particle) {
-  require particle.is_read_from(particle.line())
-  claim can_replace(particle.first_parent.text, particle.first_parent.number, particle.first_parent)
-  claim can_replace(particle.last_parent.text, particle.last_parent.number, particle.last_parent)
-
-  // The references are columns 2 and 3.
-  layout.column_stands_alone(
-    particle.line(),
-    2,
-    particle.first_parent.text,
-    particle.first_parent.number,
-  )
-  layout.column_stands_alone(
-    particle.line(),
-    3,
-    particle.last_parent.text,
-    particle.last_parent.number,
-  )
-}
-
 proof fn references_read_back(
   particle: Particle,
   written: [u8],

@@ -1,46 +1,36 @@
 # Notes
 
 ## Open questions
-- **Which format?** SPEC.md names none. Its description fits Les Houches event files (LHE), which
-  most generators write, so that's what is read and written.
-- **What if an event can't be written without an unwanted particle?** LHE gives a particle's parents
-  as one range of lines. If a remaining particle's nearest remaining ancestors wouldn't be on
-  consecutive lines, exact ancestry wins: its own parents stay, and the summary counts them. If it
-  inherits that gap from a removed ancestor, that ancestor's parents stay. They all stay, even where
-  fewer would do.
-- **What about tags that name particle lines?** Each generator has its own, so they aren't
-  renumbered. An event whose extra lines have `pt_clust_`, `pt_start_`, `<clus`, or a `pos` or
-  `emitter` attribute, is checked and written unpruned, and the summary counts it. Other extra lines
-  are assumed not to name particles.
 - **Should beam remnants count in the balance?** A final particle that comes straight from a beam is
   in the final sum, though the beam isn't in the incoming one. So an event with remnants is left out as
   unbalanced, even if it balances against its beams. They could be left out of the sum instead.
-- **What if a comment among the events has their tags?** A line that ends with `<event>` or `</event>`
-  looks just like a torn comment with a tag appended, so it's taken as the tag. So is a `</event>`
-  anywhere in a comment of several lines. A comment can then cost its event, or get it written without
-  its later weights, despite rule 4. And an event that's commented out is written like any other. Each
-  case is reported as a cut-off event. Trusting comments instead would let a torn one hide whole events.
-- **Should a file be salvaged if a restarted job began it again, or if a message or zero bytes follow
-  its closing tag?** It's refused, so none of its whole events is written, despite rule 4. A second
-  start could be accepted if its `<init>` block is the same, and a tail could be dropped and reported.
+- **What if a `#` line in an event ends with `</event>`?** It's taken as the tag, so the event is
+  written without its later weights.
+- **Should a file be salvaged if a message or zero bytes follow its closing tag?** It's refused.
 - **Should extra lines be checked?** They're copied unread, so an event that was torn in its weights
   and then closed by a script passes as whole. A line that reads as a particle makes the event
   malformed, even if it's 13 whole-number weights, and a surplus particle that can't be read is copied.
-- **Should `-o` refuse to replace a file?** It replaces any but the input, and can't see what's behind
-  a pipe. So `cat a.lhe | lheslim -o a.lhe` replaces the original, despite rule 6.
-- **Are parents `3 5` a range or a pair?** They're read as the standard says: lines 3, 4 and 5.
-- **What happens to an event that fails a check?** SPEC.md only says that it's checked. It's left
-  out and counted, like an incomplete one.
 
 ## What must always hold
 1. One retained particle descends from another after pruning exactly when it did before.
 2. Incoming and final particles are always kept, and so is any other that I asked to keep.
 3. A kept particle's numbers are copied digit for digit. Only its parent references change.
-4. An incomplete event is left out whole and counted, and never costs me a complete one.
+4. An incomplete event is left out whole and counted, and never costs me a complete one, with two
+   limits. A file that a restarted job began again is refused whole, since it may repeat events. And
+   an event's tag in a comment can count as a tag (see below), which can cost that event or its later
+   lines.
 5. No event with broken ancestry or unbalanced momentum is written.
-6. My input is never overwritten, and an output file is never left half written.
+6. My input is never overwritten, unless it's piped in: `-o` may replace any file but the input, and
+   can't see behind a pipe. An output file is never left half written.
 
 ## Other rules
+- Parents `3 5` are a range, as the Les Houches standard says: lines 3, 4 and 5.
+- If a remaining particle's nearest remaining ancestors wouldn't be on consecutive lines, exact
+  ancestry wins: its own parents stay, and the summary counts them. If it inherits that gap from a
+  removed ancestor, that ancestor's parents stay. They all stay, even where fewer would do.
+- Tags that name particle lines aren't renumbered. An event whose extra lines have `pt_clust_`,
+  `pt_start_`, `<clus`, or a `pos` or `emitter` attribute, is checked and written unpruned, and the
+  summary counts it. Other extra lines are assumed not to name particles.
 - Status -1 is incoming, -9 is a beam and 1 is final. These always stay. Statuses 2, 3 and -2 are
   intermediate.
 - An event is **incomplete** if it lacks its opening or closing tag or its header, has fewer particles
@@ -53,6 +43,9 @@
 - **Momentum** is compared between all incoming and all final particles, and not at each decay. Beams
   aren't in the sum.
 - An `<event>` tag has to end its line, and its attributes have to be on that line.
+- An opening tag that ends a comment line is a tag, since a job may have died in that comment. So is
+  either of an event's tags in a comment of several lines: `<event>` at the end of a line, and
+  `</event>` anywhere. An event that's commented out is therefore written like any other.
 - An event with several faults is counted once, under the first that's found.
 - An event that was appended to a torn line, as by a restarted job, is recovered. An event is whole at
   the `>` of `</event>`, and the preamble at that of `</init>`, whatever follows on the line.

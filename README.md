@@ -40,6 +40,14 @@ standard error. So a compressed file goes through a pipe, here keeping its tops 
 It holds one event in memory at a time: a file of 130 MB took 1.5 s and under 15 MB. NOTES.md has
 the exact checks, and the two cases in which an unwanted particle stays.
 
+## Limits
+- A file that a restarted job began again is refused, whole events and all, since it may repeat some.
+- An `<event>` that ends a comment line is taken as a tag, and so is either of an event's tags in a
+  comment of several lines. That can cost a sound event or its later lines, and is reported as a
+  cut-off event. An event that's commented out is written.
+- `-o` replaces any file but the input, and can't see behind a pipe. So `cat a.lhe | lheslim -o a.lhe`
+  replaces the original.
+
 ## What's proved
 The proofs are about runs that finish. That no input crashes the program is only tested.
 

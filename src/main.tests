@@ -288,3 +288,19 @@ test "wherever a file is zeroed, it's never called clean" with scenarios {
     }
   })
 }
+
+test "an event that was torn in its weights is left out, though a script closed it" with scenarios {
+  weights = "\n<rwgt>\n<wgt id='1'> 1.0 </wgt>\n<wgt id='2'> 1.25 </wgt>\n</rwgt>"
+  torn = each(
+    "<rwgt>\n<wgt id='1'> 1.0 </wgt>\n<wgt id='2'> 1.\n",
+    "<weights> 1.0 1.",
+    "<mgrwt>\n<rscale> 0 91 </rscale>\n",
+    "<rw\n",
+  )
+  input = "{preamble}<event>\n{top_pair}\n{torn}</event>\n{tagged(top_pair + weights)}"
+  with_tool(() => {
+    result = run_command("", input: "{input}</LesHouchesEvents>\n")
+    expect result.exit_code == 1 and result.stdout == file_of([slim_top_pair + weights])
+    expect result.stderr.contains("events: 2 read, 1 kept\n  incomplete: 1\n")
+  })
+}

@@ -100,3 +100,46 @@ test "sums that overflow don't balance" {
   event = top_pair.replace(" 3.00e+02", " 1e308").replace(" 2.00e+02", " 1e308")
   expect defect_of(event) is some(:unbalanced(:energy, _))
 }
+
+// What may follow the particles. Each is whole, and a cut anywhere inside it shows.
+table Markup       | text: Str {
+  rwgt             | "<rwgt>\n <wgt id='1'> 1.25 </wgt>\n</rwgt>"
+  weights          | "<weights>\n1.0 2.5\n</weights>"
+  mgrwt            | "<mgrwt><rscale> 0 91 </rscale></mgrwt>"
+  spaced           | "<rwgt\n n = \"it's\"\t>\n1.5\n</rwgt\n>"
+  nested           | "<rwgt><weights/><mgrwt></mgrwt><rwgt></rwgt>1.5</rwgt>"
+  end_in_value     | "<weights note='a/>b </weights>'>1.5</weights >"
+  end_in_comments  | "<rwgt>\n # up to </rwgt>\n<!-- or </rwgt> -->1.5\n</rwgt>"
+  end_of_another   | "<weights></rwgt></weight>1.5</weights>"
+  empty            | "<weights/>"
+  empty_with_value | "<rwgt process='p p > t t~' />"
+  longer_name      | "<weights2>"
+  other_tag        | "<scales\n muf='91.2'/>"
+  comment          | "<!-- it's in <rwgt> -->"
+  comment_of_lines | "<!--\n<weights>\n# or <mgrwt> -->"
+  character_data   | "<![CDATA[ it's in <rwgt> ]]>"
+}
+
+// These open nothing, and a cut in them can't be seen.
+table Prose | text: Str {
+  nothing   | ""
+  new_line  | "\n"
+  comment   | "\n# it's in <rwgt> or <!-- or <rw\n"
+  formula   | "\npt < 20, y <2 and m <= 5\n"
+}
+
+type Extras = List<(Prose, Markup)> where it.size <= 4
+
+test "an event is incomplete just if it's cut inside a block, a tag or a comment" (extras: Extras) {
+  var whole = "{top_pair}\n"
+  for (prose, markup) in extras {
+    whole += prose.text
+    expect defect_of(whole) is none
+    for size in 1..markup.text.size {
+      expect defect_of(whole + markup.text[..size])?.category() == :incomplete
+    }
+
+    whole += markup.text
+    expect defect_of(whole) is none
+  }
+}

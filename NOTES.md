@@ -7,9 +7,9 @@
 - **What if a `#` line in an event ends with `</event>`?** It's taken as the tag, so the event is
   written without its later weights.
 - **Should a file be salvaged if a message or zero bytes follow its closing tag?** It's refused.
-- **Should extra lines be checked?** They're copied unread, so an event that was torn in its weights
-  and then closed by a script passes as whole. A line that reads as a particle makes the event
-  malformed, even if it's 13 whole-number weights, and a surplus particle that can't be read is copied.
+- **Is a line of 13 whole-number weights a particle?** It's read as one, so the event is malformed.
+- **Is an event torn if its extra lines end inside a `<!--` comment?** It's taken to be, as if they
+  ended inside a tag, since its weights may be lost and the comment would swallow the next event.
 
 ## What must always hold
 1. One retained particle descends from another after pruning exactly when it did before.
@@ -22,6 +22,8 @@
 5. No event with broken ancestry or unbalanced momentum is written.
 6. My input is never overwritten, unless it's piped in: `-o` may replace any file but the input, and
    can't see behind a pipe. An output file is never left half written.
+7. No event is written with a block of weights that was cut short. A cut between two blocks can't be
+   seen, and nor can one whose block was closed afterwards.
 
 ## Other rules
 - Parents `3 5` are a range, as the Les Houches standard says: lines 3, 4 and 5.
@@ -35,8 +37,13 @@
   intermediate.
 - An event is **incomplete** if it lacks its opening or closing tag or its header, has fewer particles
   than its header says, or has zero bytes in it. Stray text between events counts as one such event.
+- It's incomplete too if its extra lines open a `<rwgt>`, `<weights>` or `<mgrwt>` block and never close
+  it, or end inside a tag, a `<!--` comment or a CDATA section. `<weights/>` opens nothing. A tag opens
+  and closes nothing in such a comment or section, or on a line that starts with `#`. A `<` before a
+  space, a digit or a sign starts no tag.
 - An event is **malformed** if its header isn't 6 finite numbers, a particle isn't 13 with a known
-  status, or it has more particles than its header says. Fortran's `1.5D+02` is a number.
+  status, or it has more particles than its header says. Fortran's `1.5D+02` is a number. A surplus
+  particle that can't be read is copied as an extra line.
 - **Ancestry is broken** by a reference outside the event, a backward range, a loop, a final particle
   with a child, a final or intermediate one with no parent, a beam with a parent, or an incoming
   particle whose parent isn't a beam. A parent may be listed after its child.

@@ -41,6 +41,9 @@ It holds one event in memory at a time: a file of 130 MB took 1.5 s and under 15
 the exact checks, and the two cases in which an unwanted particle stays.
 
 ## Limits
+- If a script closes a torn event with `</event>`, the tear only shows if it's inside a tag, an XML
+  comment, or a `<rwgt>`, `<weights>` or `<mgrwt>` block. A cut between two blocks can't be seen, so that
+  event is written without its later weights. Nor can a cut be seen if the script closes the block too.
 - A file that a restarted job began again is refused, whole events and all, since it may repeat some.
 - An `<event>` that ends a comment line is taken as a tag, and so is either of an event's tags in a
   comment of several lines. That can cost a sound event or its later lines, and is reported as a
@@ -100,6 +103,8 @@ isn't the input.
   nothing else is, seeing where each ends, counting stray text, and noticing a second file.
 - That a torn event is reported just once, and finding an event whose closing tag follows other text.
   Tests cut an event at every byte, and mix whole, cut and zeroed ones.
+- Seeing that an event's extra lines end inside a block of weights, a tag or a comment. It's proved
+  that no event is written without passing that check, and tests cut drawn lines at every byte.
 - Turning a column's digits into a floating-point number, that well-formed lines are accepted, and
   that a particle beyond the header's count is noticed.
 - That the new parents are the nearest remaining ancestors, and not just ones that give the same

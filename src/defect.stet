@@ -4,6 +4,7 @@ pub type Defect =
   | cut_off
   | no_header
   | too_few_particles(found: Int, declared: Int)
+  | torn_extra_lines
   | too_many_particles(declared: Int)
   | unreadable_header
   | unreadable_particle(Int)
@@ -25,7 +26,7 @@ pub table Category | label: Str {
 
 pub fn Defect.category(self) -> Category {
   match self {
-    :cut_off | :no_header | :too_few_particles(_, _) => :incomplete
+    :cut_off | :no_header | :too_few_particles(_, _) | :torn_extra_lines => :incomplete
     :too_many_particles(_) | :unreadable_header | :unreadable_particle(_) => :malformed
     :missing_parent(_) | :no_parent(_) | :final_parent(_) => :broken_ancestry
     :incoming_has_parent(_) | :ancestry_loop(_) => :broken_ancestry
@@ -38,6 +39,7 @@ pub fn Defect.message(self) -> Text {
     :cut_off => "it's cut off"
     :no_header => "it has no header"
     :too_few_particles(found, declared) => "it has {found} of {declared.with_noun("particle")}"
+    :torn_extra_lines => "it ends inside a block of weights, a tag or a comment"
     :too_many_particles(declared) => "it has more than its {declared.with_noun("particle")}"
     :unreadable_header => "its header isn't a count and five numbers"
     :unreadable_particle(particle) => "particle {particle} isn't 13 numbers with a known status"

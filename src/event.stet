@@ -4,6 +4,7 @@ part proofs/event
 import ./ancestry { Family, Loop, Pruned, Span, Steps, descends, descends_within, is_ranked }
 import ./defect { Axis, Defect }
 import ./header { Header }
+import ./markup { is_cut_short }
 import ./particle { Particle, Role }
 
 // How far momentum may be out of balance, as a fraction of the incoming energy.
@@ -20,6 +21,7 @@ pub type Event {
   claim every particle in @particles { particle.is_read_from(particle.line()) }
   claim @particles.size == @header.count.number
   claim has_sound_parents(@particles, @family.parents), @family.parents.size == @particles.size
+  claim not is_cut_short(@extra_lines)
 
 // Each span is the one that its particle's line names, and is in the event. A beam has no
 // parent, an incoming particle has only beams, any other has a parent, and no parent is final.
@@ -122,11 +124,13 @@ fn read_particles(lines: [List<u8>], declared: Int) -> List<Particle> {
   claim if succeeds {
     result.size == declared
       and declared <= lines.size
-      and every at, particle in result { particle.is_read_from(lines[at]) }
+      and (every at, particle in result { particle.is_read_from(lines[at]) })
+      and not is_cut_short(lines[declared..])
   }
 
   found = lines.find_where(line => is_comment_or_tag(line)) else lines.size
   if found < declared { fail Defect.too_few_particles(found, declared) }
+  if is_cut_short(lines[declared..]) { fail Defect.torn_extra_lines }
 
   var particles = List<Particle>()
   for at, line in lines[..declared] {

@@ -143,3 +143,19 @@ test "an event is incomplete just if it's cut inside a block, a tag or a comment
     expect defect_of(whole) is none
   }
 }
+
+test "an event that's torn is incomplete, whatever else is wrong with its particles" {
+  faulty = each(
+    top_pair_with("+35.00", "NaN"),
+    top_pair_with("8 1 +", "7 1 +"),
+    top_pair_with(" 12  1  5  5", " 12  1  9  9"),
+    top_pair_with("60.0000", "61.0000"),
+  )
+  expect defect_of("{faulty}\n<rwgt>") == :torn_extra_lines
+}
+
+test "a < in free text hides no block, and a closing tag closes no later one" {
+  before = each("pt<cut", "pt<cut\n# see <mgrwt>", "</rwgt>")
+  expect defect_of("{top_pair}\n{before}\n<rwgt>1.") == :torn_extra_lines
+  expect defect_of("{top_pair}\n{before}\n<rwgt>1.5</rwgt>") is none
+}

@@ -1,0 +1,105 @@
+// Follows the tags in an event's extra lines. A script may have closed an event that a failed job
+// left torn, and then only what's still open shows the tear.
+
+// The tags that hold weights.
+type Block = rwgt | weights | mgrwt
+
+// What a place in the lines is inside. `value` is an attribute's, and `comment` and
+// `character_data` are XML's <!-- --> and <![CDATA[ ]]>.
+type Place = text | tag | value(quote: u8) | comment | character_data
+
+pub type Markup {
+  place: Place = :text,
+  unclosed: [Int; 3] = [0; 3],  // A count for each Block.
+  // What the latest tag names, and whether it starts with </.
+  block: Block? = none,
+  is_closing: Bool = false,
+}
+
+const tag_marks = ascii_set("<>'\"")
+
+pub fn Markup.new() -> Markup { Markup {} }
+
+// Whether the lines end inside a block of weights, a tag or an XML comment.
+pub fn is_cut_short(lines: [List<u8>]) -> Bool {
+  var markup = Markup()
+  for line in lines { markup.read(line) }
+  markup.place != :text or markup.unclosed.any(count => count > 0)
+}
+
+fn Markup.read(edit self, line: [u8]) {
+  var rest = line.trim()
+  if @place is :text | :tag and rest.starts_with("#") { return }
+  while @next_mark_end(rest) is some(end) { rest = rest[end..] }
+}
+
+// Moves past the text's first mark that matters here, and returns where it ends.
+fn Markup.next_mark_end(edit self, text: [u8]) -> Int? {
+  match @place {
+    :text => {
+      at = try text.find('<')
+      @begin(text[at + 1..])
+      at + 1
+    }
+    :tag => {
+      at = try text.find_in(tag_marks)
+      match text[at] {
+        '<' => @begin(text[at + 1..])  // So the earlier < was only text.
+        '>' => @end_tag(is_empty: text[..at].ends_with("/"))
+        else => @place = :value(text[at])
+      }
+
+      at + 1
+    }
+    :value(quote) => {
+      at = try text.find(quote)
+      @place = :tag
+      at + 1
+    }
+    :comment => @end_comment(text, "-->")
+    :character_data => @end_comment(text, "]]>")
+  }
+}
+
+fn Markup.end_comment(edit self, text: [u8], mark: Str) -> Int? {
+  at = try text.find_bytes(mark)
+  @place = :text
+  at + mark.size
+}
+
+// `text` is what follows a < on its line. One that's followed by a space or a number is just a
+// sign.
+fn Markup.begin(edit self, text: [u8]) {
+  if text.starts_with("!--") {
+    @place = :comment
+  } else if text.starts_with("![CDATA[") {
+    @place = :character_data
+  } else if text.is_empty() or text[0].is_letter() or text[0] is '/' | '!' | '?' | '_' {
+    @place = :tag
+    @is_closing = text.starts_with("/")
+    @block = block_named(text[Int(@is_closing)..])
+  }
+}
+
+fn block_named(text: [u8]) -> Block? {
+  if starts_with_name(text, "rwgt") { return :rwgt }
+  if starts_with_name(text, "weights") { return :weights }
+  if starts_with_name(text, "mgrwt") { return :mgrwt }
+  none
+}
+
+// Whether the text starts with this name of a tag, and not with a longer one.
+fn starts_with_name(text: [u8], name: Str) -> Bool {
+  rest = text.strip_prefix(name) else return false
+  rest.is_empty() or rest[0].is_space() or rest[0] is '/' | '>'
+}
+
+fn Markup.end_tag(edit self, is_empty: Bool) {
+  @place = :text
+  edit count = @unclosed[Int(@block else return)]
+  if @is_closing {
+    if count > 0 { count -= 1 }
+  } else if not is_empty {
+    count += 1
+  }
+}

@@ -304,3 +304,54 @@ test "an event that was torn in its weights is left out, though a script closed 
     expect result.stderr.contains("events: 2 read, 1 kept\n  incomplete: 1\n")
   })
 }
+
+// Each proton gives a photon and a remnant, one of which decays. The photons make two muons.
+const photon_fusion = """
+  11 1 1 91 0.007 0.118
+  2212 -9 0 0 0 0 0 0 6500 6500 0 0 9
+  2212 -9 0 0 0 0 0 0 -6500 6500 0 0 9
+  22 -1 1 1 0 0 0 0 50 50 0 0 9
+  22 -1 2 2 0 0 0 0 -50 50 0 0 9
+  25 2 3 4 0 0 0 0 0 100 100 0 9
+  2212 1 1 1 0 0 0 0 6450 6450 0 0 9
+  2214 2 2 2 0 0 0 0 -6450 6450 0 0 9
+  13 1 5 5 0 0 50 0 0 50 0 0 9
+  -13 1 5 5 0 0 -50 0 0 50 0 0 9
+  2112 1 7 7 0 0 0 0 -6000 6000 0 0 9
+  211 1 7 7 0 0 0 0 -450 450 0 0 9
+  """
+
+const slim_photon_fusion = """
+   9 1 1 91 0.007 0.118
+  2212 -9 0 0 0 0 0 0 6500 6500 0 0 9
+  2212 -9 0 0 0 0 0 0 -6500 6500 0 0 9
+  22 -1 1 1 0 0 0 0 50 50 0 0 9
+  22 -1 2 2 0 0 0 0 -50 50 0 0 9
+  2212 1 1 1 0 0 0 0 6450 6450 0 0 9
+  13 1 3 4 0 0 50 0 0 50 0 0 9
+  -13 1 3 4 0 0 -50 0 0 50 0 0 9
+  2112 1 2 2 0 0 0 0 -6000 6000 0 0 9
+  211 1 2 2 0 0 0 0 -450 450 0 0 9
+  """
+
+test "an event with beam remnants is kept, and passes again once it's pruned" with scenarios {
+  with_tool(() => {
+    result = run_command("", input: file_of([each(photon_fusion, slim_photon_fusion)]))
+    expect result.exit_code == 0 and result.stdout == file_of([slim_photon_fusion])
+  })
+}
+
+test "the other final particles have to balance, and with none incoming they all do"
+    with scenarios {
+  unbalanced = photon_fusion.replace("5 0 0 50 0", "5 0 0 49 0")
+  no_incoming = """
+    2 1 1 91 0.007 0.118
+    2212 -9 0 0 0 0 0 0 6500 6500 0 0 9
+    2212 1 1 1 0 0 0 0 6450 6450 0 0 9
+    """
+  with_tool(() => {
+    result = run_command("", input: file_of([unbalanced, no_incoming, photon_fusion]))
+    expect result.exit_code == 1 and result.stdout == file_of([slim_photon_fusion])
+    expect result.stderr.contains("unbalanced momentum: 2\n")
+  })
+}

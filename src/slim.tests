@@ -78,3 +78,59 @@ test "an attribute that names a particle line counts however it's spaced" {
   event = "{top_pair}\n<scale{attribute}>30.0</scale>"
   expect slimmed(event, :keep_only([])).0 == "{event}\n"
 }
+
+data Offspring { first: u8, more: u8, is_final: Bool, energy: u8 }
+
+// Two beams and a photon from one of them, and then the offspring, of which the last is final.
+// Each remnant has `remnant_momentum`, and the other final particles have `excess` more energy than
+// the photon.
+fn event_with_remnants(
+  offspring: [Offspring; 9],
+  is_backward: Bool,
+  remnant_momentum: Str,
+  excess: Int,
+) -> Text {
+  // Each row is a status, the first and last parents, and a momentum.
+  var rows: List<(Int, Int, Int, Text)> = [(-9, 0, 0, "0 0 6500 6500"), (-9, 0, 0, "0 0 0 1")]
+  rows.push((-1, 2, 2, ""))
+  var is_from_photon: List<Bool> = [false, false, true], energy = 0
+  for at, child in offspring {
+    var first = Int(child.first) % rows.size
+    while rows[first].0 == 1 { first -= 1 }
+    has_two = child.more % 3 == 0 and first + 1 < rows.size and rows[first + 1].0 != 1
+    last = first + Int(has_two)
+    is_from_photon.push(is_from_photon[first] or is_from_photon[last])
+    if not child.is_final and at < 8 {
+      rows.push((2, first + 1, last + 1, "1 2 3 4"))
+    } else if is_from_photon[rows.size] {
+      rows.push((1, first + 1, last + 1, "0 0 0 {child.energy}"))
+      energy += Int(child.energy)
+    } else {
+      rows.push((1, first + 1, last + 1, remnant_momentum))
+    }
+  }
+
+  rows[2].3 = "0 0 0 {energy - excess}"
+  lines = rows.map(((status, first, last, momentum)) => {
+    parents = if is_backward and first > 0 { "{13 - last} {13 - first}" } else { "{first} {last}" }
+    "22 {status} {parents} 0 0 {momentum} 0 0 9"
+  })
+
+  ordered = if is_backward { lines.reversed() } else { lines }
+  "12 1 1 1 1 1\n{ordered.join("\n")}"
+}
+
+test "remnants never decide whether an event balances, before pruning or after it" (
+  offspring: [Offspring; 9],
+  is_backward: Bool,
+) {
+  // They may be as large as the beams, overflow the sum, or make up for what the others lack.
+  momentum = each("0 0 0 0", "0 0 6450 6450", "1e308 -1e308 1e308 1e308", "0 0 0 1")
+  event = event_with_remnants(offspring, is_backward, momentum, 0)
+  pruned = slimmed(event, :keep_only([])).0
+  expect Event.read(lines_of(pruned), 0.0) succeeds
+  expect pruned.count("\n22 1 ") == event.count("\n22 1 ")
+
+  lacking = event_with_remnants(offspring, is_backward, momentum, -1)
+  expect Event.read(lines_of(lacking), 0.0) fails :unbalanced(:energy, _)
+}

@@ -1,9 +1,6 @@
 # Notes
 
 ## Open questions
-- **Should beam remnants count in the balance?** A final particle that comes straight from a beam is
-  in the final sum, though the beam isn't in the incoming one. So an event with remnants is left out as
-  unbalanced, even if it balances against its beams. They could be left out of the sum instead.
 - **What if a `#` line in an event ends with `</event>`?** It's taken as the tag, so the event is
   written without its later weights.
 - **Should a file be salvaged if a message or zero bytes follow its closing tag?** It's refused.
@@ -24,6 +21,7 @@
    can't see behind a pipe. An output file is never left half written.
 7. No event is written with a block of weights that was cut short. A cut between two blocks can't be
    seen, and nor can one whose block was closed afterwards.
+8. Remnants never decide whether an event balances, before pruning or after it.
 
 ## Other rules
 - Parents `3 5` are a range, as the Les Houches standard says: lines 3, 4 and 5.
@@ -48,7 +46,9 @@
   with a child, a final or intermediate one with no parent, a beam with a parent, or an incoming
   particle whose parent isn't a beam. A parent may be listed after its child.
 - **Momentum** is compared between all incoming and all final particles, and not at each decay. Beams
-  aren't in the sum.
+  and remnants aren't in the sum.
+- In an event that has an incoming particle, a final one that descends from no incoming one is a
+  **remnant**. It's kept like any final particle. An event with no incoming particle has no remnants.
 - An `<event>` tag has to end its line, and its attributes have to be on that line.
 - An opening tag that ends a comment line is a tag, since a job may have died in that comment. So is
   either of an event's tags in a comment of several lines: `<event>` at the end of a line, and

@@ -74,8 +74,10 @@ The proofs are about runs that finish. That no input crashes the program is only
 - Its final and incoming particles balance in px, py, pz and energy, to within the tolerance times
   the incoming energy. That's of sums in 64-bit floating point, so huge values that cancel can hide a
   small imbalance.
+- Beam remnants are left out of that balance, so their momenta never decide it. They're the final
+  particles that descend from no incoming one, in an event that has one.
 - Those two checks, of ancestry and of momentum, refuse nothing else. What's left after pruning still
-  keeps the same rules.
+  keeps the same rules, and has the same remnants.
 - An event is written if it passes, and only then. One that fails, or is reported as cut off, writes
   nothing and adds one to the count.
 

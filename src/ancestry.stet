@@ -99,6 +99,35 @@ pub fn Family.of(take parents: List<Span>) -> Family {
   Family { parents, order, rank: proof_only(rank) }
 }
 
+// Says of each particle whether it descends from a marked one.
+pub fn Family.descendants_of(self, is_marked: [Bool]) -> List<Bool> {
+  require is_marked.size == @parents.size
+  claim result.size == @parents.size
+  claim every particle in 0..@parents.size {
+    result[particle] == descends_from_marked(@parents, is_marked, particle)
+  }
+
+  var is_descendant = List.filled(@parents.size, false)
+  for at, particle in @order {
+    invariant every done in 0..@parents.size {
+      if @rank[done] < at {
+        is_descendant[done] == descends_from_marked(@parents, is_marked, done)
+      }
+    }
+
+    span = @parents[particle]
+    proof descent_is_through_a_parent(@parents, is_marked, particle)
+    is_descendant[particle] =
+      is_marked[span.start..span.end].has(true) or is_descendant[span.start..span.end].has(true)
+  }
+
+  is_descendant
+}
+
+pub spec fn descends_from_marked(parents: [Span], is_marked: [Bool], child: Int) -> Bool {
+  any ancestor in 0..is_marked.size { is_marked[ancestor] and descends(parents, child, ancestor) }
+}
+
 // An event after pruning.
 pub data Pruned {
   kept: List<Size>,     // The old number of each particle that's left.

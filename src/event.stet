@@ -42,22 +42,45 @@ pub spec fn suits_role(particles: [Particle], role: Role, parents: Span) -> Bool
   }
 }
 
-// In px, py, pz and energy, the final particles' total is within `tolerance` times the incoming
-// energy of the incoming particles' total. The sums are in floating point, in the order of the
-// lines.
-pub spec fn is_balanced(particles: [Particle], tolerance: F64) -> Bool {
+// In an event that has an incoming particle, a final one that descends from none is what's left of
+// a beam.
+pub spec fn is_remnant(particles: [Particle], parents: [Span], at: Int) -> Bool {
+  opaque
+
+  0 <= at < particles.size
+    and particles[at].role == :final
+    and (any particle in particles { particle.role == :incoming })
+    and not any ancestor, particle in particles {
+      particle.role == :incoming and descends(parents, at, ancestor)
+    }
+}
+
+// In px, py, pz and energy, the total of the final particles that aren't remnants is within
+// `tolerance` times the incoming energy of the incoming particles' total. The sums are in floating
+// point, in the order of the lines.
+pub spec fn is_balanced(particles: [Particle], parents: [Span], tolerance: F64) -> Bool {
+  count = particles.size
   every axis in 0..4 {
-    excess = sum_of(particles, :final, axis) - sum_of(particles, :incoming, axis)
-    excess.is_finite() and excess.abs() <= tolerance * sum_of(particles, :incoming, 3)
+    excess = sum_of(particles, parents, count, :final, axis)
+      - sum_of(particles, parents, count, :incoming, axis)
+    excess.is_finite()
+      and excess.abs() <= tolerance * sum_of(particles, parents, count, :incoming, 3)
   }
 }
 
-spec fn sum_of(particles: [Particle], role: Role, axis: Int) -> F64 {
-  require 0 <= axis < 4
+// The sum over the first `count` particles.
+spec fn sum_of(particles: [Particle], parents: [Span], count: Int, role: Role, axis: Int) -> F64 {
+  require 0 <= count <= particles.size, 0 <= axis < 4
+  decreases count
 
-  last = particles.last() else return 0.0
-  earlier = sum_of(particles[..particles.size - 1], role, axis)
-  if last.role == role { earlier + last.momentum[axis] } else { earlier }
+  if count == 0 { return 0.0 }
+  last = particles[count - 1]
+  earlier = sum_of(particles, parents, count - 1, role, axis)
+  if last.role == role and not is_remnant(particles, parents, count - 1) {
+    earlier + last.momentum[axis]
+  } else {
+    earlier
+  }
 }
 
 // The lines are its header, its particles and its extra lines.
@@ -71,17 +94,20 @@ pub spec fn Event.is_read_from(self, lines: [List<u8>]) -> Bool {
 // Fails with the event's first Defect.
 pub fn Event.read(lines: [List<u8>], tolerance: Tolerance) -> Event {
   claim if succeeds { result.is_read_from(lines) }
-  claim if succeeds { is_balanced(result.particles, tolerance) }
+  claim if succeeds {
+    is_balanced(result.particles, result.family.parents, tolerance)
+  }
 
   first_line = lines.first() else fail Defect.no_header
   header = Header.parse(first_line) else fail Defect.unreadable_header
   particles = read_particles(lines[1..], header.count.number)
   family = read_family(particles)
-  check_balance(particles, tolerance)
+  check_balance(particles, family, tolerance)
   Event { header, particles, family, extra_lines: lines[1 + particles.size..] }
 }
 
-// Pruning doesn't undo the checks. What's left has sound parents and no loop, and balances.
+// Pruning doesn't undo the checks. What's left has sound parents, no loop and the same remnants,
+// and balances.
 pub proof fn stays_sound(event: Event, pruned: Pruned, tolerance: F64) {
   require pruned.preserves(event.family.parents),
     keeps_all_but_intermediates(pruned.kept, event.particles)
@@ -95,15 +121,55 @@ pub proof fn stays_sound(event: Event, pruned: Pruned, tolerance: F64) {
     ancestry.nobody_is_their_own_ancestor(event.family, pruned.kept[at])
   }
 
-  claim is_balanced(left, tolerance) == is_balanced(event.particles, tolerance) by {
+  claim every at, particle in pruned.kept {
+    is_remnant(left, pruned.parents, at)
+      == is_remnant(event.particles, event.family.parents, particle)
+  } by {
+    keeps_remnant(event, pruned, at)
+  }
+
+  claim is_balanced(left, pruned.parents, tolerance)
+      == is_balanced(event.particles, event.family.parents, tolerance) by {
     prove every axis in 0..4 {
-      identical(sum_of(left, :final, axis), sum_of(event.particles, :final, axis))
-        and identical(sum_of(left, :incoming, axis), sum_of(event.particles, :incoming, axis))
+      has_same_sum(event, pruned, event.particles.size, left.size, :final, axis)
+        and has_same_sum(event, pruned, event.particles.size, left.size, :incoming, axis)
     } by {
       // Both sums have the same terms in the same order, so they even round alike.
-      keeps_sum(event.particles, pruned.kept, :final, axis)
-      keeps_sum(event.particles, pruned.kept, :incoming, axis)
+      keeps_sum(event, pruned, event.particles.size, left.size, :final, axis)
+      keeps_sum(event, pruned, event.particles.size, left.size, :incoming, axis)
     }
+  }
+}
+
+// Two events that differ only in their remnants' momenta both balance, or neither does.
+pub proof fn remnants_never_decide(
+  one: [Particle],
+  other: [Particle],
+  parents: [Span],
+  tolerance: F64,
+) {
+  require differ_only_in_remnants(one, other, parents)
+  claim is_balanced(one, parents, tolerance) == is_balanced(other, parents, tolerance)
+
+  prove every axis in 0..4 {
+    identical(
+      sum_of(one, parents, one.size, :final, axis),
+      sum_of(other, parents, one.size, :final, axis),
+    )
+      and identical(
+        sum_of(one, parents, one.size, :incoming, axis),
+        sum_of(other, parents, one.size, :incoming, axis),
+      )
+  } by {
+    sum_ignores_remnants(one, other, parents, one.size, :final, axis)
+    sum_ignores_remnants(one, other, parents, one.size, :incoming, axis)
+  }
+}
+
+spec fn differ_only_in_remnants(one: [Particle], other: [Particle], parents: [Span]) -> Bool {
+  one.size == other.size and every at, particle in one {
+    particle.role == other[at].role
+      and (is_remnant(one, parents, at) or identical(particle.momentum, other[at].momentum))
   }
 }
 
@@ -198,24 +264,46 @@ fn read_family(particles: [Particle]) -> Family {
   Family.of(all_parents) catch Loop(found) { fail Defect.ancestry_loop(found.particle + 1) }
 }
 
-fn total(particles: [Particle], role: Role, axis: Axis) -> F64 {
-  claim identical(result, sum_of(particles, role, Int(axis)))
+// Says of each particle whether it's a remnant.
+fn find_remnants(particles: [Particle], family: Family) -> List<Bool> {
+  require family.parents.size == particles.size
+  claim result.size == particles.size
+  claim every at in 0..particles.size { result[at] == is_remnant(particles, family.parents, at) }
+
+  is_incoming = particles.map(particle => particle.role == :incoming)
+  has_incoming = is_incoming.has(true)
+  is_from_incoming = family.descendants_of(is_incoming)
+  List.filled_by(particles.size, at => {
+    has_incoming and particles[at].role == :final and not is_from_incoming[at]
+  })
+}
+
+fn total(particles: [Particle], remnants: [Bool], role: Role, axis: Axis) -> F64 {
+  require remnants.size == particles.size
+  claim every parents: List<Span> {
+    if every at in 0..particles.size { remnants[at] == is_remnant(particles, parents, at) } {
+      identical(result, sum_of(particles, parents, particles.size, role, Int(axis)))
+    }
+  }
 
   var sum = 0.0
-  for particle in particles {
-    if particle.role == role { sum += particle.momentum[Int(axis)] }
+  for at, particle in particles {
+    if particle.role == role and not remnants[at] { sum += particle.momentum[Int(axis)] }
   }
 
   sum
 }
 
 // Beams don't count, since their momentum would be counted again in the partons that they supply.
-fn check_balance(particles: [Particle], tolerance: Tolerance) {
-  claim succeeds == is_balanced(particles, tolerance)
+// So nor do the remnants that carry off the rest of it.
+fn check_balance(particles: [Particle], family: Family, tolerance: Tolerance) {
+  require family.parents.size == particles.size
+  claim succeeds == is_balanced(particles, family.parents, tolerance)
 
-  allowed = tolerance * total(particles, :incoming, :energy)
+  remnants = find_remnants(particles, family)
+  allowed = tolerance * total(particles, remnants, :incoming, :energy)
   for axis in Axis.all {
-    excess = total(particles, :final, axis) - total(particles, :incoming, axis)
+    excess = total(particles, remnants, :final, axis) - total(particles, remnants, :incoming, axis)
     if not (excess.is_finite() and excess.abs() <= allowed) { fail Defect.unbalanced(axis, excess) }
   }
 }

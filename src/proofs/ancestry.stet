@@ -334,3 +334,47 @@ pub proof fn descends_from_a_root(family: Family, child: Int) {
     }
   }
 }
+
+proof fn descends_by_a_parent(parents: [Span], child: Int, ancestor: Int) {
+  require 0 <= child < parents.size
+  claim descends(parents, child, ancestor)
+    == any parent in parents[child].start..parents[child].end {
+      parent == ancestor or descends(parents, parent, ancestor)
+    }
+
+  span = parents[child]
+  prove every parent in span.start..span.end {
+    if parent == ancestor or descends(parents, parent, ancestor) {
+      descends(parents, child, ancestor)
+    }
+  } by {
+    descends_from_parent(parents, child, parent)
+    descends_through_parent(parents, child, parent, ancestor)
+  }
+
+  prove every steps: Steps {
+    every parent in span.start..span.end {
+      if descends_within(parents, parent, ancestor, steps.count - 1) {
+        descends(parents, parent, ancestor)
+      }
+    }
+  } by {
+    chain_shows_descent(parents, parent, ancestor, Steps { count: steps.count - 1 })
+  }
+}
+
+proof fn descent_is_through_a_parent(parents: [Span], is_marked: [Bool], child: Int) {
+  require 0 <= child < parents.size, parents[child].end <= is_marked.size
+  claim descends_from_marked(parents, is_marked, child)
+    == any parent in parents[child].start..parents[child].end {
+      is_marked[parent] or descends_from_marked(parents, is_marked, parent)
+    }
+
+  prove every ancestor in 0..is_marked.size {
+    descends(parents, child, ancestor) == any parent in parents[child].start..parents[child].end {
+      parent == ancestor or descends(parents, parent, ancestor)
+    }
+  } by {
+    descends_by_a_parent(parents, child, ancestor)
+  }
+}

@@ -62,21 +62,73 @@ proof fn keeps_suitable_parents(event: Event, pruned: Pruned, child: Int) {
   }
 }
 
-proof fn keeps_sum(particles: [Particle], kept: [Size], role: Role, axis: Int) {
-  require role != :intermediate, 0 <= axis < 4, keeps_all_but_intermediates(kept, particles)
-  require every at in kept { at < particles.size },
-    every at in 1..kept.size { kept[at - 1] < kept[at] }
-  decreases particles.size
-  claim identical(sum_of(particles_at(particles, kept), role, axis), sum_of(particles, role, axis))
+proof fn keeps_remnant(event: Event, pruned: Pruned, at: Int) {
+  require pruned.preserves(event.family.parents),
+    keeps_all_but_intermediates(pruned.kept, event.particles)
+  require 0 <= at < pruned.kept.size
+  claim is_remnant(particles_at(event.particles, pruned.kept), pruned.parents, at)
+    == is_remnant(event.particles, event.family.parents, pruned.kept[at])
+}
 
-  if particles.size > 0 {
-    last = particles.size - 1
-    earlier = if kept.size > 0 and kept[kept.size - 1] == last {
-      kept[..kept.size - 1]
-    } else {
-      kept
-    }
+// The event's first `count` particles add up to the same as the first `kept_count` that are left.
+spec fn has_same_sum(
+  event: Event,
+  pruned: Pruned,
+  count: Int,
+  kept_count: Int,
+  role: Role,
+  axis: Int,
+) -> Bool {
+  require pruned.preserves(event.family.parents)
+  require 0 <= count <= event.particles.size, 0 <= kept_count <= pruned.kept.size, 0 <= axis < 4
 
-    keeps_sum(particles[..last], earlier, role, axis)
+  identical(
+    sum_of(particles_at(event.particles, pruned.kept), pruned.parents, kept_count, role, axis),
+    sum_of(event.particles, event.family.parents, count, role, axis),
+  )
+}
+
+proof fn keeps_sum(
+  event: Event,
+  pruned: Pruned,
+  count: Int,
+  kept_count: Int,
+  role: Role,
+  axis: Int,
+) {
+  require pruned.preserves(event.family.parents),
+    keeps_all_but_intermediates(pruned.kept, event.particles)
+  require 0 <= count <= event.particles.size, 0 <= kept_count <= pruned.kept.size
+  require role != :intermediate, 0 <= axis < 4
+  require every at, particle in pruned.kept { (particle < count) == (at < kept_count) }
+  decreases count
+  claim has_same_sum(event, pruned, count, kept_count, role, axis)
+
+  if kept_count > 0 and pruned.kept[kept_count - 1] == count - 1 {
+    keeps_remnant(event, pruned, kept_count - 1)
+    keeps_sum(event, pruned, count - 1, kept_count - 1, role, axis)
+  } else if count > 0 {
+    keeps_sum(event, pruned, count - 1, kept_count, role, axis)
+  }
+}
+
+proof fn sum_ignores_remnants(
+  one: [Particle],
+  other: [Particle],
+  parents: [Span],
+  count: Int,
+  role: Role,
+  axis: Int,
+) {
+  require differ_only_in_remnants(one, other, parents), 0 <= count <= one.size, 0 <= axis < 4
+  decreases count
+  claim identical(
+    sum_of(one, parents, count, role, axis),
+    sum_of(other, parents, count, role, axis),
+  )
+
+  if count > 0 {
+    prove is_remnant(one, parents, count - 1) == is_remnant(other, parents, count - 1)
+    sum_ignores_remnants(one, other, parents, count - 1, role, axis)
   }
 }

@@ -355,3 +355,21 @@ test "the other final particles have to balance, and with none incoming they all
     expect result.stderr.contains("unbalanced momentum: 2\n")
   })
 }
+
+const dropped_summary = "{clean_summary}text after the closing tag was dropped\n"
+
+test "stray text after the closing tag is dropped and reported" with scenarios {
+  stray = each("Killed\n", "\0\0\0\0", "Killed\n# later\n\0\0\0\0")
+  stdout = "{file_of([slim_top_pair])}# seeds 11 12\n"
+  with_tool(() => {
+    expect run_command("", input: "{file_of([top_pair])}# seeds 11 12\n{stray}")
+      == CommandResult { exit_code: 1, stdout, stderr: dropped_summary }
+  })
+}
+
+test "an event after the closing tag gets the file refused, even behind stray text" with scenarios {
+  with_tool(() => {
+    result = run_command("--check", input: "{file_of([top_pair])}Killed\n{tagged(top_pair)}")
+    expect result.exit_code == 2 and result.stdout == ""
+  })
+}

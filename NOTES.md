@@ -3,7 +3,9 @@
 ## Open questions
 - **What if a `#` line in an event ends with `</event>`?** It's taken as the tag, so the event is
   written without its later weights.
-- **Should a file be salvaged if a message or zero bytes follow its closing tag?** It's refused.
+- **What about stray text on the closing tag's own line,** as in `</LesHouchesEvents>Killed`? The rule
+  is for the lines after it, so this is still taken for a torn line and not for the closing tag. The
+  events are written and the exit code is 1, but it counts as an incomplete event in a cut-off file.
 - **Is a line of 13 whole-number weights a particle?** It's read as one, so the event is malformed.
 - **Is an event torn if its extra lines end inside a `<!--` comment?** It's taken to be, as if they
   ended inside a tag, since its weights may be lost and the comment would swallow the next event.
@@ -22,6 +24,8 @@
 7. No event is written with a block of weights that was cut short. A cut between two blocks can't be
    seen, and nor can one whose block was closed afterwards.
 8. Remnants never decide whether an event balances, before pruning or after it.
+9. Stray text after the closing tag never changes which events are written, and is never dropped
+   silently.
 
 ## Other rules
 - Parents `3 5` are a range, as the Les Houches standard says: lines 3, 4 and 5.
@@ -67,10 +71,14 @@
   comment can have only one line.
 - `<LesHouchesEvents>` starts another file if it starts or ends a line, or if a tag follows it on the
   line, outside a `<!-- -->` comment. Elsewhere it's only a mention.
+- After `</LesHouchesEvents>`, everything is dropped from the first line that isn't blank or part of a
+  whole comment, and no event is counted for it. A comment that's never closed, or shares a line with
+  stray text, isn't whole. The summary then ends with `text after the closing tag was dropped`.
 - Zero bytes in the header or the `<init>` block are copied, and the summary reports them.
 - A run that's killed can leave a hidden `.saving~` file beside its output. The next run with that
   output clears it.
 - Blank lines within an event are dropped, and every line ends with LF.
 - A file is refused, with exit code 2, if it's cut off before `</init>`, is several files joined
-  together, has more than comments after its closing tag, or uses `<eventgroup>`. Anything that had
+  together, or uses `<eventgroup>` before its closing tag. So is one with an `<event` tag after its
+  closing tag, even a torn one, unless that's only a mention in a whole comment. Anything that had
   already gone to standard output is then incomplete.

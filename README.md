@@ -33,7 +33,7 @@ standard error. So a compressed file goes through a pipe, here keeping its tops 
 | Exit code | Meaning |
 |-|-|
 | 0 | Every event was kept, and the input was complete. |
-| 1 | Events were left out, the input was cut off, or its header has zero bytes. The output is still a closed file. |
+| 1 | Events were left out, the input was cut off, its header has zero bytes, or text after its closing tag was dropped. The output is still a closed file. |
 | 2 | The command line or the input can't be used. |
 | 3 | The output couldn't be written. |
 
@@ -64,6 +64,8 @@ The proofs are about runs that finish. That no input crashes the program is only
 - After that `</init>`, each line that ends with an opening tag starts an event that's either found or
   reported as cut off.
 - Among the events, only a line with `LesHouchesEvents` or `<eventgroup` can get the file refused.
+- After the file's closing tag no event is found or counted, and each line is either passed on to be
+  copied or reported as dropped. A run with such a report isn't clean.
 
 **Checking an event:**
 - Its count, and each particle's type, status and references, are what their columns say. Each
@@ -102,7 +104,8 @@ isn't the input.
   reach the checks. The claims on a whole file are proved of a loop that feeds the same code from a
   list.
 - All the text outside the events: that the header, the `<init>` block and comments are copied and
-  nothing else is, seeing where each ends, counting stray text, and noticing a second file.
+  nothing else is, seeing where each ends, counting stray text, and noticing a second file. After the
+  closing tag, that includes which lines are dropped and which get the file refused.
 - That a torn event is reported just once, and finding an event whose closing tag follows other text.
   Tests cut an event at every byte, and mix whole, cut and zeroed ones.
 - Seeing that an event's extra lines end inside a block of weights, a tag or a comment. It's proved

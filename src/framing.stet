@@ -8,12 +8,14 @@ part proofs/framing, proofs/whole_file
 
 import ./enclosure { Enclosure }
 import ./layout
+import ./markup { starts_with_name }
 
 // `line_number` is where the event starts in the file.
 pub type Piece =
   | text(List<u8>)  // Whole lines that aren't in an event, to copy as they are.
   | event(line_number: Int, opening_tag: List<u8>, lines: List<List<u8>>)
   | fragment(line_number: Int)  // An event that has lost its start, its end or a block between.
+  | dropped_text  // Stray text after the file's closing tag, or anything that follows it.
 
 // The reasons to give up on a whole file.
 pub table Refusal | message: Str {
@@ -35,6 +37,7 @@ pub type Framer {
   enclosure: Enclosure = :nothing,  // Of the preamble's latest line.
   // An XML comment outside the events. It's held back too, since it's damage if it never ends.
   open_comment: List<u8> = [],
+  is_dropping: Bool = false,  // There's been stray text after the file's closing tag.
   event_start: Int = 0,
   opening_tag: List<u8> = [],
   event_lines: List<List<u8>> = [],
@@ -84,6 +87,13 @@ pub fn Framer.push(edit self, line: [u8]) -> List<Piece> {
   // Between the preamble and the file's closing tag, no line but these gets the file refused.
   claim if fails and old @is_in_body() {
     line.contains("LesHouchesEvents") or line.contains("<eventgroup")
+  }
+
+  // After that tag no event is found or counted, and no line is dropped without a piece to say so.
+  claim if succeeds and old @has_seen_end() {
+    @has_seen_end()
+      and (every piece in result { piece.start() is none })
+      and (result.has(:dropped_text) or @has_kept(old self, line, result))
   }
 
   @line_number += 1
@@ -179,7 +189,8 @@ fn Framer.splice_point(self, line: [u8]) -> Size? {
   match kind_of(line[at..]) {
     :file_start if @state == :before_file => at
     // The preamble's free text may mention these tags.
-    :event_start | :file_end if @state != :in_preamble => at
+    :event_start if @state != :in_preamble => at
+    :file_end if @state is not :in_preamble | :after_file => at
     else => none
   }
 }
@@ -187,15 +198,23 @@ fn Framer.splice_point(self, line: [u8]) -> Size? {
 // Ends the input, and returns the pieces that are left. Fails with a Refusal.
 pub fn Framer.finish(edit self) -> List<Piece> {
   spec is_in_comment = (old @open_comment).size > 0
-  claim succeeds == (old @is_past_preamble() and not (is_in_comment and old @has_seen_end()))
+  claim succeeds
+    == (old @is_past_preamble()
+      and not (old @has_seen_end() and mentions_opening_tag(old @open_comment)))
   claim if succeeds {
     result
-      == if old @is_pending() or is_in_comment { [Piece.fragment(old @event_start)] } else { [] }
+      == if is_in_comment and old @has_seen_end() {
+        [Piece.dropped_text]
+      } else if old @is_pending() or is_in_comment {
+        [Piece.fragment(old @event_start)]
+      } else {
+        []
+      }
   }
 
   if @state is :before_file | :in_preamble { fail Refusal.no_init }
   var pieces = List<Piece>()
-  @abandon_comment()
+  @abandon_comment(edit pieces)
   @abandon_event(edit pieces)
   pieces
 }
@@ -255,12 +274,20 @@ fn Framer.step(edit self, line: [u8], edit pieces: List<Piece>) {
       and @has_given(old self, line, kind_of(line), pieces[old pieces.size..])
   }
 
+  claim if succeeds and old @has_seen_end() {
+    given = pieces[old pieces.size..]
+    @has_seen_end()
+      and (every piece in given { piece.start() is none })
+      and (given.has(:dropped_text)
+        or (kind_of(line) is :comment | :other and @has_kept(old self, line, given)))
+  }
+
   claim if fails and old @is_in_body() { kind_of(line) is :file_start | :event_group }
 
   kind = kind_of(line)
   if @belongs_to_comment(line, kind) { return @add_to_comment(line, edit pieces) }
 
-  @abandon_comment()
+  @abandon_comment(edit pieces)
   match @state {
     :before_file => {
       if kind == :file_start {
@@ -285,9 +312,14 @@ fn Framer.step(edit self, line: [u8], edit pieces: List<Piece>) {
     }
     :between_events | :in_event | :in_fragment => @step_in_body(line, kind, edit pieces)
     :after_file => {
-      if kind == :file_start { fail Refusal.second_file }
-      if kind != :comment { fail Refusal.after_end }
-      pieces.push(:text(concat([line, "\n"])))
+      if line.trim_start().starts_with("<LesHouchesEvents") { fail Refusal.second_file }
+
+      // An XML comment only gets this far if it shares its line with stray text.
+      if kind == :comment and not line.trim_start().starts_with("<!--") {
+        @copy_comment(concat([line, "\n"]), edit pieces)
+      } else {
+        @drop_stray_text(line, edit pieces)
+      }
     }
   }
 }
@@ -298,6 +330,18 @@ fn Framer.belongs_to_comment(self, line: [u8], kind: LineKind) -> Bool {
     and kind is :comment | :other
     and (not @open_comment.is_empty() or line.trim_start().starts_with("<!--"))
     and not has_lost_data(line)
+    and not (@state == :after_file and has_text_after_comment(line))
+}
+
+// Whether a comment ends on the line, and is followed by something other than a comment.
+fn has_text_after_comment(line: [u8]) -> Bool {
+  var rest = line
+  while rest.cut_bytes("-->").1 is some(after) {
+    rest = after.trim_start()
+    if not rest.is_empty() and not rest.starts_with("<!--") { return true }
+  }
+
+  false
 }
 
 fn Framer.add_to_comment(edit self, line: [u8], edit pieces: List<Piece>) {
@@ -305,15 +349,39 @@ fn Framer.add_to_comment(edit self, line: [u8], edit pieces: List<Piece>) {
 
   if @open_comment.is_empty() { @event_start = @line_number }
   @open_comment.extend(concat([line, "\n"]))
-  if line.trim_end().ends_with("-->") { pieces.push(:text(replace(edit @open_comment, []))) }
+  if line.trim_end().ends_with("-->") {
+    @copy_comment(replace(edit @open_comment, []), edit pieces)
+  }
+}
+
+fn Framer.copy_comment(self, take text: List<u8>, edit pieces: List<Piece>) {
+  pieces.push(if @is_dropping { :dropped_text } else { :text(text) })
 }
 
 // A comment that never ends is stray text.
-fn Framer.abandon_comment(edit self) {
+fn Framer.abandon_comment(edit self, edit pieces: List<Piece>) {
   if @open_comment.is_empty() { return }
-  if @state == :after_file { fail Refusal.after_end }
-  @open_comment.clear()
-  @state = :in_fragment
+  comment = replace(edit @open_comment, [])
+  if @state == :after_file { @drop_stray_text(comment, edit pieces) } else { @state = :in_fragment }
+}
+
+// What follows the file's closing tag can go, unless events would go with it.
+fn Framer.drop_stray_text(edit self, text: [u8], edit pieces: List<Piece>) {
+  if has_opening_tag(text) { fail Refusal.after_end }
+  @is_dropping = true
+  pieces.push(:dropped_text)
+}
+
+// Whether an <event> tag starts anywhere in the text.
+fn has_opening_tag(text: [u8]) -> Bool {
+  claim result == mentions_opening_tag(text)
+  claim if is_opening_tag(text) { result }
+
+  for at in 0..text.size {
+    if starts_with_name(text[at..], "<event") { return true }
+  }
+
+  false
 }
 
 fn Framer.step_in_body(edit self, line: [u8], kind: LineKind, edit pieces: List<Piece>) {

@@ -8,6 +8,7 @@ fn pieces_of(file: Str) -> List<Text> {
     :text(text) => text.utf8_lossy()
     :event(line, tag, lines) => "{line}: {tag.utf8_lossy()} {lines.join("|").utf8_lossy()}"
     :fragment(line) => "{line}: fragment"
+    :dropped_text => "dropped"
   })
 }
 
@@ -132,7 +133,10 @@ test "a comment that never ends is a fragment, and hides no event" {
   expect pieces_after_preamble(torn) == ["4: fragment"]
   expect pieces_after_preamble("{torn}<event>\na\n</event>")
     == ["4: fragment", "{4 + torn.count("\n")}: <event> a"]
-  expect pieces_after_preamble("{end_of_file}\n{torn}") fails :after_end
+
+  var after_end = pieces_after_preamble("{end_of_file}\n{torn}")
+  after_end.dedup()
+  expect after_end == ["{end_of_file}\n", "dropped"]
 }
 
 test "a comment may mention the file's opening tag" {

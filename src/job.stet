@@ -52,12 +52,21 @@ pub fn Job.handle(edit self, piece: Piece, edit output: List<u8>) -> Exclusion? 
       and if text.has(0) { not @summary.is_clean() } else { @summary == old @summary }
   }
 
+  claim if piece is :dropped_text {
+    result is none
+      and output == old output
+      and @summary.events_kept == old @summary.events_kept
+      and @summary.left_out == old @summary.left_out
+      and not @summary.is_clean()
+  }
+
   match piece {
     :text(text) => {
       // Only the preamble is passed on with zero bytes in it, since the events can't do without it.
       if text.has(0) { @summary.note_damaged_preamble() }
       output.extend(text)
     }
+    :dropped_text => @summary.note_dropped_text()
     :fragment(line_number) => return @exclude(line_number, :cut_off)
     :event(line_number, opening_tag, lines) => {
       event = Event.read(lines, @tolerance) catch defect { return @exclude(line_number, defect) }

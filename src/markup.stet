@@ -89,7 +89,7 @@ fn block_named(text: [u8]) -> Block? {
 }
 
 // Whether the text starts with this name of a tag, and not with a longer one.
-fn starts_with_name(text: [u8], name: Str) -> Bool {
+pub fn starts_with_name(text: [u8], name: Str) -> Bool {
   rest = text.strip_prefix(name) else return false
   rest.is_empty() or rest[0].is_space() or rest[0] is '/' | '>'
 }

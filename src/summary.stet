@@ -11,6 +11,7 @@ pub type Summary {
   left_whole: Int = 0,
   is_cut_off: Bool = false,
   has_damaged_preamble: Bool = false,
+  has_dropped_text: Bool = false,
 }
 
 pub fn Summary.new() -> Summary { Summary {} }
@@ -29,8 +30,11 @@ pub fn Summary.note_cut_off(edit self) { @is_cut_off = true }
 
 pub fn Summary.note_damaged_preamble(edit self) { @has_damaged_preamble = true }
 
+pub fn Summary.note_dropped_text(edit self) { @has_dropped_text = true }
+
 pub fn Summary.is_clean(self) -> Bool {
-  not @is_cut_off and not @has_damaged_preamble and @left_out.all(count => count == 0)
+  not (@is_cut_off or @has_damaged_preamble or @has_dropped_text)
+    and @left_out.all(count => count == 0)
 }
 
 pub fn Summary.report(self) -> Text {
@@ -50,5 +54,6 @@ pub fn Summary.report(self) -> Text {
   }
 
   if @is_cut_off { lines.push("the input is cut off: it has no closing tag") }
+  if @has_dropped_text { lines.push("text after the closing tag was dropped") }
   lines.join("\n")
 }

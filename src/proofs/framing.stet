@@ -27,6 +27,14 @@ spec fn opens_event(line: [u8]) -> Bool {
   line.find_last('<') is some(at) and is_opening_tag(line[at..])
 }
 
+// An <event> tag starts somewhere in the text, though it may not end there.
+spec fn mentions_opening_tag(text: [u8]) -> Bool {
+  any at in 0..text.size {
+    appears_at(text, "<event", at)
+      and (at + 6 == text.size or text[at + 6].is_space() or text[at + 6] is '/' | '>')
+  }
+}
+
 // The line has no zero bytes, and none of the tags that mark out events and files.
 spec fn is_plain(line: [u8]) -> Bool {
   opaque
@@ -58,7 +66,7 @@ spec fn unless_blank(line: [u8]) -> List<List<u8>> {
 
 spec fn Piece.start(self) -> Int? {
   match self {
-    :text(_) => none
+    :text(_) | :dropped_text => none
     :event(line_number, _, _) | :fragment(line_number) => line_number
   }
 }
@@ -98,6 +106,13 @@ spec fn Framer.is_closed_by(self, line: [u8], piece: Piece) -> Bool {
   any at in 0..line.size {
     appears_at(line, "</event>", at) and not line[..at].has(0) and @holds(piece, line[..at])
   }
+}
+
+// The line has been added to a comment that's still held, or has been given to copy with it.
+spec fn Framer.has_kept(self, earlier: Framer, line: [u8], given: [Piece]) -> Bool {
+  held = earlier.open_comment + line + "\n"
+  if given.size == 0 { return @open_comment == held }
+  given.size == 1 and given[0] is :text(text) and text == held and @open_comment.size == 0
 }
 
 spec fn Framer.is_in_body(self) -> Bool { @state is :between_events | :in_event | :in_fragment }

@@ -427,3 +427,14 @@ test "nothing after the closing tag hides an event or another file" (trailers: T
     }
   })
 }
+
+test "a # line that ends with </event> doesn't close its event" with scenarios {
+  extra = "\n# weights go before </event>\n<rwgt>\n<wgt id='1'> 1.0 </wgt>\n</rwgt>"
+  unclosed = "<event>\n{top_pair}\n#aMCatNLO 1 5</event>\n"
+  input = "{preamble}{tagged(top_pair + extra)}{unclosed}{tagged(top_pair)}</LesHouchesEvents>\n"
+  with_tool(() => {
+    result = run_command("", input: input)
+    expect result.stdout == file_of([slim_top_pair + extra, slim_top_pair])
+    expect result.exit_code == 1 and result.stderr.contains("3 read, 2 kept\n  incomplete: 1\n")
+  })
+}

@@ -35,13 +35,16 @@ spec fn mentions_opening_tag(text: [u8]) -> Bool {
   }
 }
 
-// The line has no zero bytes, and none of the tags that mark out events and files.
+spec fn is_hash_line(line: [u8]) -> Bool { line.trim().starts_with("#") }
+
+// The line has no zero bytes, and none of the tags that mark out events and files. A # line may
+// mention an event's closing tag.
 spec fn is_plain(line: [u8]) -> Bool {
   opaque
 
   not (line.has(0)
     or line.contains("<event")
-    or line.contains("</event>")
+    or (line.contains("</event>") and not is_hash_line(line))
     or line.contains("LesHouchesEvents"))
 }
 
@@ -52,7 +55,9 @@ spec fn closes_event(line: [u8]) -> Bool { line.trim().starts_with("</event>") }
 spec fn is_inner(line: [u8]) -> Bool {
   opaque
 
-  not (line.has(0) or opens_event(line) or line.trim().ends_with("</event>"))
+  not (line.has(0)
+    or opens_event(line)
+    or (line.trim().ends_with("</event>") and not is_hash_line(line)))
 }
 
 // The line is just </init>, and isn't in a comment or the header.
@@ -101,9 +106,9 @@ spec fn Framer.holds(self, piece: Piece, last: [u8]) -> Bool {
     and lines == @event_lines + unless_blank(last)
 }
 
-// The line has a closing tag, and the piece is the open event up to that tag.
+// The line has a closing tag and isn't a # line, and the piece is the open event up to that tag.
 spec fn Framer.is_closed_by(self, line: [u8], piece: Piece) -> Bool {
-  any at in 0..line.size {
+  not is_hash_line(line) and any at in 0..line.size {
     appears_at(line, "</event>", at) and not line[..at].has(0) and @holds(piece, line[..at])
   }
 }

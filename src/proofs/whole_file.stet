@@ -102,15 +102,18 @@ spec fn is_untorn(lines: [List<u8>], first: Int, tag: [u8], last: Int) -> Bool {
 }
 
 // If the piece is an event, it's all the text from an opening tag to a closing one, but for blank
-// lines, and that text has no other opening tag at the end of a line, and no zero bytes.
+// lines, and that text has no other opening tag at the end of a line, and no zero bytes. The
+// closing tag isn't on a # line.
 spec fn is_faithful(piece: Piece, lines: [List<u8>]) -> Bool {
   :event(start, tag, body) = piece else return true
   any last in 0..lines.size {
-    is_untorn(lines, start - 1, tag, last) and any at in 0..lines[last].size {
-      appears_at(lines[last], "</event>", at)
-        and not lines[last][..at].has(0)
-        and body == nonblank(lines[start..last]) + unless_blank(lines[last][..at])
-    }
+    is_untorn(lines, start - 1, tag, last)
+      and not is_hash_line(lines[last])
+      and any at in 0..lines[last].size {
+        appears_at(lines[last], "</event>", at)
+          and not lines[last][..at].has(0)
+          and body == nonblank(lines[start..last]) + unless_blank(lines[last][..at])
+      }
   }
 }
 

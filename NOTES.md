@@ -1,8 +1,6 @@
 # Notes
 
 ## Open questions
-- **What if a `#` line in an event ends with `</event>`?** It's taken as the tag, so the event is
-  written without its later weights.
 - **What about stray text on the closing tag's own line,** as in `</LesHouchesEvents>Killed`? The rule
   is for the lines after it, so this is still taken for a torn line and not for the closing tag. The
   events are written and the exit code is 1, but it counts as an incomplete event in a cut-off file.
@@ -16,8 +14,7 @@
 3. A kept particle's numbers are copied digit for digit. Only its parent references change.
 4. An incomplete event is left out whole and counted, and never costs me a complete one, with two
    limits. A file that a restarted job began again is refused whole, since it may repeat events. And
-   an event's tag in a comment can count as a tag (see below), which can cost that event or its later
-   lines.
+   an event's tag in a comment can count as a tag (see below), which can cost that event.
 5. No event with broken ancestry or unbalanced momentum is written.
 6. My input is never overwritten, unless it's piped in: `-o` may replace any file but the input, and
    can't see behind a pipe. An output file is never left half written.
@@ -54,9 +51,11 @@
 - In an event that has an incoming particle, a final one that descends from no incoming one is a
   **remnant**. It's kept like any final particle. An event with no incoming particle has no remnants.
 - An `<event>` tag has to end its line, and its attributes have to be on that line.
+- A line that starts with `#`, indented or not, never closes an event, whatever it ends with. So an
+  event with no other closing tag is incomplete.
 - An opening tag that ends a comment line is a tag, since a job may have died in that comment. So is
   either of an event's tags in a comment of several lines: `<event>` at the end of a line, and
-  `</event>` anywhere. An event that's commented out is therefore written like any other.
+  `</event>` anywhere but on a `#` line. An event that's commented out is therefore written like any other.
 - An event with several faults is counted once, under the first that's found.
 - An event that was appended to a torn line, as by a restarted job, is recovered. An event is whole at
   the `>` of `</event>`, and the preamble at that of `</init>`, whatever follows on the line.

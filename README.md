@@ -46,8 +46,8 @@ the exact checks, and the two cases in which an unwanted particle stays.
   event is written without its later weights. Nor can a cut be seen if the script closes the block too.
 - A file that a restarted job began again is refused, whole events and all, since it may repeat some.
 - An `<event>` that ends a comment line is taken as a tag, and so is either of an event's tags in a
-  comment of several lines. That can cost a sound event or its later lines, and is reported as a
-  cut-off event. An event that's commented out is written.
+  comment of several lines. That can cost a sound event, and is reported as a cut-off
+  one. An event that's commented out is written.
 - `-o` replaces any file but the input, and can't see behind a pipe. So `cat a.lhe | lheslim -o a.lhe`
   replaces the original.
 
@@ -58,9 +58,10 @@ The proofs are about runs that finish. That no input crashes the program is only
 - A whole event is found, with all its lines, whatever comes before its opening tag or after its
   closing tag. That covers an event which comes after a line that's just `</init>` (outside the header
   and any comment), whose opening tag ends a line and whose closing tag starts one, and whose lines
-  between have no zero byte, `<event`, `</event>` or `LesHouchesEvents`.
+  between have no zero byte, `<event` or `LesHouchesEvents`, and no `</event>` unless they start with `#`.
 - Whatever is taken for an event is all the text from an opening tag to a closing one, but for blank
-  lines. It has no zero byte, none of its inner lines ends with either tag, and it's taken once.
+  lines. It has no zero byte, and it's taken once. None of its inner lines ends with an opening tag,
+  and only a `#` line may end with a closing one. A `#` line never closes it.
 - After that `</init>`, each line that ends with an opening tag starts an event that's either found or
   reported as cut off.
 - Among the events, only a line with `LesHouchesEvents` or `<eventgroup` can get the file refused.

@@ -148,7 +148,10 @@ fn starts_a_file(line: [u8]) -> Bool {
 // An event or the preamble is whole at the > of its closing tag, whatever follows on that line.
 fn Framer.end_of_closing_tag(self, line: [u8]) -> Size? {
   claim if result is some(end) { end <= line.size }
-  claim if result is some(end) and @state != :in_preamble { appears_at(line, "</event>", end - 8) }
+  claim if result is some(end) and @state != :in_preamble {
+    appears_at(line, "</event>", end - 8) and not is_hash_line(line)
+  }
+
   claim if closes_event(line) and @state != :in_preamble {
     result is some(end) and end >= 8 and line[..end - 8].trim().size == 0
   }
@@ -171,7 +174,7 @@ fn Framer.end_of_closing_tag(self, line: [u8]) -> Size? {
 
   if not line.has('v') { return none }
   at = try line.find_bytes("</event>")
-  if kind_of(line) == :comment { return none }
+  if starts_with_hash(line) or kind_of(line) == :comment { return none }
   at + "</event>".size
 }
 
@@ -224,7 +227,7 @@ pub fn Framer.has_seen_end(self) -> Bool { @state == :after_file }
 
 fn kind_of(line: [u8]) -> LineKind {
   claim (result == :event_start) == is_opening_tag(line)
-  claim (result == :event_end) == line.trim().ends_with("</event>")
+  claim (result == :event_end) == (line.trim().ends_with("</event>") and not is_hash_line(line))
   claim if result is :file_start | :file_end { line.contains("LesHouchesEvents") }
   claim if result == :event_group { line.contains("<eventgroup") }
   claim if result is :event_start | :event_group { line.contains("<event") }
@@ -236,9 +239,9 @@ fn kind_of(line: [u8]) -> LineKind {
   }
 
   text = line.trim()
-  if text.ends_with("</event>") { return :event_end }
+  if text.ends_with("</event>") and not starts_with_hash(text) { return :event_end }
   if has_lost_data(text) { return :other }
-  if text.is_empty() or text.starts_with("#") { return :comment }
+  if text.is_empty() or starts_with_hash(text) { return :comment }
   if text.starts_with("<!--") and text.ends_with("-->") { return :comment }
   if is_tag(text, "<event") { return :event_start }
   if is_tag(text, "<eventgroup") { return :event_group }
@@ -246,6 +249,9 @@ fn kind_of(line: [u8]) -> LineKind {
   if text == end_of_file.bytes { return :file_end }
   :other
 }
+
+// Such a line is a comment, so it never closes an event.
+fn starts_with_hash(line: [u8]) -> Bool { line.trim_start().starts_with("#") }
 
 // A block that never reached the disk reads as zero bytes. It can join the start of one event to
 // the end of another, and the result might pass every check.

@@ -96,11 +96,24 @@ test "a comment may mention tags" {
     == ["{comment}\n", "5: <event> {comment}"]
 }
 
-test "a comment that ends with a tag can't be told from a torn one" {
+test "a comment that ends with an opening tag can't be told from a torn one" {
   expect pieces_after_preamble("<event>\na\n# see <event>\nb\n</event>")
     == ["4: fragment", "6: <event> b"]
-  expect pieces_after_preamble("<event>\na\n# see </event>\nb\n</event>")
-    == ["4: <event> a|# see ", "7: fragment"]
+}
+
+test "a # line never closes an event" {
+  comment = "{each("", " \t")}#{each("", " see ")}</event>{each("", " ", "</event>")}"
+  expect pieces_after_preamble("<event>\na\n{comment}\nb\n</event>") == ["4: <event> a|{comment}|b"]
+  expect pieces_after_preamble("<event>\na\n{comment}") == ["4: fragment"]
+  expect pieces_after_preamble("<event>\na\n{comment}<event>\nb\n</event>")
+    == ["4: fragment", "6: <event> b"]
+  expect pieces_after_preamble("{comment}\n{end_of_file}\n{comment}")
+    == ["{comment}\n", "{end_of_file}\n", "{comment}\n"]
+}
+
+test "either tag in a comment of several lines is a tag" {
+  expect pieces_after_preamble("<!--\n<event>\na\n</event>\n-->")
+    == ["4: fragment", "5: <event> a", "8: fragment"]
 }
 
 test "a torn closing tag is no event" { expect pieces_after_preamble("</LesHou") == [] }

@@ -438,3 +438,19 @@ test "a # line that ends with </event> doesn't close its event" with scenarios {
     expect result.exit_code == 1 and result.stderr.contains("3 read, 2 kept\n  incomplete: 1\n")
   })
 }
+
+test "thirteen whole-number weights aren't a particle" with scenarios {
+  extra = """
+
+    # see <rwgt> below
+    <weights/>
+    <mgrwt><rscale> 0 91 </rscale></mgrwt>
+    <weights>
+    1 1 1 1 1 1 1 1 1 1 1 1 1
+    </weights>
+    """
+  with_tool(() => {
+    expect run_command("", input: file_of([top_pair + extra]))
+      == CommandResult { stdout: file_of([slim_top_pair + extra]), stderr: clean_summary }
+  })
+}

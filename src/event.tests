@@ -159,3 +159,22 @@ test "a < in free text hides no block, and a closing tag closes no later one" {
   expect defect_of("{top_pair}\n{before}\n<rwgt>1.") == :torn_extra_lines
   expect defect_of("{top_pair}\n{before}\n<rwgt>1.5</rwgt>") is none
 }
+
+fn joined(extras: Extras) -> Text {
+  extras.map(((prose, markup)) => "{prose.text}{markup.text}").join("")
+}
+
+test "a line that reads as a particle is one unless it's in a <weights> block" (
+  before: Extras,
+  inside: Extras,
+  after: Extras,
+) {
+  line = each("1 1 1 1 1 1 1 1 1 1 1 1 1", top_pair.lines()[8])
+  start = "{top_pair}\n{joined(before)}"
+  block = "<weights{each("", " n='13'")}>{joined(inside)}\n{line}\n</weights>{joined(after)}"
+  expect defect_of("{start}{block}") is none
+  expect defect_of("{start}\n{line}\n{block}") == :too_many_particles(8)
+  expect defect_of("{start}{block}\n{line}") == :too_many_particles(8)
+  expect defect_of("{start}<rwgt>\n{line}\n</rwgt>") == :too_many_particles(8)
+  expect defect_of("{start}<weights>\n{line}") == :torn_extra_lines
+}

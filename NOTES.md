@@ -4,7 +4,6 @@
 - **What about stray text on the closing tag's own line,** as in `</LesHouchesEvents>Killed`? The rule
   is for the lines after it, so this is still taken for a torn line and not for the closing tag. The
   events are written and the exit code is 1, but it counts as an incomplete event in a cut-off file.
-- **Is a line of 13 whole-number weights a particle?** It's read as one, so the event is malformed.
 - **Is an event torn if its extra lines end inside a `<!--` comment?** It's taken to be, as if they
   ended inside a tag, since its weights may be lost and the comment would swallow the next event.
 
@@ -42,7 +41,8 @@
   space, a digit or a sign starts no tag.
 - An event is **malformed** if its header isn't 6 finite numbers, a particle isn't 13 with a known
   status, or it has more particles than its header says. Fortran's `1.5D+02` is a number. A surplus
-  particle that can't be read is copied as an extra line.
+  particle that can't be read is copied as an extra line, and no line in a `<weights>` block is a
+  particle.
 - **Ancestry is broken** by a reference outside the event, a backward range, a loop, a final particle
   with a child, a final or intermediate one with no parent, a beam with a parent, or an incoming
   particle whose parent isn't a beam. A parent may be listed after its child.

@@ -112,7 +112,7 @@ isn't the input.
 - Seeing that an event's extra lines end inside a block of weights, a tag or a comment. It's proved
   that no event is written without passing that check, and tests cut drawn lines at every byte.
 - Turning a column's digits into a floating-point number, that well-formed lines are accepted, and
-  that a particle beyond the header's count is noticed.
+  that a particle beyond the header's count is noticed, unless it's in a `<weights>` block.
 - That the new parents are the nearest remaining ancestors, and not just ones that give the same
   descent. A script compares 20,000 random events with the originals, for that, for their digits and
   for which particles went.

@@ -4,7 +4,7 @@ part proofs/event
 import ./ancestry { Family, Loop, Pruned, Span, Steps, descends, descends_within, is_ranked }
 import ./defect { Axis, Defect }
 import ./header { Header }
-import ./markup { is_cut_short }
+import ./markup { Markup, is_cut_short }
 import ./particle { Particle, Role }
 
 // How far momentum may be out of balance, as a fraction of the incoming energy.
@@ -204,11 +204,23 @@ fn read_particles(lines: [List<u8>], declared: Int) -> List<Particle> {
   }
 
   // A particle among the extra lines would be copied with its old references.
-  if lines[declared..].any(line => Particle.parse(line) is not none) {
-    fail Defect.too_many_particles(declared)
-  }
+  if has_particle(lines[declared..]) { fail Defect.too_many_particles(declared) }
 
   particles
+}
+
+// Thirteen weights can read as a particle, so no line in a <weights> block counts.
+fn has_particle(extra_lines: [List<u8>]) -> Bool {
+  // Few events have such a line, so this saves following the tags.
+  if extra_lines.all(line => Particle.parse(line) is none) { return false }
+
+  var markup = Markup()
+  for line in extra_lines {
+    if not markup.is_in_weights() and Particle.parse(line) is not none { return true }
+    markup.read(line)
+  }
+
+  false
 }
 
 table may_be_parent(parent: Role, child: Role) -> Bool {

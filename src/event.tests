@@ -102,7 +102,7 @@ test "sums that overflow don't balance" {
 }
 
 // What may follow the particles. Each is whole, and a cut anywhere inside it shows.
-table Markup       | text: Str {
+table Element      | text: Str {
   rwgt             | "<rwgt>\n <wgt id='1'> 1.25 </wgt>\n</rwgt>"
   weights          | "<weights>\n1.0 2.5\n</weights>"
   mgrwt            | "<mgrwt><rscale> 0 91 </rscale></mgrwt>"
@@ -128,18 +128,18 @@ table Prose | text: Str {
   formula   | "\npt < 20, y <2 and m <= 5\n"
 }
 
-type Extras = List<(Prose, Markup)> where it.size <= 4
+type Extras = List<(Prose, Element)> where it.size <= 4
 
 test "an event is incomplete just if it's cut inside a block, a tag or a comment" (extras: Extras) {
   var whole = "{top_pair}\n"
-  for (prose, markup) in extras {
+  for (prose, element) in extras {
     whole += prose.text
     expect defect_of(whole) is none
-    for size in 1..markup.text.size {
-      expect defect_of(whole + markup.text[..size])?.category() == :incomplete
+    for size in 1..element.text.size {
+      expect defect_of(whole + element.text[..size])?.category() == :incomplete
     }
 
-    whole += markup.text
+    whole += element.text
     expect defect_of(whole) is none
   }
 }
@@ -161,7 +161,7 @@ test "a < in free text hides no block, and a closing tag closes no later one" {
 }
 
 fn joined(extras: Extras) -> Text {
-  extras.map(((prose, markup)) => "{prose.text}{markup.text}").join("")
+  extras.map(((prose, element)) => "{prose.text}{element.text}").join("")
 }
 
 test "a line that reads as a particle is one unless it's in a <weights> block" (

@@ -27,7 +27,9 @@ pub fn is_cut_short(lines: [List<u8>]) -> Bool {
   markup.place != :text or markup.unclosed.any(count => count > 0)
 }
 
-fn Markup.read(edit self, line: [u8]) {
+pub fn Markup.is_in_weights(self) -> Bool { @unclosed[Int(Block.weights)] > 0 }
+
+pub fn Markup.read(edit self, line: [u8]) {
   var rest = line.trim()
   if @place is :text | :tag and rest.starts_with("#") { return }
   while @next_mark_end(rest) is some(end) { rest = rest[end..] }

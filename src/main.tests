@@ -454,3 +454,11 @@ test "thirteen whole-number weights aren't a particle" with scenarios {
       == CommandResult { stdout: file_of([slim_top_pair + extra]), stderr: clean_summary }
   })
 }
+
+test "the header's closing tag may have a space" with scenarios {
+  header = "<header>\n</header >\n"
+  with_tool(() => {
+    expect run_command("", input: with_header(header, top_pair))
+      == CommandResult { stdout: with_header(header, slim_top_pair), stderr: clean_summary }
+  })
+}

@@ -198,3 +198,40 @@ test "an event is found whatever its attributes say, and not if its tag is torn"
     expect pieces_after_preamble("{tag[..size]}{tag}\na\n</event>") == ["4: fragment", "4: {tag} a"]
   }
 }
+
+table Spacing | text: Str {
+  tight       | ""
+  space       | " "
+  tab         | "\t"
+  new_line    | "\n"
+  blank_line  | " \n\n "
+}
+
+data Attribute { spacing: [Spacing; 3], marks: [Mark; 3], has_double_quotes: Bool }
+
+fn Attribute.text(self) -> Text {
+  (quote, other_quote) = if @has_double_quotes { ("\"", "'") } else { ("'", "\"") }
+  value = @marks.map(mark => mark.text).join("").replace("\"", other_quote)
+  before = if @spacing[0] == :tight { " " } else { @spacing[0].text }
+  "{before}a{@spacing[1].text}={@spacing[2].text}{quote}{value}{quote}"
+}
+
+test "the header lasts from its opening tag to its closing one, however they're spelled" (
+  attributes: List<Attribute>,
+  in_opening: Spacing,
+  in_closing: Spacing,
+) {
+  opening = "<header{attributes.map(attribute => attribute.text()).join("")}{in_opening.text}"
+  header = each(
+    "{opening}>\n</headers>\n</header is next>\n</init>\n</header{in_closing.text}>",
+    "{opening}/>",
+  )
+  start = "<LesHouchesEvents>\n{header}\n<init>\n</init>\n"
+  expect pieces_of(start) == [start]
+}
+
+test "a longer name, or a tag that's never finished, opens no header" {
+  start =
+    "<LesHouchesEvents>\n<init>\n# {each("<headers>", "<header and", "<header isn't")}\n</init>\n"
+  expect pieces_of(start) == [start]
+}

@@ -6,6 +6,8 @@
   events are written and the exit code is 1, but it counts as an incomplete event in a cut-off file.
 - **Is an event torn if its extra lines end inside a `<!--` comment?** It's taken to be, as if they
   ended inside a tag, since its weights may be lost and the comment would swallow the next event.
+- **May other closing tags have spaces?** Only the header's may. So `</init >` gets its file refused,
+  `</event >` leaves its event incomplete, and `</LesHouchesEvents >` is stray text.
 
 ## What must always hold
 1. One retained particle descends from another after pruning exactly when it did before.
@@ -64,6 +66,8 @@
   column's width if it fits.
 - The file's header, its `<init>` block, comments and each event's extra lines are copied.
   So a cross section or an event count in the header isn't corrected for events that are left out.
+- The header's tags may have the spaces and line breaks that XML allows, and its opening tag the
+  attributes.
 - A `</init>` in the `<header>` or in a `<!-- -->` comment is only text. So a file is refused if
   either is still open at a line that's just an `<event>` tag.
 - A `<!--` comment between events that's never closed is stray text. Before `<LesHouchesEvents>`, a

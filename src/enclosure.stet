@@ -1,24 +1,41 @@
 // Tells the free text at the top of a file, which may mention any tag, from the tags that count.
+import ./markup { starts_with_name }
 
-// What a place in the preamble is inside.
-pub type Enclosure = nothing | comment | header
+// What a place in the preamble is inside. The tags are the header's, which may span lines, and
+// `value` is one of its attributes'.
+pub type Enclosure = nothing | comment | opening_tag | value(quote: u8) | header | closing_tag
 
 // Where the end of the line is, if its start is in this enclosure. Nothing nests, so a comment
 // that's left open in the header ends with the header.
 pub fn Enclosure.after(self, line: [u8]) -> Enclosure {
   var enclosure = self
-  for at in 0..line.size { enclosure = enclosure.past(line[at..]) }
+  for at in 0..line.size { enclosure = enclosure.past(line, at) }
   enclosure
 }
 
-fn Enclosure.past(self, text: [u8]) -> Enclosure {
+fn Enclosure.past(self, line: [u8], at: Size) -> Enclosure {
+  require at < line.size
+
+  byte = line[at]
+  rest = line[at..]
   match self {
-    :nothing if text.starts_with("<!--") => :comment
-    :nothing if text.starts_with("<header>") => :header
-    :comment if text.starts_with("-->") => :nothing
-    :header if text.starts_with("</header>") => :nothing
+    // No tag has a < inside it, so one that seemed to have started was only text.
+    :nothing | :opening_tag | :value(_) if byte == '<' => opened_by(rest)
+    :comment if rest.starts_with("-->") => :nothing
+    :opening_tag if rest.starts_with("/>") => :nothing
+    :opening_tag if byte == '>' => :header
+    :opening_tag if byte is '"' | '\'' => :value(byte)
+    :value(quote) if byte == quote => :opening_tag
+    :header if line[..at + 1].ends_with("</header") => :closing_tag
+    :closing_tag if byte == '>' => :nothing
+    :closing_tag if not byte.is_space() => :header
     else => self
   }
+}
+
+fn opened_by(text: [u8]) -> Enclosure {
+  if text.starts_with("<!--") { return :comment }
+  if starts_with_name(text, "<header") { :opening_tag } else { :nothing }
 }
 
 test "a comment or the header lasts until its own end" {

@@ -205,6 +205,8 @@ proof fn nearest_leads_to_ancestors(
     if r.is_kept[parent] {
       // A kept parent takes a step of the new chain too, and a removed one doesn't.
       nearest_leads_to_ancestors(r, parent, ancestor, old_steps - 1, new_steps - 1)
+
+      // That step leads from the parent to its own nearest kept ancestors.
       new_parents_are_nearest(r, r.new_numbers[parent], ancestor, new_steps)
     } else {
       nearest_leads_to_ancestors(r, parent, ancestor, old_steps - 1, new_steps)
@@ -350,16 +352,6 @@ proof fn descends_by_a_parent(parents: [Span], child: Int, ancestor: Int) {
   } by {
     descends_from_parent(parents, child, parent)
     descends_through_parent(parents, child, parent, ancestor)
-  }
-
-  prove every steps: Steps {
-    every parent in span.start..span.end {
-      if descends_within(parents, parent, ancestor, steps.count - 1) {
-        descends(parents, parent, ancestor)
-      }
-    }
-  } by {
-    chain_shows_descent(parents, parent, ancestor, Steps { count: steps.count - 1 })
   }
 }
 

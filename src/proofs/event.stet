@@ -128,7 +128,6 @@ proof fn sum_ignores_remnants(
   )
 
   if count > 0 {
-    prove is_remnant(one, parents, count - 1) == is_remnant(other, parents, count - 1)
     sum_ignores_remnants(one, other, parents, count - 1, role, axis)
   }
 }

@@ -204,20 +204,12 @@ spec fn is_closed_at(text: [u8], at: Int) -> Bool {
     and text[at..].trim().ends_with("</event>")
 }
 
-proof fn ends_in_closing_tag(text: [u8], at: Int) {
-  require appears_at(text, "</event>", at), text[at + 8..].trim().size == 0
-  claim text.trim().ends_with("</event>"), before_closing_tag(text) == text[..at]
-  claim text.has(0) == text[..at].has(0), text.find_last('<') == at
-}
-
 proof fn splits_after_closing_tag(line: [u8], end: Int) {
   require appears_at(line, "</event>", end - 8)
   claim is_closed_at(line[..end], end - 8)
   claim if line[end..].trim().size == 0 { is_closed_at(line, end - 8) }
   claim if opens_event(line) { opens_event(line[end..]) and line[end..].trim().size > 0 }
   claim if line[..end - 8].trim().size == 0 { not line[..end - 8].has(0) }
-
-  ends_in_closing_tag(line[..end], end - 8)
 }
 
 // So such a line is never split.

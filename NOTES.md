@@ -7,7 +7,7 @@
 - **Is an event torn if its extra lines end inside a `<!--` comment?** It's taken to be, as if they
   ended inside a tag, since its weights may be lost and the comment would swallow the next event.
 - **May other closing tags have spaces?** Only the header's may. So `</init >` gets its file refused,
-  `</event >` leaves its event incomplete, and `</LesHouchesEvents >` is stray text.
+  `</event >` leaves its event incomplete, and `</LesHouchesEvents >` counts as a cut-off event.
 
 ## What must always hold
 1. One retained particle descends from another after pruning exactly when it did before.
@@ -57,7 +57,8 @@
   event with no other closing tag is incomplete.
 - An opening tag that ends a comment line is a tag, since a job may have died in that comment. So is
   either of an event's tags in a comment of several lines: `<event>` at the end of a line, and
-  `</event>` anywhere but on a `#` line. An event that's commented out is therefore written like any other.
+  `</event>` anywhere but on a `#` line. An event that's commented out is therefore written
+  like any other.
 - An event with several faults is counted once, under the first that's found.
 - An event that was appended to a torn line, as by a restarted job, is recovered. An event is whole at
   the `>` of `</event>`, and the preamble at that of `</init>`, whatever follows on the line.
@@ -83,5 +84,5 @@
 - Blank lines within an event are dropped, and every line ends with LF.
 - A file is refused, with exit code 2, if it's cut off before `</init>`, is several files joined
   together, or uses `<eventgroup>` before its closing tag. So is one with an `<event` tag after its
-  closing tag, even a torn one, unless that's only a mention in a whole comment. Anything that had
-  already gone to standard output is then incomplete.
+  closing tag, even one that's torn after its name, unless that's only a mention in a whole comment.
+  Anything that had already gone to standard output is then incomplete.

@@ -45,9 +45,11 @@ the exact checks, and the two cases in which an unwanted particle stays.
   comment, or a `<rwgt>`, `<weights>` or `<mgrwt>` block. A cut between two blocks can't be seen, so that
   event is written without its later weights. Nor can a cut be seen if the script closes the block too.
 - A file that a restarted job began again is refused, whole events and all, since it may repeat some.
+- Stray text after `</LesHouchesEvents>` is dropped, unless it holds an event's opening tag or another
+  file, which gets the file refused. Text on the closing tag's own line counts as a cut-off event.
 - An `<event>` that ends a comment line is taken as a tag, and so is either of an event's tags in a
-  comment of several lines. That can cost a sound event, and is reported as a cut-off
-  one. An event that's commented out is written.
+  comment of several lines. That can cost a sound event, and is reported as a cut-off one. An event
+  that's commented out is written.
 - `-o` replaces any file but the input, and can't see behind a pipe. So `cat a.lhe | lheslim -o a.lhe`
   replaces the original.
 
@@ -58,15 +60,16 @@ The proofs are about runs that finish. That no input crashes the program is only
 - A whole event is found, with all its lines, whatever comes before its opening tag or after its
   closing tag. That covers an event which comes after a line that's just `</init>` (outside the header
   and any comment), whose opening tag ends a line and whose closing tag starts one, and whose lines
-  between have no zero byte, `<event` or `LesHouchesEvents`, and no `</event>` unless they start with `#`.
+  between have no zero byte, `<event` or `LesHouchesEvents`, and no `</event>` unless they start
+  with `#`.
 - Whatever is taken for an event is all the text from an opening tag to a closing one, but for blank
   lines. It has no zero byte, and it's taken once. None of its inner lines ends with an opening tag,
   and only a `#` line may end with a closing one. A `#` line never closes it.
 - After that `</init>`, each line that ends with an opening tag starts an event that's either found or
   reported as cut off.
 - Among the events, only a line with `LesHouchesEvents` or `<eventgroup` can get the file refused.
-- After the file's closing tag no event is found or counted, and each line is either passed on to be
-  copied or reported as dropped. A run with such a report isn't clean.
+- Once the file's closing tag has been seen, no event is found or counted, and each line is either
+  passed on to be copied or reported as dropped. A summary with that report isn't clean.
 
 **Checking an event:**
 - Its count, and each particle's type, status and references, are what their columns say. Each
@@ -74,11 +77,11 @@ The proofs are about runs that finish. That no input crashes the program is only
 - An event that passes has as many particles as its header says, and every parent exists. A beam has
   no parent, an incoming particle has only beams, any other has a parent, no parent is final, and
   nobody is their own ancestor.
-- Its final and incoming particles balance in px, py, pz and energy, to within the tolerance times
-  the incoming energy. That's of sums in 64-bit floating point, so huge values that cancel can hide a
-  small imbalance.
-- Beam remnants are left out of that balance, so their momenta never decide it. They're the final
-  particles that descend from no incoming one, in an event that has one.
+- Its final particles, apart from beam remnants, balance its incoming ones in px, py, pz and energy,
+  to within the tolerance times the incoming energy. That's of sums in 64-bit floating point, so huge
+  values that cancel can hide a small imbalance.
+- A remnant's momentum never decides that balance. In an event that has an incoming particle, the
+  remnants are the final ones that descend from none.
 - Those two checks, of ancestry and of momentum, refuse nothing else. What's left after pruning still
   keeps the same rules, and has the same remnants.
 - An event is written if it passes, and only then. One that fails, or is reported as cut off, writes

@@ -1,13 +1,15 @@
 # Notes
 
 ## Open questions
-- **What about stray text on the closing tag's own line,** as in `</LesHouchesEvents>Killed`? The rule
-  is for the lines after it, so this is still taken for a torn line and not for the closing tag. The
-  events are written and the exit code is 1, but it counts as an incomplete event in a cut-off file.
-- **Is an event torn if its extra lines end inside a `<!--` comment?** It's taken to be, as if they
-  ended inside a tag, since its weights may be lost and the comment would swallow the next event.
-- **May other closing tags have spaces?** Only the header's may. So `</init >` gets its file refused,
-  `</event >` leaves its event incomplete, and `</LesHouchesEvents >` counts as a cut-off event.
+- **Is `<weights/>` or `<rwgt/>` a block?** It's taken for an empty one, like `<weights></weights>`. So
+  it goes under `--no-weights`, and makes its event incomplete if weights are chosen and no other block
+  of its kind has them.
+- **What about a `<wgt>` that's never closed, in a `<rwgt>` that is?** It's taken to reach the next
+  `<wgt>` or the block's end. If it's chosen, the event is incomplete, since digits may be lost. If not,
+  it goes like any other.
+- **What if a cut would change how the rest reads?** Cutting the first weight from
+  `<wgt id="a">1</wgt> # <wgt id="b">2</wgt>` would leave the second on a `#` line. Rules 10 and 11 win:
+  such an event is left out as malformed, and such declarations get the file refused.
 
 ## What must always hold
 1. One retained particle descends from another after pruning exactly when it did before.
@@ -24,6 +26,9 @@
 8. Remnants never decide whether an event balances, before pruning or after it.
 9. Stray text after the closing tag never changes which events are written, and is never dropped
    silently.
+10. With `--weight`, `--weight-group` or `--no-weights`, each written event has exactly the weights that
+    the output declares, and each has the id and the digits that it had before.
+11. Choosing weights never changes a written event's particles or their references.
 
 ## Other rules
 - Parents `3 5` are a range, as the Les Houches standard says: lines 3, 4 and 5.
@@ -65,10 +70,12 @@
 - Damaged events in a row may count as one, unless a whole opening tag ends a line between them.
 - A reference or a count that changes keeps the space or tab that its column starts with, and the
   column's width if it fits.
-- The file's header, its `<init>` block, comments and each event's extra lines are copied.
-  So a cross section or an event count in the header isn't corrected for events that are left out.
+- The file's header, its `<init>` block, comments and each event's extra lines are copied, but for
+  weights that aren't chosen. So a cross section or an event count in the header isn't corrected for
+  events that are left out.
 - The header's tags may have the spaces and line breaks that XML allows, and its opening tag the
-  attributes.
+  attributes. The other closing tags that frame a file may not. So `</init >` gets its file refused,
+  `</event >` leaves its event incomplete, and `</LesHouchesEvents >` counts as a cut-off event.
 - A `</init>` in the `<header>` or in a `<!-- -->` comment is only text. So a file is refused if
   either is still open at a line that's just an `<event>` tag.
 - A `<!--` comment between events that's never closed is stray text. Before `<LesHouchesEvents>`, a
@@ -78,7 +85,10 @@
 - After `</LesHouchesEvents>`, everything is dropped from the first line that isn't blank or part of a
   whole comment, and no event is counted for it. A comment that's never closed, or shares a line with
   stray text, isn't whole. The summary then ends with `text after the closing tag was dropped`.
-- Zero bytes in the header or the `<init>` block are copied, and the summary reports them.
+- With stray text on its own line, as in `</LesHouchesEvents>Killed`, the closing tag is a torn line. The
+  events are written and the exit code is 1, and it counts as an incomplete event in a cut-off file.
+- Zero bytes in the header or the `<init>` block are copied, and the summary reports them, even if they
+  go with a weight's declaration.
 - A run that's killed can leave a hidden `.saving~` file beside its output. The next run with that
   output clears it.
 - Blank lines within an event are dropped, and every line ends with LF.
@@ -86,3 +96,36 @@
   together, or uses `<eventgroup>` before its closing tag. So is one with an `<event` tag after its
   closing tag, even one that's torn after its name, unless that's only a mention in a whole comment.
   Anything that had already gone to standard output is then incomplete.
+
+### Choosing weights
+These apply only with `--weight`, `--weight-group` or `--no-weights`.
+- Weights are **declared** in any `<initrwgt>` before `</init>`, as `<weight id="…">…</weight>` or
+  `<weight id="…"/>`, perhaps inside a `<weightgroup>`. A group's name is its `name` attribute, or else its
+  `type`. Groups may share a name, and a group has the weights of any group inside it.
+- Ids and names match byte for byte, so case counts and `&amp;` isn't decoded. They need quotes, of either
+  kind. A tag may have other attributes, share its line or span several.
+- A tag in a comment, in a CDATA section or on a `#` line is only text. So is a `<weight>` outside
+  `<initrwgt>`, and a `<wgt>` outside `<rwgt>`. A comment that's never closed ends with the header.
+- The declarations that aren't chosen go. So does a group or an `<initrwgt>` that's left with none, or
+  never had any, with all that's in it.
+- In `<rwgt>`, each `<wgt>` that isn't chosen goes, declared or not. In a `<weights>` list, the values
+  belong to the input's declarations in order, and those that aren't chosen go. A value is any word
+  outside tags, comments and `#` lines, and is never checked.
+- An event may have both kinds of block, and several of one kind count as one. A block that's left with no
+  weights goes whole. The event's own weight and `<mgrwt>` stay.
+- An event that can't be pruned still has its weights chosen. Whether it can is decided before they go.
+- Whatever goes is cut out with the spaces and tabs before it, and a line that this leaves blank is
+  dropped. The rest is copied, in its old order.
+- An event's other checks come first, so a torn block costs it even with `--no-weights`. Then, if any
+  weight is chosen, it's **incomplete** if it has neither kind of block, its `<rwgt>` lacks a chosen weight,
+  or its list is shorter than the declarations. Else it's **malformed** if its `<rwgt>` has a chosen id
+  twice, or its list is longer than the declarations.
+- A file is **refused**, with exit code 2 and nothing written, if:
+  - a chosen id isn't declared, or a chosen group has no declared weight. The message names it and lists
+    the file's groups;
+  - weights are chosen, and a declaration has no id or repeats one. The message names a repeated id;
+  - `<initrwgt>`, or a group or declaration in it, is never closed. One in the header has to close there;
+  - it declares weights by `<weightinfo>`. The message names that tag.
+- `--no-weights` accepts a file that declares no weights.
+- The summary's `weights in kept events: 290 read, 18 kept` follows all its lines on particles and pruning.
+  It counts each `<wgt>` and each value in a list. Dropping weights doesn't change the exit code.

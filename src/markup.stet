@@ -1,5 +1,7 @@
 // Follows the tags in an event's extra lines. A script may have closed an event that a failed job
-// left torn, and then only what's still open shows the tear.
+// left torn, and then only what's still open shows the tear. Choosing weights reads tags by the
+// same rules.
+part marks
 
 // The tags that hold weights.
 type Block = rwgt | weights | mgrwt
@@ -31,8 +33,12 @@ pub fn Markup.is_in_weights(self) -> Bool { @unclosed[Int(Block.weights)] > 0 }
 
 pub fn Markup.read(edit self, line: [u8]) {
   var rest = line.trim()
-  if @place is :text | :tag and rest.starts_with("#") { return }
+  if @is_hash_comment(rest) { return }
   while @next_mark_end(rest) is some(end) { rest = rest[end..] }
+}
+
+fn Markup.is_hash_comment(self, trimmed_line: [u8]) -> Bool {
+  @place is :text | :tag and trimmed_line.starts_with("#")
 }
 
 // Moves past the text's first mark that matters here, and returns where it ends.
@@ -69,18 +75,22 @@ fn Markup.end_comment(edit self, text: [u8], mark: Str) -> Int? {
   at + mark.size
 }
 
-// `text` is what follows a < on its line. One that's followed by a space or a number is just a
-// sign.
+// `text` is what follows a < on its line.
 fn Markup.begin(edit self, text: [u8]) {
   if text.starts_with("!--") {
     @place = :comment
   } else if text.starts_with("![CDATA[") {
     @place = :character_data
-  } else if text.is_empty() or text[0].is_letter() or text[0] is '/' | '!' | '?' | '_' {
+  } else if starts_markup(text) {
     @place = :tag
     @is_closing = text.starts_with("/")
     @block = block_named(text[Int(@is_closing)..])
   }
+}
+
+// A < that's followed by a space or a number is just a sign.
+fn starts_markup(text: [u8]) -> Bool {
+  text.is_empty() or text[0].is_letter() or text[0] is '/' | '!' | '?' | '_'
 }
 
 fn block_named(text: [u8]) -> Block? {

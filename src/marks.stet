@@ -1,0 +1,88 @@
+// Lists a text's tags and comments, with their places.
+part of markup
+
+// An `empty` tag ends with />. A `comment` may also be a CDATA section or a # line, and an
+// `open_comment` is one that the text ends in.
+pub type MarkKind = opening | closing | empty | comment | open_comment
+
+// A whole tag or comment. What lies between the marks is plain text.
+pub data Mark { kind: MarkKind, start: Size, text: [u8] }
+
+pub fn Mark.end(self) -> Size { @start + @text.size }
+
+pub fn Mark.is_named(self, name: Str) -> Bool {
+  @kind is :opening | :closing | :empty and starts_tag_named(@text, name)
+}
+
+// Whether the text starts with an opening or a closing tag of this name.
+pub fn starts_tag_named(text: [u8], name: Str) -> Bool {
+  rest = text.strip_prefix("</") else text.strip_prefix("<") else return false
+  starts_with_name(rest, name)
+}
+
+// Lists the marks from `first` on, in order. `is_tag` gets the rest of a line from a < that would
+// start a tag, and can rule that it's only text.
+pub fn marks_in(text: [u8], first: Size, is_tag: fn([u8]) -> Bool) -> List<Mark> {
+  var markup = Markup(), marks = List<Mark>(), line_start = first, start = first
+  for line in text[first..].split('\n') {
+    var at = line_start
+    line_end = line_start + line.trim_end().size
+    line_start += line.size + 1
+    if markup.is_hash_comment(line.trim_start()) {
+      marks.push(Mark { kind: :comment, start: at, text: line })
+      continue
+    }
+
+    loop {
+      place = markup.place
+      at += markup.next_mark_end(text[at..line_end]) else break
+      if place is :text | :tag and text[at - 1] == '<' {
+        if not starts_markup(text[at..line_end]) { continue }
+        start = at - 1
+        if markup.place == :tag and not is_tag(text[start..line_end]) { markup.place = :text }
+      } else if markup.place == :text {
+        // A # line in the middle of a tag is part of it.
+        while marks.last() is some(last) and last.start > start { _ = marks.pop() }
+        kind = if place == :tag { kind_of_tag(text[start..at]) } else { :comment }
+        marks.push(Mark { kind, start, text: text[start..at] })
+      }
+    }
+  }
+
+  if markup.place is :comment | :character_data {
+    marks.push(Mark { kind: :open_comment, start, text: text[start..] })
+  }
+
+  marks
+}
+
+fn kind_of_tag(tag: [u8]) -> MarkKind {
+  if tag.starts_with("</") { :closing } else if tag.ends_with("/>") { :empty } else { :opening }
+}
+
+const quotes_and_line_break = ascii_set("'\"\n")
+
+// Returns what's between the quotes of the tag's first attribute of this name.
+pub fn attribute_of(tag: [u8], name: Str) -> [u8]? {
+  from tag
+
+  var at = 0
+  loop {
+    found = at + try tag[at..].find_in(quotes_and_line_break)
+    at = found + 1
+    if tag[found] == '\n' {
+      line = tag[at..].cut('\n').0
+      if line.trim_start().starts_with("#") { at += line.size }
+    } else {
+      value = tag[at..at + try tag[at..].find(tag[found])]
+      if ends_with_assignment(tag[..found], name) { return value }
+      at += value.size + 1
+    }
+  }
+}
+
+fn ends_with_assignment(text: [u8], name: Str) -> Bool {
+  named = text.trim_end().strip_suffix("=") else return false
+  before = named.trim_end().strip_suffix(name) else return false
+  before.last() is some(byte) and (byte.is_space() or byte is '"' | '\'')
+}

@@ -1,0 +1,83 @@
+// Finds the weights in an event's extra lines.
+//
+//   <rwgt> <wgt id="1"> 1.25 </wgt> </rwgt>
+//   <weights> 1.25 1.75 </weights>
+import ./cutting { Extent }
+import ./layout { whitespace }
+import ./markup { Mark, attribute_of, marks_in }
+
+// A <wgt> element, whose `text` includes its tags.
+pub data Named { id: [u8]?, text: [u8], extent: Extent, is_closed: Bool }
+
+// A value in a <weights> list.
+pub data Listed { text: [u8], extent: Extent }
+
+// Several blocks of one kind count as one.
+pub type Weights {
+  pub readonly has_rwgt: Bool = false,
+  pub readonly named: List<Named> = [],
+  pub readonly has_list: Bool = false,
+  pub readonly listed: List<Listed> = [],
+  pub readonly blocks: List<Extent> = [],
+}
+
+pub fn Weights.count(self) -> Int { @named.size + @listed.size }
+
+pub fn Weights.read(text: [u8]) -> Weights {
+  var weights = Weights {}, rwgt_starts = List<Size>(), list_starts = List<Size>()
+  var open_wgt: Mark? = none, previous_end = 0
+  for mark in marks_in(text, 0, _ => true) {
+    if not list_starts.is_empty() and open_wgt is none {
+      weights.add_values(text, previous_end, mark.start)
+    }
+
+    previous_end = mark.end()
+    is_wgt = not rwgt_starts.is_empty() and mark.is_named("wgt")
+    if not (is_wgt or mark.is_named("rwgt") or mark.is_named("weights")) { continue }
+
+    if open_wgt.take() is some(tag) {
+      is_closed = is_wgt and mark.kind == :closing
+      end = if is_closed { mark.end() } else { text[..mark.start].trim_end().size }
+      weights.named.push(named_by(tag, text, end, is_closed))
+    }
+
+    if is_wgt {
+      if mark.kind == :opening { open_wgt = mark }
+      if mark.kind == :empty { weights.named.push(named_by(mark, text, mark.end(), true)) }
+    } else if mark.is_named("rwgt") {
+      if weights.follow_block(mark, edit rwgt_starts) { weights.has_rwgt = true }
+    } else if weights.follow_block(mark, edit list_starts) {
+      weights.has_list = true
+    }
+  }
+
+  weights
+}
+
+fn named_by(tag: Mark, text: [u8], end: Size, is_closed: Bool) -> Named {
+  extent = Extent { start: tag.start, end }
+  Named { id: attribute_of(tag.text, "id"), text: text[tag.start..end], extent, is_closed }
+}
+
+const not_whitespace = ascii_set_where(byte => not byte.is_space())
+
+// Adds each word from `first` up to `end`.
+fn Weights.add_values(edit self, text: [u8], first: Size, end: Size) {
+  from text
+
+  plain = text[..end]
+  var start = plain.skip(first, whitespace)
+  while start < end {
+    extent = Extent { start, end: plain.skip(start, not_whitespace) }
+    @listed.push(Listed { text: plain[start..extent.end], extent })
+    start = plain.skip(extent.end, whitespace)
+  }
+}
+
+// Takes a block's tag, and the starts of the open blocks of its kind. Returns whether it ends one.
+fn Weights.follow_block(edit self, tag: Mark, edit starts: List<Size>) -> Bool {
+  if tag.kind != :closing { starts.push(tag.start) }
+  if tag.kind == :opening { return false }
+  @blocks.push(Extent { start: starts.pop() else return false, end: tag.end() })
+  true
+}

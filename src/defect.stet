@@ -14,6 +14,12 @@ pub type Defect =
   | incoming_has_parent(Int)
   | ancestry_loop(Int)
   | unbalanced(axis: Axis, excess: F64)
+  | no_weights
+  | missing_weight(id: List<u8>)
+  | too_few_weights(found: Int, declared: Int)
+  | repeated_weight(id: List<u8>)
+  | too_many_weights(found: Int, declared: Int)
+  | changed_by_cut
 
 pub type Axis = px | py | pz | energy
 
@@ -31,6 +37,8 @@ pub fn Defect.category(self) -> Category {
     :missing_parent(_) | :no_parent(_) | :final_parent(_) => :broken_ancestry
     :incoming_has_parent(_) | :ancestry_loop(_) => :broken_ancestry
     :unbalanced(_, _) => :unbalanced
+    :no_weights | :missing_weight(_) | :too_few_weights(_, _) => :incomplete
+    :repeated_weight(_) | :too_many_weights(_, _) | :changed_by_cut => :malformed
   }
 }
 
@@ -49,5 +57,12 @@ pub fn Defect.message(self) -> Text {
     :incoming_has_parent(particle) => "particle {particle} is incoming, but isn't from a beam"
     :ancestry_loop(particle) => "the ancestors of particle {particle} form a loop"
     :unbalanced(axis, excess) => "final minus incoming {axis.name} is {excess} GeV"
+    :no_weights => "it has no <rwgt> or <weights> block"
+    :missing_weight(id) => "its <rwgt> has no whole weight \"{id.utf8_lossy()}\""
+    :repeated_weight(id) => "its <rwgt> has the weight \"{id.utf8_lossy()}\" twice"
+    :too_few_weights(found, declared) | :too_many_weights(found, declared) => {
+      "its <weights> list has {found.with_noun("value")} for {declared.with_noun("declaration")}"
+    }
+    :changed_by_cut => "cutting out its other weights would change how the rest reads"
   }
 }

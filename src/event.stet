@@ -210,7 +210,7 @@ fn read_particles(lines: [List<u8>], declared: Int) -> List<Particle> {
 }
 
 // Thirteen weights can read as a particle, so no line in a <weights> block counts.
-fn has_particle(extra_lines: [List<u8>]) -> Bool {
+pub fn has_particle(extra_lines: [List<u8>]) -> Bool {
   // Few events have such a line, so this saves following the tags.
   if extra_lines.all(line => Particle.parse(line) is none) { return false }
 

@@ -12,7 +12,8 @@ import ./markup { starts_with_name }
 
 // `line_number` is where the event starts in the file.
 pub type Piece =
-  | text(List<u8>)  // Whole lines that aren't in an event, to copy as they are.
+  | preamble(List<u8>)  // The lines up to </init>. It's always the first piece.
+  | text(List<u8>)      // Other whole lines that aren't in an event, to copy as they are.
   | event(line_number: Int, opening_tag: List<u8>, lines: List<List<u8>>)
   | fragment(line_number: Int)  // An event that has lost its start, its end or a block between.
   | dropped_text  // Stray text after the file's closing tag, or anything that follows it.
@@ -312,7 +313,7 @@ fn Framer.step(edit self, line: [u8], edit pieces: List<Piece>) {
 
       @preamble.extend(concat([line, "\n"]))
       if @enclosure == :nothing and line.trim().ends_with("</init>") {
-        pieces.push(:text(replace(edit @preamble, [])))
+        pieces.push(:preamble(replace(edit @preamble, [])))
         @state = :between_events
       }
     }

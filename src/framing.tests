@@ -5,7 +5,7 @@ const preamble = "<LesHouchesEvents>\n<init>\n</init>\n"
 // Describes each piece of the file in a few words.
 fn pieces_of(file: Str) -> List<Text> {
   frame(lines_of(file)).map(piece => match piece {
-    :text(text) => text.utf8_lossy()
+    :preamble(text) | :text(text) => text.utf8_lossy()
     :event(line, tag, lines) => "{line}: {tag.utf8_lossy()} {lines.join("|").utf8_lossy()}"
     :fragment(line) => "{line}: fragment"
     :dropped_text => "dropped"

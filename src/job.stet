@@ -44,7 +44,7 @@ pub fn Job.handle(edit self, piece: Piece, edit output: List<u8>) -> Exclusion? 
     }
   }
 
-  claim if piece is :text(text) {
+  claim if piece is :preamble(text) | :text(text) {
     result is none
       and output == old output + text
       and @summary.events_kept == old @summary.events_kept
@@ -61,7 +61,7 @@ pub fn Job.handle(edit self, piece: Piece, edit output: List<u8>) -> Exclusion? 
   }
 
   match piece {
-    :text(text) => {
+    :preamble(text) | :text(text) => {
       // Only the preamble is passed on with zero bytes in it, since the events can't do without it.
       if text.has(0) { @summary.note_damaged_preamble() }
       output.extend(text)

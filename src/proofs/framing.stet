@@ -71,7 +71,7 @@ spec fn unless_blank(line: [u8]) -> List<List<u8>> {
 
 spec fn Piece.start(self) -> Int? {
   match self {
-    :text(_) | :dropped_text => none
+    :preamble(_) | :text(_) | :dropped_text => none
     :event(line_number, _, _) | :fragment(line_number) => line_number
   }
 }

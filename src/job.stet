@@ -1,58 +1,96 @@
 // Decides what's written for each piece of a file, and keeps count.
+import ./choice { Choice, Chosen }
 import ./defect { Defect }
 import ./event { Event, Tolerance }
 import ./framing { Piece }
 import ./selection { Selection }
 import ./slim { is_slimmed, slim }
 import ./summary { Summary }
+import ./thin { thin }
 
-pub type Job { selection: Selection, tolerance: Tolerance, pub readonly summary: Summary }
+// Which weights to write. A choice is `waiting` until the preamble says what it comes to.
+type Weighting = all | waiting(Choice) | only(Chosen)
+
+pub type Job {
+  selection: Selection,
+  tolerance: Tolerance,
+  weighting: Weighting,
+  pub readonly summary: Summary,
+}
 
 // An event that was left out.
 pub data Exclusion { line_number: Int, defect: Defect }
 
-pub fn Job.new(take selection: Selection, tolerance: Tolerance) -> Job {
-  Job { selection, tolerance, summary: Summary() }
+// With no choice, weights are copied without being read.
+pub fn Job.new(take selection: Selection, tolerance: Tolerance, take choice: Choice?) -> Job {
+  summary = Summary(reports_weights: choice is not none)
+  weighting: Weighting = if choice is some(wanted) { :waiting(wanted) } else { :all }
+  Job { selection, tolerance, weighting, summary }
 }
 
-// Appends what the piece becomes, or says why it's left out.
+// Appends what the piece becomes, or says why it's left out. Fails if the preamble doesn't allow
+// the choice of weights.
 pub fn Job.handle(edit self, piece: Piece, edit output: List<u8>) -> Exclusion? {
-  claim if piece is :fragment(_) { result is some(exclusion) and exclusion.defect == :cut_off }
+  claim if fails {
+    piece is :preamble(_) and old @weighting is :waiting(_) and output == old output
+  }
+
+  claim if piece is :fragment(_) {
+    succeeds and result is some(exclusion) and exclusion.defect == :cut_off
+  }
 
   // An event that's left out writes nothing, and is counted once.
-  claim if result is some(exclusion) {
+  claim if succeeds and result is some(exclusion) {
     counted = Int(exclusion.defect.category())
     output == old output and @summary.events_kept == old @summary.events_kept and every at in 0..4 {
       @summary.left_out[at] == old @summary.left_out[at] + Int(at == counted)
     }
   }
 
-  claim if result is none and piece is :event(_, _, _) {
+  claim if succeeds and result is none and piece is :event(_, _, _) {
     @summary.events_kept == old @summary.events_kept + 1
       and @summary.left_out == old @summary.left_out
   }
 
   // A whole event is written if it passes the checks, and only then.
-  claim if piece is :event(_, opening_tag, lines) {
+  claim if succeeds and piece is :event(_, opening_tag, lines) {
     if Event.read(lines, old @tolerance) returns event {
-      result is none and any body: List<u8> {
-        output == old output + opening_tag + "\n" + body + "</event>\n"
-          and is_slimmed(body, event, old @selection)
+      if old @weighting is :only(chosen) {
+        if thin(event.extra_lines, chosen) returns thinned {
+          result is none
+            and (old self).has_written(old output, output, opening_tag, event, thinned.lines)
+        } else {
+          result is not none
+        }
+      } else {
+        result is none
+          and (old self).has_written(old output, output, opening_tag, event, event.extra_lines)
       }
     } else {
       result is not none
     }
   }
 
-  claim if piece is :preamble(text) | :text(text) {
+  // The choice of weights is settled by the preamble, and holds for all that follows.
+  claim if piece is :preamble(text) and old @weighting is :waiting(choice) {
+    if choice.apply(text) returns chosen {
+      succeeds and identical(@weighting, :only(chosen)) and output == old output + chosen.preamble
+    } else {
+      fails
+    }
+  } else {
+    identical(@weighting, old @weighting)
+      and if piece is :preamble(text) | :text(text) { output == old output + text }
+  }
+
+  claim if succeeds and piece is :preamble(text) | :text(text) {
     result is none
-      and output == old output + text
       and @summary.events_kept == old @summary.events_kept
       and @summary.left_out == old @summary.left_out
       and if text.has(0) { not @summary.is_clean() } else { @summary == old @summary }
   }
 
-  claim if piece is :dropped_text {
+  claim if succeeds and piece is :dropped_text {
     result is none
       and output == old output
       and @summary.events_kept == old @summary.events_kept
@@ -64,20 +102,62 @@ pub fn Job.handle(edit self, piece: Piece, edit output: List<u8>) -> Exclusion? 
     :preamble(text) | :text(text) => {
       // Only the preamble is passed on with zero bytes in it, since the events can't do without it.
       if text.has(0) { @summary.note_damaged_preamble() }
-      output.extend(text)
+      if piece is :preamble(_) and @weighting is :waiting(choice) {
+        chosen = choice.apply(text)
+        output.extend(chosen.preamble)
+        @weighting = :only(chosen)
+      } else {
+        output.extend(text)
+      }
     }
     :dropped_text => @summary.note_dropped_text()
     :fragment(line_number) => return @exclude(line_number, :cut_off)
     :event(line_number, opening_tag, lines) => {
       event = Event.read(lines, @tolerance) catch defect { return @exclude(line_number, defect) }
-      output.extend(opening_tag)
-      output.push('\n')
-      @summary.count_kept(slim(event, @selection, edit output))
-      output.extend("</event>\n")
+      match @weighting {
+        :all => @write(opening_tag, event, event.extra_lines, edit output)
+        :waiting(_) => panic("the preamble comes before any event")
+        :only(chosen) => {
+          thinned = thin(event.extra_lines, chosen) catch defect {
+            return @exclude(line_number, defect)
+          }
+
+          @summary.count_weights(thinned.weights_before, thinned.weights_after)
+          @write(opening_tag, event, thinned.lines, edit output)
+        }
+      }
     }
   }
 
   none
+}
+
+// `after` is `before` and then the event, slimmed, with these extra lines.
+spec fn Job.has_written(
+  self,
+  before: [u8],
+  after: [u8],
+  opening_tag: [u8],
+  event: Event,
+  extra_lines: [List<u8>],
+) -> Bool {
+  any body: List<u8> {
+    after == before + opening_tag + "\n" + body + "</event>\n"
+      and is_slimmed(body, event, @selection, extra_lines)
+  }
+}
+
+fn Job.write(
+  edit self,
+  opening_tag: [u8],
+  event: Event,
+  extra_lines: [List<u8>],
+  edit output: List<u8>,
+) {
+  output.extend(opening_tag)
+  output.push('\n')
+  @summary.count_kept(slim(event, @selection, extra_lines, edit output))
+  output.extend("</event>\n")
 }
 
 fn Job.exclude(edit self, line_number: Int, defect: Defect) -> Exclusion {

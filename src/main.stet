@@ -4,6 +4,8 @@
 import cli
 import io
 import system
+import ./choice { Choice, Mismatch }
+import ./declarations { Unreadable }
 import ./event { Tolerance }
 import ./framing { Framer, Piece, Refusal }
 import ./job { Job }
@@ -27,20 +29,35 @@ data Options {
   keep: List<Int>,              // keep intermediate particles of this type
   remove: List<Int>,            // remove only those of this type
   tolerance: Tolerance = 1e-5,  // allowed imbalance, as a fraction of the incoming energy
+  weight: List<Text>,           // keep the weight with this id, and drop those not chosen
+  weight_group: List<Text>,     // keep all the weights of this group
+  no_weights: Bool,             // keep no weight but the event's own
 }
   where keep.is_empty() or remove.is_empty(), "--keep and --remove can't be used together",
-    not check or out is none, "--check and --out can't be used together"
+    not check or out is none, "--check and --out can't be used together",
+    not no_weights or (weight.is_empty() and weight_group.is_empty()),
+    "--no-weights can't be used with --weight or --weight-group"
 
 Options is cli.Cli {
   file as "FILE",
   out as "-o --out FILE",
   keep as "-k --keep TYPE",
   remove as "-r --remove TYPE",
-  tolerance as "--tolerance FRACTION"
+  tolerance as "--tolerance FRACTION",
+  weight as "--weight ID",
+  weight_group as "--weight-group NAME"
 }
 
 fn Options.selection(self) -> Selection {
   if @remove.is_empty() { :keep_only(@keep) } else { :remove_only(@remove) }
+}
+
+fn Options.choice_of_weights(self) -> Choice? {
+  if @weight.is_empty() and @weight_group.is_empty() and not @no_weights { return none }
+  Choice {
+    ids: @weight.map(id => system.raw_name_bytes(id)),
+    groups: @weight_group.map(name => system.raw_name_bytes(name)),
+  }
 }
 
 // Failures to read have their own type, so that any io.Error is a failure to write.
@@ -118,12 +135,16 @@ fn run(options: Options, edit job: Job) {
   io.save_or_print(out, add => slim_file(edit input, edit job, add))
 }
 
+fn refuse(message: Str) -> u8 { io.report(2, "lheslim: {system.unquoted_line(message)}") }
+
 fn main() -> u8 {
   options = cli.read<Options>("lheslim") catch e { return cli.report(e) }
-  var job = Job(options.selection(), options.tolerance)
+  var job = Job(options.selection(), options.tolerance, options.choice_of_weights())
   run(options, edit job) catch failure {
     return match failure {
-      BadInput(bad) => io.report(2, "lheslim: {system.unquoted_line(bad.message)}")
+      BadInput(bad) => refuse(bad.message)
+      Unreadable(unreadable) => refuse(unreadable.message())
+      Mismatch(mismatch) => refuse(mismatch.message())
       io.Error(e) => io.report(3, "lheslim: couldn't write the output: {e}")
     }
   }

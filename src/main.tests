@@ -462,3 +462,74 @@ test "the header's closing tag may have a space" with scenarios {
       == CommandResult { stdout: with_header(header, slim_top_pair), stderr: clean_summary }
   })
 }
+
+const two_declared = "<initrwgt>\n<weight id='a'/>\n<weight id='b'/>\n</initrwgt>\n"
+
+test "the user chooses weights, and the summary counts those in kept events" with scenarios {
+  events = ["{top_pair}\n<weights>1 2</weights>", "{top_pair}\n<weights>1</weights>"]
+  stderr = """
+    line 21: event left out (incomplete): its <weights> list has 1 value for 2 declarations
+    events: 2 read, 1 kept
+      incomplete: 1
+      malformed: 0
+      broken ancestry: 0
+      unbalanced momentum: 0
+    particles in kept events: 8 read, 6 kept
+    weights in kept events: 2 read, 1 kept
+
+    """
+  input = file_of([events[0], events[1]]).replace("<init>", "{two_declared}<init>")
+  stdout = with_header(
+    "<initrwgt>\n<weight id='a'/>\n</initrwgt>\n",
+    "{slim_top_pair}\n<weights>1</weights>",
+  )
+  with_tool(() => {
+    expect run_command("--weight a", input: input) == CommandResult { exit_code: 1, stdout, stderr }
+    expect run_command("--weight a --check", input: input) == CommandResult { exit_code: 1, stderr }
+  })
+}
+
+test "--no-weights needs no declarations, and can't be used with a choice" with scenarios {
+  stderr = "{clean_summary}weights in kept events: 0 read, 0 kept\n"
+  refusal = "--no-weights can't be used with"
+  with_tool(() => {
+    expect run_command("in.lhe --no-weights")
+      == CommandResult { stdout: file_of([slim_top_pair]), stderr }
+    result = run_command("in.lhe --no-weights {each("--weight", "--weight-group")} a")
+    expect result.exit_code == 2 and result.stdout == "" and result.stderr.contains(refusal)
+  })
+}
+
+test "declarations are only judged if weights are chosen or dropped" with scenarios {
+  (header, message) = each(
+    ("<initrwgt>\n", "<initrwgt> is never closed"),
+    ("<weightinfo name='a'/>\n", "weights that are declared by <weightinfo> aren't supported"),
+  )
+  with_tool(() => {
+    input = with_header(header, top_pair)
+    expect run_command("", input: input).stdout == with_header(header, slim_top_pair)
+    for options in ["--no-weights", "--weight a", "--weight-group a -o out.lhe"] {
+      expect run_command(options, input: input)
+        == CommandResult { exit_code: 2, stderr: "lheslim: {message}\n" }
+    }
+
+    expect read_file("out.lhe") is none
+  })
+}
+
+test "a weight that goes still keeps its event from being pruned" with scenarios {
+  input = file_of(["{top_pair}\n<rwgt><wgt id='pt_clust_6'>1</wgt></rwgt>"])
+  with_tool(() => {
+    result = run_command("--no-weights", input: input)
+    expect result.exit_code == 0 and result.stdout == file_of([top_pair])
+    expect result.stderr.ends_with("particle lines: 1\nweights in kept events: 1 read, 0 kept\n")
+  })
+}
+
+test "zero bytes in a declaration are reported, though it goes" with scenarios {
+  with_tool(() => {
+    result = run_command("--no-weights", input: with_header("<initrwgt>\0</initrwgt>\n", top_pair))
+    expect result.exit_code == 1 and result.stdout == file_of([slim_top_pair])
+    expect result.stderr.contains("has zero bytes")
+  })
+}

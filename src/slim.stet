@@ -13,11 +13,17 @@ pub data Outcome {
 }
 
 // `text` is the event with just the particles that should stay, and the same descent among them.
-pub spec fn is_slimmed(text: [u8], event: Event, selection: Selection) -> Bool {
+// `extra_lines` follow those, and have no say in them.
+pub spec fn is_slimmed(
+  text: [u8],
+  event: Event,
+  selection: Selection,
+  extra_lines: [List<u8>],
+) -> Bool {
   any pruned: Pruned {
     pruned.preserves(event.family.parents)
       and keeps_the_right_ones(pruned.kept, event, selection)
-      and is_text_of(text, event, pruned)
+      and is_text_of(text, event, pruned, extra_lines)
   }
 }
 
@@ -46,10 +52,10 @@ pub spec data Lines { items: List<List<u8>> }
 pub spec fn joined(lines: [List<u8>]) -> [u8] { lines.flat_map(line => line + "\n") }
 
 // `text` is a header that counts the kept particles, then the line of each, naming its new parents,
-// and then the event's extra lines.
-pub spec fn is_text_of(text: [u8], event: Event, pruned: Pruned) -> Bool {
+// and then these extra lines.
+pub spec fn is_text_of(text: [u8], event: Event, pruned: Pruned, extra_lines: [List<u8>]) -> Bool {
   any lines: Lines {
-    text == joined(lines.items) + joined(event.extra_lines)
+    text == joined(lines.items) + joined(extra_lines)
       and lines.items.size == 1 + pruned.kept.size
       and are_lines_of(lines.items, event, pruned)
   }
@@ -66,16 +72,22 @@ pub spec fn are_lines_of(lines: [List<u8>], event: Event, pruned: Pruned) -> Boo
     }
 }
 
-// Appends the lines that go between <event> and </event>.
-pub fn slim(event: Event, selection: Selection, edit output: List<u8>) -> Outcome {
+// Appends the lines that go between <event> and </event>. `extra_lines` are written in place of
+// the event's own, which still decide whether it can be pruned.
+pub fn slim(
+  event: Event,
+  selection: Selection,
+  extra_lines: [List<u8>],
+  edit output: List<u8>,
+) -> Outcome {
   claim (old output).is_prefix_of(output)
-  claim is_slimmed(output[old output.size..], event, selection)
+  claim is_slimmed(output[old output.size..], event, selection, extra_lines)
 
   selected = event.particles.map(particle => selection.wants(particle.role, particle.type_code))
   is_left_whole = selected.has(false) and tags_refer_to_particles(event)
   wanted = selected.map(is_selected => is_selected or is_left_whole)
   pruned = event.family.prune(wanted)
-  write(event, pruned, edit output)
+  write(event, pruned, extra_lines, edit output)
   Outcome {
     particles_before: event.particles.size,
     particles_after: pruned.kept.size,
@@ -130,10 +142,10 @@ fn has_attribute(line: [u8], name: [u8]) -> Bool {
   false
 }
 
-fn write(event: Event, pruned: Pruned, edit output: List<u8>) {
+fn write(event: Event, pruned: Pruned, extra_lines: [List<u8>], edit output: List<u8>) {
   proved require pruned.parents.size == pruned.kept.size
   claim (old output).is_prefix_of(output)
-  claim is_text_of(output[old output.size..], event, pruned)
+  claim is_text_of(output[old output.size..], event, pruned, extra_lines)
 
   event.header.write(pruned.kept.size, edit output)
   spec var lines = Lines { items: [output[old output.size..output.size - 1]] }
@@ -146,8 +158,8 @@ fn write(event: Event, pruned: Pruned, edit output: List<u8>) {
     spec lines = Lines { items: lines.items + [output[start..output.size - 1]] }
   }
 
-  for at, line in event.extra_lines {
-    invariant output == old output + joined(lines.items) + joined(event.extra_lines[..at])
+  for at, line in extra_lines {
+    invariant output == old output + joined(lines.items) + joined(extra_lines[..at])
 
     output.extend(line)
     output.push('\n')

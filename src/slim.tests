@@ -2,7 +2,9 @@ import ./samples { lines_of, slim_top_pair, top_pair }
 
 fn slimmed(text: Str, selection: Selection) -> (Text, Outcome) {
   var output = List<u8>()
-  outcome = slim(Event.read(lines_of(text), 0.0), selection, edit output)
+  lines = lines_of(text)
+  event = Event.read(lines, 0.0)
+  outcome = slim(event, selection, event.extra_lines, edit output)
   (output.utf8_lossy(), outcome)
 }
 

@@ -9,12 +9,15 @@ pub type Summary {
   particles_after: Int = 0,
   kept_for_ancestry: Int = 0,
   left_whole: Int = 0,
+  reports_weights: Bool,
+  weights_before: Int = 0,
+  weights_after: Int = 0,
   is_cut_off: Bool = false,
   has_damaged_preamble: Bool = false,
   has_dropped_text: Bool = false,
 }
 
-pub fn Summary.new() -> Summary { Summary {} }
+pub fn Summary.new(reports_weights: Bool) -> Summary { Summary { reports_weights } }
 
 pub fn Summary.count_kept(edit self, outcome: Outcome) {
   @events_kept += 1
@@ -22,6 +25,11 @@ pub fn Summary.count_kept(edit self, outcome: Outcome) {
   @particles_after += outcome.particles_after
   @kept_for_ancestry += outcome.kept_for_ancestry
   if outcome.is_left_whole { @left_whole += 1 }
+}
+
+pub fn Summary.count_weights(edit self, before: Int, after: Int) {
+  @weights_before += before
+  @weights_after += after
 }
 
 pub fn Summary.count_left_out(edit self, category: Category) { @left_out[Int(category)] += 1 }
@@ -47,6 +55,10 @@ pub fn Summary.report(self) -> Text {
 
   if @left_whole > 0 {
     lines.push("events not pruned, since their tags refer to particle lines: {@left_whole}")
+  }
+
+  if @reports_weights {
+    lines.push("weights in kept events: {@weights_before} read, {@weights_after} kept")
   }
 
   if @has_damaged_preamble {

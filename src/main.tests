@@ -2,7 +2,9 @@
 import server/scenarios {
   CommandResult, check_all_or_nothing, read_file, run_command, start_command, write_file,
 }
-import ./samples { file_of, preamble, slim_top_pair, tagged, top_pair, top_pair_with }
+import ./samples {
+  file_of, preamble, slim_top_pair, slim_z_decay, tagged, top_pair, top_pair_with, z_decay,
+}
 
 fn with_tool(scene: fn()) {
   scenarios.run(main, autostart: false, files: [("in.lhe", file_of([top_pair]).bytes)], scene)
@@ -532,4 +534,165 @@ test "zero bytes in a declaration are reported, though it goes" with scenarios {
     expect result.exit_code == 1 and result.stdout == file_of([slim_top_pair])
     expect result.stderr.contains("has zero bytes")
   })
+}
+
+// A header as MadGraph writes it, and the weights that it declares.
+const scale_group = """
+  <weightgroup name="Central scale variation" combine="envelope">
+  <weight id="1" MUR="0.5"> MUR=0.5 </weight>
+  <weight id="2" MUR="2.0"> MUR=2.0 </weight>
+  </weightgroup>
+
+  """
+
+const pdf_group = """
+  <weightgroup name="PDF" combine="replicas">
+  <weight id="10"> member 0 </weight>
+  <weight id="11"> member 1 </weight>
+  </weightgroup>
+
+  """
+
+const model_group = """
+  <weightgroup type='mg_reweighting'>
+  <weight id='rwgt_1'>set param_card mass 6 171.5
+  set param_card decay 6 1.40
+  </weight>
+  </weightgroup>
+
+  """
+
+const all_groups = "{scale_group}{pdf_group}{model_group}"
+const wgt_1 = "<wgt id='1'> +1.2500000e+00 </wgt>\n"
+const wgt_2 = "<wgt id='2'> +1.7500000e+00 </wgt>\n"
+const wgt_10 = "<wgt id='10'> 1.50 </wgt>\n"
+const wgt_11 = "<wgt id='11'> 1.4D+00 </wgt>\n"
+const all_weights = "{wgt_1}{wgt_2}{wgt_10}{wgt_11}<wgt id='rwgt_1'> -0.0100 </wgt>\n"
+const mgrwt = "<mgrwt>\n<rscale> 0 91 </rscale>\n</mgrwt>"
+
+fn rwgt(weights: Str) -> Text { "<rwgt>\n{weights}</rwgt>" }
+
+fn declaring(content: Str, before: Str = "") -> Text {
+  "<header>\n{before}<initrwgt>\n{content}</initrwgt>\n</header>\n"
+}
+
+fn weighted_file(header: Str, events: [Str], in_init: Str = "") -> Text {
+  init = "<init>\n2212 2212 6500 6500 0 0 0 0 3 1\n1 0 1 1\n{in_init}</init>\n"
+  body = events.map(event => tagged(event)).join("")
+  "<LesHouchesEvents version=\"3.0\">\n{header}{init}{body}</LesHouchesEvents>\n"
+}
+
+fn expect_run(options: Str, input: Str, exit_code: Int, stdout: Str, in_stderr: Str) {
+  with_tool(() => {
+    result = run_command(options, input: input)
+    expect result.stdout == stdout
+    expect result.exit_code == exit_code and result.stderr.contains(in_stderr)
+  })
+}
+
+test "groups and ids mix, and an event that can't be pruned has its weights chosen" with scenarios {
+  unprunable = "{z_decay}\n<scales pt_clust_4=\"91.0\"></scales>"
+  input = weighted_file(declaring(all_groups), [
+    "{z_decay}\n{mgrwt}\n{rwgt(all_weights)}",
+    "{unprunable}\n{rwgt("{wgt_11}<wgt id='99'> 9 </wgt>\n{wgt_2}{wgt_1}")}",
+  ])
+  groups = scale_group + pdf_group.replace("<weight id=\"10\"> member 0 </weight>\n", "")
+  output = weighted_file(declaring(groups), [
+    "{slim_z_decay}\n{mgrwt}\n{rwgt(wgt_1 + wgt_2 + wgt_11)}",
+    "{unprunable}\n{rwgt(wgt_11 + wgt_2 + wgt_1)}",
+  ])
+  options = "--weight-group 'Central scale variation' --weight 11 --weight 1"
+  expect_run(options, input, 0, output, "weights in kept events: 9 read, 6 kept")
+}
+
+test "lists follow the declarations in <init>, however they're laid out" with scenarios {
+  b_and_c = " <weight id=\"b\"/>\n  <weight name=\"x\" id='c'/>\n"
+  named = ` <wgt id="b">2</wgt><wgt id="c">3</wgt></rwgt>`
+  input = weighted_file(
+    "",
+    [
+      "{z_decay}\n<weights> 1.0 2.00 3.0e+00 4 </weights>",
+      "{z_decay}\n<weights>\n0.1E+01\n0.2E+01\nNaN\n0.4E+01\n</weights>",
+      "{z_decay}\n<weights>1 2</weights>\n<weights>3 4</weights>\n<rwgt><wgt id=\"a\">1</wgt>{named}",
+    ],
+    "<initrwgt>\n<weight id=\"a\"/>{b_and_c}  <weight id=\"d\"/>\n</initrwgt>\n",
+  )
+  output = weighted_file(
+    "",
+    [
+      "{slim_z_decay}\n<weights> 2.00 3.0e+00 </weights>",
+      "{slim_z_decay}\n<weights>\n0.2E+01\nNaN\n</weights>",
+      "{slim_z_decay}\n<weights> 2</weights>\n<weights>3</weights>\n<rwgt>{named}",
+    ],
+    "<initrwgt>\n{b_and_c}</initrwgt>\n",
+  )
+  expect_run("--weight c --weight b", input, 0, output, "weights in kept events: 15 read, 8 kept")
+}
+
+test "--no-weights drops every block, but a torn one still costs its event" with scenarios {
+  version = "<MGVersion>\n3.5.1\n</MGVersion>\n"
+  input = weighted_file(declaring(all_groups, version), [
+    "{z_decay}\n{mgrwt}\n{rwgt(all_weights)}\n# kept",
+    z_decay,
+    "{z_decay}\n<weights> 1 2 </weights>",
+    "{z_decay}\n<rwgt>\n<wgt id='1'> +1.",
+  ])
+  output = weighted_file("<header>\n{version}</header>\n", [
+    "{slim_z_decay}\n{mgrwt}\n# kept",
+    slim_z_decay,
+    slim_z_decay,
+  ])
+  expect_run("--no-weights", input, 1, output, "weights in kept events: 7 read, 0 kept")
+}
+
+test "events whose weights don't fit are left out and counted" with scenarios {
+  input = weighted_file(declaring(all_groups), [
+    z_decay,
+    "{z_decay}\n{rwgt(wgt_1 + wgt_10)}",
+    "{z_decay}\n<weights> 1 2 3 4 </weights>",
+    "{z_decay}\n<weights> 1 2 3 4 5 6 </weights>",
+    "{z_decay}\n{rwgt(wgt_2 + wgt_2)}",
+    "{z_decay}\n{rwgt(wgt_1 + wgt_1)}\n{rwgt(wgt_2)}",
+  ])
+  group = scale_group.replace("<weight id=\"1\" MUR=\"0.5\"> MUR=0.5 </weight>\n", "")
+  output = weighted_file(declaring(group), ["{slim_z_decay}\n{rwgt(wgt_2)}"])
+  expect_run("--weight 2", input, 1, output, "incomplete: 3\n  malformed: 2")
+}
+
+test "a weight in a comment or on a # line is only text" with scenarios {
+  comment = "<!-- <weight id=\"1\"/> -->\n"
+  start = "{z_decay}\n# <wgt id='1'> 7 </wgt>\n<rwgt>\n<!-- <wgt id='rwgt_1'> 8 </wgt> -->\n"
+  end = "<wgt id=\"rwgt_1\"> -0.0100 </wgt>\n</rwgt>"
+  input = weighted_file(declaring(all_groups, comment), [
+    "{start}<wgt id='1'>\n 1.25\n</wgt>\n{end}",
+    "{z_decay}\n<weights> 1 <!-- 9 --> 2 3 4 5 </weights>",
+  ])
+  output = weighted_file(declaring(model_group, comment), [
+    "{start}{end}",
+    "{z_decay}\n<weights> <!-- 9 --> 5 </weights>",
+  ])
+  options = "--keep 23 --weight-group mg_reweighting"
+  expect_run(options, input, 0, output, "weights in kept events: 7 read, 2 kept")
+}
+
+test "an unknown group gets the file refused, with a list of its groups" with scenarios {
+  input = weighted_file(declaring(all_groups), ["{z_decay}\n{rwgt(all_weights)}"])
+  expect_run(
+    "--weight-group pdf",
+    input,
+    2,
+    "",
+    `"Central scale variation", "PDF", "mg_reweighting"`,
+  )
+}
+
+test "a repeated id gets the file refused, and is named" with scenarios {
+  groups = all_groups.replace(`id="11"`, `id="rwgt_1"`)
+  input = weighted_file(declaring(groups), ["{z_decay}\n{rwgt(all_weights)}"])
+  expect_run("--weight 1", input, 2, "", "rwgt_1")
+}
+
+test "<weightinfo> gets the file refused, even with --no-weights" with scenarios {
+  input = weighted_file("", ["{z_decay}\n<weights> 1.1 </weights>"], "<weightinfo name=\"up\"/>\n")
+  expect_run("--no-weights", input, 2, "", "weightinfo")
 }

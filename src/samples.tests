@@ -41,3 +41,21 @@ pub fn tagged(event: Str) -> Text { "<event>\n{event}\n</event>\n" }
 pub fn file_of(events: [Str]) -> Text {
   "{preamble}{events.map(event => tagged(event)).join("")}</LesHouchesEvents>\n"
 }
+
+// Two quarks make a Z, which decays.
+pub const z_decay = """
+  5 1 1.50 91 0.007 0.118
+  2 -1 0 0 0 0 0 0 50 50 0 0 9
+  -2 -1 0 0 0 0 0 0 -50 50 0 0 9
+  23 2 1 2 0 0 0 0 0 100 100 0 9
+  11 1 3 3 0 0 0 0 50 50 0 0 9
+  -11 1 3 3 0 0 0 0 -50 50 0 0 9
+  """
+
+pub const slim_z_decay = """
+  4 1 1.50 91 0.007 0.118
+  2 -1 0 0 0 0 0 0 50 50 0 0 9
+  -2 -1 0 0 0 0 0 0 -50 50 0 0 9
+  11 1 1 2 0 0 0 0 50 50 0 0 9
+  -11 1 1 2 0 0 0 0 -50 50 0 0 9
+  """

@@ -11,6 +11,7 @@ pub type Chosen {
   pub readonly ids: Set<List<u8>>,   // Those that it still declares.
   pub readonly is_kept: List<Bool>,  // For each of the input's declarations.
 }
+  claim @ids.is_empty() == not @is_kept.has(true)
 
 // The reasons that a file's declarations don't allow a Choice.
 pub type Mismatch =
@@ -19,14 +20,72 @@ pub type Mismatch =
   | undeclared(missing: Choice, groups: List<List<u8>>)
   | changed_by_cut
 
+// The user named this declaration, or a group that it's in.
+spec fn Choice.wants(self, declared: Declarations, at: Int) -> Bool {
+  require 0 <= at < declared.weights.size
+
+  (any id in @ids { declared.weights[at].id == id })
+    or any group in declared.groups { group.first <= at < group.end and @groups.has(group.name) }
+}
+
+// Each declaration has an id of its own, and each id and group that the user named has a weight.
+spec fn Choice.suits(self, declared: Declarations) -> Bool {
+  (every at, weight in declared.weights {
+    weight.id is not none and every earlier in 0..at { declared.weights[earlier].id != weight.id }
+  })
+    and (every id in @ids { declares(declared, id) })
+    and every name in @groups {
+      any group in declared.groups { group.name == name and group.first < group.end }
+    }
+}
+
+spec fn declares(declared: Declarations, id: List<u8>) -> Bool {
+  any weight in declared.weights { weight.id == id }
+}
+
+// Where item `at` comes among those that are kept.
+pub spec fn new_place(is_kept: [Bool], at: Int) -> Int {
+  require 0 <= at <= is_kept.size
+
+  is_kept[..at].count(one => one)
+}
+
 // Fails with a Mismatch, or if the declarations are Unreadable.
 pub fn Choice.apply(self, preamble: [u8]) -> Chosen {
+  claim if succeeds {
+    Declarations.read(preamble) returns before
+      and (@suits(before) or (@ids.is_empty() and @groups.is_empty()))
+      and result.is_kept.size == before.weights.size
+      and every at, is_kept in result.is_kept { is_kept == @wants(before, at) }
+  }
+
+  // The output declares just the kept weights, in their old order.
+  claim if succeeds {
+    Declarations.read(preamble) returns before
+      and Declarations.read(result.preamble) returns after
+      and after.weights.size == new_place(result.is_kept, result.is_kept.size)
+      and (every at, is_kept in result.is_kept {
+        if is_kept {
+          after.weights[new_place(result.is_kept, at)].id == before.weights[at].id
+        }
+      })
+      and every id: List<u8> { result.ids.has(id) == declares(after, id) }
+  }
+
   declared = Declarations.read(preamble)
   if not (@ids.is_empty() and @groups.is_empty()) { @check_against(declared) }
   is_kept = @mark_kept(declared)
 
   var cuts = Cuts(), kept_ids = List<List<u8>>()
   for at, weight in declared.weights {
+    invariant kept_ids.size == new_place(is_kept, at)
+    invariant every done in 0..at {
+      if is_kept[done] {
+        new_place(is_kept, done) < kept_ids.size
+          and declared.weights[done].id == kept_ids[new_place(is_kept, done)]
+      }
+    }
+
     cuts.add(weight.extent, is_kept[at])
     if is_kept[at] {
       kept_ids.push(weight.id else panic("the ids have been checked"))
@@ -39,8 +98,14 @@ pub fn Choice.apply(self, preamble: [u8]) -> Chosen {
 }
 
 fn Choice.check_against(self, declared: Declarations) {
+  claim succeeds == @suits(declared)
+
   var ids = Set<List<u8>>()
-  for weight in declared.weights {
+  for at, weight in declared.weights {
+    invariant every id: List<u8> {
+      ids.has(id) == any earlier in 0..at { declared.weights[earlier].id == id }
+    }
+
     id = weight.id else fail Mismatch.no_id
     if ids.has(id) { fail Mismatch.repeated_id(id) }
     ids.add(id)
@@ -59,6 +124,9 @@ fn Choice.check_against(self, declared: Declarations) {
 }
 
 fn Choice.mark_kept(self, declared: Declarations) -> List<Bool> {
+  claim result.size == declared.weights.size
+  claim every at, is_kept in result { is_kept == @wants(declared, at) }
+
   var is_kept = declared.weights.map(weight => weight.id is some(id) and @ids.has(id))
   for group in declared.groups {
     if @groups.has(group.name) { is_kept[group.first..group.end].fill(true) }
@@ -69,6 +137,13 @@ fn Choice.mark_kept(self, declared: Declarations) -> List<Bool> {
 
 // A cut can change how the rest reads, as when it leaves a # at the start of a line.
 fn declares_just(preamble: [u8], ids: [List<u8>]) -> Bool {
+  claim if result {
+    Declarations.read(preamble) returns after
+      and after.weights.size == ids.size
+      and (every at, id in ids { after.weights[at].id == id })
+      and every id: List<u8> { ids.has(id) == declares(after, id) }
+  }
+
   weights = (Declarations.read(preamble) catch _ { return false }).weights
   weights.size == ids.size and every at, weight in weights { weight.id == ids[at] }
 }

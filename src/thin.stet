@@ -1,16 +1,77 @@
 // Checks an event's weights against the file's declarations, and cuts out those that aren't chosen.
-import ./choice { Chosen }
+import ./choice { Chosen, new_place }
 import ./cutting { Cuts }
-import ./defect { Defect }
+import ./defect { Category, Defect }
 import ./event { has_particle }
 import ./markup { is_cut_short }
-import ./weights { Named, Weights }
+import ./slim
+import ./weights { Listed, Named, Weights }
 
 // What's left of an event's extra lines.
 pub data Thinned { lines: List<List<u8>>, weights_before: Int, weights_after: Int }
 
+spec fn times(named: [Named], id: List<u8>) -> Int { named.count(weight => weight.id == id) }
+
+// NOTES.md's rule for events that don't fit.
+spec fn misfit(weights: Weights, chosen: Chosen) -> Category? {
+  if chosen.ids.is_empty() { return none }
+  lacks_named = (weights.has_rwgt and any id in chosen.ids { times(weights.named, id) == 0 })
+    or any weight in weights.named {
+      not weight.is_closed and weight.id is some(id) and chosen.ids.has(id)
+    }
+
+  lacks_listed = weights.has_list and weights.listed.size < chosen.is_kept.size
+  if not (weights.has_rwgt or weights.has_list) or lacks_named or lacks_listed {
+    return :incomplete
+  }
+
+  repeats = any id in chosen.ids { times(weights.named, id) > 1 }
+  if repeats or weights.listed.size > chosen.is_kept.size { :malformed } else { none }
+}
+
+// `after` has the weights that the output declares, once in each kind of block that it has, and no
+// others. Each has the text that it had in `before`, under the same id or the same declaration.
+spec fn has_the_declared(after: Weights, before: Weights, chosen: Chosen) -> Bool {
+  (after.has_rwgt or after.has_list) == not chosen.ids.is_empty()
+    and (if after.has_rwgt {
+      every id in chosen.ids { times(after.named, id) == 1 }
+    } else {
+      after.named.size == 0
+    })
+    and (every weight in after.named {
+      weight.id is some(id)
+        and chosen.ids.has(id)
+        and any original in before.named { original.id == id and original.text == weight.text }
+    })
+    and if after.has_list {
+      after.listed.size == new_place(chosen.is_kept, chosen.is_kept.size)
+        and before.listed.size == chosen.is_kept.size
+        and every at, is_kept in chosen.is_kept {
+          if is_kept {
+            after.listed[new_place(chosen.is_kept, at)].text == before.listed[at].text
+          }
+        }
+    } else {
+      after.listed.size == 0
+    }
+}
+
 // Fails with a Defect if the weights don't fit.
 pub fn thin(extra_lines: [List<u8>], chosen: Chosen) -> Thinned {
+  claim if succeeds {
+    has_the_declared(
+      Weights.read(text_of(result.lines)),
+      Weights.read(text_of(extra_lines)),
+      chosen,
+    ) and not is_cut_short(result.lines)
+  }
+
+  claim if misfit(Weights.read(text_of(extra_lines)), chosen) is some(category) {
+    fails Defect(defect) and defect.category() == category
+  } else {
+    succeeds or fails Defect.changed_by_cut
+  }
+
   text = text_of(extra_lines)
   before = Weights.read(text)
   if not chosen.ids.is_empty() { check_fit(before, chosen) }
@@ -37,10 +98,21 @@ fn is_chosen_place(at: Size, chosen: Chosen) -> Bool { chosen.is_kept.get(at) ==
 
 // All that makes an event incomplete comes before all that makes it malformed.
 fn check_fit(weights: Weights, chosen: Chosen) {
+  proved require not chosen.ids.is_empty()
+  claim if misfit(weights, chosen) is some(category) {
+    fails Defect(defect) and defect.category() == category
+  } else {
+    succeeds
+  }
+
   if not (weights.has_rwgt or weights.has_list) { fail Defect.no_weights }
 
   var found = Set<List<u8>>(), repeated: [u8]? = none
-  for weight in weights.named {
+  for at, weight in weights.named {
+    invariant every id in chosen.ids { found.has(id) == (times(weights.named[..at], id) > 0) }
+
+    invariant (repeated is none) == every id in chosen.ids { times(weights.named[..at], id) <= 1 }
+
     id = weight.id else continue
     if not chosen.ids.has(id) { continue }
     if not weight.is_closed { fail Defect.missing_weight(id) }
@@ -62,20 +134,65 @@ fn check_fit(weights: Weights, chosen: Chosen) {
 }
 
 fn has_just_the_chosen(after: Weights, before: Weights, chosen: Chosen) -> Bool {
-  named = before.named.filter(weight => is_chosen(weight, chosen))
-  var values = List<[u8]>()
-  for at, value in before.listed {
-    if is_chosen_place(at, chosen) { values.push(value.text) }
+  claim if result and before.are_in_blocks() and misfit(before, chosen) is none {
+    has_the_declared(after, before, chosen)
   }
 
-  after.has_rwgt == (named.size > 0)
-    and after.has_list == (values.size > 0)
-    and after.named.map(weight => (weight.id, weight.text))
-      == named.map(weight => (weight.id, weight.text))
-    and after.listed.map(value => value.text) == values
+  after.has_rwgt == (after.named.size > 0)
+    and after.has_list == (after.listed.size > 0)
+    and are_the_chosen_named(after.named, before.named, chosen)
+    and are_the_chosen_values(after.listed, before.listed, chosen)
+}
+
+fn are_the_chosen_named(after: [Named], before: [Named], chosen: Chosen) -> Bool {
+  claim if result {
+    (every id in chosen.ids { times(after, id) == times(before, id) }) and every weight in after {
+      weight.id is some(id)
+        and chosen.ids.has(id)
+        and any original in before { original.id == id and original.text == weight.text }
+    }
+  }
+
+  var next = 0
+  for at, original in before {
+    invariant 0 <= next <= after.size
+    invariant every id in chosen.ids { times(after[..next], id) == times(before[..at], id) }
+
+    if not is_chosen(original, chosen) { continue }
+    weight = after.get(next) else return false
+    if weight.id != original.id or weight.text != original.text { return false }
+    next += 1
+  }
+
+  next == after.size
+}
+
+fn are_the_chosen_values(after: [Listed], before: [Listed], chosen: Chosen) -> Bool {
+  claim if result {
+    known = min(before.size, chosen.is_kept.size)
+    after.size == new_place(chosen.is_kept, known) and every at in 0..known {
+      if chosen.is_kept[at] {
+        new_place(chosen.is_kept, at) < after.size
+          and after[new_place(chosen.is_kept, at)].text == before[at].text
+      }
+    }
+  }
+
+  var next = 0
+  for at, original in before {
+    invariant next == new_place(chosen.is_kept, min(at, chosen.is_kept.size))
+
+    if not is_chosen_place(at, chosen) { continue }
+    if after.get(next)?.text != original.text { return false }
+    next += 1
+  }
+
+  next == after.size
 }
 
 fn text_of(lines: [List<u8>]) -> List<u8> {
+  claim result == slim.joined(lines)
+
   var text = List<u8>()
   for line in lines {
     text.extend(line)

@@ -23,10 +23,20 @@ pub type Weights {
 
 pub fn Weights.count(self) -> Int { @named.size + @listed.size }
 
+pub spec fn Weights.are_in_blocks(self) -> Bool {
+  (@has_rwgt or @named.is_empty()) and (@has_list or @listed.is_empty())
+}
+
 pub fn Weights.read(text: [u8]) -> Weights {
+  claim result.are_in_blocks()
+
   var weights = Weights {}, rwgt_starts = List<Size>(), list_starts = List<Size>()
   var open_wgt: Mark? = none, previous_end = 0
   for mark in marks_in(text, 0, _ => true) {
+    invariant weights.are_in_blocks()
+    invariant weights.has_rwgt or (rwgt_starts.is_empty() and open_wgt is none)
+    invariant weights.has_list or list_starts.is_empty()
+
     if not list_starts.is_empty() and open_wgt is none {
       weights.add_values(text, previous_end, mark.start)
     }
@@ -45,9 +55,11 @@ pub fn Weights.read(text: [u8]) -> Weights {
       if mark.kind == :opening { open_wgt = mark }
       if mark.kind == :empty { weights.named.push(named_by(mark, text, mark.end(), true)) }
     } else if mark.is_named("rwgt") {
-      if weights.follow_block(mark, edit rwgt_starts) { weights.has_rwgt = true }
-    } else if weights.follow_block(mark, edit list_starts) {
-      weights.has_list = true
+      if mark.kind != :closing { weights.has_rwgt = true }
+      weights.follow_block(mark, edit rwgt_starts)
+    } else {
+      if mark.kind != :closing { weights.has_list = true }
+      weights.follow_block(mark, edit list_starts)
     }
   }
 
@@ -74,10 +86,9 @@ fn Weights.add_values(edit self, text: [u8], first: Size, end: Size) {
   }
 }
 
-// Takes a block's tag, and the starts of the open blocks of its kind. Returns whether it ends one.
-fn Weights.follow_block(edit self, tag: Mark, edit starts: List<Size>) -> Bool {
+// Takes a block's tag, and the starts of the open blocks of its kind.
+fn Weights.follow_block(edit self, tag: Mark, edit starts: List<Size>) {
   if tag.kind != :closing { starts.push(tag.start) }
-  if tag.kind == :opening { return false }
-  @blocks.push(Extent { start: starts.pop() else return false, end: tag.end() })
-  true
+  if tag.kind == :opening { return }
+  @blocks.push(Extent { start: starts.pop() else return, end: tag.end() })
 }

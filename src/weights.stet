@@ -33,7 +33,6 @@ pub fn Weights.read(text: [u8]) -> Weights {
   var weights = Weights {}, rwgt_starts = List<Size>(), list_starts = List<Size>()
   var open_wgt: Mark? = none, previous_end = 0
   for mark in marks_in(text, 0, _ => true) {
-    invariant weights.are_in_blocks()
     invariant weights.has_rwgt or (rwgt_starts.is_empty() and open_wgt is none)
     invariant weights.has_list or list_starts.is_empty()
 

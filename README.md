@@ -3,6 +3,7 @@
 Checks the simulated collisions in a Les Houches event file (LHE), and writes them again without
 their intermediate particles. Each particle that's left gets its nearest remaining ancestors as
 parents, renumbered. An event that was cut off, or fails a check, is left out whole and counted.
+It can also drop the event weights that you don't need.
 
 Build it with `stet release -o out/lheslim`. Then:
 
@@ -22,12 +23,30 @@ standard error. So a compressed file goes through a pipe, here keeping its tops 
     gzip -c examples/failed-job.lhe > out/job.lhe.gz
     gzip -dc out/job.lhe.gz | out/lheslim --keep 6 --keep 24 | gzip > out/slim.lhe.gz
 
+Weights are copied unless you choose among them. This keeps the two scale variations and one PDF member,
+and cuts the other weights from the header and from every event:
+
+    $ out/lheslim examples/weights.lhe --weight-group scale --weight 10 -o out/slim.lhe
+    events: 2 read, 2 kept
+      incomplete: 0
+      malformed: 0
+      broken ancestry: 0
+      unbalanced momentum: 0
+    particles in kept events: 16 read, 12 kept
+    weights in kept events: 10 read, 6 kept
+
+An event that lacks a chosen weight is left out. If you name an id or a group that the file doesn't
+declare, nothing is written, and the message lists its groups.
+
 | Option | Meaning |
 |-|-|
 | `-o`, `--out FILE` | Save to this file, whole or not at all. It can't be the input, but one that's piped in isn't recognized. |
 | `-k`, `--keep TYPE` | Keep intermediate particles of this PDG type, and their antiparticles. Repeatable. |
 | `-r`, `--remove TYPE` | Instead, remove only those of this type, and their antiparticles. Repeatable. |
 | `--tolerance FRACTION` | How far px, py, pz and energy may each be out of balance, as a fraction of the incoming energy. The default is 0.00001. |
+| `--weight ID` | Keep the weight with this id, and drop those that aren't chosen. Repeatable. |
+| `--weight-group NAME` | Keep all of this group's weights. Repeatable, and can be mixed with `--weight`. |
+| `--no-weights` | Instead, drop them all. The event's own weight and `<mgrwt>` always stay. |
 | `--check` | Print the summary, and write no events. |
 
 | Exit code | Meaning |
@@ -37,8 +56,9 @@ standard error. So a compressed file goes through a pipe, here keeping its tops 
 | 2 | The command line or the input can't be used. |
 | 3 | The output couldn't be written. |
 
-It holds one event in memory at a time: a file of 130 MB took 1.5 s and under 15 MB. NOTES.md has
-the exact checks, and the two cases in which an unwanted particle stays.
+It holds one event in memory at a time: a file of 130 MB took 1.5 s and under 15 MB. Choosing 9 of 145
+weights in one of 380 MB took 3 s and no more memory. NOTES.md has the exact checks, the rules for
+weights, and the two cases in which an unwanted particle stays.
 
 ## Limits
 - If a script closes a torn event with `</event>`, the tear only shows if it's inside a tag, an XML
@@ -52,6 +72,9 @@ the exact checks, and the two cases in which an unwanted particle stays.
   that's commented out is written.
 - `-o` replaces any file but the input, and can't see behind a pipe. So `cat a.lhe | lheslim -o a.lhe`
   replaces the original.
+- The weight options refuse a file that declares its weights by `<weightinfo>`.
+- Choosing weights leaves out an event, or refuses the file, if a cut would change how the rest reads, as
+  when it leaves a chosen weight on a line that starts with `#`.
 
 ## What's proved
 The proofs are about runs that finish. That no input crashes the program is only tested.
@@ -84,14 +107,14 @@ The proofs are about runs that finish. That no input crashes the program is only
   remnants are the final ones that descend from none.
 - Those two checks, of ancestry and of momentum, refuse nothing else. What's left after pruning still
   keeps the same rules, and has the same remnants.
-- An event is written if it passes, and only then. One that fails, or is reported as cut off, writes
-  nothing and adds one to the count.
+- An event is written if it passes, and only then. With a weight option, that includes the checks on
+  weights below. One that fails, or is reported as cut off, writes nothing and adds one to the count.
 
 **The text that's written for an event:**
 - It's the opening tag, the header, a line for each kept particle in the same order, the extra lines
   and the closing tag. The header's count reads as the number of those particles.
 - By the references as they're written, one particle descends from another exactly when it did before.
-- Apart from the count and the references, each line is the same byte for byte.
+- Apart from the count, the references and any choice of weights, each line is the same byte for byte.
 - It has every incoming and final particle, every beam, and every particle that you asked for. If its
   extra lines have one of the markers in NOTES.md, it has them all.
 - If those can be written by themselves, each with its nearest remaining ancestors on consecutive
@@ -99,6 +122,19 @@ The proofs are about runs that finish. That no input crashes the program is only
   that had a gap among those ancestors, and that either stayed or passed the gap on to one that did.
   That needn't be the fewest that would do.
 - Pruning always ends.
+
+**Choosing weights.** These are about the declarations and weights that were found in the text. Finding
+them is only tested.
+- All that's said above of an event's particles and references holds whichever weights are chosen, and is
+  judged by the extra lines that it had in the input.
+- The declarations that are kept are just those that you named, by id or by group. If you named any, the
+  file is refused unless every declaration has an id of its own and each name has a weight. A file that's
+  refused for its declarations has none of its header written.
+- An event whose weights don't fit, by NOTES.md's rule, is left out under that rule's category. Any other
+  is only left out for its weights if the next check fails.
+- The cuts are checked on every call, by reading what's left. So the output declares just the kept
+  weights, in their old order. A written event has each of those once in each kind of block that it has,
+  and no others, with the id and the text that it had before. If any is chosen, it has such a block.
 
 **Saving:** events go to one file or to standard output, and only after a check has said that this
 isn't the input.
@@ -120,7 +156,11 @@ isn't the input.
   descent. A script compares 20,000 random events with the originals, for that, for their digits and
   for which particles went.
 - That a changed column keeps its width.
-- The summary's text and its counts of particles, the category of each fault, and the exit code.
+- Finding declarations, groups and weights, refusing those that are never closed or use `<weightinfo>`,
+  and that sound ones are accepted. Also the layout after a cut, and that the rest of the text is copied.
+  Tests compare drawn files with a model, and a script reads events of 2,000 weights with an XML parser.
+- The summary's text and its counts of particles and weights, the category of each other fault, and the
+  exit code.
 - Seeing that two names are the same file, and that a kill or a power cut never leaves half an output
   file.
 

@@ -29,6 +29,10 @@ mv out slim.lhe
 expect_exit 0 "$PROGRAM" < slim.lhe
 cmp slim.lhe out
 
+# README.md's example of choosing weights.
+expect_exit 0 "$PROGRAM" "$(dirname "$sample")/weights.lhe" --weight-group scale --weight 10
+expect_text err 'weights in kept events: 10 read, 6 kept'
+
 # The input is protected even when it has another name, or none.
 cp "$sample" in.lhe
 ln -s in.lhe link.lhe

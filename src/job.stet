@@ -60,7 +60,9 @@ pub fn Job.handle(edit self, piece: Piece, edit output: List<u8>) -> Exclusion? 
           result is none
             and (old self).has_written(old output, output, opening_tag, event, thinned.lines)
         } else {
-          result is not none
+          result is some(exclusion)
+            and thin(event.extra_lines, chosen) fails Defect(defect)
+            and exclusion.defect == defect
         }
       } else {
         result is none

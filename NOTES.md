@@ -1,15 +1,13 @@
 # Notes
 
 ## Open questions
-- **Is `<weights/>` or `<rwgt/>` a block?** It's taken for an empty one, like `<weights></weights>`. So
-  it goes under `--no-weights`, and makes its event incomplete if weights are chosen and no other block
-  of its kind has them.
-- **What about a `<wgt>` that's never closed, in a `<rwgt>` that is?** It's taken to reach the next
-  `<wgt>` or the block's end. If it's chosen, the event is incomplete, since digits may be lost. If not,
-  it goes like any other.
-- **What if a cut would change how the rest reads?** Cutting the first weight from
-  `<wgt id="a">1</wgt> # <wgt id="b">2</wgt>` would leave the second on a `#` line. Rules 10 and 11 win:
-  such an event is left out as malformed, and such declarations get the file refused.
+- **What if the standard order would separate a particle's parents?** A line can only name a range of
+  parents. If a Z and a W have a child, and a second Z sorts between them, no range names just those two.
+  Rule 1 wins over `--sort`: the whole event keeps its order, and the summary counts it on a line of its
+  own. That holds even where other parents would give the same descent.
+- **Should a sorted event have to balance again?** It's judged once, in the input's order, for rule 12.
+  The same numbers can round differently when they're added in another order. So a second run could leave
+  out an event that's within rounding of the tolerance, as under `--tolerance 0`.
 
 ## What must always hold
 1. One retained particle descends from another after pruning exactly when it did before.
@@ -29,6 +27,8 @@
 10. With `--weight`, `--weight-group` or `--no-weights`, each written event has exactly the weights that
     the output declares, and each has the id and the digits that it had before.
 11. Choosing weights never changes a written event's particles or their references.
+12. `--sort` never changes which events are written, or which particles and weights they keep.
+13. An event that's already in order is written just as it would be without `--sort`.
 
 ## Other rules
 - Parents `3 5` are a range, as the Les Houches standard says: lines 3, 4 and 5.
@@ -97,6 +97,22 @@
   closing tag, even one that's torn after its name, unless that's only a mention in a whole comment.
   Anything that had already gone to standard output is then incomplete.
 
+### Sorting
+These apply only with `--sort`.
+- After pruning, the **standard order** is beams, incoming, intermediate, final. Beams and incoming
+  particles keep their old order. Intermediate ones of any status, and then final ones, go by the absolute
+  value of their type, with a particle before its antiparticle: 5, -5, 11, -11, 12. Equal types keep their
+  old order, and remnants sort like any final particle. A parent may end up after its child.
+- Each particle has the parents that pruning gave it. Their references are renumbered, and laid out as
+  they are after pruning. The event's first line and its extra lines stay where they are.
+- An event whose tags name particle lines keeps its order, even if it had nothing to prune, or the tag
+  goes with a weight. If it's out of order, the summary counts it in
+  `events not sorted, since their tags refer to particle lines: 1`.
+- Any other event keeps its order if the standard one would put a stranger between a particle's parents.
+  It's counted in `events not sorted, since a particle's parents wouldn't be on consecutive lines: 1`.
+- Those two lines follow the ones on particles and pruning, and come before the one on weights. Each is
+  left out if its count is 0, and neither changes the exit code.
+
 ### Choosing weights
 These apply only with `--weight`, `--weight-group` or `--no-weights`.
 - Weights are **declared** in any `<initrwgt>` before `</init>`, as `<weight id="…">…</weight>` or
@@ -113,9 +129,17 @@ These apply only with `--weight`, `--weight-group` or `--no-weights`.
   outside tags, comments and `#` lines, and is never checked.
 - An event may have both kinds of block, and several of one kind count as one. A block that's left with no
   weights goes whole. The event's own weight and `<mgrwt>` stay.
+- A `<rwgt>` with no `<wgt>`, or a `<weights>` with no value, goes and counts as no block at all, whether
+  it's self-closed or not.
+- A `<wgt>` that's never closed, in a `<rwgt>` that is, reaches the next `<wgt>` or the block's end. If it's
+  chosen, the event is incomplete, since digits may be lost. If not, it goes like any other.
 - An event that can't be pruned still has its weights chosen. Whether it can is decided before they go.
 - Whatever goes is cut out with the spaces and tabs before it, and a line that this leaves blank is
   dropped. The rest is copied, in its old order.
+- If a cut would change how the rest reads, the event is left out as malformed, or for declarations the
+  file is refused. Cutting the first weight from `<wgt id="a">1</wgt> # <wgt id="b">2</wgt>` would leave the
+  second on a `#` line. It's the same if the only blocks of one kind are empty but for chosen weights of
+  the other kind, which would go with them.
 - An event's other checks come first, so a torn block costs it even with `--no-weights`. Then, if any
   weight is chosen, it's **incomplete** if it has neither kind of block, its `<rwgt>` lacks a chosen weight,
   or its list is shorter than the declarations. Else it's **malformed** if its `<rwgt>` has a chosen id
@@ -127,5 +151,5 @@ These apply only with `--weight`, `--weight-group` or `--no-weights`.
   - `<initrwgt>`, or a group or declaration in it, is never closed. One in the header has to close there;
   - it declares weights by `<weightinfo>`. The message names that tag.
 - `--no-weights` accepts a file that declares no weights.
-- The summary's `weights in kept events: 290 read, 18 kept` follows all its lines on particles and pruning.
-  It counts each `<wgt>` and each value in a list. Dropping weights doesn't change the exit code.
+- The summary's `weights in kept events: 290 read, 18 kept` follows all its lines on particles, pruning
+  and sorting. It counts each `<wgt>` and each value in a list. Dropping weights doesn't change the exit code.

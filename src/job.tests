@@ -53,7 +53,7 @@ fn laid_out(marked: Str) -> Text {
 
 // The file declares the ids 0 to 3. The group has 1 and 2.
 type Id = Int where 0 <= it <= 4
-type Fault = without(Id) | with_another(Id)
+type Fault = without(Id) | with_another(Id) | empty
 data DrawnBlocks { fault: Fault?, split: Id, style: Style, gap: Gap, is_reversed: Bool }
 data DrawnEvent { rwgt: DrawnBlocks?, list: DrawnBlocks? }
 
@@ -61,6 +61,7 @@ fn DrawnBlocks.ids(self) -> List<Int> {
   var ids: List<Int> = if @is_reversed { [3, 2, 1, 0] } else { [0, 1, 2, 3] }
   if @fault is some(:without(id)) { ids.retain(other => other != id) }
   if @fault is some(:with_another(id)) { ids.push(id) }
+  if @fault is some(:empty) { ids.clear() }
   ids
 }
 
@@ -87,11 +88,17 @@ fn DrawnEvent.blocks(self, kept: [Int]) -> List<Both> {
   blocks
 }
 
+// Empty blocks count as none.
+fn ids_in(blocks: DrawnBlocks?) -> List<Int>? {
+  ids = try blocks?.ids()
+  if ids.is_empty() { none } else { ids }
+}
+
 fn DrawnEvent.misfit(self, kept: [Int]) -> defect.Category? {
   if kept.is_empty() { return none }
-  if @rwgt is none and @list is none { return :incomplete }
-  named = @rwgt?.ids() else copy kept
-  listed = @list?.ids().size else 4
+  if ids_in(@rwgt) is none and ids_in(@list) is none { return :incomplete }
+  named = ids_in(@rwgt) else copy kept
+  listed = ids_in(@list)?.size else 4
   if kept.any(id => not named.has(id)) or listed < 4 { return :incomplete }
   if kept.any(id => named.count(other => other == id) > 1) or listed > 4 { return :malformed }
   none
@@ -133,7 +140,7 @@ test "a file's weights are chosen as a model says" (
 
     output += "<event>\n{slim_z_decay}\n{blocks.map(one => "{one.output}\n").join("")}</event>\n"
     for kind in [drawn.rwgt, drawn.list] {
-      read += (kind else continue).ids().size
+      read += (ids_in(kind) else continue).size
       written += kept.size
     }
   }

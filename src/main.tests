@@ -696,3 +696,17 @@ test "<weightinfo> gets the file refused, even with --no-weights" with scenarios
   input = weighted_file("", ["{z_decay}\n<weights> 1.1 </weights>"], "<weightinfo name=\"up\"/>\n")
   expect_run("--no-weights", input, 2, "", "weightinfo")
 }
+
+test "an empty block doesn't cost an event that has the chosen weights" with scenarios {
+  (a, b) = ("<wgt id=\"a\"> 1.10 </wgt>\n", "<wgt id=\"b\"> 0.90 </wgt>\n")
+  input = weighted_file(declaring("<weight id=\"a\"/>\n<weight id=\"b\"/>\n"), [
+    "{z_decay}\n{rwgt(a + b)}\n<weights></weights>",
+    "{z_decay}\n<rwgt/>\n<weights> 1.20 0.80 </weights>",
+    "{z_decay}\n{rwgt("")}\n<weights/>",
+  ])
+  output = weighted_file(declaring("<weight id=\"b\"/>\n"), [
+    "{slim_z_decay}\n{rwgt(b)}",
+    "{slim_z_decay}\n<weights> 0.80 </weights>",
+  ])
+  expect_run("--weight b", input, 1, output, "incomplete: 1")
+}

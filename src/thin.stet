@@ -12,16 +12,16 @@ pub data Thinned { lines: List<List<u8>>, weights_before: Int, weights_after: In
 
 spec fn times(named: [Named], id: List<u8>) -> Int { named.count(weight => weight.id == id) }
 
-// NOTES.md's rule for events that don't fit.
+// NOTES.md's rule for events that don't fit. A block with no weights counts as none.
 spec fn misfit(weights: Weights, chosen: Chosen) -> Category? {
   if chosen.ids.is_empty() { return none }
-  lacks_named = (weights.has_rwgt and any id in chosen.ids { times(weights.named, id) == 0 })
+  lacks_named = (weights.named.size > 0 and any id in chosen.ids { times(weights.named, id) == 0 })
     or any weight in weights.named {
       not weight.is_closed and weight.id is some(id) and chosen.ids.has(id)
     }
 
-  lacks_listed = weights.has_list and weights.listed.size < chosen.is_kept.size
-  if not (weights.has_rwgt or weights.has_list) or lacks_named or lacks_listed {
+  lacks_listed = 0 < weights.listed.size < chosen.is_kept.size
+  if weights.named.size + weights.listed.size == 0 or lacks_named or lacks_listed {
     return :incomplete
   }
 
@@ -105,7 +105,7 @@ fn check_fit(weights: Weights, chosen: Chosen) {
     succeeds
   }
 
-  if not (weights.has_rwgt or weights.has_list) { fail Defect.no_weights }
+  if weights.count() == 0 { fail Defect.no_weights }
 
   var found = Set<List<u8>>(), repeated: [u8]? = none
   for at, weight in weights.named {
@@ -120,7 +120,7 @@ fn check_fit(weights: Weights, chosen: Chosen) {
     found.add(id)
   }
 
-  if weights.has_rwgt {
+  if not weights.named.is_empty() {
     for id in chosen.ids {
       if not found.has(id) { fail Defect.missing_weight(id) }
     }
@@ -128,7 +128,7 @@ fn check_fit(weights: Weights, chosen: Chosen) {
 
   listed = weights.listed.size
   declared = chosen.is_kept.size
-  if weights.has_list and listed < declared { fail Defect.too_few_weights(listed, declared) }
+  if 0 < listed < declared { fail Defect.too_few_weights(listed, declared) }
   if repeated is some(id) { fail Defect.repeated_weight(id) }
   if listed > declared { fail Defect.too_many_weights(listed, declared) }
 }

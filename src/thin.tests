@@ -33,12 +33,26 @@ test "with no weight chosen, every block goes and nothing has to fit" {
   expect thinned("{mgrwt}\n{block}", "") == mgrwt
 }
 
+test "a block with no weights goes, and counts as no block" {
+  name = each("rwgt", "weights")
+  empty =
+    each("<N/>", "<N></N>", "<N n='0'>\n <!-- 1 <wgt id='a'/> -->\n# 2\n</N>").replace("N", name)
+  expect thinned("{rwgt("a")}{empty}", "a") == rwgt("a")
+  expect thinned("{empty}<weights>1 2 3</weights>", "a") == "<weights>1</weights>"
+  expect thinned("{empty}\n{each("", "<rwgt/>", "<weights/>")}", "a") fails Defect.no_weights
+}
+
+test "an empty block isn't written, even if it's around a chosen weight of the other kind" {
+  extra = each("<weights>{rwgt("a")}</weights>", "<rwgt><weights>1 2 3</weights></rwgt>")
+  expect thinned(extra, "a") fails Defect.changed_by_cut
+}
+
 test "each way that an event's weights don't fit" {
   expect thinned(each("", "<mgrwt></mgrwt>", "<wgt id='a'/>"), "a") fails Defect.no_weights
   expect thinned(rwgt("ac"), "ab") fails Defect.missing_weight(['b'])
-  expect thinned("<rwgt/><weights>1 2 3</weights>", "a") fails Defect.missing_weight(['a'])
+  expect thinned("{rwgt("x")}<weights>1 2 3</weights>", "a") fails Defect.missing_weight(['a'])
   expect thinned("<weights>1 2</weights>", "a") fails Defect.too_few_weights(2, 3)
-  expect thinned("{rwgt("a")}<weights/>", "a") fails Defect.too_few_weights(0, 3)
+  expect thinned("{rwgt("a")}<weights>1</weights>", "a") fails Defect.too_few_weights(1, 3)
   expect thinned(rwgt("a") + rwgt("a"), "a") fails Defect.repeated_weight(['a'])
   expect thinned("<weights>1 2 3 4</weights>", "a") fails Defect.too_many_weights(4, 3)
 }

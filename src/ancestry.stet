@@ -148,6 +148,26 @@ pub spec fn Pruned.preserves(self, original: [Span]) -> Bool {
     }
 }
 
+// Lists the particles in another order, where `order` says which goes on each line. Returns none if
+// that would put a stranger between a particle's parents, since no span could name them.
+pub fn Pruned.reordered(self, order: [Size]) -> Pruned? {
+  var new_numbers = List.filled(order.size, Size(0))
+  for number, particle in order { new_numbers[particle] = number }
+
+  var parents = List<Span>()
+  for particle in order { parents.push(try @parents[particle].renumbered(new_numbers)) }
+
+  Pruned { kept: order.map(particle => @kept[particle]), parents }
+}
+
+// Returns none unless the new numbers of the span's particles are consecutive, in any order.
+fn Span.renumbered(self, new_numbers: [Size]) -> Span? {
+  numbers = new_numbers[@start..@end]
+  start = numbers.min() else return nobody
+  if numbers.any(number => number - start >= numbers.size) { return none }
+  Span { start, end: start + numbers.size }
+}
+
 pub spec fn is_one_of_several(parents: [Span], parent: Int) -> Bool {
   any span in parents { span.has(parent) and span.end - span.start >= 2 }
 }

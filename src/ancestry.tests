@@ -164,3 +164,42 @@ test "pruning a larger event keeps descent, and no more if it can" (
   if is_backward { parents.reverse() }
   expect_right_pruning(parents, drawn.map(choice => choice.is_wanted))
 }
+
+test "parents may move, and swap places, but not part" {
+  pruned = Pruned { kept: [0, 2, 3, 7], parents: [nobody, span(0, 1), span(0, 1), span(1, 3)] }
+  expect pruned.reordered([3, 0, 2, 1])
+    == Pruned { kept: [7, 0, 3, 2], parents: [span(2, 4), nobody, span(1, 2), span(1, 2)] }
+  expect pruned.reordered([1, 0, 2, 3]) is none
+}
+
+fn all_orders(count: Size) -> List<List<Size>> {
+  var orders: List<List<Size>> = [[]]
+  for last in 0..count {
+    orders = orders.flat_map(order => {
+      List.filled_by(last + 1, at => order[..at] + [last] + order[at..])
+    })
+  }
+
+  orders
+}
+
+test "every order of every event of up to four particles keeps descent, or parts some parents" {
+  count = each(0..=4)
+  orders = all_orders(count)
+  for parents in all_events(count) {
+    if has_loop(parents) { continue }
+    pruned = prune(parents, "x".repeat(count))
+    before = descent_table(parents)
+    for order in orders {
+      are_together = parents.all(one => {
+        is_parent = order.map(particle => one.start <= particle < one.end)
+        is_parent.chunks_by(is_so => is_so).count(run => run[0]) <= 1
+      })
+
+      reordered = pruned.reordered(order)
+      expect reordered?.kept == if are_together { order } else { none }
+      after = descent_table((reordered else continue).parents)
+      expect after == order.map(a => order.map(b => before[a][b]))
+    }
+  }
+}

@@ -8,6 +8,7 @@ import ./columns { Columns, Field }
 import ./layout { column, differs_only_in, end_of_columns, has_columns, integer_in }
 import ./numbers { parse_real }
 
+// These are in the order in which --sort writes them.
 pub type Role = beam | incoming | intermediate | final
 
 table role_of(status: Int) -> Role? {

@@ -5,6 +5,7 @@ import ./event { Event, Tolerance }
 import ./framing { Piece }
 import ./selection { Selection }
 import ./slim { is_slimmed, slim }
+import ./sorting { Order }
 import ./summary { Summary }
 import ./thin { thin }
 
@@ -13,6 +14,7 @@ type Weighting = all | waiting(Choice) | only(Chosen)
 
 pub type Job {
   selection: Selection,
+  order: Order,
   tolerance: Tolerance,
   weighting: Weighting,
   pub readonly summary: Summary,
@@ -22,10 +24,15 @@ pub type Job {
 pub data Exclusion { line_number: Int, defect: Defect }
 
 // With no choice, weights are copied without being read.
-pub fn Job.new(take selection: Selection, tolerance: Tolerance, take choice: Choice?) -> Job {
+pub fn Job.new(
+  take selection: Selection,
+  order: Order,
+  tolerance: Tolerance,
+  take choice: Choice?,
+) -> Job {
   summary = Summary(reports_weights: choice is not none)
   weighting: Weighting = if choice is some(wanted) { :waiting(wanted) } else { :all }
-  Job { selection, tolerance, weighting, summary }
+  Job { selection, order, tolerance, weighting, summary }
 }
 
 // Appends what the piece becomes, or says why it's left out. Fails if the preamble doesn't allow
@@ -158,7 +165,7 @@ fn Job.write(
 ) {
   output.extend(opening_tag)
   output.push('\n')
-  @summary.count_kept(slim(event, @selection, extra_lines, edit output))
+  @summary.count_kept(slim(event, @selection, @order, extra_lines, edit output))
   output.extend("</event>\n")
 }
 

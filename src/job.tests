@@ -105,7 +105,7 @@ fn DrawnEvent.misfit(self, kept: [Int]) -> defect.Category? {
 }
 
 fn slimmed(file: Str, choice: Choice) -> (Text, Summary) {
-  var job = Job(:keep_only([]), 0.0, choice), output = List<u8>()
+  var job = Job(:keep_only([]), :as_read, 0.0, choice), output = List<u8>()
   for piece in frame(lines_of(file)) { _ = job.handle(piece, edit output) }
   (output.utf8_lossy(), job.summary)
 }

@@ -10,6 +10,7 @@ import ./event { Tolerance }
 import ./framing { Framer, Piece, Refusal }
 import ./job { Job }
 import ./selection { Selection }
+import ./sorting { Order }
 
 // The events are written in one go, to a file or to standard output, and only once that's been
 // found not to be the input. Telling whether two names are the same file is only tested.
@@ -28,6 +29,7 @@ data Options {
   check: Bool,                  // print the summary, and write no events
   keep: List<Int>,              // keep intermediate particles of this type
   remove: List<Int>,            // remove only those of this type
+  sort: Bool,                   // write each event's particles in a standard order
   tolerance: Tolerance = 1e-5,  // allowed imbalance, as a fraction of the incoming energy
   weight: List<Text>,           // keep the weight with this id, and drop those not chosen
   weight_group: List<Text>,     // keep all the weights of this group
@@ -50,6 +52,10 @@ Options is cli.Cli {
 
 fn Options.selection(self) -> Selection {
   if @remove.is_empty() { :keep_only(@keep) } else { :remove_only(@remove) }
+}
+
+fn Options.order(self) -> Order {
+  if @sort { :standard } else { :as_read }
 }
 
 fn Options.choice_of_weights(self) -> Choice? {
@@ -139,7 +145,8 @@ fn refuse(message: Str) -> u8 { io.report(2, "lheslim: {system.unquoted_line(mes
 
 fn main() -> u8 {
   options = cli.read<Options>("lheslim") catch e { return cli.report(e) }
-  var job = Job(options.selection(), options.tolerance, options.choice_of_weights())
+  var job =
+    Job(options.selection(), options.order(), options.tolerance, options.choice_of_weights())
   run(options, edit job) catch failure {
     return match failure {
       BadInput(bad) => refuse(bad.message)

@@ -3,7 +3,7 @@ import server/scenarios {
   CommandResult, check_all_or_nothing, read_file, run_command, start_command, write_file,
 }
 import ./samples {
-  file_of, preamble, slim_top_pair, slim_z_decay, tagged, top_pair, top_pair_with, z_decay,
+  file_of, fusion, preamble, slim_top_pair, slim_z_decay, tagged, top_pair, top_pair_with, z_decay,
 }
 
 fn with_tool(scene: fn()) {
@@ -709,4 +709,43 @@ test "an empty block doesn't cost an event that has the chosen weights" with sce
     "{slim_z_decay}\n<weights> 0.80 </weights>",
   ])
   expect_run("--weight b", input, 1, output, "incomplete: 1")
+}
+
+test "events that --sort leaves out of order are counted, between pruning and weights"
+    with scenarios {
+  tag = "\n<scales pt_clust_4='91.0'/>"
+  in_a_weight = "\n<rwgt><wgt id='pt_clust_6'>1</wgt></rwgt>"
+  input = file_of([fusion, fusion + tag, z_decay + tag, top_pair + in_a_weight])
+  stderr = """
+    events: 4 read, 4 kept
+      incomplete: 0
+      malformed: 0
+      broken ancestry: 0
+      unbalanced momentum: 0
+    particles in kept events: 27 read, 27 kept
+    events not pruned, since their tags refer to particle lines: 1
+    events not sorted, since their tags refer to particle lines: 2
+    events not sorted, since a particle's parents wouldn't be on consecutive lines: 1
+    weights in kept events: 1 read, 0 kept
+
+    """
+  stdout = input.replace(in_a_weight, "")
+  with_tool(() => {
+    expect run_command("--sort -r 6 --no-weights", input: input) == CommandResult { stdout, stderr }
+    expect run_command("--sort -r 6 --no-weights --check", input: input) == CommandResult { stderr }
+    expect not run_command("-r 6 --no-weights", input: input).stderr.contains("not sorted")
+  })
+}
+
+test "momentum is judged in the input's order, so rounding can't cost a sorted event"
+    with scenarios {
+  start = "4 1 1 1 1 1\n23 -1 0 0 0 0 0 0 0 0.6 0 0 9"
+  (a, b, c) = (
+    "\n1 1 1 0 0 0 0 0 0 0.1 0 0 9",
+    "\n2 1 1 0 0 0 0 0 0 0.2 0 0 9",
+    "\n3 1 1 0 0 0 0 0 0 0.3 0 0 9",
+  )
+  sorted = file_of(["{start}{a}{b}{c}"])
+  expect_run("--sort --tolerance 0", file_of(["{start}{c}{b}{a}"]), 0, sorted, "1 read, 1 kept")
+  expect_run("--sort --tolerance 0", sorted, 1, file_of([]), "unbalanced momentum: 1")
 }

@@ -59,3 +59,15 @@ pub const slim_z_decay = """
   11 1 1 2 0 0 0 0 50 50 0 0 9
   -11 1 1 2 0 0 0 0 -50 50 0 0 9
   """
+
+// The parents of the Higgs are lines 3 and 4, which the standard order would put on 5 and 3.
+pub const fusion = """
+  7 1 1 1 1 1
+  11 -1 0 0 0 0 0 0 5 5 0 0 9
+  -11 -1 0 0 0 0 0 0 -5 5 0 0 9
+  24 2 1 0 0 0 0 0 4 4 0 0 9
+  23 2 2 0 0 0 0 0 -5 5 0 0 9
+  23 2 1 0 0 0 0 0 1 1 0 0 9
+  25 1 3 4 0 0 0 0 -1 9 0 0 9
+  22 1 5 0 0 0 0 0 1 1 0 0 9
+  """

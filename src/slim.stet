@@ -1,8 +1,9 @@
-// Prunes a checked event, and writes what's left.
+// Prunes a checked event, sorts it if that's wanted, and writes what's left.
 import ./ancestry { Pruned }
 import ./event { Event }
 import ./layout
 import ./selection { Selection }
+import ./sorting { Obstacle, Order, standard_order }
 
 // What became of one event's particles.
 pub data Outcome {
@@ -10,6 +11,7 @@ pub data Outcome {
   particles_after: Size,
   kept_for_ancestry: Size,      // Unwanted particles that had to stay.
   is_left_whole: Bool = false,  // It wasn't pruned, since its extra lines refer to particles.
+  not_sorted: Obstacle? = none,
 }
 
 // `text` is the event with just the particles that should stay, and the same descent among them.
@@ -73,10 +75,11 @@ pub spec fn are_lines_of(lines: [List<u8>], event: Event, pruned: Pruned) -> Boo
 }
 
 // Appends the lines that go between <event> and </event>. `extra_lines` are written in place of
-// the event's own, which still decide whether it can be pruned.
+// the event's own, which still decide whether it can be pruned or sorted.
 pub fn slim(
   event: Event,
   selection: Selection,
+  order: Order,
   extra_lines: [List<u8>],
   edit output: List<u8>,
 ) -> Outcome {
@@ -86,18 +89,29 @@ pub fn slim(
   selected = event.particles.map(particle => selection.wants(particle.role, particle.type_code))
   is_left_whole = selected.has(false) and tags_refer_to_particles(event)
   wanted = selected.map(is_selected => is_selected or is_left_whole)
-  pruned = event.family.prune(wanted)
+  var pruned = event.family.prune(wanted)
+  not_sorted = if order == :standard { sort(event, edit pruned) } else { none }
   write(event, pruned, extra_lines, edit output)
   Outcome {
     particles_before: event.particles.size,
     particles_after: pruned.kept.size,
     kept_for_ancestry: pruned.kept.count(particle => not wanted[particle]),
     is_left_whole,
+    not_sorted,
   }
 }
 
+// Puts what's left of the event in the standard order, or leaves it alone and says why.
+fn sort(event: Event, edit pruned: Pruned) -> Obstacle? {
+  order = standard_order(event.particles, pruned.kept)
+  if order.is_sorted() { return none }
+  if tags_refer_to_particles(event) { return :tags }
+  pruned = pruned.reordered(order) else return :scattered_parents
+  none
+}
+
 // Merging scales and clustering histories name particles by their lines, each generator in its own
-// way. After pruning they would silently describe the wrong particles.
+// way. After pruning or sorting they would silently describe the wrong particles.
 const reference_markers: List<Text> = ["pt_clust_", "pt_start_", "<clus"]
 
 // NOTES.md's list, written out again so that the code's can't lose a marker unnoticed.

@@ -1,10 +1,10 @@
-import ./samples { lines_of, slim_top_pair, top_pair }
+import ./samples { fusion, lines_of, slim_top_pair, top_pair }
 
-fn slimmed(text: Str, selection: Selection) -> (Text, Outcome) {
+fn slimmed(text: Str, selection: Selection, order: Order = :as_read) -> (Text, Outcome) {
   var output = List<u8>()
   lines = lines_of(text)
   event = Event.read(lines, 0.0)
-  outcome = slim(event, selection, event.extra_lines, edit output)
+  outcome = slim(event, selection, order, event.extra_lines, edit output)
   (output.utf8_lossy(), outcome)
 }
 
@@ -79,6 +79,49 @@ test "an attribute that names a particle line counts however it's spaced" {
   attribute = "{each(" ", "\t", "\n")}{each("pos", "emitter")}{each("=", " = ", "\t=")}'6'"
   event = "{top_pair}\n<scale{attribute}>30.0</scale>"
   expect slimmed(event, :keep_only([])).0 == "{event}\n"
+}
+
+test "sorting follows pruning, and references keep their layout" {
+  expected = """
+     7 1 +5.04e+02 1.73e+02 7.54e-03 1.18e-01
+     21 -1  0  0 501 502 +0.0 +0.0 +3.00e+02 3.00e+02 0.0 0. -1.
+     21 -1  0  0 502 503 -0.0 -0.0 -2.00e+02 2.00e+02 0.0 0. 1.
+     24  2  1  2   0   0 +25.0 +10.0 +35.00 150.000 80.4 0. 0.
+      5  1  1  2 501   0 +15.0 +20.0 +25.00 110.000 4.70 0. -1.
+     -6  1  1  2   0 503 -40.0 -30.0 +40.00 240.000 173. 0. 1.
+    -11  1  3  3   0   0 +20.0 -5.00 +.3D+02 90.0000 0.0 0. 1.
+     12  1  3  3   0   0 +5.00 +15.0 +5.000 60.0000 0.0 0. -1.
+    # stays last
+
+    """
+  outcome = Outcome { particles_before: 8, particles_after: 7, kept_for_ancestry: 0 }
+  expect slimmed("{top_pair}\n# stays last", :keep_only([24]), :standard) == (expected, outcome)
+}
+
+test "an event whose tags refer to particle lines keeps its order, even with nothing to prune" {
+  event = "{top_pair}\n<scale pos='6'>30.0</scale>"
+  (text, outcome) =
+    slimmed(event, each(Selection.keep_only([]), Selection.remove_only([])), :standard)
+  expect text == "{event}\n" and outcome.not_sorted == :tags
+}
+
+test "an event keeps its order only if sorting would part a particle's parents" {
+  // A Z and a W make the Higgs, and the other Z would come between them.
+  (text, outcome) = slimmed(fusion, :remove_only([]), :standard)
+  expect text == "{fusion}\n" and outcome.not_sorted == :scattered_parents
+
+  // Without that Z, they only swap lines.
+  expected = """
+    6 1 1 1 1 1
+    11 -1 0 0 0 0 0 0 5 5 0 0 9
+    -11 -1 0 0 0 0 0 0 -5 5 0 0 9
+    23 2 2 0 0 0 0 0 -5 5 0 0 9
+    24 2 1 0 0 0 0 0 4 4 0 0 9
+    22 1 1 0 0 0 0 0 1 1 0 0 9
+    25 1 3 4 0 0 0 0 -1 9 0 0 9
+
+    """
+  expect slimmed(fusion.replace("23 2 1", "32 2 1"), :remove_only([32]), :standard).0 == expected
 }
 
 data Offspring { first: u8, more: u8, is_final: Bool, energy: u8 }

@@ -1,6 +1,15 @@
 // The standard order of an event's particles.
 import ./particle { Particle }
 
+// How the user wants them written.
+pub type Order = as_read | standard
+
+// Why an event that's out of order has to stay so.
+pub table Obstacle  | reason: Str {
+  tags              | "their tags refer to particle lines"
+  scattered_parents | "a particle's parents wouldn't be on consecutive lines"
+}
+
 // Says which of the kept particles goes on each line, by its place in `kept`.
 pub fn standard_order(particles: [Particle], kept: [Size]) -> List<Size> {
   var order = List.filled_by(kept.size, at => Size(at))

@@ -1,6 +1,7 @@
 // The counts that are printed at the end of a run.
 import ./defect { Category }
 import ./slim { Outcome }
+import ./sorting { Obstacle }
 
 pub type Summary {
   pub readonly events_kept: Int = 0,
@@ -9,6 +10,7 @@ pub type Summary {
   particles_after: Int = 0,
   kept_for_ancestry: Int = 0,
   left_whole: Int = 0,
+  not_sorted: [Int; 2] = [0; 2],  // A count for each Obstacle.
   reports_weights: Bool,
   weights_before: Int = 0,
   weights_after: Int = 0,
@@ -25,6 +27,7 @@ pub fn Summary.count_kept(edit self, outcome: Outcome) {
   @particles_after += outcome.particles_after
   @kept_for_ancestry += outcome.kept_for_ancestry
   if outcome.is_left_whole { @left_whole += 1 }
+  if outcome.not_sorted is some(obstacle) { @not_sorted[Int(obstacle)] += 1 }
 }
 
 pub fn Summary.count_weights(edit self, before: Int, after: Int) {
@@ -55,6 +58,13 @@ pub fn Summary.report(self) -> Text {
 
   if @left_whole > 0 {
     lines.push("events not pruned, since their tags refer to particle lines: {@left_whole}")
+  }
+
+  for obstacle in Obstacle.all {
+    count = @not_sorted[Int(obstacle)]
+    if count > 0 {
+      lines.push("events not sorted, since {obstacle.reason}: {count}")
+    }
   }
 
   if @reports_weights {

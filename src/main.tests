@@ -749,3 +749,191 @@ test "momentum is judged in the input's order, so rounding can't cost a sorted e
   expect_run("--sort --tolerance 0", file_of(["{start}{c}{b}{a}"]), 0, sorted, "1 read, 1 kept")
   expect_run("--sort --tolerance 0", sorted, 1, file_of([]), "unbalanced momentum: 1")
 }
+
+const z_to_electrons = """
+  5 1 1 91 0.007 0.118
+  2 -1 0 0 501 0 0 0 50 50 0 0 9
+  -2 -1 0 0 0 501 0 0 -50 50 0 0 9
+  23 2 1 2 0 0 0 0 0 100 0 0 9
+  -11 1 3 3 0 0 30.0 0 40 50 0 0 9
+  11 1 3 3 0 0 -30.0 0 -40 50 0 0 9
+  """
+
+const sorted_electrons = """
+  4 1 1 91 0.007 0.118
+  2 -1 0 0 501 0 0 0 50 50 0 0 9
+  -2 -1 0 0 0 501 0 0 -50 50 0 0 9
+  11 1 1 2 0 0 -30.0 0 -40 50 0 0 9
+  -11 1 1 2 0 0 30.0 0 40 50 0 0 9
+  """
+
+const z_to_muons = """
+  5 1 1 91 0.007 0.118
+  -2 -1 0 0 0 501 0 0 50 50 0 0 9
+  2 -1 0 0 501 0 0 0 -50 50 0 0 9
+  23 2 1 2 0 0 0 0 0 100 0 0 9
+  13 1 3 3 0 0 0 4.0D+01 30 50 0 0 9
+  -13 1 3 3 0 0 0 -4.0D+01 -30 50 0 0 9
+  """
+
+fn expect_sorted(options: Str, events: [Str], sorted: [Str], in_stderr: Str = "") {
+  expect_run(options, weighted_file("", events), 0, weighted_file("", sorted), in_stderr)
+}
+
+test "--sort puts a particle before its antiparticle, and leaves incoming ones alone"
+    with scenarios {
+  muons = """
+    4 1 1 91 0.007 0.118
+    -2 -1 0 0 0 501 0 0 50 50 0 0 9
+    2 -1 0 0 501 0 0 0 -50 50 0 0 9
+    13 1 1 2 0 0 0 4.0D+01 30 50 0 0 9
+    -13 1 1 2 0 0 0 -4.0D+01 -30 50 0 0 9
+    """
+  counts = "particles in kept events: 10 read, 8 kept"
+  expect_sorted("--sort", [z_to_electrons, z_to_muons], [sorted_electrons, muons], counts)
+}
+
+test "--sort puts intermediate particles first, and keeps the columns aligned" with scenarios {
+  event = """
+    12 1 1 91 0.007 0.118
+        21 -1   0   0 501 502 0 0 400 400 0 0 9
+        21 -1   0   0 502 503 0 0 -400 400 0 0 9
+        -6  2   1   2   0 503 -90 0 0 400 0 0 9
+       -24  2   3   3   0   0 -70 0 0 300 0 0 9
+        -5  1   3   3   0 503 -20 0 0 100 0 0 9
+        13  1   4   4   0   0 -30 10 0 140 0 0 9
+       -14  1   4   4   0   0 -40 -10 0 160 0 0 9
+         6  2   1   2 501   0 90 0 0 400 0 0 9
+        24  2   8   8   0   0 60 0 0 280 0 0 9
+         5  1   8   8 501   0 30 0 0 120 0 0 9
+        12  1   9   9   0   0 25 5 0 130 0 0 9
+       -11  1   9   9   0   0 35 -5 0 150 0 0 9
+    """
+  sorted = """
+    12 1 1 91 0.007 0.118
+        21 -1   0   0 501 502 0 0 400 400 0 0 9
+        21 -1   0   0 502 503 0 0 -400 400 0 0 9
+         6  2   1   2 501   0 90 0 0 400 0 0 9
+        -6  2   1   2   0 503 -90 0 0 400 0 0 9
+        24  2   3   3   0   0 60 0 0 280 0 0 9
+       -24  2   4   4   0   0 -70 0 0 300 0 0 9
+         5  1   3   3 501   0 30 0 0 120 0 0 9
+        -5  1   4   4   0 503 -20 0 0 100 0 0 9
+       -11  1   5   5   0   0 35 -5 0 150 0 0 9
+        12  1   5   5   0   0 25 5 0 130 0 0 9
+        13  1   6   6   0   0 -30 10 0 140 0 0 9
+       -14  1   6   6   0   0 -40 -10 0 160 0 0 9
+    """
+  expect_sorted("--sort --keep 6 --keep 24", [event], [sorted])
+}
+
+test "--sort keeps the way that a lone parent is named, and the extra lines" with scenarios {
+  event = """
+    12 1 1 91 0.007 0.118
+    21 -1 0 0 501 502 0 0 400 400 0 0 9
+    21 -1 0 0 502 503 0 0 -400 400 0 0 9
+    -6 2 1 2 0 503 -90 0 0 400 0 0 9
+    -24 2 3 0 0 0 -70 0 0 300 0 0 9
+    -5 1 3 0 0 503 -20 0 0 100 0 0 9
+    13 1 4 0 0 0 -30 10 0 140 0 0 9
+    -14 1 4 0 0 0 -40 -10 0 160 0 0 9
+    6 2 1 2 501 0 90 0 0 400 0 0 9
+    24 2 8 0 0 0 60 0 0 280 0 0 9
+    5 1 8 0 501 0 30 0 0 120 0 0 9
+    12 1 9 0 0 0 25 5 0 130 0 0 9
+    -11 1 9 0 0 0 35 -5 0 150 0 0 9
+    #aMCatNLO 1 5 1 2
+    """
+  sorted = """
+    10 1 1 91 0.007 0.118
+    21 -1 0 0 501 502 0 0 400 400 0 0 9
+    21 -1 0 0 502 503 0 0 -400 400 0 0 9
+    6 2 1 2 501 0 90 0 0 400 0 0 9
+    -6 2 1 2 0 503 -90 0 0 400 0 0 9
+    5 1 3 0 501 0 30 0 0 120 0 0 9
+    -5 1 4 0 0 503 -20 0 0 100 0 0 9
+    -11 1 3 0 0 0 35 -5 0 150 0 0 9
+    12 1 3 0 0 0 25 5 0 130 0 0 9
+    13 1 4 0 0 0 -30 10 0 140 0 0 9
+    -14 1 4 0 0 0 -40 -10 0 160 0 0 9
+    #aMCatNLO 1 5 1 2
+    """
+  expect_sorted("--remove 24 --sort", [event], [sorted])
+}
+
+test "--sort puts beams first, and a remnant among the final particles" with scenarios {
+  event = """
+    8 1 1 91 0.007 0.118
+    2212 -9 0 0 0 0 0 0 6500 6500 0 0 9
+    22 -1 1 1 0 0 0 0 50 50 0 0 9
+    2212 1 1 1 0 0 0 0 6450 6450 0 0 9
+    11 -9 0 0 0 0 0 0 -60 60 0 0 9
+    11 -1 4 4 0 0 0 0 -50 50 0 0 9
+    22 1 5 5 0 0 0 9 0 10 0 0 9
+    11 1 5 5 0 0 0 -4 0 60 0 0 9
+    22 1 2 2 0 0 0 -5 0 30 0 0 9
+    """
+  sorted = """
+    8 1 1 91 0.007 0.118
+    2212 -9 0 0 0 0 0 0 6500 6500 0 0 9
+    11 -9 0 0 0 0 0 0 -60 60 0 0 9
+    22 -1 1 1 0 0 0 0 50 50 0 0 9
+    11 -1 2 2 0 0 0 0 -50 50 0 0 9
+    11 1 4 4 0 0 0 -4 0 60 0 0 9
+    22 1 4 4 0 0 0 9 0 10 0 0 9
+    22 1 3 3 0 0 0 -5 0 30 0 0 9
+    2212 1 1 1 0 0 0 0 6450 6450 0 0 9
+    """
+  expect_sorted("--sort", [event], [sorted])
+}
+
+test "--sort may put a parent after its child, and still leaves out a bad event" with scenarios {
+  event = """
+    9 1 1 91 0.007 0.118
+    2 -1 0 0 501 0 0 0 50 50 0 0 9
+    -2 -1 0 0 0 501 0 0 -50 50 0 0 9
+    25 2 1 2 0 0 0 0 0 100 0 0 9
+    23 2 3 3 0 0 10 0 0 60 0 0 9
+    23 2 3 3 0 0 -10 0 0 40 0 0 9
+    -11 1 5 5 0 0 -4 0 0 15 0 0 9
+    11 1 5 5 0 0 -6 0 0 25 0 0 9
+    11 1 4 4 0 0 7 0 0 35 0 0 9
+    -11 1 4 4 0 0 3 0 0 25 0 0 9
+    """
+  sorted = """
+    9 1 1 91 0.007 0.118
+    2 -1 0 0 501 0 0 0 50 50 0 0 9
+    -2 -1 0 0 0 501 0 0 -50 50 0 0 9
+    23 2 5 5 0 0 10 0 0 60 0 0 9
+    23 2 5 5 0 0 -10 0 0 40 0 0 9
+    25 2 1 2 0 0 0 0 0 100 0 0 9
+    11 1 4 4 0 0 -6 0 0 25 0 0 9
+    11 1 3 3 0 0 7 0 0 35 0 0 9
+    -11 1 4 4 0 0 -4 0 0 15 0 0 9
+    -11 1 3 3 0 0 3 0 0 25 0 0 9
+    """
+  input = weighted_file("", [z_to_electrons.replace("0 -40 50", "0 -45 50"), event])
+  expect_run("--sort -k 23 -k 25", input, 1, weighted_file("", [sorted]), "unbalanced momentum: 1")
+}
+
+test "an event with tags on its lines is only counted as not sorted if it's out of order"
+    with scenarios {
+  electrons = "{z_to_electrons}\n<scales pt_clust_4=\"91.0\"></scales>"
+  muons = "{z_to_muons}\n<scales pt_clust_5=\"91.0\"></scales>"
+  count = "events not sorted, since their tags refer to particle lines: 1\n"
+  expect_sorted(
+    "--sort",
+    [electrons, muons, z_to_electrons],
+    [electrons, muons, sorted_electrons],
+    count,
+  )
+}
+
+test "--sort works with a choice of weights" with scenarios {
+  (a, b) = ("<wgt id=\"a\"> 1.10 </wgt>\n", "<wgt id=\"b\"> 0.90 </wgt>\n")
+  input = weighted_file(declaring("<weight id=\"a\"/>\n<weight id=\"b\"/>\n"), [
+    "{z_to_electrons}\n{rwgt(a + b)}",
+  ])
+  output = weighted_file(declaring("<weight id=\"b\"/>\n"), ["{sorted_electrons}\n{rwgt(b)}"])
+  expect_run("--sort --weight b", input, 0, output, "weights in kept events: 2 read, 1 kept")
+}

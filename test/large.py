@@ -1,6 +1,6 @@
 #!/usr/bin/env python3
 """Runs the built program on a large file of random events, and judges the output from SPEC.md and
-NOTES.md alone.
+NOTES.md alone. Then it does the same with --sort.
 
 Pass a number of events to try a larger file.
 """
@@ -94,6 +94,28 @@ def check(before, after):
     return len(kept - wanted)
 
 
+def place(words):
+    stage, type_code = {-9: 0, -1: 1, 1: 3}.get(int(words[1]), 2), int(words[0])
+    return (stage, abs(type_code), type_code < 0) if stage >= 2 else (stage,)
+
+
+def in_standard_order(particles):
+    """Returns None if some particle's parents wouldn't be on consecutive lines."""
+    ordered = sorted(particles, key=place)
+    line_of = {words[-1]: at + 1 for at, words in enumerate(ordered)}
+    result = []
+    for words in ordered:
+        lines = sorted(line_of[parent[-1]] for parent in parents(particles, words)) or [0]
+        if lines != list(range(lines[0], lines[-1] + 1)):
+            return None
+        result.append(words[:2] + [str(lines[0]), str(lines[-1])] + words[4:])
+    return result
+
+
+def rows_of(text):
+    return [line.split() for line in text.split("</event>")[0].splitlines()]
+
+
 count = int(sys.argv[1]) if len(sys.argv) > 1 else 20_000
 events = [make_event(rng.randint(0, 12)) for _ in range(count)] + [make_event(3_000)]
 torn = 0
@@ -115,7 +137,7 @@ written = run.stdout.split("<event>\n")[1:]
 assert len(written) == len(events)
 total_before, total_after, unwanted = 0, 0, 0
 for before, text in zip(events, written):
-    header, *after = [line.split() for line in text.split("</event>")[0].splitlines()]
+    header, *after = rows_of(text)
     assert int(header[0]) == len(after)
     unwanted += check(before, after)
     total_before += len(before)
@@ -124,3 +146,24 @@ for before, text in zip(events, written):
 assert total_after < total_before and unwanted > 0
 assert (f"particles in kept events: {total_before} read, {total_after} kept\n"
         f"  kept only to preserve ancestry: {unwanted}\n") in run.stderr
+
+sorting = subprocess.run(run.args + ["--sort"], capture_output=True, text=True)
+assert sorting.returncode == 1, sorting.stderr
+
+sorted_texts = sorting.stdout.split("<event>\n")[1:]
+assert len(sorted_texts) == len(written)
+moved, in_order, scattered = 0, 0, 0
+for text, sorted_text in zip(written, sorted_texts):
+    header, *pruned = rows_of(text)
+    expected = in_standard_order(pruned)
+    if expected is None or expected == pruned:
+        assert sorted_text == text
+    else:
+        assert rows_of(sorted_text) == [header] + expected
+        moved += 1
+    in_order += expected == pruned
+    scattered += expected is None
+
+assert min(moved, in_order, scattered) > 0
+line = f"events not sorted, since a particle's parents wouldn't be on consecutive lines: {scattered}\n"
+assert sorting.stderr == run.stderr.replace("the input is cut off", line + "the input is cut off")

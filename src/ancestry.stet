@@ -1,5 +1,5 @@
 // Who descends from whom in one event. Particles are numbered from 0 here, and from 1 in a file.
-part proofs/ancestry
+part proofs/ancestry, proofs/reordering
 
 // The consecutive particles `start..end`, which leaves out `end`. A file can name a particle's
 // parents only in this form.
@@ -137,9 +137,13 @@ pub data Pruned {
 // The particles that are left are distinct ones of the event's, in their old order, and one of them
 // descends from another exactly when it did before.
 pub spec fn Pruned.preserves(self, original: [Span]) -> Bool {
+  @has_descent_of(original) and every at in 1..@kept.size { @kept[at - 1] < @kept[at] }
+}
+
+// Whatever their order, one of the particles descends from another exactly when it did before.
+pub spec fn Pruned.has_descent_of(self, original: [Span]) -> Bool {
   @parents.size == @kept.size
     and (every particle in @kept { particle < original.size })
-    and (every at in 1..@kept.size { @kept[at - 1] < @kept[at] })
     and (every span in @parents { span.end <= @kept.size })
     and every a in 0..@kept.size {
       every b in 0..@kept.size {
@@ -148,22 +152,100 @@ pub spec fn Pruned.preserves(self, original: [Span]) -> Bool {
     }
 }
 
+// `order` has each number below `count` just once.
+pub spec fn is_order(order: [Size], count: Int) -> Bool {
+  order.size == count
+    and (every at, particle in order {
+      particle < count and every earlier in 0..at { order[earlier] != particle }
+    })
+    and every particle in 0..count {
+      any one in order { one == particle }
+    }
+}
+
+// It has the other's particles in this order, and each has the same ones as its parents.
+pub spec fn Pruned.is_reordering_of(self, other: Pruned, order: [Size]) -> Bool {
+  is_order(order, other.kept.size)
+    and other.parents.size == order.size
+    and @kept.size == order.size
+    and @parents.size == order.size
+    and every at, particle in order {
+      @kept[at] == other.kept[particle]
+        and is_renumbered(@parents[at], other.parents[particle], order)
+    }
+}
+
+spec fn is_renumbered(new: Span, original: Span, order: [Size]) -> Bool {
+  new.end <= order.size and every at, particle in order { new.has(at) == original.has(particle) }
+}
+
+// In this order, a stranger comes between two of the span's particles.
+pub spec fn Span.is_parted_by(self, order: [Size]) -> Bool {
+  any at, stranger in order {
+    not @has(stranger)
+      and (any lower in 0..at { @has(order[lower]) })
+      and any higher in at + 1..order.size { @has(order[higher]) }
+  }
+}
+
 // Lists the particles in another order, where `order` says which goes on each line. Returns none if
 // that would put a stranger between a particle's parents, since no span could name them.
 pub fn Pruned.reordered(self, order: [Size]) -> Pruned? {
+  proved require is_order(order, @kept.size), @parents.size == @kept.size
+  proved require every span in @parents { span.end <= @kept.size }
+  claim (result is none) == any span in @parents { span.is_parted_by(order) }
+  claim if result is some(moved) { moved.is_reordering_of(self, order) }
+
   var new_numbers = List.filled(order.size, Size(0))
-  for number, particle in order { new_numbers[particle] = number }
+  for number, particle in order {
+    invariant every done in 0..number { new_numbers[order[done]] == done }
+
+    new_numbers[particle] = number
+  }
 
   var parents = List<Span>()
-  for particle in order { parents.push(try @parents[particle].renumbered(new_numbers)) }
+  for at, particle in order {
+    invariant parents.size == at
+    invariant every done in 0..at { is_renumbered(parents[done], @parents[order[done]], order) }
+
+    parents.push(try @parents[particle].renumbered(proof_only(order), new_numbers))
+  }
 
   Pruned { kept: order.map(particle => @kept[particle]), parents }
 }
 
+// Reordering changes nobody's descent.
+pub proof fn reordering_keeps_descent(
+  moved: Pruned,
+  pruned: Pruned,
+  order: [Size],
+  original: [Span],
+) {
+  require moved.is_reordering_of(pruned, order), pruned.has_descent_of(original)
+  claim moved.has_descent_of(original)
+
+  prove every a in 0..order.size {
+    every b in 0..order.size {
+      descends(moved.parents, a, b) == descends(pruned.parents, order[a], order[b])
+    }
+  } by {
+    prove every steps: Steps {
+      descends_within(moved.parents, a, b, steps.count)
+        == descends_within(pruned.parents, order[a], order[b], steps.count)
+    } by {
+      reordering_keeps_chains(moved, pruned, order, a, b, steps.count)
+    }
+  }
+}
+
 // Returns none unless the new numbers of the span's particles are consecutive, in any order.
-fn Span.renumbered(self, new_numbers: [Size]) -> Span? {
+fn Span.renumbered(self, order: ProofOnly<List<Size>>, new_numbers: [Size]) -> Span? {
+  proved require are_inverse(order, new_numbers), @end <= order.size
+  claim if result is some(span) { is_renumbered(span, self, order) } else { @is_parted_by(order) }
+
   numbers = new_numbers[@start..@end]
   start = numbers.min() else return nobody
+  proof fills_its_span(self, order, new_numbers, start)
   if numbers.any(number => number - start >= numbers.size) { return none }
   Span { start, end: start + numbers.size }
 }

@@ -106,10 +106,10 @@ pub fn Event.read(lines: [List<u8>], tolerance: Tolerance) -> Event {
   Event { header, particles, family, extra_lines: lines[1 + particles.size..] }
 }
 
-// Pruning doesn't undo the checks. What's left has sound parents, no loop and the same remnants,
-// and balances.
+// Pruning and sorting don't undo the checks. What's left has sound parents, no loop and the same
+// remnants. In its old order it balances, though in another the sums may round differently.
 pub proof fn stays_sound(event: Event, pruned: Pruned, tolerance: F64) {
-  require pruned.preserves(event.family.parents),
+  require pruned.has_descent_of(event.family.parents),
     keeps_all_but_intermediates(pruned.kept, event.particles)
 
   spec left = particles_at(event.particles, pruned.kept)
@@ -128,8 +128,10 @@ pub proof fn stays_sound(event: Event, pruned: Pruned, tolerance: F64) {
     keeps_remnant(event, pruned, at)
   }
 
-  claim is_balanced(left, pruned.parents, tolerance)
-      == is_balanced(event.particles, event.family.parents, tolerance) by {
+  claim if pruned.preserves(event.family.parents) {
+    is_balanced(left, pruned.parents, tolerance)
+      == is_balanced(event.particles, event.family.parents, tolerance)
+  } by {
     prove every axis in 0..4 {
       has_same_sum(event, pruned, event.particles.size, left.size, :final, axis)
         and has_same_sum(event, pruned, event.particles.size, left.size, :incoming, axis)

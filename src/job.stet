@@ -152,7 +152,7 @@ spec fn Job.has_written(
 ) -> Bool {
   any body: List<u8> {
     after == before + opening_tag + "\n" + body + "</event>\n"
-      and is_slimmed(body, event, @selection, extra_lines)
+      and is_slimmed(body, event, @selection, @order, extra_lines)
   }
 }
 

@@ -3,7 +3,7 @@ import ./ancestry { Pruned }
 import ./event { Event }
 import ./layout
 import ./selection { Selection }
-import ./sorting { Obstacle, Order, standard_order }
+import ./sorting { Obstacle, Order, are_in_order, is_standard_order, standard_order }
 
 // What became of one event's particles.
 pub data Outcome {
@@ -20,12 +20,51 @@ pub spec fn is_slimmed(
   text: [u8],
   event: Event,
   selection: Selection,
+  order: Order,
   extra_lines: [List<u8>],
 ) -> Bool {
   any pruned: Pruned {
     pruned.preserves(event.family.parents)
       and keeps_the_right_ones(pruned.kept, event, selection)
-      and is_text_of(text, event, pruned, extra_lines)
+      and is_pruning_of(pruned, event, selection)
+      and any written: Pruned {
+        (if order == :standard { is_sorting_of(written, pruned, event) } else { written == pruned })
+          and written.has_descent_of(event.family.parents)
+          and is_text_of(text, event, written, extra_lines)
+      }
+  }
+}
+
+// One event and one selection have just one pruning, so the order has no say in it.
+pub spec fn is_pruning_of(pruned: Pruned, event: Event, selection: Selection) -> Bool {
+  any wanted: List<Bool> {
+    are_wanted(wanted, event, selection) and event.family.prune(wanted) == pruned
+  }
+}
+
+// `sorted` has the same particles with the same parents, in the standard order. But nothing changes
+// if they're in order already, a tag names their lines, or that order would part some parents.
+pub spec fn is_sorting_of(sorted: Pruned, pruned: Pruned, event: Event) -> Bool {
+  if are_in_order(event.particles, pruned.kept) or names_particle_lines(event.extra_lines) {
+    return sorted == pruned
+  }
+
+  any order: List<Size> {
+    is_standard_order(order, event.particles, pruned.kept)
+      and if any span in pruned.parents { span.is_parted_by(order) } {
+        sorted == pruned
+      } else {
+        sorted.is_reordering_of(pruned, order)
+      }
+  }
+}
+
+spec fn are_wanted(wanted: [Bool], event: Event, selection: Selection) -> Bool {
+  wanted.size == event.particles.size and every at, particle in event.particles {
+    wanted[at]
+      == (particle.role != :intermediate
+        or selection.wants(particle.role, particle.type_code)
+        or names_particle_lines(event.extra_lines))
   }
 }
 
@@ -33,18 +72,14 @@ pub spec fn is_slimmed(
 // goes, unless it's one of several parents, which an unwritable particle needs.
 pub spec fn keeps_the_right_ones(kept: [Size], event: Event, selection: Selection) -> Bool {
   any wanted: List<Bool> {
-    wanted.size == event.particles.size
+    are_wanted(wanted, event, selection)
       and event.family.keeps_only_needed(wanted, kept)
-      and every at, particle in event.particles {
-        wanted[at]
-            == (particle.role != :intermediate
-              or selection.wants(particle.role, particle.type_code)
-              or names_particle_lines(event.extra_lines))
-          and if wanted[at] {
-            kept.has(at)
-          } else {
-            not kept.has(at) or ancestry.is_one_of_several(event.family.parents, at)
-          }
+      and every at, is_wanted in wanted {
+        if is_wanted {
+          kept.has(at)
+        } else {
+          not kept.has(at) or ancestry.is_one_of_several(event.family.parents, at)
+        }
       }
   }
 }
@@ -84,7 +119,7 @@ pub fn slim(
   edit output: List<u8>,
 ) -> Outcome {
   claim (old output).is_prefix_of(output)
-  claim is_slimmed(output[old output.size..], event, selection, extra_lines)
+  claim is_slimmed(output[old output.size..], event, selection, order, extra_lines)
 
   selected = event.particles.map(particle => selection.wants(particle.role, particle.type_code))
   is_left_whole = selected.has(false) and tags_refer_to_particles(event)
@@ -103,10 +138,26 @@ pub fn slim(
 
 // Puts what's left of the event in the standard order, or leaves it alone and says why.
 fn sort(event: Event, edit pruned: Pruned) -> Obstacle? {
+  proved require pruned.has_descent_of(event.family.parents)
+  claim is_sorting_of(pruned, old pruned, event)
+
+  // It gives a reason just when it leaves the event out of order.
+  claim (result is none) == are_in_order(event.particles, pruned.kept)
+  claim if result is some(obstacle) {
+    (obstacle == :tags) == names_particle_lines(event.extra_lines)
+  }
+
+  // No particle is lost or added, and none gains or loses an ancestor.
+  claim pruned.kept.size == old pruned.kept.size
+    and every particle in old pruned.kept { pruned.kept.has(particle) }
+  claim pruned.has_descent_of(event.family.parents)
+
   order = standard_order(event.particles, pruned.kept)
   if order.is_sorted() { return none }
   if tags_refer_to_particles(event) { return :tags }
-  pruned = pruned.reordered(order) else return :scattered_parents
+  sorted = pruned.reordered(order) else return :scattered_parents
+  proof ancestry.reordering_keeps_descent(sorted, pruned, order, event.family.parents)
+  pruned = sorted
   none
 }
 

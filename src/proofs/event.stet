@@ -26,7 +26,7 @@ proof fn ancestors_suit_role(event: Event, child: Int, ancestor: Int, steps: Int
 }
 
 proof fn keeps_suitable_parents(event: Event, pruned: Pruned, child: Int) {
-  require pruned.preserves(event.family.parents),
+  require pruned.has_descent_of(event.family.parents),
     keeps_all_but_intermediates(pruned.kept, event.particles)
   require 0 <= child < pruned.kept.size
 
@@ -63,7 +63,7 @@ proof fn keeps_suitable_parents(event: Event, pruned: Pruned, child: Int) {
 }
 
 proof fn keeps_remnant(event: Event, pruned: Pruned, at: Int) {
-  require pruned.preserves(event.family.parents),
+  require pruned.has_descent_of(event.family.parents),
     keeps_all_but_intermediates(pruned.kept, event.particles)
   require 0 <= at < pruned.kept.size
   claim is_remnant(particles_at(event.particles, pruned.kept), pruned.parents, at)

@@ -52,10 +52,6 @@ proof fn keeps_suitable_parents(event: Event, pruned: Pruned, child: Int) {
     }
   }
 
-  prove if span.start < span.end {
-    may_descend(role, event.particles[pruned.kept[span.start]].role)
-  }
-
   if role is :intermediate | :final {
     ancestry.descends_from_a_root(event.family, pruned.kept[child])
     prove any root in 0..pruned.kept.size { descends(pruned.parents, child, root) }

@@ -25,13 +25,14 @@ proof fn fills_its_span(span: Span, order: [Size], new_numbers: [Size], first: I
   spec numbers = new_numbers[span.start..span.end]
   if every particle in span.start..span.end { new_numbers[particle] < end } {
     pigeonhole_in_range(numbers, number => number, first, end)
-    prove every at in first..end { at < order.size and span.has(order[at]) }
   } else {
     prove every particle in span.start..span.end {
       if new_numbers[particle] >= end { span.is_parted_by(order) }
     } by {
       if new_numbers[particle] >= end and not span.is_parted_by(order) {
         last = new_numbers[particle]
+
+        // With no stranger, the span would fill more lines than it has particles.
         prove every at in first..last + 1 { span.has(order[at]) }
         pigeonhole_in_range(order[first..last + 1], one => one, span.start, span.end)
       }

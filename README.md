@@ -3,7 +3,7 @@
 Checks the simulated collisions in a Les Houches event file (LHE), and writes them again without
 their intermediate particles. Each particle that's left gets its nearest remaining ancestors as
 parents, renumbered. An event that was cut off, or fails a check, is left out whole and counted.
-It can also drop the event weights that you don't need.
+It can also drop the event weights that you don't need, and write the particles in a standard order.
 
 Build it with `stet release -o out/lheslim`. Then:
 
@@ -38,11 +38,32 @@ and cuts the other weights from the header and from every event:
 An event that lacks a chosen weight is left out. If you name an id or a group that the file doesn't
 declare, nothing is written, and the message lists its groups.
 
+`--sort` writes beams, then incoming, intermediate and final particles. The last two kinds go by type, as
+in 5, -5, 11, -11, 12, and references are renumbered to match. This event came with its positron before
+its electron, and its Z last:
+
+    $ out/lheslim examples/unsorted.lhe --sort --keep 23
+    …
+    <event>
+     5 1 1.0 100.0 0.0075 0.118
+      2 -1 0 0 501   0   0.0 0.0  50.0  50.0   0.0 0. 9.
+     -2 -1 0 0   0 501   0.0 0.0 -50.0  50.0   0.0 0. 9.
+     23  2 1 2   0   0   0.0 0.0   0.0 100.0 100.0 0. 9.
+     11  1 3 3   0   0 -30.0 0.0 -40.0  50.0   0.0 0. 9.
+    -11  1 3 3   0   0  30.0 0.0  40.0  50.0   0.0 0. 9.
+    </event>
+    …
+
+An event keeps its order if its tags refer to particle lines, or if sorting would put a stranger between
+a particle's parents, which a line can only name as a range. That doesn't change the exit code. So if your
+script relies on the order, look for `events not sorted` in the summary.
+
 | Option | Meaning |
 |-|-|
 | `-o`, `--out FILE` | Save to this file, whole or not at all. It can't be the input, but one that's piped in isn't recognized. |
 | `-k`, `--keep TYPE` | Keep intermediate particles of this PDG type, and their antiparticles. Repeatable. |
 | `-r`, `--remove TYPE` | Instead, remove only those of this type, and their antiparticles. Repeatable. |
+| `--sort` | After pruning, write each event's particles in the standard order. |
 | `--tolerance FRACTION` | How far px, py, pz and energy may each be out of balance, as a fraction of the incoming energy. The default is 0.00001. |
 | `--weight ID` | Keep the weight with this id, and drop those that aren't chosen. Repeatable. |
 | `--weight-group NAME` | Keep all of this group's weights. Repeatable, and can be mixed with `--weight`. |
@@ -57,8 +78,8 @@ declare, nothing is written, and the message lists its groups.
 | 3 | The output couldn't be written. |
 
 It holds one event in memory at a time: a file of 130 MB took 1.5 s and under 15 MB. Choosing 9 of 145
-weights in one of 380 MB took 3 s and no more memory. NOTES.md has the exact checks, the rules for
-weights, and the two cases in which an unwanted particle stays.
+weights in one of 380 MB took 3 s and no more memory. Sorting adds up to a fifth to the time. NOTES.md
+has the exact checks, the rules for weights and sorting, and the two cases in which an unwanted particle stays.
 
 ## Limits
 - If a script closes a torn event with `</event>`, the tear only shows if it's inside a tag, an XML
@@ -75,6 +96,8 @@ weights, and the two cases in which an unwanted particle stays.
 - The weight options refuse a file that declares its weights by `<weightinfo>`.
 - Choosing weights leaves out an event, or refuses the file, if a cut would change how the rest reads, as
   when it leaves a chosen weight on a line that starts with `#`.
+- Momentum is added up in the input's order. A sorted event's sums can round differently, so a second run
+  could leave out one that's within rounding of the tolerance, as under `--tolerance 0`.
 
 ## What's proved
 The proofs are about runs that finish. That no input crashes the program is only tested.
@@ -106,13 +129,13 @@ The proofs are about runs that finish. That no input crashes the program is only
 - A remnant's momentum never decides that balance. In an event that has an incoming particle, the
   remnants are the final ones that descend from none.
 - Those two checks, of ancestry and of momentum, refuse nothing else. What's left after pruning still
-  keeps the same rules, and has the same remnants.
+  keeps the same rules, and has the same remnants. So does a sorted event, but for how its sums round.
 - An event is written if it passes, and only then. With a weight option, that includes the checks on
   weights below. One that fails, or is reported as cut off, writes nothing and adds one to the count.
 
 **The text that's written for an event:**
-- It's the opening tag, the header, a line for each kept particle in the same order, the extra lines
-  and the closing tag. The header's count reads as the number of those particles.
+- It's the opening tag, the header, a line for each kept particle, the extra lines and the closing tag.
+  The header's count reads as the number of those particles. Without `--sort`, they're in their old order.
 - By the references as they're written, one particle descends from another exactly when it did before.
 - Apart from the count, the references and any choice of weights, each line is the same byte for byte.
 - It has every incoming and final particle, every beam, and every particle that you asked for. If its
@@ -122,6 +145,15 @@ The proofs are about runs that finish. That no input crashes the program is only
   that had a gap among those ancestors, and that either stayed or passed the gap on to one that did.
   That needn't be the fewest that would do.
 - Pruning always ends.
+
+**Sorting:**
+- All that's said above of the text holds with `--sort` too. It has no say in which events are written,
+  or in which particles and weights they keep.
+- The particles are written in NOTES.md's standard order, each with just the parents that pruning gave it.
+  The only exceptions are an event whose extra lines had one of the markers, and one in which that order
+  would put a stranger between a particle's parents.
+- Those events, and any that's in order already, have the same particles on the same lines as without
+  `--sort`, with the same parents.
 
 **Choosing weights.** These are about the declarations and weights that were found in the text. Finding
 them is only tested.
@@ -156,11 +188,13 @@ isn't the input.
   descent. A script compares 20,000 random events with the originals, for that, for their digits and
   for which particles went.
 - That a changed column keeps its width.
+- That an event which `--sort` doesn't move is the same byte for byte as without it, down to the spacing
+  of its references. The script checks that on its 20,000 events, and compares the rest with a model.
 - Finding declarations, groups and weights, refusing those that are never closed or use `<weightinfo>`,
   and that sound ones are accepted. Also the layout after a cut, and that the rest of the text is copied.
   Tests compare drawn files with a model, and a script reads events of 2,000 weights with an XML parser.
-- The summary's text and its counts of particles and weights, the category of each other fault, and the
-  exit code.
+- The summary's text and its counts of particles, weights and unsorted events, the category of each other
+  fault, and the exit code.
 - Seeing that two names are the same file, and that a kill or a power cut never leaves half an output
   file.
 

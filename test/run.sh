@@ -33,6 +33,11 @@ cmp slim.lhe out
 expect_exit 0 "$PROGRAM" "$(dirname "$sample")/weights.lhe" --weight-group scale --weight 10
 expect_text err 'weights in kept events: 10 read, 6 kept'
 
+# README.md's example of sorting.
+expect_exit 0 "$PROGRAM" "$(dirname "$sample")/unsorted.lhe" --sort --keep 23
+sed -n '8,12p' out | cut -c 1-10 > lines
+printf '%s\n' '  2 -1 0 0' ' -2 -1 0 0' ' 23  2 1 2' ' 11  1 3 3' '-11  1 3 3' | cmp - lines
+
 # The input is protected even when it has another name, or none.
 cp "$sample" in.lhe
 ln -s in.lhe link.lhe

@@ -78,8 +78,9 @@ script relies on the order, look for `events not sorted` in the summary.
 | 3 | The output couldn't be written. |
 
 It holds one event in memory at a time: a file of 130 MB took 1.5 s and under 15 MB. Choosing 9 of 145
-weights in one of 380 MB took 3 s and no more memory. Sorting adds up to a fifth to the time. NOTES.md
-has the exact checks, the rules for weights and sorting, and the two cases in which an unwanted particle stays.
+weights in one of 380 MB took 3 s and no more memory. Sorting events of a dozen particles added up to a
+fifth to the time. NOTES.md has the exact checks, the rules for weights and sorting, and the two
+cases in which an unwanted particle stays.
 
 ## Limits
 - If a script closes a torn event with `</event>`, the tear only shows if it's inside a tag, an XML

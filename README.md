@@ -103,12 +103,14 @@ cases in which an unwanted particle stays.
 ## What's proved
 The proofs are about runs that finish. That no input crashes the program is only tested.
 
-**Finding the events** in a file's lines, unless the file is refused:
-- A whole event is found, with all its lines, whatever comes before its opening tag or after its
-  closing tag. That covers an event which comes after a line that's just `</init>` (outside the header
-  and any comment), whose opening tag ends a line and whose closing tag starts one, and whose lines
-  between have no zero byte, `<event` or `LesHouchesEvents`, and no `</event>` unless they start
-  with `#`.
+**Finding the events** in a file's lines, unless the file is refused. Seeing where the header, the `<init>`
+block and the file end is only tested. A tag that's just mentioned can be taken for one of those ends, or
+for an event's (see REVIEWS.md).
+- A whole event is found, with all its lines, whatever damage comes before or after it, provided that:
+  - it comes after a line that's just `</init>`, outside the header and any comment;
+  - its opening tag ends a line, and its closing tag starts one;
+  - no line between them has a zero byte, `<event` or `LesHouchesEvents`, even in a comment, and only
+    lines that start with `#` have `</event>`.
 - Whatever is taken for an event is all the text from an opening tag to a closing one, but for blank
   lines. It has no zero byte, and it's taken once. None of its inner lines ends with an opening tag,
   and only a `#` line may end with a closing one. A `#` line never closes it.
@@ -116,7 +118,7 @@ The proofs are about runs that finish. That no input crashes the program is only
   reported as cut off.
 - Among the events, only a line with `LesHouchesEvents` or `<eventgroup` can get the file refused.
 - Once the file's closing tag has been seen, no event is found or counted, and each line is either
-  passed on to be copied or reported as dropped. A summary with that report isn't clean.
+  passed on to be copied or reported as dropped, which counts as a fault in the file.
 
 **Checking an event:**
 - Its count, and each particle's type, status and references, are what their columns say. Each
@@ -126,48 +128,51 @@ The proofs are about runs that finish. That no input crashes the program is only
   nobody is their own ancestor.
 - Its final particles, apart from beam remnants, balance its incoming ones in px, py, pz and energy,
   to within the tolerance times the incoming energy. That's of sums in 64-bit floating point, so huge
-  values that cancel can hide a small imbalance.
+  values that cancel can hide an imbalance.
 - A remnant's momentum never decides that balance. In an event that has an incoming particle, the
   remnants are the final ones that descend from none.
 - Those two checks, of ancestry and of momentum, refuse nothing else. What's left after pruning still
   keeps the same rules, and has the same remnants. So does a sorted event, but for how its sums round.
-- An event is written if it passes, and only then. With a weight option, that includes the checks on
-  weights below. One that fails, or is reported as cut off, writes nothing and adds one to the count.
+- An event is written if its lines are accepted and it passes, and only then. With a weight option, that
+  includes the checks on weights below. That well-formed lines are accepted is only tested.
+- An event that fails, or is reported as cut off, writes nothing and adds one to the count.
 
-**The text that's written for an event:**
-- It's the opening tag, the header, a line for each kept particle, the extra lines and the closing tag.
-  The header's count reads as the number of those particles. Without `--sort`, they're in their old order.
+**The text that's written for an event.** Its extra lines are those that follow its particles.
+- The text is the opening tag, the header, a line for each kept particle, the extra lines and the
+  closing tag. The header counts those particles. Without `--sort`, they're in their old order.
 - By the references as they're written, one particle descends from another exactly when it did before.
-- Apart from the count, the references and any choice of weights, each line is the same byte for byte.
+- The header and the particles' lines are the same byte for byte, apart from the count and the references.
+  So are the extra lines, unless you use a weight option. But blank lines go, and every line ends with LF.
 - It has every incoming and final particle, every beam, and every particle that you asked for. If its
-  extra lines have one of the markers in NOTES.md, it has them all.
-- If those can be written by themselves, each with its nearest remaining ancestors on consecutive
-  lines, no other particle stays. Otherwise others are added only as the several parents of a particle
-  that had a gap among those ancestors, and that either stayed or passed the gap on to one that did.
-  That needn't be the fewest that would do.
+  extra lines name particle lines in a way that NOTES.md lists, such as `pt_clust_`, no particle goes.
+  Any other line numbers in them aren't corrected.
+- No other particle stays, unless a kept one's nearest remaining ancestors wouldn't be on consecutive
+  lines. Then its parents stay, or those of an ancestor that it inherits the gap from. That needn't be
+  the fewest that would do.
 - Pruning always ends.
 
 **Sorting:**
 - All that's said above of the text holds with `--sort` too. It has no say in which events are written,
   or in which particles and weights they keep.
 - The particles are written in NOTES.md's standard order, each with just the parents that pruning gave it.
-  The only exceptions are an event whose extra lines had one of the markers, and one in which that order
-  would put a stranger between a particle's parents.
+  The only exceptions are an event whose extra lines name particle lines, as above, and one in which that
+  order would put another particle between someone's parents.
 - Those events, and any that's in order already, have the same particles on the same lines as without
   `--sort`, with the same parents.
 
 **Choosing weights.** These are about the declarations and weights that were found in the text. Finding
-them is only tested.
+them is only tested, and so is that the text around them, such as `<mgrwt>` and comments, is copied.
 - All that's said above of an event's particles and references holds whichever weights are chosen, and is
   judged by the extra lines that it had in the input.
 - The declarations that are kept are just those that you named, by id or by group. If you named any, the
   file is refused unless every declaration has an id of its own and each name has a weight. A file that's
   refused for its declarations has none of its header written.
-- An event whose weights don't fit, by NOTES.md's rule, is left out under that rule's category. Any other
-  is only left out for its weights if the next check fails.
-- The cuts are checked on every call, by reading what's left. So the output declares just the kept
-  weights, in their old order. A written event has each of those once in each kind of block that it has,
-  and no others, with the id and the text that it had before. If any is chosen, it has such a block.
+- If you chose any weights, an event that lacks or repeats one, or whose list is the wrong length, is left
+  out and counted as NOTES.md says. Any other is only left out for its weights if the next check fails.
+- The weights that are left after cutting are checked on every call, by reading them again. So the output
+  declares just the kept weights, in their old order. A written event has each of those once in each kind
+  of block that it has, and no others, with the id and the text that it had before. If any is chosen, it
+  has such a block. The check doesn't notice a cut that leaves an `<event>` tag at the end of a line.
 
 **Saving:** events go to one file or to standard output, and only after a check has said that this
 isn't the input.

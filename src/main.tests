@@ -937,3 +937,38 @@ test "--sort works with a choice of weights" with scenarios {
   output = weighted_file(declaring("<weight id=\"b\"/>\n"), ["{sorted_electrons}\n{rwgt(b)}"])
   expect_run("--sort --weight b", input, 0, output, "weights in kept events: 2 read, 1 kept")
 }
+
+// `z_to_electrons` with any kind of lepton, before pruning and after it.
+fn z_to(lepton: Int) -> Text { z_to_electrons.replace("11 1 3 3", "{lepton} 1 3 3") }
+
+fn slim_z_to(lepton: Int) -> Text {
+  pruned = z_to(lepton).replace("23 2 1 2 0 0 0 0 0 100 0 0 9\n", "").replace(" 1 3 3 ", " 1 1 2 ")
+  pruned.replace("5 1 1 91", "4 1 1 91")
+}
+
+const init_block = "<init>\n2212 2212 6500 6500 0 0 0 0 3 1\n1 0 1 1\n</init>\n"
+const file_start = "<LesHouchesEvents version=\"3.0\">\n{init_block}"
+
+fn file_around(body: Str) -> Text { "{file_start}{body}</LesHouchesEvents>\n" }
+
+test "a restarted job is refused, though its opening tag was zeroed" with scenarios {
+  died = "{file_start}{tagged(z_to(11))}<event>\n{z_to(13).lines()[..2].join("\n")}\n"
+  restarted = file_around(tagged(z_to(11)) + tagged(z_to(13)))
+  input = "{died}{"\0".repeat(40)}{restarted[40..]}"
+  expect_run("-o slim.lhe", input, 2, "", "line 18: another file starts here")
+}
+
+test "two files are refused, though they're joined without the tags between them" with scenarios {
+  second = "<header>\n<run>2</run>\n</header>\n{init_block.replace("6500", "4000")}"
+  input = file_around(tagged(z_to(11)) + second + tagged(z_to(13)))
+  expect_run("--check", input, 2, "", "line 17: another file starts here")
+}
+
+test "<init> is only a mention in a whole comment, in a whole event or on a # line" with scenarios {
+  comment = "<!-- was:\n{init_block.replace("6500", "4000")}-->\n"
+  remark = "\n<!-- beams are given in\n<init>\n-->"
+  torn = "<event>\n{z_to(15)}\n# beams are given in <init>\n"
+  input = file_around(comment + tagged(z_to(11) + remark) + torn + tagged(z_to(13)))
+  output = file_around(comment + tagged(slim_z_to(11) + remark) + tagged(slim_z_to(13)))
+  expect_run("", input, 1, output, "events: 3 read, 2 kept")
+}

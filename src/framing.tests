@@ -171,6 +171,64 @@ test "wherever a file is cut, another that's appended to it is noticed" {
   }
 }
 
+test "wherever a file is cut, another is noticed if it still has the end of its <init> block" {
+  first = "{preamble}<!--\n a\n-->\n<event n='1'>\na\n</event>\n{end_of_file}\n"
+  front = "<LesHouchesEvents>\n<header>\n<!-- b -->\n</header>\n<init>\n1 2\n"
+  gap = each("", "\0\0")
+  end = "</init>{each("\n", "")}<event>\nc\n</event>\n{end_of_file}\n"
+  for size in preamble.size - 1..=first.size {
+    for lost in 0..=front.size {
+      expect pieces_of(first[..size] + gap + front[lost..] + end) fails :second_file | :after_end
+    }
+  }
+}
+
+// A line that may be what's left of an <init> block.
+table InitLine | is_sign: Bool | text: Str {
+  numbers      | false         | "2212 2212"
+  blank        | false         | ""
+  opening      | true          | "<init>"
+  closing      | true          | " </init>\t"
+  after_text   | true          | "21 -1 0</init>"
+  after_hash   | true          | "1 # <init>"
+  mention      | false         | "<init> and </init> hold the beams"
+  hash_comment | false         | " # up to </init>"
+  longer_name  | false         | "<initrwgt></initrwgt><reinit>"
+}
+
+// What such lines may be in.
+table Around     | is_cut_off: Bool | before: Str     | after: Str {
+  event          | false            | "<event>\n"     | "</event>\n"
+  comment        | false            | "<!--\n"        | "-->\n"
+  unclosed_event | true             | "<event>\n"     | ""
+  unopened_event | true             | "a\n"           | "</event>\n"
+  zeroed_before  | true             | "<event>\n\0\n" | "</event>\n"
+  zeroed_after   | true             | "<event>\n"     | "\0</event>\n"
+  torn_tag       | true             | "<event \n"     | ""
+  torn_comment   | true             | "<!--\n"        | ""
+  zeroed_comment | true             | "<!--\n"        | "\0-->\n"
+}
+
+data Surrounded { around: Around, lines: [InitLine; 2] }
+
+test "a file is refused just if text that's cut off has a line of an <init> block" (
+  stretches: [Surrounded; 3],
+) {
+  body = stretches
+    .map(stretch => {
+      lines = stretch.lines.map(line => "{line.text}\n").join("")
+      "{stretch.around.before}{lines}{stretch.around.after}"
+    })
+    .join("<event>\nb\n</event>\n")
+
+  file = preamble + body + each("", end_of_file)
+  if stretches.any(one => one.around.is_cut_off and one.lines.any(line => line.is_sign)) {
+    expect pieces_of(file) fails :second_file
+  } else {
+    expect pieces_of(file) succeeds
+  }
+}
+
 test "an attribute of an event may have a > in it" {
   tag = "<event process='p p > t t~'>"
   expect pieces_after_preamble("{tag}\na\n</event>") == ["4: {tag} a"]

@@ -29,6 +29,8 @@
 11. Choosing weights never changes a written event's particles or their references.
 12. `--sort` never changes which events are written, or which particles and weights they keep.
 13. An event that's already in order is written just as it would be without `--sort`.
+14. No event after a second `<init>` block is written, unless that block's tags are lost or only
+    mentioned (see below).
 
 ## Other rules
 - Parents `3 5` are a range, as the Les Houches standard says: lines 3, 4 and 5.
@@ -82,6 +84,9 @@
   comment can have only one line.
 - `<LesHouchesEvents>` starts another file if it starts or ends a line, or if a tag follows it on the
   line, outside a `<!-- -->` comment. Elsewhere it's only a mention.
+- So does a line that ends with `<init>` or `</init>` and doesn't start with `#`, if it's in text that
+  would be left out as cut off. The message names the first such line. In a whole event, even one that
+  fails a check, or in a copied comment, it's only a mention.
 - After `</LesHouchesEvents>`, everything is dropped from the first line that isn't blank or part of a
   whole comment, and no event is counted for it. A comment that's never closed, or shares a line with
   stray text, isn't whole. The summary then ends with `text after the closing tag was dropped`.

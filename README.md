@@ -87,6 +87,8 @@ cases in which an unwanted particle stays.
   comment, or a `<rwgt>`, `<weights>` or `<mgrwt>` block. A cut between two blocks can't be seen, so that
   event is written without its later weights. Nor can a cut be seen if the script closes the block too.
 - A file that a restarted job began again is refused, whole events and all, since it may repeat some.
+  That takes its `<LesHouchesEvents>` tag, or an `<init>` or `</init>` at the end of a line. A restart
+  that lost all three can't be seen, so its events are written twice.
 - Stray text after `</LesHouchesEvents>` is dropped, unless it holds an event's opening tag or another
   file, which gets the file refused. Text on the closing tag's own line counts as a cut-off event.
 - An `<event>` that ends a comment line is taken as a tag, and so is either of an event's tags in a

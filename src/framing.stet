@@ -31,7 +31,7 @@ pub table Refusal | message: Str {
 type State = before_file | in_preamble | between_events | in_event | in_fragment | after_file
 
 pub type Framer {
-  pub readonly line_number: Int = 0,
+  pub readonly line_number: Int = 0,  // Of the latest line, or the one that got the file refused.
   state: State = :before_file,
   // The text before the first event. It's held back so that nothing is written unless it's whole.
   preamble: List<u8> = [],
@@ -42,6 +42,8 @@ pub type Framer {
   event_start: Int = 0,
   opening_tag: List<u8> = [],
   event_lines: List<List<u8>> = [],
+  // The first line of the unfinished event or comment that ends with a tag of an <init> block.
+  init_line: Int? = none,
 }
   claim @state == :in_event or @event_lines.is_empty()
   claim @state is :between_events | :after_file or @open_comment.is_empty()
@@ -292,9 +294,25 @@ fn Framer.step(edit self, line: [u8], edit pieces: List<Piece>) {
   claim if fails and old @is_in_body() { kind_of(line) is :file_start | :event_group }
 
   kind = kind_of(line)
-  if @belongs_to_comment(line, kind) { return @add_to_comment(line, edit pieces) }
+  was_in_body = @state is :between_events | :in_event | :in_fragment
+  if @belongs_to_comment(line, kind) {
+    @add_to_comment(line, edit pieces)
+  } else {
+    @abandon_comment(edit pieces)
+    @step_outside_comment(line, kind, edit pieces)
+  }
 
-  @abandon_comment(edit pieces)
+  if was_in_body and @init_line is none and ends_with_init_tag(line) { @init_line = @line_number }
+}
+
+fn ends_with_init_tag(line: [u8]) -> Bool {
+  text = line.trim_end()
+  (text.ends_with("<init>") or text.ends_with("</init>")) and not starts_with_hash(text)
+}
+
+fn Framer.step_outside_comment(edit self, line: [u8], kind: LineKind, edit pieces: List<Piece>) {
+  proved require @open_comment.is_empty()
+
   match @state {
     :before_file => {
       if kind == :file_start {
@@ -358,6 +376,7 @@ fn Framer.add_to_comment(edit self, line: [u8], edit pieces: List<Piece>) {
   @open_comment.extend(concat([line, "\n"]))
   if line.trim_end().ends_with("-->") {
     @copy_comment(replace(edit @open_comment, []), edit pieces)
+    @init_line = none
   }
 }
 
@@ -436,21 +455,21 @@ fn Framer.add_to_event(edit self, line: [u8]) {
 }
 
 fn Framer.end_event(edit self, edit pieces: List<Piece>) {
-  if @state == :in_event {
-    pieces.push(
-      :event(@event_start, replace(edit @opening_tag, []), replace(edit @event_lines, []))
-    )
-  } else {
-    pieces.push(:fragment(@event_start))
-  }
-
+  if @state != :in_event { return @abandon_event(edit pieces) }
+  pieces.push(:event(@event_start, replace(edit @opening_tag, []), replace(edit @event_lines, [])))
+  @init_line = none
   @state = :between_events
 }
 
+// Text that's cut off may be the top of another file, which has lost its opening tag.
 fn Framer.abandon_event(edit self, edit pieces: List<Piece>) {
-  if @state is :in_event | :in_fragment {
-    pieces.push(:fragment(@event_start))
-    @event_lines.clear()
-    @state = :between_events
+  if @state is not :in_event | :in_fragment { return }
+  if @init_line is some(line_number) {
+    @line_number = line_number
+    fail Refusal.second_file
   }
+
+  pieces.push(:fragment(@event_start))
+  @event_lines.clear()
+  @state = :between_events
 }

@@ -955,7 +955,7 @@ test "a restarted job is refused, though its opening tag was zeroed" with scenar
   died = "{file_start}{tagged(z_to(11))}<event>\n{z_to(13).lines()[..2].join("\n")}\n"
   restarted = file_around(tagged(z_to(11)) + tagged(z_to(13)))
   input = "{died}{"\0".repeat(40)}{restarted[40..]}"
-  expect_run("-o slim.lhe", input, 2, "", "line 18: another file starts here")
+  expect_run("-o slim.lhe", input, 2, "", "line 19: another file starts here")
 }
 
 test "two files are refused, though they're joined without the tags between them" with scenarios {

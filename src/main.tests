@@ -972,3 +972,23 @@ test "<init> is only a mention in a whole comment, in a whole event or on a # li
   output = file_around(comment + tagged(slim_z_to(11) + remark) + tagged(slim_z_to(13)))
   expect_run("", input, 1, output, "events: 3 read, 2 kept")
 }
+
+test "an event with scalup_ isn't pruned, though one with scalup or #aMCatNLO is" with scenarios {
+  named = tagged("{z_to(11)}\n<scales scalup_4_5=\"30\" scalup_5_4=\"30\"/>")
+  plain = "\n<scales scalup=\"30\"/>\n#aMCatNLO 1 5 3 1 2"
+  input = file_around(named + tagged(z_to(13) + plain))
+  output = file_around(named + tagged(slim_z_to(13) + plain))
+  expect_run("", input, 0, output, "not pruned, since their tags refer to particle lines: 1")
+}
+
+test "an attribute that names a particle line may have its = on the next line" with scenarios {
+  pos = "{z_to(11)}\n<scale pos\n=\"5\">30</scale>"
+  emitter = "{z_to(13)}\n<scale emitter \n  = '4'>30</scale>"
+  other = "\n<scale expos\n=\"5\">30</scale>"
+  expect_sorted(
+    "--sort",
+    [pos, emitter, z_to(15) + other],
+    [pos, emitter, sorted_electrons.replace("11 1 1 2", "15 1 1 2") + other],
+    "events not sorted, since their tags refer to particle lines: 2",
+  )
+}

@@ -167,20 +167,20 @@ const reference_markers: List<Text> = ["pt_clust_", "pt_start_", "<clus"]
 
 // NOTES.md's list, written out again so that the code's can't lose a marker unnoticed.
 pub spec fn names_particle_lines(extra_lines: [List<u8>]) -> Bool {
-  any line in extra_lines {
-    line.contains("pt_clust_")
-      or line.contains("pt_start_")
-      or line.contains("<clus")
-      or sets_attribute(line, "pos")
-      or sets_attribute(line, "emitter")
-  }
+  text = joined(extra_lines)
+  text.contains("pt_clust_")
+    or text.contains("pt_start_")
+    or text.contains("scalup_")
+    or text.contains("<clus")
+    or sets_attribute(text, "pos")
+    or sets_attribute(text, "emitter")
 }
 
-// The line has this name and then an =, with any spacing that XML allows.
-pub spec fn sets_attribute(line: [u8], name: [u8]) -> Bool {
-  any at, byte in line {
-    start = line[..at].skip_back(layout.whitespace) - name.size
-    byte == '=' and appears_at(line, name, start) and (start == 0 or line[start - 1].is_space())
+// The text has this name and then an =, with any spaces and line breaks that XML allows.
+pub spec fn sets_attribute(text: [u8], name: [u8]) -> Bool {
+  any at, byte in text {
+    start = text[..at].skip_back(layout.whitespace) - name.size
+    byte == '=' and appears_at(text, name, start) and (start == 0 or text[start - 1].is_space())
   }
 }
 

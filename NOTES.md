@@ -38,8 +38,9 @@
   ancestry wins: its own parents stay, and the summary counts them. If it inherits that gap from a
   removed ancestor, that ancestor's parents stay. They all stay, even where fewer would do.
 - Tags that name particle lines aren't renumbered. An event whose extra lines have `pt_clust_`,
-  `pt_start_`, `<clus`, or a `pos` or `emitter` attribute, is checked and written unpruned, and the
-  summary counts it. Other extra lines are assumed not to name particles.
+  `pt_start_`, `scalup_`, `<clus`, or a `pos` or `emitter` attribute, is checked and written unpruned, and
+  the summary counts it. Such an attribute may have spaces and line breaks before its `=`. Other extra
+  lines, such as `scalup="30"` or an `#aMCatNLO` line, are assumed not to name particles.
 - Status -1 is incoming, -9 is a beam and 1 is final. These always stay. Statuses 2, 3 and -2 are
   intermediate.
 - An event is **incomplete** if it lacks its opening or closing tag or its header, has fewer particles

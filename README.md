@@ -83,6 +83,8 @@ fifth to the time. NOTES.md has the exact checks, the rules for weights and sort
 cases in which an unwanted particle stays.
 
 ## Limits
+- **Line numbers in `#aMCatNLO` lines aren't corrected.** Such a line is copied while its event is pruned or
+  sorted, with no warning. Only the tags that NOTES.md lists keep an event's particles on their lines.
 - If a script closes a torn event with `</event>`, the tear only shows if it's inside a tag, an XML
   comment, or a `<rwgt>`, `<weights>` or `<mgrwt>` block. A cut between two blocks can't be seen, so that
   event is written without its later weights. Nor can a cut be seen if the script closes the block too.

@@ -161,9 +161,9 @@ fn sort(event: Event, edit pruned: Pruned) -> Obstacle? {
   none
 }
 
-// Merging scales and clustering histories name particles by their lines, each generator in its own
-// way. After pruning or sorting they would silently describe the wrong particles.
-const reference_markers: List<Text> = ["pt_clust_", "pt_start_", "<clus"]
+// Merging scales, shower scales and clustering histories name particles by their lines, each
+// generator in its own way. After pruning or sorting they would silently describe the wrong ones.
+const reference_markers: List<Text> = ["pt_clust_", "pt_start_", "scalup_", "<clus"]
 
 // NOTES.md's list, written out again so that the code's can't lose a marker unnoticed.
 pub spec fn names_particle_lines(extra_lines: [List<u8>]) -> Bool {
@@ -187,20 +187,20 @@ pub spec fn sets_attribute(text: [u8], name: [u8]) -> Bool {
 fn tags_refer_to_particles(event: Event) -> Bool {
   claim result == names_particle_lines(event.extra_lines)
 
-  event.extra_lines.any(
-    line => reference_markers.any(marker => line.contains(marker))
-      or has_attribute(line, "pos")
-      or has_attribute(line, "emitter")
-  )
+  var text = List<u8>()
+  write_lines(event.extra_lines, edit text)
+  reference_markers.any(marker => text.contains(marker))
+    or has_attribute(text, "pos")
+    or has_attribute(text, "emitter")
 }
 
-fn has_attribute(line: [u8], name: [u8]) -> Bool {
-  claim result == sets_attribute(line, name)
+fn has_attribute(text: [u8], name: [u8]) -> Bool {
+  claim result == sets_attribute(text, name)
 
-  if not line.contains(name) { return false }  // Most lines are weights, and this is quicker.
-  for at, byte in line {
+  if not text.contains(name) { return false }  // Most of it is weights, and this is quicker.
+  for at, byte in text {
     if byte != '=' { continue }
-    before = line[..at].trim_end().strip_suffix(name) else continue
+    before = text[..at].trim_end().strip_suffix(name) else continue
     if before.is_empty() or before[before.size - 1].is_space() { return true }
   }
 
@@ -223,8 +223,14 @@ fn write(event: Event, pruned: Pruned, extra_lines: [List<u8>], edit output: Lis
     spec lines = Lines { items: lines.items + [output[start..output.size - 1]] }
   }
 
-  for at, line in extra_lines {
-    invariant output == old output + joined(lines.items) + joined(extra_lines[..at])
+  write_lines(extra_lines, edit output)
+}
+
+fn write_lines(lines: [List<u8>], edit output: List<u8>) {
+  claim output == old output + joined(lines)
+
+  for at, line in lines {
+    invariant output == old output + joined(lines[..at])
 
     output.extend(line)
     output.push('\n')

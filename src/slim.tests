@@ -76,7 +76,8 @@ test "tags that only look like those don't stop the pruning" {
 }
 
 test "an attribute that names a particle line counts however it's spaced" {
-  attribute = "{each(" ", "\t", "\n")}{each("pos", "emitter")}{each("=", " = ", "\t=")}'6'"
+  equals = each("=", " = ", "\t=", "\n=", " \n\n\t=\n")
+  attribute = "{each(" ", "\t", "\n")}{each("pos", "emitter")}{equals}'6'"
   event = "{top_pair}\n<scale{attribute}>30.0</scale>"
   expect slimmed(event, :keep_only([])).0 == "{event}\n"
 }

@@ -992,3 +992,19 @@ test "an attribute that names a particle line may have its = on the next line" w
     "events not sorted, since their tags refer to particle lines: 2",
   )
 }
+
+test "a torn tag between two comments is left out and counted" with scenarios {
+  comments = "<!-- run 7 --> <!-- event 1 -->\n"
+  torn = "<!-- event 2 --><even<!-- event 2 -->\n"
+  input = file_around(comments + tagged(z_to(11)) + torn + tagged(z_to(13)))
+  output = file_around(comments + tagged(slim_z_to(11)) + tagged(slim_z_to(13)))
+  expect_run("", input, 1, output, "incomplete: 1")
+}
+
+test "so is a message between two comments, or an event that lost both tags" with scenarios {
+  message = "<!-- event 1 -->Segmentation fault\n<!-- event 1 -->\n"
+  untagged = "<!-- event 2 --><eve\n{z_to(13)}\n<!-- event 3 -->\n"
+  input = file_around(message + tagged(z_to(11)) + untagged + tagged(z_to(15)))
+  output = file_around(tagged(slim_z_to(11)) + tagged(slim_z_to(15)))
+  expect_run("", input, 1, output, "incomplete: 2")
+}

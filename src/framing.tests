@@ -152,6 +152,35 @@ test "a comment that never ends is a fragment, and hides no event" {
   expect after_end == ["{end_of_file}\n", "dropped"]
 }
 
+// What may lie between two events. It's damage unless it's whole.
+table Scrap        | is_whole: Bool | text: Str {
+  space            | true           | " \t"
+  comment          | true           | "<!-- a -->"
+  empty_comment    | true           | "<!---->"
+  arrow_comment    | true           | "<!--> <b> -> c -->"
+  comment_of_lines | true           | "<!-- d\n\n e\n# f -->"
+  message          | false          | "Killed"
+  torn_tag         | false          | "<even"
+  particle         | false          | "21 -1 0 0"
+  comment_end      | false          | "-->"
+  zeros            | false          | "\0"
+  torn_file_end    | false          | "</Les"
+}
+
+type Scraps = List<Scrap> where it.size <= 4
+type Rows = List<Scraps> where it.size <= 4
+
+test "between events, just the comments before the first line with damage are copied" (rows: Rows) {
+  lines = rows.map(row => "{row.map(scrap => scrap.text).join("")}\n")
+  first_damaged = rows.find_where(row => row.any(scrap => not scrap.is_whole)) else rows.size
+  copied = lines[..first_damaged].join("")
+  body = "<event>\na\n</event>\n{lines.join("")}"
+
+  fragment = if first_damaged < rows.size { "{7 + copied.count("\n")}: fragment" } else { "" }
+  expect pieces_after_preamble("{body}<event>\nb\n</event>").join("")
+    == "4: <event> a{copied}{fragment}{4 + body.count("\n")}: <event> b"
+}
+
 test "a comment may mention the file's opening tag" {
   comment = "<!-- in the <LesHouchesEvents> {each("format", "", "<init>")} -->\n"
   expect pieces_after_preamble(comment) == [comment]

@@ -31,6 +31,7 @@
 13. An event that's already in order is written just as it would be without `--sort`.
 14. No event after a second `<init>` block is written, unless that block's tags are lost or only
     mentioned (see below).
+15. Between the written events there's nothing but comments and blank lines.
 
 ## Other rules
 - Parents `3 5` are a range, as the Les Houches standard says: lines 3, 4 and 5.
@@ -44,7 +45,12 @@
 - Status -1 is incoming, -9 is a beam and 1 is final. These always stay. Statuses 2, 3 and -2 are
   intermediate.
 - An event is **incomplete** if it lacks its opening or closing tag or its header, has fewer particles
-  than its header says, or has zero bytes in it. Stray text between events counts as one such event.
+  than its header says, or has zero bytes in it.
+- Between events, text outside a comment is **stray**, whatever comments surround it. It's left out and
+  counts as one incomplete event. A comment that shares a line with it goes too, as do any that follow
+  before the next event. But a `</event>` ends it, like any event that has lost its opening tag. Several
+  whole comments on a line are copied. A `#` only starts a comment at the start of its line.
+- A torn `</LesHouchesEvents>` is stray text too, unless it's the last line or the whole tag comes next.
 - It's incomplete too if its extra lines open a `<rwgt>`, `<weights>` or `<mgrwt>` block and never close
   it, or end inside a tag, a `<!--` comment or a CDATA section. `<weights/>` opens nothing. A tag opens
   and closes nothing in such a comment or section, or on a line that starts with `#`. A `<` before a

@@ -6,6 +6,7 @@
 //   </LesHouchesEvents>
 part proofs/framing, proofs/whole_file
 
+import ./comments
 import ./enclosure { Enclosure }
 import ./layout
 import ./markup { starts_with_name }
@@ -28,7 +29,14 @@ pub table Refusal | message: Str {
   event_groups    | "event groups aren't supported"
 }
 
-type State = before_file | in_preamble | between_events | in_event | in_fragment | after_file
+type State =
+  | before_file
+  | in_preamble
+  | between_events
+  | in_event
+  | in_fragment
+  | after_torn_end  // The latest line is what's left of the file's closing tag.
+  | after_file
 
 pub type Framer {
   pub readonly line_number: Int = 0,  // Of the latest line, or the one that got the file refused.
@@ -50,6 +58,7 @@ pub type Framer {
 
 pub const end_of_file = "</LesHouchesEvents>"
 
+// A `comment` is blank or starts with #. XML's are `other`, since they depend on the lines around.
 type LineKind = file_start | file_end | event_start | event_end | event_group | comment | other
 
 pub fn Framer.new() -> Framer { Framer {} }
@@ -177,8 +186,14 @@ fn Framer.end_of_closing_tag(self, line: [u8]) -> Size? {
 
   if not line.has('v') { return none }
   at = try line.find_bytes("</event>")
-  if starts_with_hash(line) or kind_of(line) == :comment { return none }
+  if starts_with_hash(line) or is_between_comment_marks(line) { return none }
   at + "</event>".size
+}
+
+// A closing tag on such a line is taken as a mention, even if it's between two comments.
+fn is_between_comment_marks(line: [u8]) -> Bool {
+  text = line.trim()
+  text.starts_with("<!--") and text.ends_with("-->") and not has_lost_data(text)
 }
 
 // A job can die in the middle of a line, and then whatever is appended to its file continues that
@@ -245,7 +260,6 @@ fn kind_of(line: [u8]) -> LineKind {
   if text.ends_with("</event>") and not starts_with_hash(text) { return :event_end }
   if has_lost_data(text) { return :other }
   if text.is_empty() or starts_with_hash(text) { return :comment }
-  if text.starts_with("<!--") and text.ends_with("-->") { return :comment }
   if is_tag(text, "<event") { return :event_start }
   if is_tag(text, "<eventgroup") { return :event_group }
   if text.starts_with("<LesHouchesEvents") { return :file_start }
@@ -294,7 +308,7 @@ fn Framer.step(edit self, line: [u8], edit pieces: List<Piece>) {
   claim if fails and old @is_in_body() { kind_of(line) is :file_start | :event_group }
 
   kind = kind_of(line)
-  was_in_body = @state is :between_events | :in_event | :in_fragment
+  was_in_body = @state is not :before_file | :in_preamble | :after_file
   if @belongs_to_comment(line, kind) {
     @add_to_comment(line, edit pieces)
   } else {
@@ -317,7 +331,7 @@ fn Framer.step_outside_comment(edit self, line: [u8], kind: LineKind, edit piece
     :before_file => {
       if kind == :file_start {
         @state = :in_preamble
-      } else if kind != :comment and not line.trim().starts_with("<?xml") {
+      } else if not may_precede_file(line, kind) {
         fail Refusal.not_les_houches
       }
 
@@ -335,12 +349,13 @@ fn Framer.step_outside_comment(edit self, line: [u8], kind: LineKind, edit piece
         @state = :between_events
       }
     }
-    :between_events | :in_event | :in_fragment => @step_in_body(line, kind, edit pieces)
+    :between_events | :in_event | :in_fragment | :after_torn_end => {
+      @step_in_body(line, kind, edit pieces)
+    }
     :after_file => {
       if line.trim_start().starts_with("<LesHouchesEvents") { fail Refusal.second_file }
 
-      // An XML comment only gets this far if it shares its line with stray text.
-      if kind == :comment and not line.trim_start().starts_with("<!--") {
+      if kind == :comment {
         @copy_comment(concat([line, "\n"]), edit pieces)
       } else {
         @drop_stray_text(line, edit pieces)
@@ -349,32 +364,28 @@ fn Framer.step_outside_comment(edit self, line: [u8], kind: LineKind, edit piece
   }
 }
 
+fn may_precede_file(line: [u8], kind: LineKind) -> Bool {
+  kind == :comment
+    or line.trim().starts_with("<?xml")
+    or (comments.ending_of(line, is_open: false) == :closed and not has_lost_data(line))
+}
+
 // A tag interrupts a comment, since the job may have died while writing it.
 fn Framer.belongs_to_comment(self, line: [u8], kind: LineKind) -> Bool {
   @state is :between_events | :after_file
     and kind is :comment | :other
     and (not @open_comment.is_empty() or line.trim_start().starts_with("<!--"))
     and not has_lost_data(line)
-    and not (@state == :after_file and has_text_after_comment(line))
-}
-
-// Whether a comment ends on the line, and is followed by something other than a comment.
-fn has_text_after_comment(line: [u8]) -> Bool {
-  var rest = line
-  while rest.cut_bytes("-->").1 is some(after) {
-    rest = after.trim_start()
-    if not rest.is_empty() and not rest.starts_with("<!--") { return true }
-  }
-
-  false
+    and comments.ending_of(line, is_open: not @open_comment.is_empty()) is not :text(_)
 }
 
 fn Framer.add_to_comment(edit self, line: [u8], edit pieces: List<Piece>) {
   proved require @state is :between_events | :after_file
 
-  if @open_comment.is_empty() { @event_start = @line_number }
+  is_open = not @open_comment.is_empty()
+  if not is_open { @event_start = @line_number }
   @open_comment.extend(concat([line, "\n"]))
-  if line.trim_end().ends_with("-->") {
+  if comments.ending_of(line, is_open) == :closed {
     @copy_comment(replace(edit @open_comment, []), edit pieces)
     @init_line = none
   }
@@ -384,7 +395,7 @@ fn Framer.copy_comment(self, take text: List<u8>, edit pieces: List<Piece>) {
   pieces.push(if @is_dropping { :dropped_text } else { :text(text) })
 }
 
-// A comment that never ends is stray text.
+// A comment that never ends, or that shares a line with stray text, goes as stray text does.
 fn Framer.abandon_comment(edit self, edit pieces: List<Piece>) {
   if @open_comment.is_empty() { return }
   comment = replace(edit @open_comment, [])
@@ -413,6 +424,8 @@ fn has_opening_tag(text: [u8]) -> Bool {
 fn Framer.step_in_body(edit self, line: [u8], kind: LineKind, edit pieces: List<Piece>) {
   proved require @open_comment.is_empty()
 
+  // If the file goes on, its torn closing tag was stray text like any other.
+  if @state == :after_torn_end and kind != :file_end { @state = :in_fragment }
   match kind {
     :file_start => fail Refusal.second_file
     // The events of a group only make sense together, so none of them could be left out.
@@ -433,7 +446,10 @@ fn Framer.step_in_body(edit self, line: [u8], kind: LineKind, edit pieces: List<
       @end_event(edit pieces)
     }
     :comment if @state == :between_events => pieces.push(:text(concat([line, "\n"])))
-    :other if @state == :between_events and is_torn_end(line) => {}
+    :other if @state == :between_events and is_torn_end(line) => {
+      @event_start = @line_number
+      @state = :after_torn_end
+    }
     :comment | :other => @add_to_event(line)
   }
 }

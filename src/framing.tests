@@ -118,6 +118,17 @@ test "either tag in a comment of several lines is a tag" {
 
 test "a torn closing tag is no event" { expect pieces_after_preamble("</LesHou") == [] }
 
+test "a torn closing tag is stray text if anything but the whole one follows" {
+  torn = "</LesHou{each("", "\n")}"
+  expect pieces_after_preamble(torn + end_of_file) == ["{end_of_file}\n"]
+  expect pieces_after_preamble("{torn}<event>\na\n</event>")
+    == ["4: fragment", "{4 + torn.count("\n")}: <event> a"]
+}
+
+test "stray text before the file gets it refused, even between two comments" {
+  expect pieces_of("<!-- a -->Killed<!-- b -->\n{preamble}") fails :not_les_houches
+}
+
 test "the preamble may mention tags" {
   start =
     "<LesHouchesEvents>\nweights are in each <event>\nafter </init> and </event> too\n</init>\n"

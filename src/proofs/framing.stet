@@ -120,7 +120,7 @@ spec fn Framer.has_kept(self, earlier: Framer, line: [u8], given: [Piece]) -> Bo
   given.size == 1 and given[0] is :text(text) and text == held and @open_comment.size == 0
 }
 
-spec fn Framer.is_in_body(self) -> Bool { @state is :between_events | :in_event | :in_fragment }
+spec fn Framer.is_in_body(self) -> Bool { @is_past_preamble() and not @has_seen_end() }
 
 // What one step does to the state.
 spec fn Framer.has_stepped(self, earlier: Framer, line: [u8], kind: LineKind) -> Bool {

@@ -40,3 +40,14 @@ torn = PREAMBLE + EVENT + EVENT[:30]
 assert check(torn, 1_000 * MB, b"")[:2] == (1, PREAMBLE + EVENT + END)
 assert check(torn, 1_000 * MB, EVENT + END)[:2] == (1, PREAMBLE + EVENT + EVENT + END)
 assert check(PREAMBLE + EVENT + END, 1_000 * MB, b"")[:2] == (1, PREAMBLE + EVENT + END)
+
+# At the start, in the middle and at the end of every kind of line, from the > of </init> on.
+whole = PREAMBLE + b"<!-- a\nb -->\n" + EVENT + b"# c\n" + EVENT + END + b"<!-- d -->\n"
+start = len(PREAMBLE)
+places = [start - 1, len(whole)]
+for line in whole[start:].splitlines():
+    places += [start, start + len(line) // 2, start + len(line)]
+    start += len(line) + 1
+
+for at in places:
+    check(whole[:at], 60 * MB, whole[at:])

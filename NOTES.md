@@ -101,6 +101,8 @@
   events are written and the exit code is 1, and it counts as an incomplete event in a cut-off file.
 - Zero bytes in the header or the `<init>` block are copied, and the summary reports them, even if they
   go with a weight's declaration.
+- After the `<init>` block, a stretch of zero bytes of any length takes under 50 MB, from a file or a pipe,
+  and has the same effect as one zero byte.
 - A run that's killed can leave a hidden `.saving~` file beside its output. The next run with that
   output clears it.
 - Blank lines within an event are dropped, and every line ends with LF.

@@ -79,8 +79,9 @@ script relies on the order, look for `events not sorted` in the summary.
 
 It holds one event in memory at a time: a file of 130 MB took 1.5 s and under 15 MB. Choosing 9 of 145
 weights in one of 380 MB took 3 s and no more memory. Sorting events of a dozen particles added up to a
-fifth to the time. NOTES.md has the exact checks, the rules for weights and sorting, and the two
-cases in which an unwanted particle stays.
+fifth to the time. After the `<init>` block, a stretch of zero bytes adds nothing to the memory, however
+long it is. NOTES.md has the exact checks, the rules for weights and sorting, and the two cases in which
+an unwanted particle stays.
 
 ## Limits
 - **Line numbers in `#aMCatNLO` lines aren't corrected.** Such a line is copied while its event is pruned or

@@ -240,6 +240,12 @@ pub fn Framer.finish(edit self) -> List<Piece> {
   pieces
 }
 
+// Whether the next line, which starts like this, could have its zero bytes copied. Only the
+// preamble's are. Elsewhere, any number of them in a row has the same effect as one.
+pub fn Framer.may_copy_zeros(self, line_start: [u8]) -> Bool {
+  @state == :before_file or (@state == :in_preamble and @end_of_closing_tag(line_start) is none)
+}
+
 // A job that fails never writes the file's closing tag.
 pub fn Framer.has_seen_end(self) -> Bool { @state == :after_file }
 

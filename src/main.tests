@@ -1024,3 +1024,19 @@ test "a long stretch of zeros is copied whole if it's before the end of <init>" 
   input = file_of([top_pair]).replace(place, damaged)
   expect_run("", input, 1, file_of([slim_top_pair]).replace(place, damaged), "has zero bytes")
 }
+
+test "a comment of two lines may come before the file's opening tag" with scenarios {
+  comment = "<!-- Drell-Yan sample,\n     run 7 -->\n"
+  input = comment + file_around(tagged(z_to(11)))
+  expect_run("", input, 0, comment + file_around(tagged(slim_z_to(11))), "events: 1 read, 1 kept")
+  expect_run("", input.replace("-->", ""), 2, "", "this isn't a Les Houches event file")
+}
+
+test "a # line may mention <header>, before the <init> block or in it" with scenarios {
+  start = file_start
+    .replace("<init>", "# this file has no <header> block\n<init>")
+    .replace("</init>", "# cuts are listed in the <header> block\n</init>")
+  input = file_around(tagged(z_to(11))).replace(file_start, start)
+  output = file_around(tagged(slim_z_to(11))).replace(file_start, start)
+  expect_run("", input, 0, output, "events: 1 read, 1 kept")
+}

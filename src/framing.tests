@@ -333,3 +333,46 @@ test "a longer name, or a tag that's never finished, opens no header" {
     "<LesHouchesEvents>\n<init>\n# {each("<headers>", "<header and", "<header isn't")}\n</init>\n"
   expect pieces_of(start) == [start]
 }
+
+// What a comment near the top may say.
+table Mention | text: Str {
+  words       | " run 7 "
+  line_break  | "\n"
+  hash_line   | "\n# "
+  file_start  | "<LesHouchesEvents>"
+  header      | "<header>"
+  init_end    | "</init>"
+  event_start | "each <event>"
+  event_end   | "</event>"
+  file_end    | "</LesHouchesEvents>"
+}
+
+type Mentions = List<Mention> where it.size <= 6
+
+test "comments before the file are copied whatever they say, and refused if they never end" (
+  mentions: [Mentions; 2],
+) {
+  declaration = each("", "<?xml version='1.0'?>\n", "<?xml version='1.0'?><!--\n-->")
+  texts = mentions.map(one => "<!--{one.map(mention => mention.text).join("")}")
+  unclosed = "{declaration}{texts[0]}-->{each(" ", "\n")}{texts[1]}"
+  events = "<event>\na\n</event>\n"
+
+  // The opening tag gets a line of its own.
+  pieces = pieces_of("{unclosed}-->{each("\n", "")}{preamble}{events}")
+  expect pieces.size == 2 and pieces[0] == "{unclosed}-->\n{preamble}"
+  expect pieces_of("{unclosed}\n{preamble}{each(events, "")}") fails :not_les_houches
+}
+
+test "a # line is copied wherever it is in the preamble, and opens no header" {
+  comment =
+    "{each("", " \t")}# see <header{each(">", " n='1'> too", "", " n='", "></header><header>")}"
+  lines = ["<LesHouchesEvents>", "<header>", "</header>", "<init>", "'a' > b", "</init>"]
+  at = each(0..6)
+  start = "{(lines[..at] + [comment[..]] + lines[at..]).join("\n")}\n"
+  expect pieces_of(start) == [start]
+}
+
+test "a # line may still close the header or a comment" {
+  start = "<LesHouchesEvents>\n{each("<header>\n# </header>", "<!--\n# -->")}\n<init>\n</init>\n"
+  expect pieces_of(start) == [start]
+}

@@ -87,8 +87,12 @@
   `</event >` leaves its event incomplete, and `</LesHouchesEvents >` counts as a cut-off event.
 - A `</init>` in the `<header>` or in a `<!-- -->` comment is only text. So a file is refused if
   either is still open at a line that's just an `<event>` tag.
-- A `<!--` comment between events that's never closed is stray text. Before `<LesHouchesEvents>`, a
-  comment can have only one line.
+- A `#` line never opens the header, and is copied. It can still close the header, and before `</init>` it
+  can open or close a `<!-- -->` comment.
+- A `<!--` comment between events that's never closed is stray text.
+- Comments before `<LesHouchesEvents>` are copied, however many lines they have. The file is refused as not
+  a Les Houches file if one is never closed, has zero bytes or a line that's just an `<event>` tag, or is
+  followed on its line by anything but comments and that opening tag.
 - `<LesHouchesEvents>` starts another file if it starts or ends a line, or if a tag follows it on the
   line, outside a `<!-- -->` comment. Elsewhere it's only a mention.
 - So does a line that ends with `<init>` or `</init>` and doesn't start with `#`, if it's in text that

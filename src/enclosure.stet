@@ -8,19 +8,25 @@ pub type Enclosure = nothing | comment | opening_tag | value(quote: u8) | header
 // Where the end of the line is, if its start is in this enclosure. Nothing nests, so a comment
 // that's left open in the header ends with the header.
 pub fn Enclosure.after(self, line: [u8]) -> Enclosure {
+  // A # line never opens the header.
+  claim if line.trim_start().starts_with("#") and self is :nothing | :comment {
+    result is :nothing | :comment
+  }
+
+  is_hash_line = line.trim_start().starts_with("#")
   var enclosure = self
-  for at in 0..line.size { enclosure = enclosure.past(line, at) }
+  for at in 0..line.size { enclosure = enclosure.past(line, at, is_hash_line) }
   enclosure
 }
 
-fn Enclosure.past(self, line: [u8], at: Size) -> Enclosure {
+fn Enclosure.past(self, line: [u8], at: Size, is_hash_line: Bool) -> Enclosure {
   require at < line.size
 
   byte = line[at]
   rest = line[at..]
   match self {
     // No tag has a < inside it, so one that seemed to have started was only text.
-    :nothing | :opening_tag | :value(_) if byte == '<' => opened_by(rest)
+    :nothing | :opening_tag | :value(_) if byte == '<' => opened_by(rest, is_hash_line)
     :comment if rest.starts_with("-->") => :nothing
     :opening_tag if rest.starts_with("/>") => :nothing
     :opening_tag if byte == '>' => :header
@@ -33,9 +39,9 @@ fn Enclosure.past(self, line: [u8], at: Size) -> Enclosure {
   }
 }
 
-fn opened_by(text: [u8]) -> Enclosure {
+fn opened_by(text: [u8], is_hash_line: Bool) -> Enclosure {
   if text.starts_with("<!--") { return :comment }
-  if starts_with_name(text, "<header") { :opening_tag } else { :nothing }
+  if starts_with_name(text, "<header") and not is_hash_line { :opening_tag } else { :nothing }
 }
 
 test "a comment or the header lasts until its own end" {

@@ -110,6 +110,10 @@ pub fn Framer.push(edit self, line: [u8]) -> List<Piece> {
 
   @line_number += 1
   if @state != :before_file and starts_a_file(line) { fail Refusal.second_file }
+  if @state == :before_file and (@enclosure == :comment or line.trim_start().starts_with("<!--")) {
+    @add_comment_before_file(line)
+    return []
+  }
 
   var pieces = List<Piece>()
   var rest = line
@@ -139,6 +143,25 @@ pub fn Framer.push(edit self, line: [u8]) -> List<Piece> {
   proof finds_closing_tag(rest)
   @step(rest, edit pieces)
   pieces
+}
+
+// Such a comment may mention any tag. Only the file's opening tag may follow it on its last line.
+fn Framer.add_comment_before_file(edit self, line: [u8]) {
+  proved require @state == :before_file
+
+  // A comment that reaches an event was never closed.
+  if has_lost_data(line) or kind_of(line) == :event_start { fail Refusal.not_les_houches }
+
+  var rest = line
+  if comments.ending_of(line, is_open: @enclosure == :comment) is :text(at) {
+    if kind_of(line[at..]) != :file_start { fail Refusal.not_les_houches }
+    @preamble.extend(concat([line[..at], "\n"]))
+    rest = line[at..]
+    @state = :in_preamble
+  }
+
+  @preamble.extend(concat([rest, "\n"]))
+  @enclosure = @enclosure.after(line)
 }
 
 // A file may have been appended to a torn line. Its opening tag then ends the line or leads to
@@ -233,6 +256,7 @@ pub fn Framer.finish(edit self) -> List<Piece> {
       }
   }
 
+  if @state == :before_file and @enclosure == :comment { fail Refusal.not_les_houches }
   if @state is :before_file | :in_preamble { fail Refusal.no_init }
   var pieces = List<Piece>()
   @abandon_comment(edit pieces)
@@ -337,7 +361,7 @@ fn Framer.step_outside_comment(edit self, line: [u8], kind: LineKind, edit piece
     :before_file => {
       if kind == :file_start {
         @state = :in_preamble
-      } else if not may_precede_file(line, kind) {
+      } else if kind != :comment and not line.trim().starts_with("<?xml") {
         fail Refusal.not_les_houches
       }
 
@@ -368,12 +392,6 @@ fn Framer.step_outside_comment(edit self, line: [u8], kind: LineKind, edit piece
       }
     }
   }
-}
-
-fn may_precede_file(line: [u8], kind: LineKind) -> Bool {
-  kind == :comment
-    or line.trim().starts_with("<?xml")
-    or (comments.ending_of(line, is_open: false) == :closed and not has_lost_data(line))
 }
 
 // A tag interrupts a comment, since the job may have died while writing it.

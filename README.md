@@ -121,7 +121,7 @@ for an event's (see REVIEWS.md).
   and only a `#` line may end with a closing one. A `#` line never closes it.
 - After that `</init>`, each line that ends with an opening tag starts an event that's either found or
   reported as cut off.
-- Among the events, only a line with `LesHouchesEvents` or `<eventgroup` can get the file refused.
+- Among the events, only a line with `LesHouchesEvents`, `<eventgroup` or `init>` can get the file refused.
 - Once the file's closing tag has been seen, no event is found or counted, and each line is either
   passed on to be copied or reported as dropped, which counts as a fault in the file.
 

@@ -8,6 +8,8 @@ pub type Enclosure = nothing | comment | opening_tag | value(quote: u8) | header
 // Where the end of the line is, if its start is in this enclosure. Nothing nests, so a comment
 // that's left open in the header ends with the header.
 pub fn Enclosure.after(self, line: [u8]) -> Enclosure {
+  claim if self == :comment and not line.contains("-->") { result == :comment }
+
   // A # line never opens the header.
   claim if line.trim_start().starts_with("#") and self is :nothing | :comment {
     result is :nothing | :comment

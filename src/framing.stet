@@ -96,10 +96,16 @@ pub fn Framer.push(edit self, line: [u8]) -> List<Piece> {
       or (result.size > 0 and result[0].start() == old @event_start)
   }
 
-  // Between the preamble and the file's closing tag, no line but these gets the file refused.
+  // Between the preamble and the file's closing tag, no line but these gets the file refused. One
+  // with a tag of an <init> block may do so later.
   claim if fails and old @is_in_body() {
-    line.contains("LesHouchesEvents") or line.contains("<eventgroup")
+    line.contains("LesHouchesEvents")
+      or line.contains("<eventgroup")
+      or line.contains("init>")
+      or old @init_line is not none
   }
+
+  claim if succeeds and @init_line is not none and old @init_line is none { line.contains("init>") }
 
   // After that tag no event is found or counted, and no line is dropped without a piece to say so.
   claim if succeeds and old @has_seen_end() {
@@ -148,6 +154,12 @@ pub fn Framer.push(edit self, line: [u8]) -> List<Piece> {
 // Such a comment may mention any tag. Only the file's opening tag may follow it on its last line.
 fn Framer.add_comment_before_file(edit self, line: [u8]) {
   proved require @state == :before_file
+  proved require @enclosure == :comment or line.trim_start().starts_with("<!--")
+  claim if succeeds {
+    @state is :before_file | :in_preamble
+      and @enclosure == (old @enclosure).after(line)
+      and not ends_preamble(old @enclosure, line)
+  }
 
   // A comment that reaches an event was never closed.
   if has_lost_data(line) or kind_of(line) == :event_start { fail Refusal.not_les_houches }
@@ -244,7 +256,12 @@ pub fn Framer.finish(edit self) -> List<Piece> {
   spec is_in_comment = (old @open_comment).size > 0
   claim succeeds
     == (old @is_past_preamble()
-      and not (old @has_seen_end() and mentions_opening_tag(old @open_comment)))
+      and if old @has_seen_end() {
+        not mentions_opening_tag(old @open_comment)
+      } else {
+        old @init_line is none or not (old @is_pending() or is_in_comment)
+      })
+
   claim if succeeds {
     result
       == if is_in_comment and old @has_seen_end() {
@@ -335,7 +352,11 @@ fn Framer.step(edit self, line: [u8], edit pieces: List<Piece>) {
         or (kind_of(line) is :comment | :other and @has_kept(old self, line, given)))
   }
 
-  claim if fails and old @is_in_body() { kind_of(line) is :file_start | :event_group }
+  claim if fails and old @is_in_body() {
+    kind_of(line) is :file_start | :event_group or old @init_line is not none
+  }
+
+  claim if succeeds and @init_line is not none and old @init_line is none { line.contains("init>") }
 
   kind = kind_of(line)
   was_in_body = @state is not :before_file | :in_preamble | :after_file
@@ -350,6 +371,8 @@ fn Framer.step(edit self, line: [u8], edit pieces: List<Piece>) {
 }
 
 fn ends_with_init_tag(line: [u8]) -> Bool {
+  claim if result { line.contains("init>") }
+
   text = line.trim_end()
   (text.ends_with("<init>") or text.ends_with("</init>")) and not starts_with_hash(text)
 }

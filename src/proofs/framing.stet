@@ -185,6 +185,7 @@ proof fn part_has_no_more(line: [u8], at: Int) {
 spec fn mentions_no_more(part: [u8], line: [u8]) -> Bool {
   (if part.contains("<event") { line.contains("<event") })
     and (if part.contains("<eventgroup") { line.contains("<eventgroup") })
+    and (if part.contains("init>") { line.contains("init>") })
     and if part.contains("LesHouchesEvents") { line.contains("LesHouchesEvents") }
 }
 

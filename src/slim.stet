@@ -229,9 +229,7 @@ fn write(event: Event, pruned: Pruned, extra_lines: [List<u8>], edit output: Lis
 fn write_lines(lines: [List<u8>], edit output: List<u8>) {
   claim output == old output + joined(lines)
 
-  for at, line in lines {
-    invariant output == old output + joined(lines[..at])
-
+  for line in lines {
     output.extend(line)
     output.push('\n')
   }

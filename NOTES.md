@@ -1,13 +1,9 @@
 # Notes
 
 ## Open questions
-- **What if the standard order would separate a particle's parents?** A line can only name a range of
-  parents. If a Z and a W have a child, and a second Z sorts between them, no range names just those two.
-  Rule 1 wins over `--sort`: the whole event keeps its order, and the summary counts it on a line of its
-  own. That holds even where other parents would give the same descent.
-- **Should a sorted event have to balance again?** It's judged once, in the input's order, for rule 12.
-  The same numbers can round differently when they're added in another order. So a second run could leave
-  out an event that's within rounding of the tolerance, as under `--tolerance 0`.
+- **Should a `<!--` inside a comment show that the comment was torn?** A job that dies in a comment and
+  carries on leaves `<!-- eve<!-- event 2 -->`. A comment lasts until its first `-->`, so today that's one
+  whole comment. It's copied with exit code 0, and an XML reader refuses it.
 
 ## What must always hold
 1. One retained particle descends from another after pruning exactly when it did before.
@@ -127,7 +123,11 @@ These apply only with `--sort`.
   goes with a weight. If it's out of order, the summary counts it in
   `events not sorted, since their tags refer to particle lines: 1`.
 - Any other event keeps its order if the standard one would put a stranger between a particle's parents.
-  It's counted in `events not sorted, since a particle's parents wouldn't be on consecutive lines: 1`.
+  A line can only name a range of parents, and rule 1 wins over `--sort`. That holds even where other
+  parents would give the same descent. The event is counted in
+  `events not sorted, since a particle's parents wouldn't be on consecutive lines: 1`.
+- An event's balance is judged once, in the input's order. Its sums can round differently once it's sorted,
+  so a second run may leave out one that's within rounding of the tolerance.
 - Those two lines follow the ones on particles and pruning, and come before the one on weights. Each is
   left out if its count is 0, and neither changes the exit code.
 

@@ -11,17 +11,20 @@
 3. A kept particle's numbers are copied digit for digit. Only its parent references change.
 4. An incomplete event is left out whole and counted, and never costs me a complete one, with two
    limits. A file that a restarted job began again is refused whole, since it may repeat events. And
-   an event's tag in a comment can count as a tag (see below), which can cost that event.
-5. No event with broken ancestry or unbalanced momentum is written.
+   a comment or other unusual text can be misread (see below), which can cost its event or the file.
+5. No event with broken ancestry or unbalanced momentum is written. The sums are in floating point, so
+   huge values that cancel can hide an imbalance.
 6. My input is never overwritten, unless it's piped in: `-o` may replace any file but the input, and
-   can't see behind a pipe. An output file is never left half written.
+   can't see behind a pipe. But a `.saving~` file is cleared even if it's the input (see below). An output
+   file is never left half written.
 7. No event is written with a block of weights that was cut short. A cut between two blocks can't be
    seen, and nor can one whose block was closed afterwards.
 8. Remnants never decide whether an event balances, before pruning or after it.
 9. Stray text after the closing tag never changes which events are written, and is never dropped
    silently.
 10. With `--weight`, `--weight-group` or `--no-weights`, each written event has exactly the weights that
-    the output declares, and each has the id and the digits that it had before.
+    the output declares, and each has the id and the digits that it had before. But a comment that's left
+    open in the header can hide declarations (see below).
 11. Choosing weights never changes a written event's particles or their references.
 12. `--sort` never changes which events are written, or which particles and weights they keep.
 13. An event that's already in order is written just as it would be without `--sort`.
@@ -50,11 +53,11 @@
 - It's incomplete too if its extra lines open a `<rwgt>`, `<weights>` or `<mgrwt>` block and never close
   it, or end inside a tag, a `<!--` comment or a CDATA section. `<weights/>` opens nothing. A tag opens
   and closes nothing in such a comment or section, or on a line that starts with `#`. A `<` before a
-  space, a digit or a sign starts no tag.
+  space, a digit or a sign starts no tag. `<?…?>` is read as a tag, so a lone apostrophe leaves it open.
 - An event is **malformed** if its header isn't 6 finite numbers, a particle isn't 13 with a known
   status, or it has more particles than its header says. Fortran's `1.5D+02` is a number. A surplus
   particle that can't be read is copied as an extra line, and no line in a `<weights>` block is a
-  particle.
+  particle. Any other line that reads as one counts, even in a comment, a CDATA section or another tag.
 - **Ancestry is broken** by a reference outside the event, a backward range, a loop, a final particle
   with a child, a final or intermediate one with no parent, a beam with a parent, or an incoming
   particle whose parent isn't a beam. A parent may be listed after its child.
@@ -63,15 +66,15 @@
 - In an event that has an incoming particle, a final one that descends from no incoming one is a
   **remnant**. It's kept like any final particle. An event with no incoming particle has no remnants.
 - An `<event>` tag has to end its line, and its attributes have to be on that line.
-- A line that starts with `#`, indented or not, never closes an event, whatever it ends with. So an
-  event with no other closing tag is incomplete.
-- An opening tag that ends a comment line is a tag, since a job may have died in that comment. So is
-  either of an event's tags in a comment of several lines: `<event>` at the end of a line, and
-  `</event>` anywhere but on a `#` line. An event that's commented out is therefore written
-  like any other.
+- A `</event>` never closes an event on a line that starts with `#`, indented or not, or on one that
+  starts with `<!--` and ends with `-->`. So an event with no other closing tag is incomplete. Anywhere
+  else it's a tag, even in a comment.
+- An `<event>` or a `</LesHouchesEvents>` that ends a line is a tag, even on a `#` line or in a comment,
+  since a job may have died there. An event that's commented out is therefore written like any other.
 - An event with several faults is counted once, under the first that's found.
 - An event that was appended to a torn line, as by a restarted job, is recovered. An event is whole at
-  the `>` of `</event>`, and the preamble at that of `</init>`, whatever follows on the line.
+  the `>` of `</event>`, whatever follows on the line. So is the preamble at that of a `</init>` that starts
+  its line. Any other `</init>` only counts if it ends its line.
 - Damaged events in a row may count as one, unless a whole opening tag ends a line between them.
 - A reference or a count that changes keeps the space or tab that its column starts with, and the
   column's width if it fits.
@@ -82,7 +85,8 @@
   attributes. The other closing tags that frame a file may not. So `</init >` gets its file refused,
   `</event >` leaves its event incomplete, and `</LesHouchesEvents >` counts as a cut-off event.
 - A `</init>` in the `<header>` or in a `<!-- -->` comment is only text. So a file is refused if
-  either is still open at a line that's just an `<event>` tag.
+  either is still open at a line that's just an `<event>` tag. Headers don't nest, so the first
+  `</header>` ends it. A `</init>` in a CDATA section, or at the end of a `#` line, is a tag.
 - A `#` line never opens the header, and is copied. It can still close the header, and before `</init>` it
   can open or close a `<!-- -->` comment.
 - A `<!--` comment between events that's never closed is stray text.
@@ -90,7 +94,7 @@
   a Les Houches file if one is never closed, has zero bytes or a line that's just an `<event>` tag, or is
   followed on its line by anything but comments and that opening tag.
 - `<LesHouchesEvents>` starts another file if it starts or ends a line, or if a tag follows it on the
-  line, outside a `<!-- -->` comment. Elsewhere it's only a mention.
+  line. Elsewhere it's only a mention, as it is inside a `<!-- -->` comment that ends later on its line.
 - So does a line that ends with `<init>` or `</init>` and doesn't start with `#`, if it's in text that
   would be left out as cut off. The message names the first such line. In a whole event, even one that
   fails a check, or in a copied comment, it's only a mention.
@@ -104,12 +108,14 @@
 - After the `<init>` block, a stretch of zero bytes of any length takes under 50 MB, from a file or a pipe,
   and has the same effect as one zero byte.
 - A run that's killed can leave a hidden `.saving~` file beside its output. The next run with that
-  output clears it.
+  output clears it, even if it's that run's input.
 - Blank lines within an event are dropped, and every line ends with LF.
 - A file is refused, with exit code 2, if it's cut off before `</init>`, is several files joined
   together, or uses `<eventgroup>` before its closing tag. So is one with an `<event` tag after its
   closing tag, even one that's torn after its name, unless that's only a mention in a whole comment.
   Anything that had already gone to standard output is then incomplete.
+- So is a file with anything but comments and the XML declaration before its opening tag, such as a DOCTYPE,
+  or whose opening tag is between that declaration and another tag or comment on one line.
 
 ### Sorting
 These apply only with `--sort`.
@@ -139,7 +145,8 @@ These apply only with `--weight`, `--weight-group` or `--no-weights`.
 - Ids and names match byte for byte, so case counts and `&amp;` isn't decoded. They need quotes, of either
   kind. A tag may have other attributes, share its line or span several.
 - A tag in a comment, in a CDATA section or on a `#` line is only text. So is a `<weight>` outside
-  `<initrwgt>`, and a `<wgt>` outside `<rwgt>`. A comment that's never closed ends with the header.
+  `<initrwgt>`, and a `<wgt>` outside `<rwgt>`. A comment that's left open in the header ends with it,
+  unless a `-->` follows before `</init>`. Then the declarations in between are only text too.
 - The declarations that aren't chosen go. So does a group or an `<initrwgt>` that's left with none, or
   never had any, with all that's in it.
 - In `<rwgt>`, each `<wgt>` that isn't chosen goes, declared or not. In a `<weights>` list, the values
@@ -157,7 +164,7 @@ These apply only with `--weight`, `--weight-group` or `--no-weights`.
 - If a cut would change how the rest reads, the event is left out as malformed, or for declarations the
   file is refused. Cutting the first weight from `<wgt id="a">1</wgt> # <wgt id="b">2</wgt>` would leave the
   second on a `#` line. It's the same if the only blocks of one kind are empty but for chosen weights of
-  the other kind, which would go with them.
+  the other kind, which would go with them. A cut that leaves `<event>` at the end of a line isn't noticed.
 - An event's other checks come first, so a torn block costs it even with `--no-weights`. Then, if any
   weight is chosen, it's **incomplete** if it has neither kind of block, its `<rwgt>` lacks a chosen weight,
   or its list is shorter than the declarations. Else it's **malformed** if its `<rwgt>` has a chosen id

@@ -88,29 +88,56 @@ an unwanted particle stays.
   sorted, with no warning. Only the tags that NOTES.md lists keep an event's particles on their lines.
 - If a script closes a torn event with `</event>`, the tear only shows if it's inside a tag, an XML
   comment, or a `<rwgt>`, `<weights>` or `<mgrwt>` block. A cut between two blocks can't be seen, so that
-  event is written without its later weights. Nor can a cut be seen if the script closes the block too.
+  event is written without its later weights. Nor can a cut be seen in the last particle's last number, or
+  if the script closes the block too.
+- A comment lasts until its first `-->`. So one that's torn, as in `<!-- eve<!-- event 2 -->`, is copied with
+  all up to the next one's end, unless an event's tag or a zero byte comes first.
 - A file that a restarted job began again is refused, whole events and all, since it may repeat some.
-  That takes its `<LesHouchesEvents>` tag, or an `<init>` or `</init>` at the end of a line. A restart
-  that lost all three can't be seen, so its events are written twice.
+  That takes its `<LesHouchesEvents>` tag, or an `<init>` or `</init>` that ends a line other than a `#`
+  line. A restart that lost all three can't be seen, so its events are written twice.
 - Stray text after `</LesHouchesEvents>` is dropped, unless it holds an event's opening tag or another
-  file, which gets the file refused. Text on the closing tag's own line counts as a cut-off event.
-- An `<event>` that ends a comment line is taken as a tag, and so is either of an event's tags in a
-  comment of several lines. That can cost a sound event, and is reported as a cut-off one. An event
-  that's commented out is written.
+  file, which gets the file refused. Text on the closing tag's own line, even a comment, counts as a
+  cut-off event.
 - `-o` replaces any file but the input, and can't see behind a pipe. So `cat a.lhe | lheslim -o a.lhe`
-  replaces the original.
+  replaces the original. It also clears a killed run's `.saving~` file, even if that's the input.
 - The weight options refuse a file that declares its weights by `<weightinfo>`.
 - Choosing weights leaves out an event, or refuses the file, if a cut would change how the rest reads, as
   when it leaves a chosen weight on a line that starts with `#`.
 - Momentum is added up in the input's order. A sorted event's sums can round differently, so a second run
   could leave out one that's within rounding of the tolerance, as under `--tolerance 0`.
 
+**These pass with no warning:**
+- Huge momenta that cancel, such as 1e30 and -1e30, and so hide an imbalance.
+- An `<init>` block with no numbers, and a chosen weight that isn't a number.
+- Two events spliced together with no zero bytes between, unless that repeats or loses a chosen weight.
+- A `<weight>` tag in an event, which stays even under `--no-weights`.
+- Declarations between a comment that's left open in the header and a later one. `--no-weights` keeps them,
+  and they can't be chosen.
+- A cut weight that leaves `<event>` at the end of a line. A second run loses that event.
+
+**These cost a sound event,** which is reported:
+- An `<event>` that ends a comment line, or a `</event>` in a comment that spans lines or shares its line with
+  other text. An event that's commented out is written.
+- A `</event>` between two comments on one line, a comment after `<event>` on its line, or one before the
+  event's header.
+- A line that reads as a particle in a comment, a CDATA section or any tag but `<weights>`.
+- A lone apostrophe in a processing instruction, such as `<?note it's LO?>`.
+
+**These get a sound file refused:**
+- A header that quotes another file's header and `<init>` block.
+- A `</init>` that's mentioned at the end of a `#` line or in a CDATA section, outside the header.
+- The real `</init>`, if it has text on both sides.
+- A comment line among the events that ends with `</LesHouchesEvents>`. In the last event, it costs just that.
+- After the opening tag, a comment with a line that starts or ends with `<LesHouchesEvents>`.
+- A `#` line that opens a `<!--` comment which is never closed, before `</init>` and outside the header.
+- A DOCTYPE, or `<?xml …?><LesHouchesEvents …><header>` on one line.
+
 ## What's proved
 The proofs are about runs that finish. That no input crashes the program is only tested.
 
 **Finding the events** in a file's lines, unless the file is refused. Seeing where the header, the `<init>`
 block and the file end is only tested. A tag that's just mentioned can be taken for one of those ends, or
-for an event's (see REVIEWS.md).
+for an event's (see Limits).
 - A whole event is found, with all its lines, whatever damage comes before or after it, provided that:
   - it comes after a line that's just `</init>`, outside the header and any comment;
   - its opening tag ends a line, and its closing tag starts one;
@@ -188,7 +215,10 @@ isn't the input.
   list.
 - All the text outside the events: that the header, the `<init>` block and comments are copied and
   nothing else is, seeing where each ends, counting stray text, and noticing a second file. After the
-  closing tag, that includes which lines are dropped and which get the file refused.
+  closing tag, that includes which lines are dropped and which get the file refused. Tests draw mixes of
+  comments and damage, and join two files at every byte.
+- Reading a long line in parts, and that zero bytes take no memory. A script puts 60 MB of them at each
+  kind of place after the `<init>` block, and 1,000 MB at two.
 - That a torn event is reported just once, and finding an event whose closing tag follows other text.
   Tests cut an event at every byte, and mix whole, cut and zeroed ones.
 - Seeing that an event's extra lines end inside a block of weights, a tag or a comment. It's proved

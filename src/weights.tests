@@ -29,3 +29,7 @@ test "an empty block is a block, and a stray closing tag isn't" {
   expect weights.blocks.map(block => copy text[block.start..block.end])
     == ["<rwgt/>", "<rwgt>\n</rwgt>"]
 }
+
+test "a value may have bytes that aren't ASCII" {
+  expect listed_in("<weights>1 −2 3µ</weights>") == "1|−2|3µ"
+}

@@ -75,10 +75,13 @@ const not_whitespace = ascii_set_where(byte => not byte.is_space())
 // Adds each word from `first` up to `end`.
 fn Weights.add_values(edit self, text: [u8], first: Size, end: Size) {
   from text
+  claim terminates
 
   plain = text[..end]
   var start = plain.skip(first, whitespace)
   while start < end {
+    decreases end - start
+
     extent = Extent { start, end: plain.skip(start, not_whitespace) }
     @listed.push(Listed { text: plain[start..extent.end], extent })
     start = plain.skip(extent.end, whitespace)

@@ -70,8 +70,6 @@ fn named_by(tag: Mark, text: [u8], end: Size, is_closed: Bool) -> Named {
   Named { id: attribute_of(tag.text, "id"), text: text[tag.start..end], extent, is_closed }
 }
 
-const not_whitespace = ascii_set_where(byte => not byte.is_space())
-
 // Adds each word from `first` up to `end`.
 fn Weights.add_values(edit self, text: [u8], first: Size, end: Size) {
   from text
@@ -82,7 +80,8 @@ fn Weights.add_values(edit self, text: [u8], first: Size, end: Size) {
   while start < end {
     decreases end - start
 
-    extent = Extent { start, end: plain.skip(start, not_whitespace) }
+    size = plain[start..].find_in(whitespace) else (end - start)
+    extent = Extent { start, end: start + size }
     @listed.push(Listed { text: plain[start..extent.end], extent })
     start = plain.skip(extent.end, whitespace)
   }

@@ -1,10 +1,5 @@
 # Notes
 
-## Open questions
-- **Should a `<!--` inside a comment show that the comment was torn?** A job that dies in a comment and
-  carries on leaves `<!-- eve<!-- event 2 -->`. A comment lasts until its first `-->`, so today that's one
-  whole comment. It's copied with exit code 0, and an XML reader refuses it.
-
 ## What must always hold
 1. One retained particle descends from another after pruning exactly when it did before.
 2. Incoming and final particles are always kept, and so is any other that I asked to keep.
@@ -89,7 +84,8 @@
   `</header>` ends it. A `</init>` in a CDATA section, or at the end of a `#` line, is a tag.
 - A `#` line never opens the header, and is copied. It can still close the header, and before `</init>` it
   can open or close a `<!-- -->` comment.
-- A `<!--` comment between events that's never closed is stray text.
+- A `<!--` comment lasts until its first `-->`, even if it has another `<!--` in it. One between events
+  that's never closed is stray text.
 - Comments before `<LesHouchesEvents>` are copied, however many lines they have. The file is refused as not
   a Les Houches file if one is never closed, has zero bytes or a line that's just an `<event>` tag, or is
   followed on its line by anything but comments and that opening tag.

@@ -92,6 +92,8 @@ an unwanted particle stays.
   if the script closes the block too.
 - A comment lasts until its first `-->`. So one that's torn, as in `<!-- eve<!-- event 2 -->`, is copied with
   all up to the next one's end, unless an event's tag or a zero byte comes first.
+- `<!-->` and `<!--->` only open a comment between events and after the last one, but are whole comments
+  in an event and at the top of the file. So a longer comment that starts that way can get a file refused.
 - A file that a restarted job began again is refused, whole events and all, since it may repeat some.
   That takes its `<LesHouchesEvents>` tag, or an `<init>` or `</init>` that ends a line other than a `#`
   line. A restart that lost all three can't be seen, so its events are written twice.

@@ -132,13 +132,13 @@ test "a file's weights are chosen as a model says" (
   var left_out = [0; 4], read = 0, written = 0
   for drawn in events {
     blocks = drawn.blocks(kept)
-    input += "<event>\n{z_decay}\n{blocks.map(one => "{one.input}\n").join("")}</event>\n"
+    input += "<event>\n{z_decay()}\n{blocks.map(one => "{one.input}\n").join("")}</event>\n"
     if drawn.misfit(kept) is some(category) {
       left_out[Int(category)] += 1
       continue
     }
 
-    output += "<event>\n{slim_z_decay}\n{blocks.map(one => "{one.output}\n").join("")}</event>\n"
+    output += "<event>\n{slim_z_decay()}\n{blocks.map(one => "{one.output}\n").join("")}</event>\n"
     for kind in [drawn.rwgt, drawn.list] {
       read += (ids_in(kind) else continue).size
       written += kept.size
@@ -166,7 +166,7 @@ test "however tags are jumbled, dropping the weights again changes nothing" (pic
   (header, extra) = each((jumble, ""), ("", "<rwgt>{jumble}</rwgt>"), ("", "<x/>{jumble}"))
   start = "<LesHouchesEvents>\n<header>\n{header}\n</header>\n</init>\n"
   no_weights = Choice { ids: [], groups: [] }
-  text = (slimmed("{start}<event>\n{z_decay}\n{extra}\n</event>\n", no_weights) catch _ {
+  text = (slimmed("{start}<event>\n{z_decay()}\n{extra}\n</event>\n", no_weights) catch _ {
     expect not header.is_empty()
     return
   }).0

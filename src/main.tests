@@ -3,13 +3,30 @@ import server/scenarios {
   CommandResult, check_all_or_nothing, read_file, run_command, start_command, write_file,
 }
 import ./samples {
-  file_of, fusion, preamble, slim_top_pair, slim_z_decay, tagged, top_pair, top_pair_with, z_decay,
+  file_end, file_of, fusion, init_block, preamble, slim_top_pair, slim_z_decay, tagged, top_pair,
+  top_pair_with, z_decay,
 }
 
+// For a test that uses files, or runs many commands. The machine starts with the file in.lhe.
 fn with_tool(scene: fn()) {
   scenarios.run(main, autostart: false, files: [("in.lhe", file_of([top_pair]).bytes)], scene)
 }
 
+// Runs one command, with this text as its standard input.
+fn result_of(options: Str, input: Str) -> CommandResult {
+  var result = CommandResult {}
+  with_tool(() => { result = run_command(options, input: input) })
+  result
+}
+
+// Like comparing `result_of`, for a test that's about just part of the messages.
+fn expect_run(options: Str, input: Str, exit_code: Int, stdout: Str, in_stderr: Str = "") {
+  result = result_of(options, input)
+  expect result.stdout == stdout
+  expect result.exit_code == exit_code and result.stderr.contains(in_stderr)
+}
+
+// The summary of a file with just `top_pair`.
 const clean_summary = """
   events: 1 read, 1 kept
     incomplete: 0
@@ -46,11 +63,11 @@ test "each bad event is left out, named and counted" with scenarios {
   ]
   input = preamble + bad_events.map(event => tagged(event)).join("") + tagged(top_pair)
   stderr = """
-    line 5: event left out (malformed): particle 5 isn't 13 numbers with a known status
-    line 16: event left out (broken ancestry): the parents of particle 8 aren't a range of its lines
-    line 27: event left out (unbalanced momentum): final minus incoming energy is 0.5 GeV
-    line 38: event left out (incomplete): it has 8 of 9 particles
-    line 60: event left out (incomplete): it's cut off
+    line 6: event left out (malformed): particle 5 isn't 13 numbers with a known status
+    line 17: event left out (broken ancestry): the parents of particle 8 aren't a range of its lines
+    line 28: event left out (unbalanced momentum): final minus incoming energy is 0.5 GeV
+    line 39: event left out (incomplete): it has 8 of 9 particles
+    line 61: event left out (incomplete): it's cut off
     events: 6 read, 1 kept
       incomplete: 2
       malformed: 1
@@ -60,25 +77,19 @@ test "each bad event is left out, named and counted" with scenarios {
     the input is cut off: it has no closing tag
 
     """
-  with_tool(() => {
-    expect run_command("", input: "{input}<event>\n{top_pair}")
-      == CommandResult { exit_code: 1, stdout: file_of([slim_top_pair]), stderr }
-  })
+  expect result_of("", "{input}<event>\n{top_pair}")
+    == CommandResult { exit_code: 1, stdout: file_of([slim_top_pair]), stderr }
 }
 
 test "the default tolerance is a hundred thousandth of the incoming energy" with scenarios {
-  with_tool(() => {
-    expect run_command("", input: file_of([top_pair_with("60.0000", "60.0049")])).exit_code == 0
-    expect run_command("", input: file_of([top_pair_with("60.0000", "60.0051")])).exit_code == 1
-  })
+  expect result_of("", file_of([top_pair_with("60.0000", "60.0049")])).exit_code == 0
+  expect result_of("", file_of([top_pair_with("60.0000", "60.0051")])).exit_code == 1
 }
 
 test "the tolerance can be widened" with scenarios {
   input = file_of([top_pair_with("60.0000", "60.5000")])
-  with_tool(() => {
-    expect run_command("", input: input).exit_code == 1
-    expect run_command("--tolerance 0.01", input: input).exit_code == 0
-  })
+  expect result_of("", input).exit_code == 1
+  expect result_of("--tolerance 0.01", input).exit_code == 0
 }
 
 test "a bad command line or an unusable input ends with 2" with scenarios {
@@ -152,9 +163,8 @@ test "wherever a job dies, its whole events are kept and the torn one is counted
       torn_line = torn.cut_last('\n').1 else panic("the preamble has lines")
       indent = if torn_line.is_blank() { torn_line } else { "" }
       slim = tagged(slim_top_pair)
-      resumed = run_command("", input: "{torn}{whole}</LesHouchesEvents>\n")
-      expect resumed.exit_code == 1
-        and resumed.stdout == "{preamble}{slim}{indent}{slim}</LesHouchesEvents>\n"
+      resumed = run_command("", input: "{torn}{whole}{file_end}")
+      expect resumed.exit_code == 1 and resumed.stdout == "{preamble}{slim}{indent}{slim}{file_end}"
       expect resumed.stderr.contains("events: 3 read, 2 kept\n  incomplete: 1\n")
     }
   })
@@ -201,28 +211,21 @@ test "no damage costs a whole event, or goes uncounted" (stretches: [Stretch; 6]
       unbalanced momentum: {unbalanced}
 
     """
-  with_tool(() => {
-    result = run_command("", input: "{input}</LesHouchesEvents>\n")
-    expect result.stdout == file_of([slim_top_pair; 6])
-    expect result.stderr.contains(counts) and result.exit_code == Int(incomplete + unbalanced > 0)
-  })
+  exit_code = Int(incomplete + unbalanced > 0)
+  expect_run("", input + file_end, exit_code, file_of([slim_top_pair; 6]), counts)
 }
 
 test "a file that's cut between events is reported too" with scenarios {
   stderr = "{clean_summary}the input is cut off: it has no closing tag\n"
-  with_tool(() => {
-    expect run_command("", input: preamble + tagged(top_pair))
-      == CommandResult { exit_code: 1, stdout: file_of([slim_top_pair]), stderr }
-  })
+  expect result_of("", preamble + tagged(top_pair))
+    == CommandResult { exit_code: 1, stdout: file_of([slim_top_pair]), stderr }
 }
 
 test "the summary says why an event wasn't pruned" with scenarios {
   input = file_of(["{top_pair}\n<scales pt_clust_6='30.0'/>"])
-  with_tool(() => {
-    result = run_command("", input: input)
-    expect result.exit_code == 0 and result.stdout == input
-    expect result.stderr.ends_with("not pruned, since their tags refer to particle lines: 1\n")
-  })
+  result = result_of("", input)
+  expect result.exit_code == 0 and result.stdout == input
+  expect result.stderr.ends_with("not pruned, since their tags refer to particle lines: 1\n")
 }
 
 // What a header or a comment may say about the format.
@@ -242,14 +245,8 @@ test "the header and the <init> block are copied, whatever the header says" (rem
     with scenarios {
   (opening, closing) = each(("<!--", "-->"), ("<header>", "</header>"))
   header = "{opening}\n{remarks.map(remark => remark.text).join("\n")}\n{closing}\n"
-  with_tool(() => {
-    expect run_command("", input: with_header(header, top_pair))
-      == CommandResult { stdout: with_header(header, slim_top_pair), stderr: clean_summary }
-  })
-}
-
-fn with_header(header: Str, event: Str) -> Text {
-  file_of([event]).replace("<init>", "{header}<init>")
+  expect result_of("", file_of([top_pair], header))
+    == CommandResult { stdout: file_of([slim_top_pair], header), stderr: clean_summary }
 }
 
 // Among the events, a line that ends with one of their tags is taken as that tag (NOTES.md).
@@ -261,29 +258,26 @@ fn comment_of(remarks: [Remark]) -> Text {
 test "comments are copied wherever they are, and nothing is reported" (remarks: [List<Remark>; 5])
     with scenarios {
   comments = remarks.map(lines => comment_of(lines))
-  with_tool(() => {
-    expect run_command("", input: with_comments(comments, top_pair))
-      == CommandResult { stdout: with_comments(comments, slim_top_pair), stderr: clean_summary }
-  })
+  expect result_of("", with_comments(comments, top_pair))
+    == CommandResult { stdout: with_comments(comments, slim_top_pair), stderr: clean_summary }
 }
 
 fn with_comments(comments: [Text], event: Str) -> Text {
   body = "{comments[0]}{comments[1]}{tagged(event)}{comments[2]}"
-  "{preamble}{body}</LesHouchesEvents>\n{comments[3]}{comments[4]}"
+  "{preamble}{body}{file_end}{comments[3]}{comments[4]}"
 }
 
 test "zero bytes in the <init> block are reported" with scenarios {
   stderr =
     "{clean_summary}the header or the <init> block has zero bytes, so some of it may be lost\n"
   stdout = file_of([slim_top_pair]).replace("6500", "\0\0\0\0")
-  with_tool(() => {
-    expect run_command("", input: file_of([top_pair]).replace("6500", "\0\0\0\0"))
-      == CommandResult { exit_code: 1, stdout, stderr }
-  })
+  expect result_of("", file_of([top_pair]).replace("6500", "\0\0\0\0"))
+    == CommandResult { exit_code: 1, stdout, stderr }
 }
 
 test "wherever a file is zeroed, it's never called clean" with scenarios {
-  whole = with_header("<header>\n<!-- a -->\n</header>\n", "{top_pair}\n# b") + "<!--\nc\n-->\n"
+  whole =
+    file_of(["{top_pair}\n# b"], header: "<header>\n<!-- a -->\n</header>\n") + "<!--\nc\n-->\n"
   with_tool(() => {
     for at in 0..whole.size {
       expect run_command("--check", input: "{whole[..at]}\0{whole[at + 1..]}").exit_code is 1 | 2
@@ -300,11 +294,8 @@ test "an event that was torn in its weights is left out, though a script closed 
     "<rw\n",
   )
   input = "{preamble}<event>\n{top_pair}\n{torn}</event>\n{tagged(top_pair + weights)}"
-  with_tool(() => {
-    result = run_command("", input: "{input}</LesHouchesEvents>\n")
-    expect result.exit_code == 1 and result.stdout == file_of([slim_top_pair + weights])
-    expect result.stderr.contains("events: 2 read, 1 kept\n  incomplete: 1\n")
-  })
+  output = file_of([slim_top_pair + weights])
+  expect_run("", input + file_end, 1, output, "events: 2 read, 1 kept\n  incomplete: 1\n")
 }
 
 // Each proton gives a photon and a remnant, one of which decays. The photons make two muons.
@@ -337,10 +328,8 @@ const slim_photon_fusion = """
   """
 
 test "an event with beam remnants is kept, and passes again once it's pruned" with scenarios {
-  with_tool(() => {
-    result = run_command("", input: file_of([each(photon_fusion, slim_photon_fusion)]))
-    expect result.exit_code == 0 and result.stdout == file_of([slim_photon_fusion])
-  })
+  input = file_of([each(photon_fusion, slim_photon_fusion)])
+  expect_run("", input, 0, file_of([slim_photon_fusion]))
 }
 
 test "the other final particles have to balance, and with none incoming they all do"
@@ -351,11 +340,8 @@ test "the other final particles have to balance, and with none incoming they all
     2212 -9 0 0 0 0 0 0 6500 6500 0 0 9
     2212 1 1 1 0 0 0 0 6450 6450 0 0 9
     """
-  with_tool(() => {
-    result = run_command("", input: file_of([unbalanced, no_incoming, photon_fusion]))
-    expect result.exit_code == 1 and result.stdout == file_of([slim_photon_fusion])
-    expect result.stderr.contains("unbalanced momentum: 2\n")
-  })
+  input = file_of([unbalanced, no_incoming, photon_fusion])
+  expect_run("", input, 1, file_of([slim_photon_fusion]), "unbalanced momentum: 2\n")
 }
 
 const dropped_summary = "{clean_summary}text after the closing tag was dropped\n"
@@ -363,17 +349,12 @@ const dropped_summary = "{clean_summary}text after the closing tag was dropped\n
 test "stray text after the closing tag is dropped and reported" with scenarios {
   stray = each("Killed\n", "\0\0\0\0", "Killed\n# later\n\0\0\0\0")
   stdout = "{file_of([slim_top_pair])}# seeds 11 12\n"
-  with_tool(() => {
-    expect run_command("", input: "{file_of([top_pair])}# seeds 11 12\n{stray}")
-      == CommandResult { exit_code: 1, stdout, stderr: dropped_summary }
-  })
+  expect result_of("", "{file_of([top_pair])}# seeds 11 12\n{stray}")
+    == CommandResult { exit_code: 1, stdout, stderr: dropped_summary }
 }
 
 test "an event after the closing tag gets the file refused, even behind stray text" with scenarios {
-  with_tool(() => {
-    result = run_command("--check", input: "{file_of([top_pair])}Killed\n{tagged(top_pair)}")
-    expect result.exit_code == 2 and result.stdout == ""
-  })
+  expect_run("--check", "{file_of([top_pair])}Killed\n{tagged(top_pair)}", 2, "")
 }
 
 // What may follow the closing tag, each on lines of its own.
@@ -411,9 +392,7 @@ test "whatever follows the closing tag, the events are written and what's droppe
     stderr: if is_dropped { dropped_summary } else { clean_summary },
   }
 
-  with_tool(() => {
-    expect run_command("", input: file_of([top_pair]) + text_of(trailers)) == expected
-  })
+  expect result_of("", file_of([top_pair]) + text_of(trailers)) == expected
 }
 
 test "nothing after the closing tag hides an event or another file" (trailers: Trailers)
@@ -433,12 +412,9 @@ test "nothing after the closing tag hides an event or another file" (trailers: T
 test "a # line that ends with </event> doesn't close its event" with scenarios {
   extra = "\n# weights go before </event>\n<rwgt>\n<wgt id='1'> 1.0 </wgt>\n</rwgt>"
   unclosed = "<event>\n{top_pair}\n#aMCatNLO 1 5</event>\n"
-  input = "{preamble}{tagged(top_pair + extra)}{unclosed}{tagged(top_pair)}</LesHouchesEvents>\n"
-  with_tool(() => {
-    result = run_command("", input: input)
-    expect result.stdout == file_of([slim_top_pair + extra, slim_top_pair])
-    expect result.exit_code == 1 and result.stderr.contains("3 read, 2 kept\n  incomplete: 1\n")
-  })
+  input = "{preamble}{tagged(top_pair + extra)}{unclosed}{tagged(top_pair)}{file_end}"
+  output = file_of([slim_top_pair + extra, slim_top_pair])
+  expect_run("", input, 1, output, "3 read, 2 kept\n  incomplete: 1\n")
 }
 
 test "thirteen whole-number weights aren't a particle" with scenarios {
@@ -451,26 +427,20 @@ test "thirteen whole-number weights aren't a particle" with scenarios {
     1 1 1 1 1 1 1 1 1 1 1 1 1
     </weights>
     """
-  with_tool(() => {
-    expect run_command("", input: file_of([top_pair + extra]))
-      == CommandResult { stdout: file_of([slim_top_pair + extra]), stderr: clean_summary }
-  })
+  expect result_of("", file_of([top_pair + extra]))
+    == CommandResult { stdout: file_of([slim_top_pair + extra]), stderr: clean_summary }
 }
 
 test "the header's closing tag may have a space" with scenarios {
   header = "<header>\n</header >\n"
-  with_tool(() => {
-    expect run_command("", input: with_header(header, top_pair))
-      == CommandResult { stdout: with_header(header, slim_top_pair), stderr: clean_summary }
-  })
+  expect result_of("", file_of([top_pair], header))
+    == CommandResult { stdout: file_of([slim_top_pair], header), stderr: clean_summary }
 }
-
-const two_declared = "<initrwgt>\n<weight id='a'/>\n<weight id='b'/>\n</initrwgt>\n"
 
 test "the user chooses weights, and the summary counts those in kept events" with scenarios {
   events = ["{top_pair}\n<weights>1 2</weights>", "{top_pair}\n<weights>1</weights>"]
   stderr = """
-    line 21: event left out (incomplete): its <weights> list has 1 value for 2 declarations
+    line 22: event left out (incomplete): its <weights> list has 1 value for 2 declarations
     events: 2 read, 1 kept
       incomplete: 1
       malformed: 0
@@ -480,15 +450,12 @@ test "the user chooses weights, and the summary counts those in kept events" wit
     weights in kept events: 2 read, 1 kept
 
     """
-  input = file_of([events[0], events[1]]).replace("<init>", "{two_declared}<init>")
-  stdout = with_header(
-    "<initrwgt>\n<weight id='a'/>\n</initrwgt>\n",
-    "{slim_top_pair}\n<weights>1</weights>",
-  )
-  with_tool(() => {
-    expect run_command("--weight a", input: input) == CommandResult { exit_code: 1, stdout, stderr }
-    expect run_command("--weight a --check", input: input) == CommandResult { exit_code: 1, stderr }
-  })
+  two_declared = "<initrwgt>\n<weight id='a'/>\n<weight id='b'/>\n</initrwgt>\n"
+  input = file_of(events, header: two_declared)
+  one_declared = "<initrwgt>\n<weight id='a'/>\n</initrwgt>\n"
+  stdout = file_of(["{slim_top_pair}\n<weights>1</weights>"], header: one_declared)
+  expect result_of("--weight a", input) == CommandResult { exit_code: 1, stdout, stderr }
+  expect result_of("--weight a --check", input) == CommandResult { exit_code: 1, stderr }
 }
 
 test "--no-weights needs no declarations, and can't be used with a choice" with scenarios {
@@ -508,8 +475,8 @@ test "declarations are only judged if weights are chosen or dropped" with scenar
     ("<weightinfo name='a'/>\n", "weights that are declared by <weightinfo> aren't supported"),
   )
   with_tool(() => {
-    input = with_header(header, top_pair)
-    expect run_command("", input: input).stdout == with_header(header, slim_top_pair)
+    input = file_of([top_pair], header)
+    expect run_command("", input: input).stdout == file_of([slim_top_pair], header)
     for options in ["--no-weights", "--weight a", "--weight-group a -o out.lhe"] {
       expect run_command(options, input: input)
         == CommandResult { exit_code: 2, stderr: "lheslim: {message}\n" }
@@ -521,19 +488,14 @@ test "declarations are only judged if weights are chosen or dropped" with scenar
 
 test "a weight that goes still keeps its event from being pruned" with scenarios {
   input = file_of(["{top_pair}\n<rwgt><wgt id='pt_clust_6'>1</wgt></rwgt>"])
-  with_tool(() => {
-    result = run_command("--no-weights", input: input)
-    expect result.exit_code == 0 and result.stdout == file_of([top_pair])
-    expect result.stderr.ends_with("particle lines: 1\nweights in kept events: 1 read, 0 kept\n")
-  })
+  result = result_of("--no-weights", input)
+  expect result.exit_code == 0 and result.stdout == file_of([top_pair])
+  expect result.stderr.ends_with("particle lines: 1\nweights in kept events: 1 read, 0 kept\n")
 }
 
 test "zero bytes in a declaration are reported, though it goes" with scenarios {
-  with_tool(() => {
-    result = run_command("--no-weights", input: with_header("<initrwgt>\0</initrwgt>\n", top_pair))
-    expect result.exit_code == 1 and result.stdout == file_of([slim_top_pair])
-    expect result.stderr.contains("has zero bytes")
-  })
+  input = file_of([top_pair], header: "<initrwgt>\0</initrwgt>\n")
+  expect_run("--no-weights", input, 1, file_of([slim_top_pair]), "has zero bytes")
 }
 
 // A header as MadGraph writes it, and the weights that it declares.
@@ -576,31 +538,19 @@ fn declaring(content: Str, before: Str = "") -> Text {
   "<header>\n{before}<initrwgt>\n{content}</initrwgt>\n</header>\n"
 }
 
-fn weighted_file(header: Str, events: [Str], in_init: Str = "") -> Text {
-  init = "<init>\n2212 2212 6500 6500 0 0 0 0 3 1\n1 0 1 1\n{in_init}</init>\n"
-  body = events.map(event => tagged(event)).join("")
-  "<LesHouchesEvents version=\"3.0\">\n{header}{init}{body}</LesHouchesEvents>\n"
-}
-
-fn expect_run(options: Str, input: Str, exit_code: Int, stdout: Str, in_stderr: Str) {
-  with_tool(() => {
-    result = run_command(options, input: input)
-    expect result.stdout == stdout
-    expect result.exit_code == exit_code and result.stderr.contains(in_stderr)
-  })
-}
-
 test "groups and ids mix, and an event that can't be pruned has its weights chosen" with scenarios {
-  unprunable = "{z_decay}\n<scales pt_clust_4=\"91.0\"></scales>"
-  input = weighted_file(declaring(all_groups), [
-    "{z_decay}\n{mgrwt}\n{rwgt(all_weights)}",
+  unprunable = "{z_decay()}\n<scales pt_clust_4=\"91.0\"></scales>"
+  events = [
+    "{z_decay()}\n{mgrwt}\n{rwgt(all_weights)}",
     "{unprunable}\n{rwgt("{wgt_11}<wgt id='99'> 9 </wgt>\n{wgt_2}{wgt_1}")}",
-  ])
+  ]
+  input = file_of(events, declaring(all_groups))
   groups = scale_group + pdf_group.replace("<weight id=\"10\"> member 0 </weight>\n", "")
-  output = weighted_file(declaring(groups), [
-    "{slim_z_decay}\n{mgrwt}\n{rwgt(wgt_1 + wgt_2 + wgt_11)}",
+  written = [
+    "{slim_z_decay()}\n{mgrwt}\n{rwgt(wgt_1 + wgt_2 + wgt_11)}",
     "{unprunable}\n{rwgt(wgt_11 + wgt_2 + wgt_1)}",
-  ])
+  ]
+  output = file_of(written, declaring(groups))
   options = "--weight-group 'Central scale variation' --weight 11 --weight 1"
   expect_run(options, input, 0, output, "weights in kept events: 9 read, 6 kept")
 }
@@ -608,75 +558,70 @@ test "groups and ids mix, and an event that can't be pruned has its weights chos
 test "lists follow the declarations in <init>, however they're laid out" with scenarios {
   b_and_c = " <weight id=\"b\"/>\n  <weight name=\"x\" id='c'/>\n"
   named = ` <wgt id="b">2</wgt><wgt id="c">3</wgt></rwgt>`
-  input = weighted_file(
-    "",
-    [
-      "{z_decay}\n<weights> 1.0 2.00 3.0e+00 4 </weights>",
-      "{z_decay}\n<weights>\n0.1E+01\n0.2E+01\nNaN\n0.4E+01\n</weights>",
-      "{z_decay}\n<weights>1 2</weights>\n<weights>3 4</weights>\n<rwgt><wgt id=\"a\">1</wgt>{named}",
-    ],
-    "<initrwgt>\n<weight id=\"a\"/>{b_and_c}  <weight id=\"d\"/>\n</initrwgt>\n",
+  events = [
+    "{z_decay()}\n<weights> 1.0 2.00 3.0e+00 4 </weights>",
+    "{z_decay()}\n<weights>\n0.1E+01\n0.2E+01\nNaN\n0.4E+01\n</weights>",
+    "{z_decay()}\n<weights>1 2</weights>\n<weights>3 4</weights>\n<rwgt><wgt id=\"a\">1</wgt>{named}",
+  ]
+  input = file_of(
+    events,
+    in_init: "<initrwgt>\n<weight id=\"a\"/>{b_and_c}  <weight id=\"d\"/>\n</initrwgt>\n",
   )
-  output = weighted_file(
-    "",
-    [
-      "{slim_z_decay}\n<weights> 2.00 3.0e+00 </weights>",
-      "{slim_z_decay}\n<weights>\n0.2E+01\nNaN\n</weights>",
-      "{slim_z_decay}\n<weights> 2</weights>\n<weights>3</weights>\n<rwgt>{named}",
-    ],
-    "<initrwgt>\n{b_and_c}</initrwgt>\n",
-  )
+  written = [
+    "{slim_z_decay()}\n<weights> 2.00 3.0e+00 </weights>",
+    "{slim_z_decay()}\n<weights>\n0.2E+01\nNaN\n</weights>",
+    "{slim_z_decay()}\n<weights> 2</weights>\n<weights>3</weights>\n<rwgt>{named}",
+  ]
+  output = file_of(written, in_init: "<initrwgt>\n{b_and_c}</initrwgt>\n")
   expect_run("--weight c --weight b", input, 0, output, "weights in kept events: 15 read, 8 kept")
 }
 
 test "--no-weights drops every block, but a torn one still costs its event" with scenarios {
   version = "<MGVersion>\n3.5.1\n</MGVersion>\n"
-  input = weighted_file(declaring(all_groups, version), [
-    "{z_decay}\n{mgrwt}\n{rwgt(all_weights)}\n# kept",
-    z_decay,
-    "{z_decay}\n<weights> 1 2 </weights>",
-    "{z_decay}\n<rwgt>\n<wgt id='1'> +1.",
-  ])
-  output = weighted_file("<header>\n{version}</header>\n", [
-    "{slim_z_decay}\n{mgrwt}\n# kept",
-    slim_z_decay,
-    slim_z_decay,
-  ])
+  events = [
+    "{z_decay()}\n{mgrwt}\n{rwgt(all_weights)}\n# kept",
+    z_decay(),
+    "{z_decay()}\n<weights> 1 2 </weights>",
+    "{z_decay()}\n<rwgt>\n<wgt id='1'> +1.",
+  ]
+  input = file_of(events, declaring(all_groups, version))
+  written = ["{slim_z_decay()}\n{mgrwt}\n# kept", slim_z_decay(), slim_z_decay()]
+  output = file_of(written, "<header>\n{version}</header>\n")
   expect_run("--no-weights", input, 1, output, "weights in kept events: 7 read, 0 kept")
 }
 
 test "events whose weights don't fit are left out and counted" with scenarios {
-  input = weighted_file(declaring(all_groups), [
-    z_decay,
-    "{z_decay}\n{rwgt(wgt_1 + wgt_10)}",
-    "{z_decay}\n<weights> 1 2 3 4 </weights>",
-    "{z_decay}\n<weights> 1 2 3 4 5 6 </weights>",
-    "{z_decay}\n{rwgt(wgt_2 + wgt_2)}",
-    "{z_decay}\n{rwgt(wgt_1 + wgt_1)}\n{rwgt(wgt_2)}",
-  ])
+  events = [
+    z_decay(),
+    "{z_decay()}\n{rwgt(wgt_1 + wgt_10)}",
+    "{z_decay()}\n<weights> 1 2 3 4 </weights>",
+    "{z_decay()}\n<weights> 1 2 3 4 5 6 </weights>",
+    "{z_decay()}\n{rwgt(wgt_2 + wgt_2)}",
+    "{z_decay()}\n{rwgt(wgt_1 + wgt_1)}\n{rwgt(wgt_2)}",
+  ]
+  input = file_of(events, declaring(all_groups))
   group = scale_group.replace("<weight id=\"1\" MUR=\"0.5\"> MUR=0.5 </weight>\n", "")
-  output = weighted_file(declaring(group), ["{slim_z_decay}\n{rwgt(wgt_2)}"])
+  output = file_of(["{slim_z_decay()}\n{rwgt(wgt_2)}"], declaring(group))
   expect_run("--weight 2", input, 1, output, "incomplete: 3\n  malformed: 2")
 }
 
 test "a weight in a comment or on a # line is only text" with scenarios {
   comment = "<!-- <weight id=\"1\"/> -->\n"
-  start = "{z_decay}\n# <wgt id='1'> 7 </wgt>\n<rwgt>\n<!-- <wgt id='rwgt_1'> 8 </wgt> -->\n"
+  start = "{z_decay()}\n# <wgt id='1'> 7 </wgt>\n<rwgt>\n<!-- <wgt id='rwgt_1'> 8 </wgt> -->\n"
   end = "<wgt id=\"rwgt_1\"> -0.0100 </wgt>\n</rwgt>"
-  input = weighted_file(declaring(all_groups, comment), [
+  events = [
     "{start}<wgt id='1'>\n 1.25\n</wgt>\n{end}",
-    "{z_decay}\n<weights> 1 <!-- 9 --> 2 3 4 5 </weights>",
-  ])
-  output = weighted_file(declaring(model_group, comment), [
-    "{start}{end}",
-    "{z_decay}\n<weights> <!-- 9 --> 5 </weights>",
-  ])
+    "{z_decay()}\n<weights> 1 <!-- 9 --> 2 3 4 5 </weights>",
+  ]
+  input = file_of(events, declaring(all_groups, comment))
+  written = ["{start}{end}", "{z_decay()}\n<weights> <!-- 9 --> 5 </weights>"]
+  output = file_of(written, declaring(model_group, comment))
   options = "--keep 23 --weight-group mg_reweighting"
   expect_run(options, input, 0, output, "weights in kept events: 7 read, 2 kept")
 }
 
 test "an unknown group gets the file refused, with a list of its groups" with scenarios {
-  input = weighted_file(declaring(all_groups), ["{z_decay}\n{rwgt(all_weights)}"])
+  input = file_of(["{z_decay()}\n{rwgt(all_weights)}"], declaring(all_groups))
   expect_run(
     "--weight-group pdf",
     input,
@@ -688,26 +633,25 @@ test "an unknown group gets the file refused, with a list of its groups" with sc
 
 test "a repeated id gets the file refused, and is named" with scenarios {
   groups = all_groups.replace(`id="11"`, `id="rwgt_1"`)
-  input = weighted_file(declaring(groups), ["{z_decay}\n{rwgt(all_weights)}"])
+  input = file_of(["{z_decay()}\n{rwgt(all_weights)}"], declaring(groups))
   expect_run("--weight 1", input, 2, "", "rwgt_1")
 }
 
 test "<weightinfo> gets the file refused, even with --no-weights" with scenarios {
-  input = weighted_file("", ["{z_decay}\n<weights> 1.1 </weights>"], "<weightinfo name=\"up\"/>\n")
+  input = file_of(["{z_decay()}\n<weights> 1.1 </weights>"], in_init: "<weightinfo name=\"up\"/>\n")
   expect_run("--no-weights", input, 2, "", "weightinfo")
 }
 
 test "an empty block doesn't cost an event that has the chosen weights" with scenarios {
   (a, b) = ("<wgt id=\"a\"> 1.10 </wgt>\n", "<wgt id=\"b\"> 0.90 </wgt>\n")
-  input = weighted_file(declaring("<weight id=\"a\"/>\n<weight id=\"b\"/>\n"), [
-    "{z_decay}\n{rwgt(a + b)}\n<weights></weights>",
-    "{z_decay}\n<rwgt/>\n<weights> 1.20 0.80 </weights>",
-    "{z_decay}\n{rwgt("")}\n<weights/>",
-  ])
-  output = weighted_file(declaring("<weight id=\"b\"/>\n"), [
-    "{slim_z_decay}\n{rwgt(b)}",
-    "{slim_z_decay}\n<weights> 0.80 </weights>",
-  ])
+  events = [
+    "{z_decay()}\n{rwgt(a + b)}\n<weights></weights>",
+    "{z_decay()}\n<rwgt/>\n<weights> 1.20 0.80 </weights>",
+    "{z_decay()}\n{rwgt("")}\n<weights/>",
+  ]
+  input = file_of(events, declaring("<weight id=\"a\"/>\n<weight id=\"b\"/>\n"))
+  written = ["{slim_z_decay()}\n{rwgt(b)}", "{slim_z_decay()}\n<weights> 0.80 </weights>"]
+  output = file_of(written, declaring("<weight id=\"b\"/>\n"))
   expect_run("--weight b", input, 1, output, "incomplete: 1")
 }
 
@@ -715,7 +659,7 @@ test "events that --sort leaves out of order are counted, between pruning and we
     with scenarios {
   tag = "\n<scales pt_clust_4='91.0'/>"
   in_a_weight = "\n<rwgt><wgt id='pt_clust_6'>1</wgt></rwgt>"
-  input = file_of([fusion, fusion + tag, z_decay + tag, top_pair + in_a_weight])
+  input = file_of([fusion, fusion + tag, z_decay() + tag, top_pair + in_a_weight])
   stderr = """
     events: 4 read, 4 kept
       incomplete: 0
@@ -730,11 +674,9 @@ test "events that --sort leaves out of order are counted, between pruning and we
 
     """
   stdout = input.replace(in_a_weight, "")
-  with_tool(() => {
-    expect run_command("--sort -r 6 --no-weights", input: input) == CommandResult { stdout, stderr }
-    expect run_command("--sort -r 6 --no-weights --check", input: input) == CommandResult { stderr }
-    expect not run_command("-r 6 --no-weights", input: input).stderr.contains("not sorted")
-  })
+  expect result_of("--sort -r 6 --no-weights", input) == CommandResult { stdout, stderr }
+  expect result_of("--sort -r 6 --no-weights --check", input) == CommandResult { stderr }
+  expect not result_of("-r 6 --no-weights", input).stderr.contains("not sorted")
 }
 
 test "momentum is judged in the input's order, so rounding can't cost a sorted event"
@@ -750,24 +692,8 @@ test "momentum is judged in the input's order, so rounding can't cost a sorted e
   expect_run("--sort --tolerance 0", sorted, 1, file_of([]), "unbalanced momentum: 1")
 }
 
-const z_to_electrons = """
-  5 1 1 91 0.007 0.118
-  2 -1 0 0 501 0 0 0 50 50 0 0 9
-  -2 -1 0 0 0 501 0 0 -50 50 0 0 9
-  23 2 1 2 0 0 0 0 0 100 0 0 9
-  -11 1 3 3 0 0 30.0 0 40 50 0 0 9
-  11 1 3 3 0 0 -30.0 0 -40 50 0 0 9
-  """
-
-const sorted_electrons = """
-  4 1 1 91 0.007 0.118
-  2 -1 0 0 501 0 0 0 50 50 0 0 9
-  -2 -1 0 0 0 501 0 0 -50 50 0 0 9
-  11 1 1 2 0 0 -30.0 0 -40 50 0 0 9
-  -11 1 1 2 0 0 30.0 0 40 50 0 0 9
-  """
-
-const z_to_muons = """
+// An event that's in the standard order, though its incoming antiquark is before its quark.
+const antiquark_first = """
   5 1 1 91 0.007 0.118
   -2 -1 0 0 0 501 0 0 50 50 0 0 9
   2 -1 0 0 501 0 0 0 -50 50 0 0 9
@@ -776,8 +702,8 @@ const z_to_muons = """
   -13 1 3 3 0 0 0 -4.0D+01 -30 50 0 0 9
   """
 
-fn expect_sorted(options: Str, events: [Str], sorted: [Str], in_stderr: Str = "") {
-  expect_run(options, weighted_file("", events), 0, weighted_file("", sorted), in_stderr)
+fn expect_sorted(options: Str, events: [Text], sorted: [Text], in_stderr: Str = "") {
+  expect_run(options, file_of(events), 0, file_of(sorted), in_stderr)
 }
 
 test "--sort puts a particle before its antiparticle, and leaves incoming ones alone"
@@ -790,7 +716,7 @@ test "--sort puts a particle before its antiparticle, and leaves incoming ones a
     -13 1 1 2 0 0 0 -4.0D+01 -30 50 0 0 9
     """
   counts = "particles in kept events: 10 read, 8 kept"
-  expect_sorted("--sort", [z_to_electrons, z_to_muons], [sorted_electrons, muons], counts)
+  expect_sorted("--sort", [z_decay(-11), antiquark_first], [slim_z_decay(11), muons], counts)
 }
 
 test "--sort puts intermediate particles first, and keeps the columns aligned" with scenarios {
@@ -912,83 +838,70 @@ test "--sort may put a parent after its child, and still leaves out a bad event"
     -11 1 4 4 0 0 -4 0 0 15 0 0 9
     -11 1 3 3 0 0 3 0 0 25 0 0 9
     """
-  input = weighted_file("", [z_to_electrons.replace("0 -40 50", "0 -45 50"), event])
-  expect_run("--sort -k 23 -k 25", input, 1, weighted_file("", [sorted]), "unbalanced momentum: 1")
+  input = file_of([z_decay(-11).replace("0 -40 50", "0 -45 50"), event])
+  expect_run("--sort -k 23 -k 25", input, 1, file_of([sorted]), "unbalanced momentum: 1")
 }
 
 test "an event with tags on its lines is only counted as not sorted if it's out of order"
     with scenarios {
-  electrons = "{z_to_electrons}\n<scales pt_clust_4=\"91.0\"></scales>"
-  muons = "{z_to_muons}\n<scales pt_clust_5=\"91.0\"></scales>"
+  electrons = "{z_decay(-11)}\n<scales pt_clust_4=\"91.0\"></scales>"
+  muons = "{antiquark_first}\n<scales pt_clust_5=\"91.0\"></scales>"
   count = "events not sorted, since their tags refer to particle lines: 1\n"
   expect_sorted(
     "--sort",
-    [electrons, muons, z_to_electrons],
-    [electrons, muons, sorted_electrons],
+    [electrons, muons, z_decay(-11)],
+    [electrons, muons, slim_z_decay(11)],
     count,
   )
 }
 
 test "--sort works with a choice of weights" with scenarios {
   (a, b) = ("<wgt id=\"a\"> 1.10 </wgt>\n", "<wgt id=\"b\"> 0.90 </wgt>\n")
-  input = weighted_file(declaring("<weight id=\"a\"/>\n<weight id=\"b\"/>\n"), [
-    "{z_to_electrons}\n{rwgt(a + b)}",
-  ])
-  output = weighted_file(declaring("<weight id=\"b\"/>\n"), ["{sorted_electrons}\n{rwgt(b)}"])
+  events = ["{z_decay(-11)}\n{rwgt(a + b)}"]
+  input = file_of(events, declaring("<weight id=\"a\"/>\n<weight id=\"b\"/>\n"))
+  output = file_of(["{slim_z_decay(11)}\n{rwgt(b)}"], declaring("<weight id=\"b\"/>\n"))
   expect_run("--sort --weight b", input, 0, output, "weights in kept events: 2 read, 1 kept")
 }
 
-// `z_to_electrons` with any kind of lepton, before pruning and after it.
-fn z_to(lepton: Int) -> Text { z_to_electrons.replace("11 1 3 3", "{lepton} 1 3 3") }
-
-fn slim_z_to(lepton: Int) -> Text {
-  pruned = z_to(lepton).replace("23 2 1 2 0 0 0 0 0 100 0 0 9\n", "").replace(" 1 3 3 ", " 1 1 2 ")
-  pruned.replace("5 1 1 91", "4 1 1 91")
-}
-
-const init_block = "<init>\n2212 2212 6500 6500 0 0 0 0 3 1\n1 0 1 1\n</init>\n"
-const file_start = "<LesHouchesEvents version=\"3.0\">\n{init_block}"
-
-fn file_around(body: Str) -> Text { "{file_start}{body}</LesHouchesEvents>\n" }
-
 test "a restarted job is refused, though its opening tag was zeroed" with scenarios {
-  died = "{file_start}{tagged(z_to(11))}<event>\n{z_to(13).lines()[..2].join("\n")}\n"
-  restarted = file_around(tagged(z_to(11)) + tagged(z_to(13)))
+  died = "{preamble}{tagged(z_decay(11))}<event>\n{z_decay(13).lines()[..2].join("\n")}\n"
+  restarted = file_of([z_decay(11), z_decay(13)])
   input = "{died}{"\0".repeat(40)}{restarted[40..]}"
   expect_run("-o slim.lhe", input, 2, "", "line 19: another file starts here")
 }
 
 test "two files are refused, though they're joined without the tags between them" with scenarios {
   second = "<header>\n<run>2</run>\n</header>\n{init_block.replace("6500", "4000")}"
-  input = file_around(tagged(z_to(11)) + second + tagged(z_to(13)))
+  input = preamble + tagged(z_decay(11)) + second + tagged(z_decay(13)) + file_end
   expect_run("--check", input, 2, "", "line 17: another file starts here")
 }
 
 test "<init> is only a mention in a whole comment, in a whole event or on a # line" with scenarios {
   comment = "<!-- was:\n{init_block.replace("6500", "4000")}-->\n"
   remark = "\n<!-- beams are given in\n<init>\n-->"
-  torn = "<event>\n{z_to(15)}\n# beams are given in <init>\n"
-  input = file_around(comment + tagged(z_to(11) + remark) + torn + tagged(z_to(13)))
-  output = file_around(comment + tagged(slim_z_to(11) + remark) + tagged(slim_z_to(13)))
+  torn = "<event>\n{z_decay(15)}\n# beams are given in <init>\n"
+  input = preamble + comment + tagged(z_decay(11) + remark) + torn + tagged(z_decay(13)) + file_end
+  output =
+    preamble + comment + tagged(slim_z_decay(11) + remark) + tagged(slim_z_decay(13)) + file_end
   expect_run("", input, 1, output, "events: 3 read, 2 kept")
 }
 
 test "an event with scalup_ isn't pruned, though one with scalup or #aMCatNLO is" with scenarios {
-  named = tagged("{z_to(11)}\n<scales scalup_4_5=\"30\" scalup_5_4=\"30\"/>")
+  named = tagged("{z_decay(11)}\n<scales scalup_4_5=\"30\" scalup_5_4=\"30\"/>")
   plain = "\n<scales scalup=\"30\"/>\n#aMCatNLO 1 5 3 1 2"
-  input = file_around(named + tagged(z_to(13) + plain))
-  output = file_around(named + tagged(slim_z_to(13) + plain))
+  input = preamble + named + tagged(z_decay(13) + plain) + file_end
+  output = preamble + named + tagged(slim_z_decay(13) + plain) + file_end
   expect_run("", input, 0, output, "not pruned, since their tags refer to particle lines: 1")
 }
 
 test "an attribute that names a particle line may have its = on the next line" with scenarios {
-  pos = "{z_to(11)}\n<scale pos\n=\"5\">30</scale>"
-  emitter = "{z_to(13)}\n<scale emitter \n  = '4'>30</scale>"
+  pos = "{z_decay(-11)}\n<scale pos\n=\"5\">30</scale>"
+  emitter = "{z_decay(-13)}\n<scale emitter \n  = '4'>30</scale>"
   other = "\n<scale expos\n=\"5\">30</scale>"
   expect_sorted(
     "--sort",
-    [pos, emitter, z_to(15) + other],
-    [pos, emitter, sorted_electrons.replace("11 1 1 2", "15 1 1 2") + other],
+    [pos, emitter, z_decay(-15) + other],
+    [pos, emitter, slim_z_decay(15) + other],
     "events not sorted, since their tags refer to particle lines: 2",
   )
 }
@@ -996,16 +909,16 @@ test "an attribute that names a particle line may have its = on the next line" w
 test "a torn tag between two comments is left out and counted" with scenarios {
   comments = "<!-- run 7 --> <!-- event 1 -->\n"
   torn = "<!-- event 2 --><even<!-- event 2 -->\n"
-  input = file_around(comments + tagged(z_to(11)) + torn + tagged(z_to(13)))
-  output = file_around(comments + tagged(slim_z_to(11)) + tagged(slim_z_to(13)))
+  input = preamble + comments + tagged(z_decay(11)) + torn + tagged(z_decay(13)) + file_end
+  output = preamble + comments + tagged(slim_z_decay(11)) + tagged(slim_z_decay(13)) + file_end
   expect_run("", input, 1, output, "incomplete: 1")
 }
 
 test "so is a message between two comments, or an event that lost both tags" with scenarios {
   message = "<!-- event 1 -->Segmentation fault\n<!-- event 1 -->\n"
-  untagged = "<!-- event 2 --><eve\n{z_to(13)}\n<!-- event 3 -->\n"
-  input = file_around(message + tagged(z_to(11)) + untagged + tagged(z_to(15)))
-  output = file_around(tagged(slim_z_to(11)) + tagged(slim_z_to(15)))
+  untagged = "<!-- event 2 --><eve\n{z_decay(13)}\n<!-- event 3 -->\n"
+  input = preamble + message + tagged(z_decay(11)) + untagged + tagged(z_decay(15)) + file_end
+  output = preamble + tagged(slim_z_decay(11)) + tagged(slim_z_decay(15)) + file_end
   expect_run("", input, 1, output, "incomplete: 2")
 }
 
@@ -1027,16 +940,15 @@ test "a long stretch of zeros is copied whole if it's before the end of <init>" 
 
 test "a comment of two lines may come before the file's opening tag" with scenarios {
   comment = "<!-- Drell-Yan sample,\n     run 7 -->\n"
-  input = comment + file_around(tagged(z_to(11)))
-  expect_run("", input, 0, comment + file_around(tagged(slim_z_to(11))), "events: 1 read, 1 kept")
+  input = comment + file_of([z_decay(11)])
+  expect_run("", input, 0, comment + file_of([slim_z_decay(11)]), "events: 1 read, 1 kept")
   expect_run("", input.replace("-->", ""), 2, "", "this isn't a Les Houches event file")
 }
 
 test "a # line may mention <header>, before the <init> block or in it" with scenarios {
-  start = file_start
-    .replace("<init>", "# this file has no <header> block\n<init>")
-    .replace("</init>", "# cuts are listed in the <header> block\n</init>")
-  input = file_around(tagged(z_to(11))).replace(file_start, start)
-  output = file_around(tagged(slim_z_to(11))).replace(file_start, start)
+  header = "# this file has no <header> block\n"
+  in_init = "# cuts are listed in the <header> block\n"
+  input = file_of([z_decay()], header, in_init)
+  output = file_of([slim_z_decay()], header, in_init)
   expect_run("", input, 0, output, "events: 1 read, 1 kept")
 }

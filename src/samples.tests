@@ -1,4 +1,4 @@
-// Events for the tests of several modules.
+// Events and files for the tests of several modules.
 
 // Two gluons make a top pair. The top decays to a b and a W, and the W to a positron and a
 // neutrino.
@@ -34,31 +34,27 @@ pub const slim_top_pair = """
    12  1  1  2   0   0 +5.00 +15.0 +5.000 60.0000 0.0 0. -1.
   """
 
-pub const preamble = "<LesHouchesEvents version=\"3.0\">\n<init>\n2212 2212 6500 6500\n</init>\n"
-
-pub fn tagged(event: Str) -> Text { "<event>\n{event}\n</event>\n" }
-
-pub fn file_of(events: [Str]) -> Text {
-  "{preamble}{events.map(event => tagged(event)).join("")}</LesHouchesEvents>\n"
+// Two quarks make a Z, which decays to a lepton of this type and then its antiparticle. So with a
+// negative type, the same two lines are out of the standard order.
+pub fn z_decay(lepton: Int = 11) -> Text {
+  "5 1 1 91 0.007 0.118\n{quarks}\n23 2 1 2 0 0 0 0 0 100 100 0 9\n{lepton_pair(lepton, "3 3")}"
 }
 
-// Two quarks make a Z, which decays.
-pub const z_decay = """
-  5 1 1.50 91 0.007 0.118
-  2 -1 0 0 0 0 0 0 50 50 0 0 9
-  -2 -1 0 0 0 0 0 0 -50 50 0 0 9
-  23 2 1 2 0 0 0 0 0 100 100 0 9
-  11 1 3 3 0 0 0 0 50 50 0 0 9
-  -11 1 3 3 0 0 0 0 -50 50 0 0 9
-  """
+// `z_decay` without its Z.
+pub fn slim_z_decay(lepton: Int = 11) -> Text {
+  "4 1 1 91 0.007 0.118\n{quarks}\n{lepton_pair(lepton, "1 2")}"
+}
 
-pub const slim_z_decay = """
-  4 1 1.50 91 0.007 0.118
-  2 -1 0 0 0 0 0 0 50 50 0 0 9
-  -2 -1 0 0 0 0 0 0 -50 50 0 0 9
-  11 1 1 2 0 0 0 0 50 50 0 0 9
-  -11 1 1 2 0 0 0 0 -50 50 0 0 9
-  """
+const quarks = "2 -1 0 0 501 0 0 0 50 50 0 0 9\n-2 -1 0 0 0 501 0 0 -50 50 0 0 9"
+
+fn lepton_pair(first: Int, parents: Str) -> Text {
+  lines = [first, -first].map(lepton => {
+    momentum = if lepton > 0 { "30.0 0 40" } else { "-30.0 0 -40" }
+    "{lepton} 1 {parents} 0 0 {momentum} 50 0 0 9"
+  })
+
+  lines.join("\n")
+}
 
 // The parents of the Higgs are lines 3 and 4, which the standard order would put on 5 and 3.
 pub const fusion = """
@@ -71,3 +67,18 @@ pub const fusion = """
   25 1 3 4 0 0 0 0 -1 9 0 0 9
   22 1 5 0 0 0 0 0 1 1 0 0 9
   """
+
+pub const file_start = "<LesHouchesEvents version=\"3.0\">\n"
+const init_numbers = "2212 2212 6500 6500 0 0 0 0 3 1\n1 0 1 1\n"
+pub const init_block = "<init>\n{init_numbers}</init>\n"
+pub const preamble = "{file_start}{init_block}"
+pub const file_end = "</LesHouchesEvents>\n"
+
+pub fn tagged(event: Str) -> Text { "<event>\n{event}\n</event>\n" }
+
+// A whole file. `header` goes before the <init> block, and `in_init` at its end. For a file with
+// text between its events, put that and the `tagged` events between `preamble` and `file_end`.
+pub fn file_of(events: [Text], header: Str = "", in_init: Str = "") -> Text {
+  body = events.map(event => tagged(event)).join("")
+  "{file_start}{header}<init>\n{init_numbers}{in_init}</init>\n{body}{file_end}"
+}

@@ -3,7 +3,7 @@
 import server/scenarios {
   CommandResult, check_all_or_nothing, read_file, run_command, start_command, write_file,
 }
-import ./samples { file_of, slim_top_pair, top_pair }
+import ./samples { file_of, preamble, slim_top_pair, slim_z_decay, tagged, top_pair, z_decay }
 
 with scenarios
 
@@ -100,6 +100,17 @@ test "whatever fails, the output is the old file or the whole new one" {
   with_tool(() => {
     write_file("out.lhe", "old")
     check_all_or_nothing("in.lhe -o out.lhe")
+  })
+}
+
+test "every written line ends with LF, and an event's blank lines go" {
+  torn = "<event>\n{z_decay().lines()[..2].join("\n")}\n"
+  input = preamble + tagged("{z_decay()}\n") + torn
+  with_tool(() => {
+    write_file("job.lhe", input.replace("\n", "\r\n"))
+    result = run_command("job.lhe")
+    expect result.exit_code == 1 and result.stdout == file_of([slim_z_decay()])
+    expect result.stderr.contains("the input is cut off: it has no closing tag")
   })
 }
 

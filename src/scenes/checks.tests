@@ -1,7 +1,9 @@
 // Events that fail a check, and sound ones that might seem to.
 import server/scenarios { CommandResult }
 import ../main { clean_summary, expect_run, result_of }
-import ../samples { file_of, preamble, slim_top_pair, tagged, top_pair, top_pair_with }
+import ../samples {
+  file_of, preamble, slim_top_pair, slim_z_decay, tagged, top_pair, top_pair_with, z_decay,
+}
 
 with scenarios
 
@@ -41,6 +43,18 @@ test "the tolerance can be widened" {
   input = file_of([top_pair_with("60.0000", "60.5000")])
   expect result_of("", input).exit_code == 1
   expect result_of("--tolerance 0.01", input).exit_code == 0
+}
+
+test "a wider tolerance has its own edge, and excuses no broken ancestry" {
+  input = file_of([
+    z_decay().replace("-11 1 3 3", "-11 1 6 6"),
+    z_decay().replace("23 2 1 2", "23 2 3 3"),
+    z_decay().replace("-11 1 3 3", "-11 1 4 4"),
+    z_decay(13).replace("-40 50", "-40 50.9"),
+    z_decay(15).replace("-40 50", "-40 51.1"),
+  ])
+  output = file_of([slim_z_decay(13).replace("-40 50", "-40 50.9")])
+  expect_run("--tolerance 0.01", input, 1, output, "broken ancestry: 3\n  unbalanced momentum: 1")
 }
 
 // Each proton gives a photon and a remnant, one of which decays. The photons make two muons.

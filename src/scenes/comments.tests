@@ -88,3 +88,20 @@ test "a message between two comments is left out and counted, as is an event tha
   output = preamble + tagged(slim_z_decay(11)) + tagged(slim_z_decay(15)) + file_end
   expect_run("", input, 1, output, "incomplete: 2")
 }
+
+test "a comment lasts until its first -->, so a torn one is copied with the next" {
+  torn = "<!-- eve<!-- event 2 -->\n"
+  input = preamble + tagged(z_decay(11)) + torn + tagged(z_decay(13)) + file_end
+  output = preamble + tagged(slim_z_decay(11)) + torn + tagged(slim_z_decay(13)) + file_end
+  expect_run("", input, 0, output, "events: 2 read, 2 kept")
+}
+
+test "<!--> is a whole comment in the preamble and in an event, but only opens one between events" {
+  start = preamble.replace("<init>", "<!-->\n<init>")
+  (whole, closed, unclosed) = ("\n<!-->", "<!--> a\nb -->\n", "<!-->\n")
+  events = [z_decay(11) + whole, z_decay(13), z_decay(15)].map(event => tagged(event))
+  slim = [slim_z_decay(11) + whole, slim_z_decay(13), slim_z_decay(15)].map(event => tagged(event))
+  input = start + events[0] + closed + events[1] + unclosed + events[2] + file_end
+  output = start + slim[0] + closed + slim[1] + slim[2] + file_end
+  expect_run("", input, 1, output, "events: 4 read, 3 kept\n  incomplete: 1")
+}

@@ -93,6 +93,19 @@ test "an event that was torn in its weights is left out, though a script closed 
   expect_run("", input + file_end, 1, output, "events: 2 read, 1 kept\n  incomplete: 1\n")
 }
 
+test "a torn closing tag is only counted if events follow it, and zeros hide no event" {
+  torn_end = "</LesHou\n"
+  zeroed = "<event>\n5 1 1{"\0".repeat(20)}"
+  body = tagged(z_decay(11)) + torn_end + tagged(z_decay(13)) + zeroed + tagged(z_decay(15))
+  output = file_of([slim_z_decay(11), slim_z_decay(13), slim_z_decay(15)])
+  messages = """
+    line 14: event left out (incomplete): it's cut off
+    line 23: event left out (incomplete): it's cut off
+    events: 5 read, 3 kept
+    """
+  expect_run("", preamble + body + torn_end + file_end, 1, output, messages)
+}
+
 test "zero bytes in the <init> block are reported" {
   stderr =
     "{clean_summary}the header or the <init> block has zero bytes, so some of it may be lost\n"

@@ -15,6 +15,31 @@ test "the user chooses the types to keep, or to remove" {
   })
 }
 
+test "an unwanted particle stays, and is counted, only if exact ancestry needs it" {
+  // Without the Z, the Higgs would need lines 1 and 4 as parents. Nothing needs the Z' (type 32).
+  staying = """
+    11 -1 0 0 0 0 0 0 50 50 0 0 9
+    -11 -1 0 0 0 0 0 0 -50 50 0 0 9
+    22 1 1 1 0 0 0 0 6 6 0 0 9
+    24 2 2 2 0 0 0 0 -50 50 0 0 9
+    23 2 1 1 0 0 0 0 40 40 0 0 9
+    25 1 4 5 0 0 0 0 -10 90 0 0 9
+    """
+  event = """
+    8 1 1 91 0.007 0.118
+    {staying}
+    32 2 1 1 0 0 0 0 4 4 0 0 9
+    22 1 7 7 0 0 0 0 4 4 0 0 9
+    """
+  pruned = """
+    7 1 1 91 0.007 0.118
+    {staying}
+    22 1 1 1 0 0 0 0 4 4 0 0 9
+    """
+  count = "kept only to preserve ancestry: 1"
+  expect_run("--keep 24", file_of([event]), 0, file_of([pruned]), count)
+}
+
 test "the summary says why an event wasn't pruned" {
   input = file_of(["{top_pair}\n<scales pt_clust_6='30.0'/>"])
   result = result_of("", input)

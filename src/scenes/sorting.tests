@@ -178,6 +178,21 @@ test "an attribute that names a particle line may have its = on the next line" {
   )
 }
 
+test "--sort leaves an event alone if a Z would come between a particle's parents" {
+  event = """
+    7 1 1 91 0.007 0.118
+    11 -1 0 0 0 0 0 0 50 50 0 0 9
+    -11 -1 0 0 0 0 0 0 -50 50 0 0 9
+    24 2 1 1 0 0 0 0 40 40 0 0 9
+    22 2 2 2 0 0 0 0 -50 50 0 0 9
+    23 2 1 1 0 0 0 0 10 10 0 0 9
+    25 1 3 4 0 0 0 0 -10 90 0 0 9
+    22 1 5 5 0 0 0 0 10 10 0 0 9
+    """
+  count = "events not sorted, since a particle's parents wouldn't be on consecutive lines: 1"
+  expect_sorted("--sort --remove 6", [event], [event], count)
+}
+
 test "events that --sort leaves out of order are counted, between pruning and weights" {
   tag = "\n<scales pt_clust_4='91.0'/>"
   in_a_weight = "\n<rwgt><wgt id='pt_clust_6'>1</wgt></rwgt>"

@@ -1,4 +1,5 @@
 // Tells the free text at the top of a file, which may mention any tag, from the tags that count.
+import ./comments
 import ./markup { starts_with_name }
 
 // What a place in the preamble is inside. The tags are the header's, which may span lines, and
@@ -15,7 +16,7 @@ pub fn Enclosure.after(self, line: [u8]) -> Enclosure {
     result is :nothing | :comment
   }
 
-  is_hash_line = line.trim_start().starts_with("#")
+  is_hash_line = comments.starts_with_hash(line)
   var enclosure = self
   for at in 0..line.size { enclosure = enclosure.past(line, at, is_hash_line) }
   enclosure
@@ -29,7 +30,7 @@ fn Enclosure.past(self, line: [u8], at: Size, is_hash_line: Bool) -> Enclosure {
   match self {
     // No tag has a < inside it, so one that seemed to have started was only text.
     :nothing | :opening_tag | :value(_) if byte == '<' => opened_by(rest, is_hash_line)
-    :comment if rest.starts_with("-->") => :nothing
+    :comment if rest.starts_with(comments.closer) => :nothing
     :opening_tag if rest.starts_with("/>") => :nothing
     :opening_tag if byte == '>' => :header
     :opening_tag if byte is '"' | '\'' => :value(byte)
@@ -42,7 +43,7 @@ fn Enclosure.past(self, line: [u8], at: Size, is_hash_line: Bool) -> Enclosure {
 }
 
 fn opened_by(text: [u8], is_hash_line: Bool) -> Enclosure {
-  if text.starts_with("<!--") { return :comment }
+  if text.starts_with(comments.opener) { return :comment }
   if starts_with_name(text, "<header") and not is_hash_line { :opening_tag } else { :nothing }
 }
 

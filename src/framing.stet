@@ -6,7 +6,7 @@
 //   </LesHouchesEvents>
 part proofs/framing, proofs/whole_file
 
-import ./comments
+import ./comments { starts_with_hash }
 import ./enclosure { Enclosure }
 import ./layout
 import ./markup { starts_with_name }
@@ -116,7 +116,7 @@ pub fn Framer.push(edit self, line: [u8]) -> List<Piece> {
 
   @line_number += 1
   if @state != :before_file and starts_a_file(line) { fail Refusal.second_file }
-  if @state == :before_file and (@enclosure == :comment or line.trim_start().starts_with("<!--")) {
+  if @state == :before_file and (@enclosure == :comment or comments.starts_with_opener(line)) {
     @add_comment_before_file(line)
     return []
   }
@@ -154,7 +154,7 @@ pub fn Framer.push(edit self, line: [u8]) -> List<Piece> {
 // Such a comment may mention any tag. Only the file's opening tag may follow it on its last line.
 fn Framer.add_comment_before_file(edit self, line: [u8]) {
   proved require @state == :before_file
-  proved require @enclosure == :comment or line.trim_start().starts_with("<!--")
+  proved require @enclosure == :comment or comments.starts_with_opener(line)
   claim if succeeds {
     @state is :before_file | :in_preamble
       and @enclosure == (old @enclosure).after(line)
@@ -185,8 +185,7 @@ fn starts_a_file(line: [u8]) -> Bool {
   var rest = line
   while rest.cut_bytes("<LesHouchesEvents").1 is some(attributes) {
     rest = attributes.cut('>').1 else return true
-    is_in_comment = rest.contains("-->") and not rest.contains("<!--")
-    if rest.trim_start().first() is none | some('<') and not is_in_comment { return true }
+    if rest.trim_start().first() is none | some('<') and not comments.ends_in(rest) { return true }
   }
 
   false
@@ -221,14 +220,11 @@ fn Framer.end_of_closing_tag(self, line: [u8]) -> Size? {
 
   if not line.has('v') { return none }
   at = try line.find_bytes("</event>")
-  if starts_with_hash(line) or is_between_comment_marks(line) { return none }
-  at + "</event>".size
-}
+  if starts_with_hash(line) or (comments.spans_line(line) and not has_lost_data(line)) {
+    return none
+  }
 
-// A closing tag on such a line is taken as a mention, even if it's between two comments.
-fn is_between_comment_marks(line: [u8]) -> Bool {
-  text = line.trim()
-  text.starts_with("<!--") and text.ends_with("-->") and not has_lost_data(text)
+  at + "</event>".size
 }
 
 // A job can die in the middle of a line, and then whatever is appended to its file continues that
@@ -313,9 +309,6 @@ fn kind_of(line: [u8]) -> LineKind {
   if text == end_of_file.bytes { return :file_end }
   :other
 }
-
-// Such a line is a comment, so it never closes an event.
-fn starts_with_hash(line: [u8]) -> Bool { line.trim_start().starts_with("#") }
 
 // A block that never reached the disk reads as zero bytes. It can join the start of one event to
 // the end of another, and the result might pass every check.
@@ -421,7 +414,7 @@ fn Framer.step_outside_comment(edit self, line: [u8], kind: LineKind, edit piece
 fn Framer.belongs_to_comment(self, line: [u8], kind: LineKind) -> Bool {
   @state is :between_events | :after_file
     and kind is :comment | :other
-    and (not @open_comment.is_empty() or line.trim_start().starts_with("<!--"))
+    and (not @open_comment.is_empty() or comments.starts_with_opener(line))
     and not has_lost_data(line)
     and comments.ending_of(line, is_open: not @open_comment.is_empty()) is not :text(_)
 }

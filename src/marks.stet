@@ -28,7 +28,7 @@ pub fn marks_in(text: [u8], first: Size, is_tag: fn([u8]) -> Bool) -> List<Mark>
     var at = line_start
     line_end = line_start + line.trim_end().size
     line_start += line.size + 1
-    if markup.is_hash_comment(line.trim_start()) {
+    if markup.skips(line) {
       marks.push(Mark { kind: :comment, start: at, text: line })
       continue
     }
@@ -72,7 +72,7 @@ pub fn attribute_of(tag: [u8], name: Str) -> [u8]? {
     at = found + 1
     if tag[found] == '\n' {
       line = tag[at..].cut('\n').0
-      if line.trim_start().starts_with("#") { at += line.size }
+      if comments.starts_with_hash(line) { at += line.size }
     } else {
       value = tag[at..at + try tag[at..].find(tag[found])]
       if ends_with_assignment(tag[..found], name) { return value }

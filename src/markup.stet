@@ -3,6 +3,8 @@
 // same rules.
 part marks
 
+import ./comments
+
 // The tags that hold weights.
 type Block = rwgt | weights | mgrwt
 
@@ -32,13 +34,14 @@ pub fn is_cut_short(lines: [List<u8>]) -> Bool {
 pub fn Markup.is_in_weights(self) -> Bool { @unclosed[Int(Block.weights)] > 0 }
 
 pub fn Markup.read(edit self, line: [u8]) {
+  if @skips(line) { return }
   var rest = line.trim()
-  if @is_hash_comment(rest) { return }
   while @next_mark_end(rest) is some(end) { rest = rest[end..] }
 }
 
-fn Markup.is_hash_comment(self, trimmed_line: [u8]) -> Bool {
-  @place is :text | :tag and trimmed_line.starts_with("#")
+// A # line is a comment, unless it's inside a quoted value, an XML comment or a CDATA section.
+fn Markup.skips(self, line: [u8]) -> Bool {
+  @place is :text | :tag and comments.starts_with_hash(line)
 }
 
 // Moves past the text's first mark that matters here, and returns where it ends.
@@ -46,13 +49,13 @@ fn Markup.next_mark_end(edit self, text: [u8]) -> Int? {
   match @place {
     :text => {
       at = try text.find('<')
-      @begin(text[at + 1..])
+      @begin(text[at..])
       at + 1
     }
     :tag => {
       at = try text.find_in(tag_marks)
       match text[at] {
-        '<' => @begin(text[at + 1..])  // So the earlier < was only text.
+        '<' => @begin(text[at..])  // So the earlier < was only text.
         '>' => @end_tag(is_empty: text[..at].ends_with("/"))
         else => @place = :value(text[at])
       }
@@ -64,7 +67,7 @@ fn Markup.next_mark_end(edit self, text: [u8]) -> Int? {
       @place = :tag
       at + 1
     }
-    :comment => @end_comment(text, "-->")
+    :comment => @end_comment(text, comments.closer)
     :character_data => @end_comment(text, "]]>")
   }
 }
@@ -75,16 +78,16 @@ fn Markup.end_comment(edit self, text: [u8], mark: Str) -> Int? {
   at + mark.size
 }
 
-// `text` is what follows a < on its line.
+// `text` is the rest of a line, from a < on.
 fn Markup.begin(edit self, text: [u8]) {
-  if text.starts_with("!--") {
+  if text.starts_with(comments.opener) {
     @place = :comment
-  } else if text.starts_with("![CDATA[") {
+  } else if text.starts_with("<![CDATA[") {
     @place = :character_data
-  } else if starts_markup(text) {
+  } else if starts_markup(text[1..]) {
     @place = :tag
-    @is_closing = text.starts_with("/")
-    @block = block_named(text[Int(@is_closing)..])
+    @is_closing = text.starts_with("</")
+    @block = block_named(text[1 + Int(@is_closing)..])
   }
 }
 

@@ -19,14 +19,20 @@ pub type Piece =
   | fragment(line_number: Int)  // An event that has lost its start, its end or a block between.
   | dropped_text  // Stray text after the file's closing tag, or anything that follows it.
 
-// The reasons to give up on a whole file.
-pub table Refusal | message: Str {
+// A whole file can't be used. `line_number` is the line that shows it, or 0 if there are no lines.
+pub data Refusal { line_number: Int, reason: Reason }
+
+pub table Reason  | message: Str {
   not_les_houches | "this isn't a Les Houches event file, or it's compressed"
   no_init         | "the file is cut off before the end of its <init> block"
   event_in_header | "an event starts before the header, or a comment near it, has ended"
   second_file     | "another file starts here, so slim each one by itself"
   after_end       | "there's more after </LesHouchesEvents>"
   event_groups    | "event groups aren't supported"
+}
+
+pub fn Refusal.message(self) -> Text {
+  if @line_number == 0 { "the input is empty" } else { "line {@line_number}: {@reason.message}" }
 }
 
 type State =
@@ -39,7 +45,7 @@ type State =
   | after_file
 
 pub type Framer {
-  pub readonly line_number: Int = 0,  // Of the latest line, or the one that got the file refused.
+  line_number: Int = 0,  // Of the latest line.
   state: State = :before_file,
   // The text before the first event. It's held back so that nothing is written unless it's whole.
   preamble: List<u8> = [],
@@ -115,7 +121,7 @@ pub fn Framer.push(edit self, line: [u8]) -> List<Piece> {
   }
 
   @line_number += 1
-  if @state != :before_file and starts_a_file(line) { fail Refusal.second_file }
+  if @state != :before_file and starts_a_file(line) { fail @refusal(:second_file) }
   if @state == :before_file and (@enclosure == :comment or comments.starts_with_opener(line)) {
     @add_comment_before_file(line)
     return []
@@ -151,6 +157,8 @@ pub fn Framer.push(edit self, line: [u8]) -> List<Piece> {
   pieces
 }
 
+fn Framer.refusal(self, reason: Reason) -> Refusal { Refusal { line_number: @line_number, reason } }
+
 // Such a comment may mention any tag. Only the file's opening tag may follow it on its last line.
 fn Framer.add_comment_before_file(edit self, line: [u8]) {
   proved require @state == :before_file
@@ -162,11 +170,11 @@ fn Framer.add_comment_before_file(edit self, line: [u8]) {
   }
 
   // A comment that reaches an event was never closed.
-  if has_lost_data(line) or kind_of(line) == :event_start { fail Refusal.not_les_houches }
+  if has_lost_data(line) or kind_of(line) == :event_start { fail @refusal(:not_les_houches) }
 
   var rest = line
   if comments.ending_of(line, is_open: @enclosure == :comment) is :text(at) {
-    if kind_of(line[at..]) != :file_start { fail Refusal.not_les_houches }
+    if kind_of(line[at..]) != :file_start { fail @refusal(:not_les_houches) }
     @preamble.extend(concat([line[..at], "\n"]))
     rest = line[at..]
     @state = :in_preamble
@@ -269,8 +277,8 @@ pub fn Framer.finish(edit self) -> List<Piece> {
       }
   }
 
-  if @state == :before_file and @enclosure == :comment { fail Refusal.not_les_houches }
-  if @state is :before_file | :in_preamble { fail Refusal.no_init }
+  if @state == :before_file and @enclosure == :comment { fail @refusal(:not_les_houches) }
+  if @state is :before_file | :in_preamble { fail @refusal(:no_init) }
   var pieces = List<Piece>()
   @abandon_comment(edit pieces)
   @abandon_event(edit pieces)
@@ -378,15 +386,15 @@ fn Framer.step_outside_comment(edit self, line: [u8], kind: LineKind, edit piece
       if kind == :file_start {
         @state = :in_preamble
       } else if kind != :comment and not line.trim().starts_with("<?xml") {
-        fail Refusal.not_les_houches
+        fail @refusal(:not_les_houches)
       }
 
       @preamble.extend(concat([line, "\n"]))
     }
     :in_preamble => {
-      if kind == :file_start { fail Refusal.second_file }
+      if kind == :file_start { fail @refusal(:second_file) }
       if kind == :event_start {
-        fail if @enclosure == :nothing { Refusal.no_init } else { Refusal.event_in_header }
+        fail @refusal(if @enclosure == :nothing { :no_init } else { :event_in_header })
       }
 
       @preamble.extend(concat([line, "\n"]))
@@ -399,7 +407,7 @@ fn Framer.step_outside_comment(edit self, line: [u8], kind: LineKind, edit piece
       @step_in_body(line, kind, edit pieces)
     }
     :after_file => {
-      if line.trim_start().starts_with("<LesHouchesEvents") { fail Refusal.second_file }
+      if line.trim_start().starts_with("<LesHouchesEvents") { fail @refusal(:second_file) }
 
       if kind == :comment {
         @copy_comment(concat([line, "\n"]), edit pieces)
@@ -444,7 +452,7 @@ fn Framer.abandon_comment(edit self, edit pieces: List<Piece>) {
 
 // What follows the file's closing tag can go, unless events would go with it.
 fn Framer.drop_stray_text(edit self, text: [u8], edit pieces: List<Piece>) {
-  if has_opening_tag(text) { fail Refusal.after_end }
+  if has_opening_tag(text) { fail @refusal(:after_end) }
   @is_dropping = true
   pieces.push(:dropped_text)
 }
@@ -467,9 +475,9 @@ fn Framer.step_in_body(edit self, line: [u8], kind: LineKind, edit pieces: List<
   // If the file goes on, its torn closing tag was stray text like any other.
   if @state == :after_torn_end and kind != :file_end { @state = :in_fragment }
   match kind {
-    :file_start => fail Refusal.second_file
+    :file_start => fail @refusal(:second_file)
     // The events of a group only make sense together, so none of them could be left out.
-    :event_group => fail Refusal.event_groups
+    :event_group => fail @refusal(:event_groups)
     :file_end => {
       @abandon_event(edit pieces)
       pieces.push(:text(concat([line, "\n"])))
@@ -520,11 +528,7 @@ fn Framer.end_event(edit self, edit pieces: List<Piece>) {
 // Text that's cut off may be the top of another file, which has lost its opening tag.
 fn Framer.abandon_event(edit self, edit pieces: List<Piece>) {
   if @state is not :in_event | :in_fragment { return }
-  if @init_line is some(line_number) {
-    @line_number = line_number
-    fail Refusal.second_file
-  }
-
+  if @init_line is some(line_number) { fail Refusal { line_number, reason: :second_file } }
   pieces.push(:fragment(@event_start))
   @event_lines.clear()
   @state = :between_events

@@ -2,9 +2,10 @@ import ./samples { lines_of }
 
 const preamble = "<LesHouchesEvents>\n<init>\n</init>\n"
 
-// Describes each piece of the file in a few words.
+// Describes each piece of the file in a few words. Fails with the Reason if it's refused.
 fn pieces_of(file: Str) -> List<Text> {
-  frame(lines_of(file)).map(piece => match piece {
+  pieces = frame(lines_of(file)) catch refusal { fail refusal.reason }
+  pieces.map(piece => match piece {
     :preamble(text) | :text(text) => text.utf8_lossy()
     :event(line, tag, lines) => "{line}: {tag.utf8_lossy()} {lines.join("|").utf8_lossy()}"
     :fragment(line) => "{line}: fragment"

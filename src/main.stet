@@ -142,19 +142,13 @@ fn destination(out: Path?) -> Path { out else "/dev/stdout" }
 
 fn slim_file(edit input: Input, edit job: Job, add: fn([u8]) fails io.Error) {
   var framer = Framer(), output = List<u8>()
-  {
-    while input.next_line(framer) is some(line) {
-      handle_all(framer.push(line), edit job, edit output)
-      add(output)
-      output.clear()
-    }
-
-    handle_all(framer.finish(), edit job, edit output)
-  } catch Refusal(refusal) {
-    if framer.line_number == 0 { fail BadInput { message: "the input is empty" } }
-    fail BadInput { message: "line {framer.line_number}: {refusal.message}" }
+  while input.next_line(framer) is some(line) {
+    handle_all(framer.push(line), edit job, edit output)
+    add(output)
+    output.clear()
   }
 
+  handle_all(framer.finish(), edit job, edit output)
   if not framer.has_seen_end() { job.close_cut_off_file(edit output) }
   add(output)
 }
@@ -188,6 +182,7 @@ fn main() -> u8 {
   run(options, edit job) catch failure {
     return match failure {
       BadInput(bad) => refuse(bad.message)
+      Refusal(refusal) => refuse(refusal.message())
       Unreadable(unreadable) => refuse(unreadable.message())
       Mismatch(mismatch) => refuse(mismatch.message())
       io.Error(e) => io.report(3, "lheslim: couldn't write the output: {e}")

@@ -1,4 +1,4 @@
-import ./enclosure { Enclosure }
+import ./framing/enclosure { Enclosure }
 import ./markup { is_cut_short }
 import ./samples { lines_of }
 

@@ -7,9 +7,17 @@
 part proofs/framing, proofs/whole_file
 
 import ./comments { starts_with_hash }
-import ./enclosure { Enclosure }
+import ./framing/enclosure { Enclosure }
+import ./framing/tags {
+  LineKind, end_of_event, end_of_file, has_lost_data, kind_of, splice_point, starts_a_file,
+}
 import ./layout
 import ./markup { starts_with_name }
+import ./proofs/line_shapes {
+  before_closing_tag, closes_event, finds_closing_tag, is_hash_line, is_inner, is_opening_tag,
+  is_plain, mentions_opening_tag, opens_event, part_has_no_more, preamble_ends_on_its_own_line,
+  splits_after_closing_tag, unless_blank,
+}
 
 // `line_number` is where the event starts in the file.
 pub type Piece =
@@ -62,11 +70,6 @@ pub type Framer {
   claim @state == :in_event or @event_lines.is_empty()
   claim @state is :between_events | :after_file or @open_comment.is_empty()
 
-pub const end_of_file = "</LesHouchesEvents>"
-
-// A `comment` is blank or starts with #. XML's are `other`, since they depend on the lines around.
-type LineKind = file_start | file_end | event_start | event_end | event_group | comment | other
-
 pub fn Framer.new() -> Framer { Framer {} }
 
 // Takes the next line, and returns the pieces that it finishes. Fails with a Refusal.
@@ -80,7 +83,9 @@ pub fn Framer.push(edit self, line: [u8]) -> List<Piece> {
 
   // An opening tag starts an event, a plain line adds to it, and a closing tag hands it over.
   claim if succeeds and old @is_past_preamble() and opens_event(line) { @has_just_opened(line) }
+
   claim if old @state == :in_event and is_plain(line) { succeeds and @has_added(old self, line) }
+
   claim if succeeds and old @state == :in_event and closes_event(line) {
     result.size > 0 and (old self).holds(result[0], [])
   }
@@ -184,21 +189,6 @@ fn Framer.add_comment_before_file(edit self, line: [u8]) {
   @enclosure = @enclosure.after(line)
 }
 
-// A file may have been appended to a torn line. Its opening tag then ends the line or leads to
-// another tag, where one that's only mentioned is followed by words or by the end of its comment.
-fn starts_a_file(line: [u8]) -> Bool {
-  claim if result { line.contains("LesHouchesEvents") }
-
-  if not line.has('H') { return false }  // It's much quicker to look for one byte.
-  var rest = line
-  while rest.cut_bytes("<LesHouchesEvents").1 is some(attributes) {
-    rest = attributes.cut('>').1 else return true
-    if rest.trim_start().first() is none | some('<') and not comments.ends_in(rest) { return true }
-  }
-
-  false
-}
-
 // An event or the preamble is whole at the > of its closing tag, whatever follows on that line.
 fn Framer.end_of_closing_tag(self, line: [u8]) -> Size? {
   claim if result is some(end) { end <= line.size }
@@ -212,46 +202,20 @@ fn Framer.end_of_closing_tag(self, line: [u8]) -> Size? {
 
   claim if line.trim() == "</init>" and result is some(end) { line[end..].trim().size == 0 }
 
-  prove if closes_event(line) {
-    appears_at(line, "</event>", line.skip(0, layout.whitespace))
-  }
-
   if @state == :in_preamble {
     if @enclosure != :nothing { return none }
     return line.size - (try line.trim_start().strip_prefix("</init>")).size
   }
 
-  // Numbers and weights have no v, and it's much quicker to look for one byte.
-  prove every start in 0..line.size + 1 {
-    if appears_at(line, "</event>", start) { line[start + 3] == 'v' }
-  }
-
-  if not line.has('v') { return none }
-  at = try line.find_bytes("</event>")
-  if starts_with_hash(line) or (comments.spans_line(line) and not has_lost_data(line)) {
-    return none
-  }
-
-  at + "</event>".size
+  end_of_event(line)
 }
 
-// A job can die in the middle of a line, and then whatever is appended to its file continues that
-// line. Returns where such an addition starts.
 fn Framer.splice_point(self, line: [u8]) -> Size? {
-  claim if result is some(at) {
-    line.find_last('<') == at and kind_of(line[at..]) is :file_start | :event_start | :file_end
-  }
-
-  claim if @state != :in_preamble and opens_event(line) { is_opening_tag(line[(result else 0)..]) }
-
-  at = try line.find_last('<')
-  if line[..at].trim().is_empty() { return none }
-  match kind_of(line[at..]) {
-    :file_start if @state == :before_file => at
-    // The preamble's free text may mention these tags.
-    :event_start if @state != :in_preamble => at
-    :file_end if @state is not :in_preamble | :after_file => at
-    else => none
+  match @state {
+    :before_file => splice_point(line, [:file_start, :event_start, :file_end])
+    :in_preamble => none  // Its free text may mention these tags.
+    :after_file => splice_point(line, [:event_start])
+    else => splice_point(line, [:event_start, :file_end])
   }
 }
 
@@ -293,45 +257,6 @@ pub fn Framer.may_copy_zeros(self, line_start: [u8]) -> Bool {
 
 // A job that fails never writes the file's closing tag.
 pub fn Framer.has_seen_end(self) -> Bool { @state == :after_file }
-
-fn kind_of(line: [u8]) -> LineKind {
-  claim (result == :event_start) == is_opening_tag(line)
-  claim (result == :event_end) == (line.trim().ends_with("</event>") and not is_hash_line(line))
-  claim if result is :file_start | :file_end { line.contains("LesHouchesEvents") }
-  claim if result == :event_group { line.contains("<eventgroup") }
-  claim if result is :event_start | :event_group { line.contains("<event") }
-  claim if result == :comment { not closes_event(line) }
-  claim if result == :event_end { line.contains("</event>") }
-
-  prove if line.trim() == end_of_file.bytes {
-    appears_at(line, "LesHouchesEvents", line.skip(0, layout.whitespace) + 2)
-  }
-
-  text = line.trim()
-  if text.ends_with("</event>") and not starts_with_hash(text) { return :event_end }
-  if has_lost_data(text) { return :other }
-  if text.is_empty() or starts_with_hash(text) { return :comment }
-  if is_tag(text, "<event") { return :event_start }
-  if is_tag(text, "<eventgroup") { return :event_group }
-  if text.starts_with("<LesHouchesEvents") { return :file_start }
-  if text == end_of_file.bytes { return :file_end }
-  :other
-}
-
-// A block that never reached the disk reads as zero bytes. It can join the start of one event to
-// the end of another, and the result might pass every check.
-fn has_lost_data(line: [u8]) -> Bool { line.has(0) }
-
-// Whether the text is one whole tag, with or without attributes.
-fn is_tag(text: [u8], opening: Str) -> Bool {
-  rest = text.strip_prefix(opening) else return false
-  attributes = rest.strip_suffix(">") else return false
-  if attributes.is_empty() { return true }
-
-  // A quoted value may have a > in it, but not a <.
-  ends_with_value = attributes.trim_end().last() is some('"' | '\'') and not attributes.has('<')
-  attributes[0].is_space() and (ends_with_value or not attributes.has('>'))
-}
 
 // What's left of the file's closing tag isn't the start of a lost event.
 fn is_torn_end(line: [u8]) -> Bool {

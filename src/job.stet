@@ -3,6 +3,7 @@ import ./choice { Choice, Chosen }
 import ./defect { Defect }
 import ./event { Event, Tolerance }
 import ./framing { Piece }
+import ./framing/tags { end_of_file }
 import ./selection { Selection }
 import ./slim { is_slimmed, slim }
 import ./sorting { Order }
@@ -177,7 +178,7 @@ fn Job.exclude(edit self, line_number: Int, defect: Defect) -> Exclusion {
 // Supplies the closing tag that a failed job never wrote, so that the output is a whole file.
 pub fn Job.close_cut_off_file(edit self, edit output: List<u8>) {
   @summary.note_cut_off()
-  output.extend("{framing.end_of_file}\n")
+  output.extend("{end_of_file}\n")
 }
 
 pub fn Exclusion.message(self) -> Text {

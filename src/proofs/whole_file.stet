@@ -1,6 +1,8 @@
 // What the claims on each line add up to, for a whole file.
 part of framing
 
+import ./line_shapes
+
 // Gives a file's lines to a Framer, as main does, and returns all the pieces. Only the proofs and
 // the tests call it, since main can't hold a file in memory.
 pub fn frame(lines: [List<u8>]) -> List<Piece> {

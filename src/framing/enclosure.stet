@@ -1,6 +1,6 @@
 // Tells the free text at the top of a file, which may mention any tag, from the tags that count.
-import ./comments
-import ./markup { starts_with_name }
+import ../comments
+import ../markup { starts_with_name }
 
 // What a place in the preamble is inside. The tags are the header's, which may span lines, and
 // `value` is one of its attributes'.

@@ -11,12 +11,13 @@ import ./framing/enclosure { Enclosure }
 import ./framing/tags {
   LineKind, end_of_event, end_of_file, has_lost_data, kind_of, splice_point, starts_a_file,
 }
+import ./framing/top { Top }
 import ./layout
 import ./markup { starts_with_name }
 import ./proofs/line_shapes {
   before_closing_tag, closes_event, finds_closing_tag, is_hash_line, is_inner, is_opening_tag,
-  is_plain, mentions_opening_tag, opens_event, part_has_no_more, preamble_ends_on_its_own_line,
-  splits_after_closing_tag, unless_blank,
+  is_plain, mentions_opening_tag, opens_event, part_has_no_more, splits_after_closing_tag,
+  unless_blank,
 }
 
 // `line_number` is where the event starts in the file.
@@ -44,8 +45,6 @@ pub fn Refusal.message(self) -> Text {
 }
 
 type State =
-  | before_file
-  | in_preamble
   | between_events
   | in_event
   | in_fragment
@@ -54,11 +53,9 @@ type State =
 
 pub type Framer {
   line_number: Int = 0,  // Of the latest line.
-  state: State = :before_file,
-  // The text before the first event. It's held back so that nothing is written unless it's whole.
-  preamble: List<u8> = [],
-  enclosure: Enclosure = :nothing,  // Of the preamble's latest line.
-  // An XML comment outside the events. It's held back too, since it's damage if it never ends.
+  top: Top = Top(),
+  state: State = :between_events,  // Once the top has ended.
+  // An XML comment outside the events. It's held back, since it's damage if it never ends.
   open_comment: List<u8> = [],
   is_dropping: Bool = false,  // There's been stray text after the file's closing tag.
   event_start: Int = 0,
@@ -67,6 +64,7 @@ pub type Framer {
   // The first line of the unfinished event or comment that ends with a tag of an <init> block.
   init_line: Int? = none,
 }
+  claim @top.has_ended() or @state == :between_events
   claim @state == :in_event or @event_lines.is_empty()
   claim @state is :between_events | :after_file or @open_comment.is_empty()
 
@@ -75,11 +73,13 @@ pub fn Framer.new() -> Framer { Framer {} }
 // Takes the next line, and returns the pieces that it finishes. Fails with a Refusal.
 pub fn Framer.push(edit self, line: [u8]) -> List<Piece> {
   claim if succeeds { @line_number == old @line_number + 1 }
-  claim if succeeds and (old @is_past_preamble() or ends_preamble(old @enclosure, line)) {
+  claim if succeeds and (old @is_past_preamble() or ends_preamble(old @top.enclosure, line)) {
     @is_past_preamble()
   }
 
-  claim if succeeds and not @is_past_preamble() { @enclosure == (old @enclosure).after(line) }
+  claim if succeeds and not @is_past_preamble() {
+    @top.enclosure == (old @top.enclosure).after(line)
+  }
 
   // An opening tag starts an event, a plain line adds to it, and a closing tag hands it over.
   claim if succeeds and old @is_past_preamble() and opens_event(line) { @has_just_opened(line) }
@@ -126,30 +126,19 @@ pub fn Framer.push(edit self, line: [u8]) -> List<Piece> {
   }
 
   @line_number += 1
-  if @state != :before_file and starts_a_file(line) { fail @refusal(:second_file) }
-  if @state == :before_file and (@enclosure == :comment or comments.starts_with_opener(line)) {
-    @add_comment_before_file(line)
-    return []
-  }
+  if @top.has_opened_file() and starts_a_file(line) { fail @refusal(:second_file) }
 
-  var pieces = List<Piece>()
-  var rest = line
-  closing_end = @end_of_closing_tag(line)
-  proof if closing_end is some(end) and @state != :in_preamble {
-    splits_after_closing_tag(line, end)
-  }
-
-  if @state == :before_file or (@state == :in_preamble and closing_end is none) {
-    @enclosure = @enclosure.after(line)
-  }
-
-  if closing_end is some(at) and not line[at..].trim().is_empty() {
+  var pieces = List<Piece>(), rest = line
+  proof if end_of_event(line) is some(end) { splits_after_closing_tag(line, end) }
+  if not @top.has_ended() {
+    after_top = @top.read(line, edit pieces) catch reason { fail @refusal(reason) }
+    rest = after_top else return pieces
+  } else if end_of_event(line) is some(at) and not line[at..].trim().is_empty() {
     @step(line[..at], edit pieces)
     rest = line[at..]
     proof part_has_no_more(line, at)
   }
 
-  proof if line.trim() == "</init>" { preamble_ends_on_its_own_line(line) }
   if @splice_point(rest) is some(at) {
     proof part_has_no_more(rest, at)
     proof finds_closing_tag(rest[..at])
@@ -164,56 +153,8 @@ pub fn Framer.push(edit self, line: [u8]) -> List<Piece> {
 
 fn Framer.refusal(self, reason: Reason) -> Refusal { Refusal { line_number: @line_number, reason } }
 
-// Such a comment may mention any tag. Only the file's opening tag may follow it on its last line.
-fn Framer.add_comment_before_file(edit self, line: [u8]) {
-  proved require @state == :before_file
-  proved require @enclosure == :comment or comments.starts_with_opener(line)
-  claim if succeeds {
-    @state is :before_file | :in_preamble
-      and @enclosure == (old @enclosure).after(line)
-      and not ends_preamble(old @enclosure, line)
-  }
-
-  // A comment that reaches an event was never closed.
-  if has_lost_data(line) or kind_of(line) == :event_start { fail @refusal(:not_les_houches) }
-
-  var rest = line
-  if comments.ending_of(line, is_open: @enclosure == :comment) is :text(at) {
-    if kind_of(line[at..]) != :file_start { fail @refusal(:not_les_houches) }
-    @preamble.extend(concat([line[..at], "\n"]))
-    rest = line[at..]
-    @state = :in_preamble
-  }
-
-  @preamble.extend(concat([rest, "\n"]))
-  @enclosure = @enclosure.after(line)
-}
-
-// An event or the preamble is whole at the > of its closing tag, whatever follows on that line.
-fn Framer.end_of_closing_tag(self, line: [u8]) -> Size? {
-  claim if result is some(end) { end <= line.size }
-  claim if result is some(end) and @state != :in_preamble {
-    appears_at(line, "</event>", end - 8) and not is_hash_line(line)
-  }
-
-  claim if closes_event(line) and @state != :in_preamble {
-    result is some(end) and end >= 8 and line[..end - 8].trim().size == 0
-  }
-
-  claim if line.trim() == "</init>" and result is some(end) { line[end..].trim().size == 0 }
-
-  if @state == :in_preamble {
-    if @enclosure != :nothing { return none }
-    return line.size - (try line.trim_start().strip_prefix("</init>")).size
-  }
-
-  end_of_event(line)
-}
-
 fn Framer.splice_point(self, line: [u8]) -> Size? {
   match @state {
-    :before_file => splice_point(line, [:file_start, :event_start, :file_end])
-    :in_preamble => none  // Its free text may mention these tags.
     :after_file => splice_point(line, [:event_start])
     else => splice_point(line, [:event_start, :file_end])
   }
@@ -241,8 +182,7 @@ pub fn Framer.finish(edit self) -> List<Piece> {
       }
   }
 
-  if @state == :before_file and @enclosure == :comment { fail @refusal(:not_les_houches) }
-  if @state is :before_file | :in_preamble { fail @refusal(:no_init) }
+  if not @top.has_ended() { fail @refusal(@top.reason_if_cut_off()) }
   var pieces = List<Piece>()
   @abandon_comment(edit pieces)
   @abandon_event(edit pieces)
@@ -251,9 +191,7 @@ pub fn Framer.finish(edit self) -> List<Piece> {
 
 // Whether the next line, which starts like this, could have its zero bytes copied. Only the
 // preamble's are. Elsewhere, any number of them in a row has the same effect as one.
-pub fn Framer.may_copy_zeros(self, line_start: [u8]) -> Bool {
-  @state == :before_file or (@state == :in_preamble and @end_of_closing_tag(line_start) is none)
-}
+pub fn Framer.may_copy_zeros(self, line_start: [u8]) -> Bool { @top.may_copy_zeros(line_start) }
 
 // A job that fails never writes the file's closing tag.
 pub fn Framer.has_seen_end(self) -> Bool { @state == :after_file }
@@ -285,7 +223,7 @@ fn Framer.step(edit self, line: [u8], edit pieces: List<Piece>) {
   claim if succeeds and @init_line is not none and old @init_line is none { line.contains("init>") }
 
   kind = kind_of(line)
-  was_in_body = @state is not :before_file | :in_preamble | :after_file
+  was_in_body = @state != :after_file
   if @belongs_to_comment(line, kind) {
     @add_to_comment(line, edit pieces)
   } else {
@@ -307,27 +245,6 @@ fn Framer.step_outside_comment(edit self, line: [u8], kind: LineKind, edit piece
   proved require @open_comment.is_empty()
 
   match @state {
-    :before_file => {
-      if kind == :file_start {
-        @state = :in_preamble
-      } else if kind != :comment and not line.trim().starts_with("<?xml") {
-        fail @refusal(:not_les_houches)
-      }
-
-      @preamble.extend(concat([line, "\n"]))
-    }
-    :in_preamble => {
-      if kind == :file_start { fail @refusal(:second_file) }
-      if kind == :event_start {
-        fail @refusal(if @enclosure == :nothing { :no_init } else { :event_in_header })
-      }
-
-      @preamble.extend(concat([line, "\n"]))
-      if @enclosure == :nothing and line.trim().ends_with("</init>") {
-        pieces.push(:preamble(replace(edit @preamble, [])))
-        @state = :between_events
-      }
-    }
     :between_events | :in_event | :in_fragment | :after_torn_end => {
       @step_in_body(line, kind, edit pieces)
     }

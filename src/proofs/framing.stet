@@ -16,7 +16,7 @@ spec fn Piece.start(self) -> Int? {
   }
 }
 
-spec fn Framer.is_past_preamble(self) -> Bool { @state is not :before_file | :in_preamble }
+spec fn Framer.is_past_preamble(self) -> Bool { @top.has_ended() }
 
 // An event has started, and hasn't been handed over or reported.
 spec fn Framer.is_pending(self) -> Bool { @state is :in_event | :in_fragment }
@@ -65,9 +65,7 @@ spec fn Framer.is_in_body(self) -> Bool { @is_past_preamble() and not @has_seen_
 // What one step does to the state.
 spec fn Framer.has_stepped(self, earlier: Framer, line: [u8], kind: LineKind) -> Bool {
   @line_number == earlier.line_number
-    and @enclosure == earlier.enclosure
-    and (if earlier.is_past_preamble() { @is_past_preamble() })
-    and (if earlier.enclosure == :nothing and line.trim() == "</init>" { @is_past_preamble() })
+    and identical(@top, earlier.top)
     and (if earlier.is_in_body() and kind != :file_end { @is_in_body() })
     and (if earlier.is_past_preamble() and kind == :event_start { @state == :in_event })
     and (if earlier.state == :in_event and kind is :comment | :other and not line.has(0) {

@@ -38,7 +38,7 @@ pub fn frame(lines: [List<u8>]) -> List<Piece> {
       if ends_preamble(enclosure_after(lines[..init]), lines[init]) { framer.is_past_preamble() }
     }
 
-    invariant framer.is_past_preamble() or framer.enclosure == enclosure_after(lines[..at])
+    invariant framer.is_past_preamble() or framer.top.enclosure == enclosure_after(lines[..at])
 
     invariant every first in 0..at {
       if is_intact(lines, first, at) { framer.is_open_since(lines[..at], first) }

@@ -11,9 +11,9 @@ import ./framing/enclosure { Enclosure }
 import ./framing/tags {
   LineKind, end_of_event, end_of_file, has_lost_data, kind_of, splice_point, starts_a_file,
 }
+import ./framing/tail { Tail }
 import ./framing/top { Top }
 import ./layout
-import ./markup { starts_with_name }
 import ./proofs/line_shapes {
   before_closing_tag, closes_event, finds_closing_tag, is_hash_line, is_inner, is_opening_tag,
   is_plain, mentions_opening_tag, opens_event, part_has_no_more, splits_after_closing_tag,
@@ -55,18 +55,18 @@ pub type Framer {
   line_number: Int = 0,  // Of the latest line.
   top: Top = Top(),
   state: State = :between_events,  // Once the top has ended.
-  // An XML comment outside the events. It's held back, since it's damage if it never ends.
+  // An XML comment between events. It's held back, since it's damage if it never ends.
   open_comment: List<u8> = [],
-  is_dropping: Bool = false,  // There's been stray text after the file's closing tag.
   event_start: Int = 0,
   opening_tag: List<u8> = [],
   event_lines: List<List<u8>> = [],
   // The first line of the unfinished event or comment that ends with a tag of an <init> block.
   init_line: Int? = none,
+  tail: Tail = Tail(),
 }
   claim @top.has_ended() or @state == :between_events
   claim @state == :in_event or @event_lines.is_empty()
-  claim @state is :between_events | :after_file or @open_comment.is_empty()
+  claim @state == :between_events or @open_comment.is_empty()
 
 pub fn Framer.new() -> Framer { Framer {} }
 
@@ -166,15 +166,15 @@ pub fn Framer.finish(edit self) -> List<Piece> {
   claim succeeds
     == (old @is_past_preamble()
       and if old @has_seen_end() {
-        not mentions_opening_tag(old @open_comment)
+        not mentions_opening_tag(old @tail.comment.text)
       } else {
         old @init_line is none or not (old @is_pending() or is_in_comment)
       })
 
   claim if succeeds {
     result
-      == if is_in_comment and old @has_seen_end() {
-        [Piece.dropped_text]
+      == if old @has_seen_end() {
+        if old @tail.comment.text.size > 0 { [Piece.dropped_text] } else { [] }
       } else if old @is_pending() or is_in_comment {
         [Piece.fragment(old @event_start)]
       } else {
@@ -184,8 +184,13 @@ pub fn Framer.finish(edit self) -> List<Piece> {
 
   if not @top.has_ended() { fail @refusal(@top.reason_if_cut_off()) }
   var pieces = List<Piece>()
-  @abandon_comment(edit pieces)
-  @abandon_event(edit pieces)
+  if @has_seen_end() {
+    @tail.drop_held_comment(edit pieces) catch reason { fail @refusal(reason) }
+  } else {
+    @abandon_comment()
+    @abandon_event(edit pieces)
+  }
+
   pieces
 }
 
@@ -222,16 +227,19 @@ fn Framer.step(edit self, line: [u8], edit pieces: List<Piece>) {
 
   claim if succeeds and @init_line is not none and old @init_line is none { line.contains("init>") }
 
+  if @has_seen_end() {
+    return @tail.read(line, edit pieces) catch reason { fail @refusal(reason) }
+  }
+
   kind = kind_of(line)
-  was_in_body = @state != :after_file
   if @belongs_to_comment(line, kind) {
     @add_to_comment(line, edit pieces)
   } else {
-    @abandon_comment(edit pieces)
-    @step_outside_comment(line, kind, edit pieces)
+    @abandon_comment()
+    @step_in_body(line, kind, edit pieces)
   }
 
-  if was_in_body and @init_line is none and ends_with_init_tag(line) { @init_line = @line_number }
+  if @init_line is none and ends_with_init_tag(line) { @init_line = @line_number }
 }
 
 fn ends_with_init_tag(line: [u8]) -> Bool {
@@ -241,28 +249,9 @@ fn ends_with_init_tag(line: [u8]) -> Bool {
   (text.ends_with("<init>") or text.ends_with("</init>")) and not starts_with_hash(text)
 }
 
-fn Framer.step_outside_comment(edit self, line: [u8], kind: LineKind, edit pieces: List<Piece>) {
-  proved require @open_comment.is_empty()
-
-  match @state {
-    :between_events | :in_event | :in_fragment | :after_torn_end => {
-      @step_in_body(line, kind, edit pieces)
-    }
-    :after_file => {
-      if line.trim_start().starts_with("<LesHouchesEvents") { fail @refusal(:second_file) }
-
-      if kind == :comment {
-        @copy_comment(concat([line, "\n"]), edit pieces)
-      } else {
-        @drop_stray_text(line, edit pieces)
-      }
-    }
-  }
-}
-
 // A tag interrupts a comment, since the job may have died while writing it.
 fn Framer.belongs_to_comment(self, line: [u8], kind: LineKind) -> Bool {
-  @state is :between_events | :after_file
+  @state == :between_events
     and kind is :comment | :other
     and (not @open_comment.is_empty() or comments.starts_with_opener(line))
     and not has_lost_data(line)
@@ -270,45 +259,22 @@ fn Framer.belongs_to_comment(self, line: [u8], kind: LineKind) -> Bool {
 }
 
 fn Framer.add_to_comment(edit self, line: [u8], edit pieces: List<Piece>) {
-  proved require @state is :between_events | :after_file
+  proved require @state == :between_events
 
   is_open = not @open_comment.is_empty()
   if not is_open { @event_start = @line_number }
   @open_comment.extend(concat([line, "\n"]))
   if comments.ending_of(line, is_open) == :closed {
-    @copy_comment(replace(edit @open_comment, []), edit pieces)
+    pieces.push(:text(replace(edit @open_comment, [])))
     @init_line = none
   }
 }
 
-fn Framer.copy_comment(self, take text: List<u8>, edit pieces: List<Piece>) {
-  pieces.push(if @is_dropping { :dropped_text } else { :text(text) })
-}
-
 // A comment that never ends, or that shares a line with stray text, goes as stray text does.
-fn Framer.abandon_comment(edit self, edit pieces: List<Piece>) {
+fn Framer.abandon_comment(edit self) {
   if @open_comment.is_empty() { return }
-  comment = replace(edit @open_comment, [])
-  if @state == :after_file { @drop_stray_text(comment, edit pieces) } else { @state = :in_fragment }
-}
-
-// What follows the file's closing tag can go, unless events would go with it.
-fn Framer.drop_stray_text(edit self, text: [u8], edit pieces: List<Piece>) {
-  if has_opening_tag(text) { fail @refusal(:after_end) }
-  @is_dropping = true
-  pieces.push(:dropped_text)
-}
-
-// Whether an <event> tag starts anywhere in the text.
-fn has_opening_tag(text: [u8]) -> Bool {
-  claim result == mentions_opening_tag(text)
-  claim if is_opening_tag(text) { result }
-
-  for at in 0..text.size {
-    if starts_with_name(text[at..], "<event") { return true }
-  }
-
-  false
+  @open_comment.clear()
+  @state = :in_fragment
 }
 
 fn Framer.step_in_body(edit self, line: [u8], kind: LineKind, edit pieces: List<Piece>) {

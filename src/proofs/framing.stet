@@ -55,9 +55,9 @@ spec fn Framer.is_closed_by(self, line: [u8], piece: Piece) -> Bool {
 
 // The line has been added to a comment that's still held, or has been given to copy with it.
 spec fn Framer.has_kept(self, earlier: Framer, line: [u8], given: [Piece]) -> Bool {
-  held = earlier.open_comment + line + "\n"
-  if given.size == 0 { return @open_comment == held }
-  given.size == 1 and given[0] is :text(text) and text == held and @open_comment.size == 0
+  held = earlier.tail.comment.text + line + "\n"
+  if given.size == 0 { return @tail.comment.text == held }
+  given.size == 1 and given[0] is :text(text) and text == held and @tail.comment.text.size == 0
 }
 
 spec fn Framer.is_in_body(self) -> Bool { @is_past_preamble() and not @has_seen_end() }

@@ -1,0 +1,49 @@
+// Reads the text after a file's closing tag. Its comments are copied until there's stray text, and
+// from there on everything is dropped.
+import ../framing { Piece, Reason }
+import ../markup { starts_with_name }
+import ../proofs/line_shapes { is_opening_tag, mentions_opening_tag }
+import ./held_comment { HeldComment }
+
+pub type Tail { pub readonly comment: HeldComment = HeldComment(), is_dropping: Bool = false }
+
+pub fn Tail.new() -> Tail { Tail {} }
+
+// Takes the next line, or a part of one. Fails with a Reason.
+pub fn Tail.read(edit self, line: [u8], edit pieces: List<Piece>) {
+  match @comment.add(line) {
+    :held => {}
+    :whole(text) => pieces.push(if @is_dropping { :dropped_text } else { :text(text) })
+    :stray => {
+      @drop_held_comment(edit pieces)
+      if line.trim_start().starts_with("<LesHouchesEvents") { fail Reason.second_file }
+      @drop_stray_text(line, edit pieces)
+    }
+  }
+}
+
+// A comment is stray text if other such text, or the end of the input, comes before its own end.
+// Fails with a Reason.
+pub fn Tail.drop_held_comment(edit self, edit pieces: List<Piece>) {
+  comment = replace(edit @comment, HeldComment())
+  if not comment.text.is_empty() { @drop_stray_text(comment.text, edit pieces) }
+}
+
+// The text can go, unless events would go with it.
+fn Tail.drop_stray_text(edit self, text: [u8], edit pieces: List<Piece>) {
+  if has_opening_tag(text) { fail Reason.after_end }
+  @is_dropping = true
+  pieces.push(:dropped_text)
+}
+
+// Whether an <event> tag starts anywhere in the text.
+fn has_opening_tag(text: [u8]) -> Bool {
+  claim result == mentions_opening_tag(text)
+  claim if is_opening_tag(text) { result }
+
+  for at in 0..text.size {
+    if starts_with_name(text[at..], "<event") { return true }
+  }
+
+  false
+}

@@ -1,23 +1,23 @@
 // Splits a Les Houches file into its events, as its lines arrive. It holds one event at a time.
 //
-//   <LesHouchesEvents version="3.0">
+//   <LesHouchesEvents version="3.0">     Top
 //   ... </init>
-//   <event> ... </event>
+//   <event> ... </event>                 Body
 //   </LesHouchesEvents>
-part proofs/framing, proofs/whole_file
+//   ...                                  Tail
+//
+// Each of those sections has its own reader in framing/. The Framer counts the lines, splits one
+// that something was appended to, and gives each part to the section that it's in.
+part framing/proofs/framing, framing/proofs/whole_file
 
-import ./comments { starts_with_hash }
+import ./framing/body { Body }
 import ./framing/enclosure { Enclosure }
-import ./framing/tags {
-  LineKind, end_of_event, end_of_file, has_lost_data, kind_of, splice_point, starts_a_file,
-}
+import ./framing/tags { end_of_event, splice_point, starts_a_file }
 import ./framing/tail { Tail }
 import ./framing/top { Top }
-import ./layout
-import ./proofs/line_shapes {
-  before_closing_tag, closes_event, finds_closing_tag, is_hash_line, is_inner, is_opening_tag,
-  is_plain, mentions_opening_tag, opens_event, part_has_no_more, splits_after_closing_tag,
-  unless_blank,
+import ./framing/proofs/line_shapes {
+  closes_event, finds_closing_tag, is_hash_line, is_inner, is_opening_tag, is_plain,
+  mentions_opening_tag, opens_event, part_has_no_more, splits_after_closing_tag, unless_blank,
 }
 
 // `line_number` is where the event starts in the file.
@@ -44,29 +44,13 @@ pub fn Refusal.message(self) -> Text {
   if @line_number == 0 { "the input is empty" } else { "line {@line_number}: {@reason.message}" }
 }
 
-type State =
-  | between_events
-  | in_event
-  | in_fragment
-  | after_torn_end  // The latest line is what's left of the file's closing tag.
-  | after_file
-
 pub type Framer {
   line_number: Int = 0,  // Of the latest line.
   top: Top = Top(),
-  state: State = :between_events,  // Once the top has ended.
-  // An XML comment between events. It's held back, since it's damage if it never ends.
-  open_comment: List<u8> = [],
-  event_start: Int = 0,
-  opening_tag: List<u8> = [],
-  event_lines: List<List<u8>> = [],
-  // The first line of the unfinished event or comment that ends with a tag of an <init> block.
-  init_line: Int? = none,
+  body: Body = Body(),
   tail: Tail = Tail(),
 }
-  claim @top.has_ended() or @state == :between_events
-  claim @state == :in_event or @event_lines.is_empty()
-  claim @state == :between_events or @open_comment.is_empty()
+  claim @top.has_ended() or not (@body.is_pending() or @body.has_ended)
 
 pub fn Framer.new() -> Framer { Framer {} }
 
@@ -82,29 +66,34 @@ pub fn Framer.push(edit self, line: [u8]) -> List<Piece> {
   }
 
   // An opening tag starts an event, a plain line adds to it, and a closing tag hands it over.
-  claim if succeeds and old @is_past_preamble() and opens_event(line) { @has_just_opened(line) }
+  claim if succeeds and old @is_past_preamble() and opens_event(line) {
+    @body.has_just_opened(line, @line_number)
+  }
 
-  claim if old @state == :in_event and is_plain(line) { succeeds and @has_added(old self, line) }
+  claim if old @body.is_in_event() and is_plain(line) {
+    succeeds and @body.has_added(old @body, line)
+  }
 
-  claim if succeeds and old @state == :in_event and closes_event(line) {
-    result.size > 0 and (old self).holds(result[0], [])
+  claim if succeeds and old @body.is_in_event() and closes_event(line) {
+    result.size > 0 and (old @body).holds(result[0], [])
   }
 
   // There's no other way to start one, add to it or hand it over.
-  claim if succeeds and @state == :in_event {
-    @has_just_opened(line) or (@has_added(old self, line) and is_inner(line) and result.size == 0)
+  claim if succeeds and @body.is_in_event() {
+    @body.has_just_opened(line, @line_number)
+      or (@body.has_added(old @body, line) and is_inner(line) and result.size == 0)
   }
 
   claim if succeeds {
     every at, piece in result {
-      if piece is :event(_, _, _) { at == 0 and (old self).is_closed_by(line, piece) }
+      if piece is :event(_, _, _) { at == 0 and (old @body).is_closed_by(line, piece) }
     }
   }
 
   // An event that has started is never forgotten.
-  claim if succeeds and old @is_pending() {
-    (@is_pending() and @event_start == old @event_start)
-      or (result.size > 0 and result[0].start() == old @event_start)
+  claim if succeeds and old @body.is_pending() {
+    (@body.is_pending() and @body.first_line() == old @body.first_line())
+      or (result.size > 0 and result[0].start() == old @body.first_line())
   }
 
   // Between the preamble and the file's closing tag, no line but these gets the file refused. One
@@ -113,16 +102,18 @@ pub fn Framer.push(edit self, line: [u8]) -> List<Piece> {
     line.contains("LesHouchesEvents")
       or line.contains("<eventgroup")
       or line.contains("init>")
-      or old @init_line is not none
+      or old @body.has_init_line()
   }
 
-  claim if succeeds and @init_line is not none and old @init_line is none { line.contains("init>") }
+  claim if succeeds and @body.has_init_line() and not old @body.has_init_line() {
+    line.contains("init>")
+  }
 
   // After that tag no event is found or counted, and no line is dropped without a piece to say so.
   claim if succeeds and old @has_seen_end() {
     @has_seen_end()
       and (every piece in result { piece.start() is none })
-      and (result.has(:dropped_text) or @has_kept(old self, line, result))
+      and (result.has(:dropped_text) or @tail.has_kept(old @tail, line, result))
   }
 
   @line_number += 1
@@ -134,7 +125,7 @@ pub fn Framer.push(edit self, line: [u8]) -> List<Piece> {
     after_top = @top.read(line, edit pieces) catch reason { fail @refusal(reason) }
     rest = after_top else return pieces
   } else if end_of_event(line) is some(at) and not line[at..].trim().is_empty() {
-    @step(line[..at], edit pieces)
+    @pass_on(line[..at], edit pieces)
     rest = line[at..]
     proof part_has_no_more(line, at)
   }
@@ -142,41 +133,50 @@ pub fn Framer.push(edit self, line: [u8]) -> List<Piece> {
   if @splice_point(rest) is some(at) {
     proof part_has_no_more(rest, at)
     proof finds_closing_tag(rest[..at])
-    @step(rest[..at], edit pieces)
+    @pass_on(rest[..at], edit pieces)
     rest = rest[at..]
   }
 
   proof finds_closing_tag(rest)
-  @step(rest, edit pieces)
+  @pass_on(rest, edit pieces)
   pieces
+}
+
+fn Framer.splice_point(self, line: [u8]) -> Size? {
+  // Once the file has ended, a comment may end with its closing tag.
+  if @has_seen_end() { return splice_point(line, [:event_start]) }
+  splice_point(line, [:event_start, :file_end])
+}
+
+fn Framer.pass_on(edit self, part: [u8], edit pieces: List<Piece>) {
+  proved require @top.has_ended()
+
+  if @has_seen_end() {
+    @tail.read(part, edit pieces) catch reason { fail @refusal(reason) }
+  } else {
+    @body.read(part, @line_number, edit pieces)
+  }
 }
 
 fn Framer.refusal(self, reason: Reason) -> Refusal { Refusal { line_number: @line_number, reason } }
 
-fn Framer.splice_point(self, line: [u8]) -> Size? {
-  match @state {
-    :after_file => splice_point(line, [:event_start])
-    else => splice_point(line, [:event_start, :file_end])
-  }
-}
-
 // Ends the input, and returns the pieces that are left. Fails with a Refusal.
 pub fn Framer.finish(edit self) -> List<Piece> {
-  spec is_in_comment = (old @open_comment).size > 0
+  spec is_in_comment = old @body.is_in_comment()
   claim succeeds
     == (old @is_past_preamble()
       and if old @has_seen_end() {
         not mentions_opening_tag(old @tail.comment.text)
       } else {
-        old @init_line is none or not (old @is_pending() or is_in_comment)
+        not old @body.has_init_line() or not (old @body.is_pending() or is_in_comment)
       })
 
   claim if succeeds {
     result
       == if old @has_seen_end() {
         if old @tail.comment.text.size > 0 { [Piece.dropped_text] } else { [] }
-      } else if old @is_pending() or is_in_comment {
-        [Piece.fragment(old @event_start)]
+      } else if old @body.is_pending() or is_in_comment {
+        [Piece.fragment(old @body.first_line())]
       } else {
         []
       }
@@ -187,8 +187,7 @@ pub fn Framer.finish(edit self) -> List<Piece> {
   if @has_seen_end() {
     @tail.drop_held_comment(edit pieces) catch reason { fail @refusal(reason) }
   } else {
-    @abandon_comment()
-    @abandon_event(edit pieces)
+    @body.finish(edit pieces)
   }
 
   pieces
@@ -199,145 +198,4 @@ pub fn Framer.finish(edit self) -> List<Piece> {
 pub fn Framer.may_copy_zeros(self, line_start: [u8]) -> Bool { @top.may_copy_zeros(line_start) }
 
 // A job that fails never writes the file's closing tag.
-pub fn Framer.has_seen_end(self) -> Bool { @state == :after_file }
-
-// What's left of the file's closing tag isn't the start of a lost event.
-fn is_torn_end(line: [u8]) -> Bool {
-  line.starts_with("</") and end_of_file.bytes.starts_with(line)
-}
-
-fn Framer.step(edit self, line: [u8], edit pieces: List<Piece>) {
-  claim if succeeds { @has_stepped(old self, line, kind_of(line)) }
-  claim if succeeds {
-    (old pieces).is_prefix_of(pieces)
-      and @has_given(old self, line, kind_of(line), pieces[old pieces.size..])
-  }
-
-  claim if succeeds and old @has_seen_end() {
-    given = pieces[old pieces.size..]
-    @has_seen_end()
-      and (every piece in given { piece.start() is none })
-      and (given.has(:dropped_text)
-        or (kind_of(line) is :comment | :other and @has_kept(old self, line, given)))
-  }
-
-  claim if fails and old @is_in_body() {
-    kind_of(line) is :file_start | :event_group or old @init_line is not none
-  }
-
-  claim if succeeds and @init_line is not none and old @init_line is none { line.contains("init>") }
-
-  if @has_seen_end() {
-    return @tail.read(line, edit pieces) catch reason { fail @refusal(reason) }
-  }
-
-  kind = kind_of(line)
-  if @belongs_to_comment(line, kind) {
-    @add_to_comment(line, edit pieces)
-  } else {
-    @abandon_comment()
-    @step_in_body(line, kind, edit pieces)
-  }
-
-  if @init_line is none and ends_with_init_tag(line) { @init_line = @line_number }
-}
-
-fn ends_with_init_tag(line: [u8]) -> Bool {
-  claim if result { line.contains("init>") }
-
-  text = line.trim_end()
-  (text.ends_with("<init>") or text.ends_with("</init>")) and not starts_with_hash(text)
-}
-
-// A tag interrupts a comment, since the job may have died while writing it.
-fn Framer.belongs_to_comment(self, line: [u8], kind: LineKind) -> Bool {
-  @state == :between_events
-    and kind is :comment | :other
-    and (not @open_comment.is_empty() or comments.starts_with_opener(line))
-    and not has_lost_data(line)
-    and comments.ending_of(line, is_open: not @open_comment.is_empty()) is not :text(_)
-}
-
-fn Framer.add_to_comment(edit self, line: [u8], edit pieces: List<Piece>) {
-  proved require @state == :between_events
-
-  is_open = not @open_comment.is_empty()
-  if not is_open { @event_start = @line_number }
-  @open_comment.extend(concat([line, "\n"]))
-  if comments.ending_of(line, is_open) == :closed {
-    pieces.push(:text(replace(edit @open_comment, [])))
-    @init_line = none
-  }
-}
-
-// A comment that never ends, or that shares a line with stray text, goes as stray text does.
-fn Framer.abandon_comment(edit self) {
-  if @open_comment.is_empty() { return }
-  @open_comment.clear()
-  @state = :in_fragment
-}
-
-fn Framer.step_in_body(edit self, line: [u8], kind: LineKind, edit pieces: List<Piece>) {
-  proved require @open_comment.is_empty()
-
-  // If the file goes on, its torn closing tag was stray text like any other.
-  if @state == :after_torn_end and kind != :file_end { @state = :in_fragment }
-  match kind {
-    :file_start => fail @refusal(:second_file)
-    // The events of a group only make sense together, so none of them could be left out.
-    :event_group => fail @refusal(:event_groups)
-    :file_end => {
-      @abandon_event(edit pieces)
-      pieces.push(:text(concat([line, "\n"])))
-      @state = :after_file
-    }
-    :event_start => {
-      @abandon_event(edit pieces)
-      @event_start = @line_number
-      @opening_tag = line
-      @state = :in_event
-    }
-    :event_end => {
-      @add_to_event(line.trim_end().strip_suffix("</event>") else panic("the line ends the event"))
-      @end_event(edit pieces)
-    }
-    :comment if @state == :between_events => pieces.push(:text(concat([line, "\n"])))
-    :other if @state == :between_events and is_torn_end(line) => {
-      @event_start = @line_number
-      @state = :after_torn_end
-    }
-    :comment | :other => @add_to_event(line)
-  }
-}
-
-fn Framer.add_to_event(edit self, line: [u8]) {
-  proved require @open_comment.is_empty()
-
-  if @state == :between_events {
-    @event_start = @line_number
-    @state = :in_fragment
-  }
-
-  if has_lost_data(line) {
-    @event_lines.clear()
-    @state = :in_fragment
-  }
-
-  if @state == :in_event and not line.trim().is_empty() { @event_lines.push(line) }
-}
-
-fn Framer.end_event(edit self, edit pieces: List<Piece>) {
-  if @state != :in_event { return @abandon_event(edit pieces) }
-  pieces.push(:event(@event_start, replace(edit @opening_tag, []), replace(edit @event_lines, [])))
-  @init_line = none
-  @state = :between_events
-}
-
-// Text that's cut off may be the top of another file, which has lost its opening tag.
-fn Framer.abandon_event(edit self, edit pieces: List<Piece>) {
-  if @state is not :in_event | :in_fragment { return }
-  if @init_line is some(line_number) { fail Refusal { line_number, reason: :second_file } }
-  pieces.push(:fragment(@event_start))
-  @event_lines.clear()
-  @state = :between_events
-}
+pub fn Framer.has_seen_end(self) -> Bool { @body.has_ended }

@@ -1,3 +1,4 @@
+import ./framing/tags { end_of_file }
 import ./samples { lines_of }
 
 const preamble = "<LesHouchesEvents>\n<init>\n</init>\n"

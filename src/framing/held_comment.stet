@@ -15,7 +15,7 @@ pub fn HeldComment.new() -> HeldComment { HeldComment {} }
 
 pub fn HeldComment.add(edit self, line: [u8]) -> Verdict {
   // A tag interrupts a comment, since the job may have died while writing it.
-  if kind_of(line) is not :comment | :other or has_lost_data(line) { return :stray }
+  if kind_of(line) != :text or has_lost_data(line) { return :stray }
 
   is_open = not @text.is_empty()
   is_hash_line = not is_open and comments.starts_with_hash(line)

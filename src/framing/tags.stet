@@ -2,12 +2,12 @@
 // have died on the one before.
 import ../comments
 import ../layout
-import ../proofs/line_shapes { closes_event, is_hash_line, is_opening_tag, opens_event }
+import ./proofs/line_shapes { closes_event, is_hash_line, is_opening_tag, opens_event }
 
 pub const end_of_file = "</LesHouchesEvents>"
 
-// A `comment` is blank or starts with #. XML's are `other`, since they depend on the lines around.
-pub type LineKind = file_start | file_end | event_start | event_end | event_group | comment | other
+// The tag that a line is, or for `event_end` the tag that it ends with. Any other line is `text`.
+pub type LineKind = file_start | file_end | event_start | event_end | event_group | text
 
 pub fn kind_of(line: [u8]) -> LineKind {
   claim (result == :event_start) == is_opening_tag(line)
@@ -15,7 +15,6 @@ pub fn kind_of(line: [u8]) -> LineKind {
   claim if result is :file_start | :file_end { line.contains("LesHouchesEvents") }
   claim if result == :event_group { line.contains("<eventgroup") }
   claim if result is :event_start | :event_group { line.contains("<event") }
-  claim if result == :comment { not closes_event(line) }
   claim if result == :event_end { line.contains("</event>") }
 
   prove if line.trim() == end_of_file.bytes {
@@ -24,13 +23,12 @@ pub fn kind_of(line: [u8]) -> LineKind {
 
   text = line.trim()
   if text.ends_with("</event>") and not comments.starts_with_hash(text) { return :event_end }
-  if has_lost_data(text) { return :other }
-  if text.is_empty() or comments.starts_with_hash(text) { return :comment }
+  if not text.starts_with("<") or has_lost_data(text) { return :text }
   if is_tag(text, "<event") { return :event_start }
   if is_tag(text, "<eventgroup") { return :event_group }
   if text.starts_with("<LesHouchesEvents") { return :file_start }
   if text == end_of_file.bytes { return :file_end }
-  :other
+  :text
 }
 
 // A block that never reached the disk reads as zero bytes. It can join the start of one event to

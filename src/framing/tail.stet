@@ -2,15 +2,35 @@
 // from there on everything is dropped.
 import ../framing { Piece, Reason }
 import ../markup { starts_with_name }
-import ../proofs/line_shapes { is_opening_tag, mentions_opening_tag }
+import ./proofs/line_shapes { is_opening_tag, mentions_opening_tag }
 import ./held_comment { HeldComment }
+import ./tags { kind_of }
 
 pub type Tail { pub readonly comment: HeldComment = HeldComment(), is_dropping: Bool = false }
 
 pub fn Tail.new() -> Tail { Tail {} }
 
+// The line has been added to a comment that's still held, or has been given to copy with it.
+pub spec fn Tail.has_kept(self, earlier: Tail, line: [u8], given: [Piece]) -> Bool {
+  held = earlier.comment.text + line + "\n"
+  if given.size == 0 { return @comment.text == held }
+  given.size == 1 and given[0] is :text(text) and text == held and @comment.text.size == 0
+}
+
 // Takes the next line, or a part of one. Fails with a Reason.
 pub fn Tail.read(edit self, line: [u8], edit pieces: List<Piece>) {
+  claim if succeeds {
+    (old pieces).is_prefix_of(pieces)
+      and (every piece in pieces[old pieces.size..] { piece.start() is none })
+  }
+
+  claim if succeeds {
+    given = pieces[old pieces.size..]
+    given.has(:dropped_text) or (kind_of(line) == :text and @has_kept(old self, line, given))
+  }
+
+  claim if kind_of(line) == :event_start { fails }
+
   match @comment.add(line) {
     :held => {}
     :whole(text) => pieces.push(if @is_dropping { :dropped_text } else { :text(text) })

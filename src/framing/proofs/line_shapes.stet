@@ -1,6 +1,6 @@
 // What a line says of the tags that frame a file, for the claims on framing. It shares nothing with
 // the code that looks for those tags.
-import ../layout
+import ../../layout
 
 // The text is one <event> tag, with or without attributes, and has no zero bytes.
 pub spec fn is_opening_tag(text: [u8]) -> Bool {

@@ -1,8 +1,6 @@
 // What the claims on each line add up to, for a whole file.
 part of framing
 
-import ./line_shapes
-
 // Gives a file's lines to a Framer, as main does, and returns all the pieces. Only the proofs and
 // the tests call it, since main can't hold a file in memory.
 pub fn frame(lines: [List<u8>]) -> List<Piece> {
@@ -52,20 +50,21 @@ pub fn frame(lines: [List<u8>]) -> List<Piece> {
       }
     }
 
-    invariant if framer.state == :in_event {
-      framer.is_open_since(lines[..at], framer.event_start - 1)
-        and is_untorn(lines, framer.event_start - 1, framer.opening_tag, at)
+    invariant if framer.body.is_in_event() {
+      framer.is_open_since(lines[..at], framer.body.first_line() - 1)
+        and is_untorn(lines, framer.body.first_line() - 1, framer.body.opening_tag(), at)
     }
 
     invariant every piece in pieces {
       if piece is :event(start, _, _) {
-        start <= at and (framer.state != :in_event or start < framer.event_start)
+        start <= at and (not framer.body.is_in_event() or start < framer.body.first_line())
       }
     }
 
     invariant every first in 0..at {
       if starts_event(lines, first) {
-        has_start(pieces, first + 1) or (framer.is_pending() and framer.event_start == first + 1)
+        has_start(pieces, first + 1)
+          or (framer.body.is_pending() and framer.body.first_line() == first + 1)
       }
     }
 
@@ -140,8 +139,8 @@ spec fn are_events_in_order(pieces: [Piece]) -> Bool {
 }
 
 spec fn Framer.is_open_since(self, seen: [List<u8>], first: Int) -> Bool {
-  @state == :in_event
+  @body.is_in_event()
     and 0 <= first < seen.size
-    and @event_start == first + 1
-    and @event_lines == nonblank(seen[first + 1..])
+    and @body.first_line() == first + 1
+    and @body.event_lines() == nonblank(seen[first + 1..])
 }

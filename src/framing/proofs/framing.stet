@@ -1,0 +1,18 @@
+// The terms of the Framer's claims. Those on its events are in body.stet.
+part of framing
+
+// The line is just </init>, and isn't in a comment or the header.
+spec fn ends_preamble(enclosure: Enclosure, line: [u8]) -> Bool {
+  line.trim() == "</init>" and enclosure.after(line) == :nothing
+}
+
+pub spec fn Piece.start(self) -> Int? {
+  match self {
+    :preamble(_) | :text(_) | :dropped_text => none
+    :event(line_number, _, _) | :fragment(line_number) => line_number
+  }
+}
+
+spec fn Framer.is_past_preamble(self) -> Bool { @top.has_ended() }
+
+spec fn Framer.is_in_body(self) -> Bool { @is_past_preamble() and not @has_seen_end() }

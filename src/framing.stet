@@ -12,13 +12,13 @@ part framing/proofs/framing, framing/proofs/whole_file
 
 import ./framing/body { Body }
 import ./framing/enclosure { Enclosure }
-import ./framing/tags { end_of_event, splice_point, starts_a_file }
-import ./framing/tail { Tail }
-import ./framing/top { Top }
 import ./framing/proofs/line_shapes {
   closes_event, finds_closing_tag, is_hash_line, is_inner, is_opening_tag, is_plain,
   mentions_opening_tag, opens_event, part_has_no_more, splits_after_closing_tag, unless_blank,
 }
+import ./framing/tags { end_of_event, splice_point, starts_a_file }
+import ./framing/tail { Tail }
+import ./framing/top { Top, ends_preamble }
 
 // `line_number` is where the event starts in the file.
 pub type Piece =
@@ -84,11 +84,7 @@ pub fn Framer.push(edit self, line: [u8]) -> List<Piece> {
       or (@body.has_added(old @body, line) and is_inner(line) and result.size == 0)
   }
 
-  claim if succeeds {
-    every at, piece in result {
-      if piece is :event(_, _, _) { at == 0 and (old @body).is_closed_by(line, piece) }
-    }
-  }
+  claim if succeeds { (old @body).explains_events(result, line) }
 
   // An event that has started is never forgotten.
   claim if succeeds and old @body.is_pending() {
@@ -124,16 +120,23 @@ pub fn Framer.push(edit self, line: [u8]) -> List<Piece> {
   if not @top.has_ended() {
     after_top = @top.read(line, edit pieces) catch reason { fail @refusal(reason) }
     rest = after_top else return pieces
+    proof part_has_no_more(line, line.size - rest.size)
   } else if end_of_event(line) is some(at) and not line[at..].trim().is_empty() {
     @pass_on(line[..at], edit pieces)
     rest = line[at..]
     proof part_has_no_more(line, at)
   }
 
+  prove (old @body).explains_events(pieces, line)
+  prove if @body.is_in_event() {
+    pieces.size == 0 and rest == line and identical(@body, old @body)
+  }
+
   if @splice_point(rest) is some(at) {
     proof part_has_no_more(rest, at)
     proof finds_closing_tag(rest[..at])
     @pass_on(rest[..at], edit pieces)
+    prove (old @body).explains_events(pieces, line)
     rest = rest[at..]
   }
 

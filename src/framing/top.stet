@@ -21,11 +21,28 @@ pub fn Top.has_opened_file(self) -> Bool { @stage != :before_file }
 
 pub fn Top.has_ended(self) -> Bool { @stage == :ended }
 
+// The line is just </init>, and isn't in a comment or the header.
+pub spec fn ends_preamble(enclosure: Enclosure, line: [u8]) -> Bool {
+  line.trim() == "</init>" and enclosure.after(line) == :nothing
+}
+
 // Takes the next line. If that goes on after the end of the preamble, returns the rest of it. Fails
 // with a Reason.
 pub fn Top.read(edit self, line: [u8], edit pieces: List<Piece>) -> [u8]? {
   from line
   proved require not @has_ended()
+
+  // The preamble is the only piece, and it's given just when the top ends.
+  claim if succeeds and @has_ended() {
+    pieces.size == old pieces.size + 1 and pieces[old pieces.size] is :preamble(_)
+  }
+
+  claim if succeeds and not @has_ended() {
+    pieces == old pieces and result is none and @enclosure == (old @enclosure).after(line)
+  }
+
+  claim if succeeds and ends_preamble(old @enclosure, line) { @has_ended() }
+  claim if succeeds and result is some(rest) { line.ends_with(rest) }
 
   if @text_after_init(line) is some(rest) and not rest.trim().is_empty() {
     @add(line[..line.size - rest.size])

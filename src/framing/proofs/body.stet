@@ -55,9 +55,16 @@ pub spec fn Body.holds(self, piece: Piece, last: [u8]) -> Bool {
 }
 
 // The line has a closing tag and isn't a # line, and the piece is the open event up to that tag.
-pub spec fn Body.is_closed_by(self, line: [u8], piece: Piece) -> Bool {
+spec fn Body.is_closed_by(self, line: [u8], piece: Piece) -> Bool {
   not is_hash_line(line) and any at in 0..line.size {
     appears_at(line, "</event>", at) and not line[..at].has(0) and @holds(piece, line[..at])
+  }
+}
+
+// No piece but the first is an event, and that one is the open event, which this line closes.
+pub spec fn Body.explains_events(self, pieces: [Piece], line: [u8]) -> Bool {
+  every at, piece in pieces {
+    if piece is :event(_, _, _) { at == 0 and @is_closed_by(line, piece) }
   }
 }
 

@@ -1,11 +1,6 @@
 // The terms of the Framer's claims. Those on its events are in body.stet.
 part of framing
 
-// The line is just </init>, and isn't in a comment or the header.
-spec fn ends_preamble(enclosure: Enclosure, line: [u8]) -> Bool {
-  line.trim() == "</init>" and enclosure.after(line) == :nothing
-}
-
 pub spec fn Piece.start(self) -> Int? {
   match self {
     :preamble(_) | :text(_) | :dropped_text => none

@@ -105,10 +105,3 @@ pub proof fn splits_after_closing_tag(line: [u8], end: Int) {
   claim if opens_event(line) { opens_event(line[end..]) and line[end..].trim().size > 0 }
   claim if line[..end - 8].trim().size == 0 { not line[..end - 8].has(0) }
 }
-
-// So such a line is never split.
-pub proof fn preamble_ends_on_its_own_line(line: [u8]) {
-  require line.trim() == "</init>"
-  claim line.find_last('<') is some(at) and line[at..].trim() == "</init>"
-  claim not line.contains("</event>")
-}

@@ -1,5 +1,5 @@
+import ./extra_lines { is_cut_short }
 import ./framing/enclosure { Enclosure }
-import ./markup { is_cut_short }
 import ./samples { lines_of }
 
 test ending_of {

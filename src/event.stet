@@ -3,8 +3,8 @@ part proofs/event
 
 import ./ancestry { Family, Loop, Pruned, Span, Steps, descends, descends_within, is_ranked }
 import ./defect { Axis, Defect }
+import ./extra_lines { has_particle, is_cut_short, is_plainly_extra }
 import ./header { Header }
-import ./markup { Markup, is_cut_short }
 import ./particle { Particle, Role }
 
 // How far momentum may be out of balance, as a fraction of the incoming energy.
@@ -185,8 +185,6 @@ spec fn particles_at(particles: [Particle], kept: [Size]) -> [Particle] {
   kept.map(at => particles[at])
 }
 
-fn is_comment_or_tag(line: [u8]) -> Bool { line.trim_start().first() is some('#' | '<') }
-
 fn read_particles(lines: [List<u8>], declared: Int) -> List<Particle> {
   require declared >= 0
   claim if succeeds {
@@ -196,7 +194,7 @@ fn read_particles(lines: [List<u8>], declared: Int) -> List<Particle> {
       and not is_cut_short(lines[declared..])
   }
 
-  found = lines.find_where(line => is_comment_or_tag(line)) else lines.size
+  found = lines.find_where(line => is_plainly_extra(line)) else lines.size
   if found < declared { fail Defect.too_few_particles(found, declared) }
   if is_cut_short(lines[declared..]) { fail Defect.torn_extra_lines }
 
@@ -209,20 +207,6 @@ fn read_particles(lines: [List<u8>], declared: Int) -> List<Particle> {
   if has_particle(lines[declared..]) { fail Defect.too_many_particles(declared) }
 
   particles
-}
-
-// Thirteen weights can read as a particle, so no line in a <weights> block counts.
-pub fn has_particle(extra_lines: [List<u8>]) -> Bool {
-  // Few events have such a line, so this saves following the tags.
-  if extra_lines.all(line => Particle.parse(line) is none) { return false }
-
-  var markup = Markup()
-  for line in extra_lines {
-    if not markup.is_in_weights() and Particle.parse(line) is not none { return true }
-    markup.read(line)
-  }
-
-  false
 }
 
 table may_be_parent(parent: Role, child: Role) -> Bool {

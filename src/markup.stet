@@ -1,6 +1,4 @@
-// Follows the tags in an event's extra lines. A script may have closed an event that a failed job
-// left torn, and then only what's still open shows the tear. Choosing weights reads tags by the
-// same rules.
+// Follows XML's tags from line to line, in an event's extra lines and in the weights' declarations.
 part marks
 
 import ./comments
@@ -24,12 +22,8 @@ const tag_marks = ascii_set("<>'\"")
 
 pub fn Markup.new() -> Markup { Markup {} }
 
-// Whether the lines end inside a block of weights, a tag or an XML comment.
-pub fn is_cut_short(lines: [List<u8>]) -> Bool {
-  var markup = Markup()
-  for line in lines { markup.read(line) }
-  markup.place != :text or markup.unclosed.any(count => count > 0)
-}
+// Whether what's been read ends inside a block of weights, a tag or an XML comment.
+pub fn Markup.is_unfinished(self) -> Bool { @place != :text or @unclosed.any(count => count > 0) }
 
 pub fn Markup.is_in_weights(self) -> Bool { @unclosed[Int(Block.weights)] > 0 }
 

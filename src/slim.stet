@@ -1,7 +1,8 @@
 // Prunes a checked event, sorts it if that's wanted, and writes what's left.
 import ./ancestry { Pruned }
 import ./event { Event }
-import ./layout
+import ./extra_lines { names_particle_lines, refer_to_particles }
+import ./joining { joined, write_lines }
 import ./selection { Selection }
 import ./sorting { Obstacle, Order, are_in_order, is_standard_order, standard_order }
 
@@ -86,8 +87,6 @@ pub spec fn keeps_the_right_ones(kept: [Size], event: Event, selection: Selectio
 
 pub spec data Lines { items: List<List<u8>> }
 
-pub spec fn joined(lines: [List<u8>]) -> [u8] { lines.flat_map(line => line + "\n") }
-
 // `text` is a header that counts the kept particles, then the line of each, naming its new parents,
 // and then these extra lines.
 pub spec fn is_text_of(text: [u8], event: Event, pruned: Pruned, extra_lines: [List<u8>]) -> Bool {
@@ -122,7 +121,7 @@ pub fn slim(
   claim is_slimmed(output[old output.size..], event, selection, order, extra_lines)
 
   selected = event.particles.map(particle => selection.wants(particle.role, particle.type_code))
-  is_left_whole = selected.has(false) and tags_refer_to_particles(event)
+  is_left_whole = selected.has(false) and refer_to_particles(event.extra_lines)
   wanted = selected.map(is_selected => is_selected or is_left_whole)
   var pruned = event.family.prune(wanted)
   not_sorted = if order == :standard { sort(event, edit pruned) } else { none }
@@ -154,57 +153,11 @@ fn sort(event: Event, edit pruned: Pruned) -> Obstacle? {
 
   order = standard_order(event.particles, pruned.kept)
   if order.is_sorted() { return none }
-  if tags_refer_to_particles(event) { return :tags }
+  if refer_to_particles(event.extra_lines) { return :tags }
   sorted = pruned.reordered(order) else return :scattered_parents
   proof ancestry.reordering_keeps_descent(sorted, pruned, order, event.family.parents)
   pruned = sorted
   none
-}
-
-// Merging scales, shower scales and clustering histories name particles by their lines, each
-// generator in its own way. After pruning or sorting they would silently describe the wrong ones.
-const reference_markers: List<Text> = ["pt_clust_", "pt_start_", "scalup_", "<clus"]
-
-// NOTES.md's list, written out again so that the code's can't lose a marker unnoticed.
-pub spec fn names_particle_lines(extra_lines: [List<u8>]) -> Bool {
-  text = joined(extra_lines)
-  text.contains("pt_clust_")
-    or text.contains("pt_start_")
-    or text.contains("scalup_")
-    or text.contains("<clus")
-    or sets_attribute(text, "pos")
-    or sets_attribute(text, "emitter")
-}
-
-// The text has this name and then an =, with any spaces and line breaks that XML allows.
-pub spec fn sets_attribute(text: [u8], name: [u8]) -> Bool {
-  any at, byte in text {
-    start = text[..at].skip_back(layout.whitespace) - name.size
-    byte == '=' and appears_at(text, name, start) and (start == 0 or text[start - 1].is_space())
-  }
-}
-
-fn tags_refer_to_particles(event: Event) -> Bool {
-  claim result == names_particle_lines(event.extra_lines)
-
-  var text = List<u8>()
-  write_lines(event.extra_lines, edit text)
-  reference_markers.any(marker => text.contains(marker))
-    or has_attribute(text, "pos")
-    or has_attribute(text, "emitter")
-}
-
-fn has_attribute(text: [u8], name: [u8]) -> Bool {
-  claim result == sets_attribute(text, name)
-
-  if not text.contains(name) { return false }  // Most of it is weights, and this is quicker.
-  for at, byte in text {
-    if byte != '=' { continue }
-    before = text[..at].trim_end().strip_suffix(name) else continue
-    if before.is_empty() or before[before.size - 1].is_space() { return true }
-  }
-
-  false
 }
 
 fn write(event: Event, pruned: Pruned, extra_lines: [List<u8>], edit output: List<u8>) {
@@ -224,13 +177,4 @@ fn write(event: Event, pruned: Pruned, extra_lines: [List<u8>], edit output: Lis
   }
 
   write_lines(extra_lines, edit output)
-}
-
-fn write_lines(lines: [List<u8>], edit output: List<u8>) {
-  claim output == old output + joined(lines)
-
-  for line in lines {
-    output.extend(line)
-    output.push('\n')
-  }
 }

@@ -2,9 +2,8 @@
 import ./choice { Chosen, new_place }
 import ./cutting { Cuts }
 import ./defect { Category, Defect }
-import ./event { has_particle }
-import ./markup { is_cut_short }
-import ./slim
+import ./extra_lines { has_particle, is_cut_short }
+import ./joining { lines_in, text_of }
 import ./weights { Listed, Named, Weights }
 
 // What's left of an event's extra lines.
@@ -188,20 +187,4 @@ fn are_the_chosen_values(after: [Listed], before: [Listed], chosen: Chosen) -> B
   }
 
   next == after.size
-}
-
-fn text_of(lines: [List<u8>]) -> List<u8> {
-  claim result == slim.joined(lines)
-
-  var text = List<u8>()
-  for line in lines {
-    text.extend(line)
-    text.push('\n')
-  }
-
-  text
-}
-
-fn lines_in(text: [u8]) -> List<List<u8>> {
-  (text.strip_suffix("\n") else return []).split('\n').map(line => copy line)
 }

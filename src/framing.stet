@@ -112,6 +112,9 @@ pub fn Framer.push(edit self, line: [u8]) -> List<Piece> {
       and (result.has(:dropped_text) or @tail.has_kept(old @tail, line, result))
   }
 
+  // Of the text outside the events, only the preamble is passed on with zero bytes in it.
+  claim if succeeds { copies_no_zeros(result) }
+
   @line_number += 1
   if @top.has_opened_file() and starts_a_file(line) { fail @refusal(:second_file) }
 

@@ -3,7 +3,7 @@ import ./choice { Choice, Chosen }
 import ./defect { Defect }
 import ./event { Event, Tolerance }
 import ./framing { Piece }
-import ./framing/tags { end_of_file }
+import ./framing/tags { end_of_file, has_lost_data }
 import ./selection { Selection }
 import ./slim { is_slimmed, slim }
 import ./sorting { Order }
@@ -97,7 +97,11 @@ pub fn Job.handle(edit self, piece: Piece, edit output: List<u8>) -> Exclusion? 
     result is none
       and @summary.events_kept == old @summary.events_kept
       and @summary.left_out == old @summary.left_out
-      and if text.has(0) { not @summary.is_clean() } else { @summary == old @summary }
+      and if piece is :preamble(_) and text.has(0) {
+        not @summary.is_clean()
+      } else {
+        @summary == old @summary
+      }
   }
 
   claim if succeeds and piece is :dropped_text {
@@ -109,23 +113,14 @@ pub fn Job.handle(edit self, piece: Piece, edit output: List<u8>) -> Exclusion? 
   }
 
   match piece {
-    :preamble(text) | :text(text) => {
-      // Only the preamble is passed on with zero bytes in it, since the events can't do without it.
-      if text.has(0) { @summary.note_damaged_preamble() }
-      if piece is :preamble(_) and @weighting is :waiting(choice) {
-        chosen = choice.apply(text)
-        output.extend(chosen.preamble)
-        @weighting = :only(chosen)
-      } else {
-        output.extend(text)
-      }
-    }
+    :preamble(text) => @write_preamble(text, edit output)
+    :text(text) => output.extend(text)
     :dropped_text => @summary.note_dropped_text()
     :fragment(line_number) => return @exclude(line_number, :cut_off)
     :event(line_number, opening_tag, lines) => {
       event = Event.read(lines, @tolerance) catch defect { return @exclude(line_number, defect) }
       match @weighting {
-        :all => @write(opening_tag, event, event.extra_lines, edit output)
+        :all => @write_event(opening_tag, event, event.extra_lines, edit output)
         :waiting(_) => panic("the preamble comes before any event")
         :only(chosen) => {
           thinned = thin(event.extra_lines, chosen) catch defect {
@@ -133,13 +128,22 @@ pub fn Job.handle(edit self, piece: Piece, edit output: List<u8>) -> Exclusion? 
           }
 
           @summary.count_weights(thinned.weights_before, thinned.weights_after)
-          @write(opening_tag, event, thinned.lines, edit output)
+          @write_event(opening_tag, event, thinned.lines, edit output)
         }
       }
     }
   }
 
   none
+}
+
+// It's written even if it's damaged, since the events can't do without it.
+fn Job.write_preamble(edit self, text: [u8], edit output: List<u8>) {
+  if has_lost_data(text) { @summary.note_damaged_preamble() }
+  :waiting(choice) = @weighting else return output.extend(text)
+  chosen = choice.apply(text)
+  output.extend(chosen.preamble)
+  @weighting = :only(chosen)
 }
 
 // `after` is `before` and then the event, slimmed, with these extra lines.
@@ -157,7 +161,7 @@ spec fn Job.has_written(
   }
 }
 
-fn Job.write(
+fn Job.write_event(
   edit self,
   opening_tag: [u8],
   event: Event,

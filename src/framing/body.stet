@@ -2,9 +2,9 @@
 part proofs/body
 
 import ../comments
-import ../framing { Piece, Refusal }
-import ./proofs/line_shapes { before_closing_tag, is_hash_line, is_opening_tag, unless_blank }
+import ../framing { Piece, Refusal, copies_no_zeros }
 import ./held_comment { HeldComment }
+import ./proofs/line_shapes { before_closing_tag, is_hash_line, is_opening_tag, unless_blank }
 import ./tags { LineKind, end_of_file, has_lost_data, kind_of }
 
 pub type Body { stretch: Stretch? = none, pub readonly has_ended: Bool = false }
@@ -34,6 +34,7 @@ pub fn Body.read(edit self, line: [u8], line_number: Int, edit pieces: List<Piec
       and @has_given(old self, line, kind_of(line), pieces[old pieces.size..])
   }
 
+  claim if succeeds and copies_no_zeros(old pieces) { copies_no_zeros(pieces) }
   claim if fails {
     kind_of(line) is :file_start | :event_group or old @has_init_line()
   }

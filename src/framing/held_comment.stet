@@ -5,6 +5,7 @@ import ./tags { has_lost_data, kind_of }
 // The lines of an XML comment that's still open. They're held back, since they're stray text too if
 // the comment never ends.
 pub type HeldComment { pub readonly text: List<u8> = [] }
+  claim not @text.has(0)
 
 pub type Verdict =
   | held

@@ -1,9 +1,9 @@
 // Reads the text after a file's closing tag. Its comments are copied until there's stray text, and
 // from there on everything is dropped.
-import ../framing { Piece, Reason }
+import ../framing { Piece, Reason, copies_no_zeros }
 import ../markup { starts_with_name }
-import ./proofs/line_shapes { is_opening_tag, mentions_opening_tag }
 import ./held_comment { HeldComment }
+import ./proofs/line_shapes { is_opening_tag, mentions_opening_tag }
 import ./tags { kind_of }
 
 pub type Tail { pub readonly comment: HeldComment = HeldComment(), is_dropping: Bool = false }
@@ -29,6 +29,7 @@ pub fn Tail.read(edit self, line: [u8], edit pieces: List<Piece>) {
     given.has(:dropped_text) or (kind_of(line) == :text and @has_kept(old self, line, given))
   }
 
+  claim if succeeds and copies_no_zeros(old pieces) { copies_no_zeros(pieces) }
   claim if kind_of(line) == :event_start { fails }
 
   match @comment.add(line) {

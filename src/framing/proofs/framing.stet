@@ -8,6 +8,12 @@ pub spec fn Piece.start(self) -> Int? {
   }
 }
 
+pub spec fn copies_no_zeros(pieces: [Piece]) -> Bool {
+  every piece in pieces {
+    if piece is :text(text) { not text.has(0) }
+  }
+}
+
 spec fn Framer.is_past_preamble(self) -> Bool { @top.has_ended() }
 
 spec fn Framer.is_in_body(self) -> Bool { @is_past_preamble() and not @has_seen_end() }

@@ -1,6 +1,8 @@
 // lheslim [OPTIONS] [FILE]
 //
 // Streams a Les Houches file through the checks and the pruning. Only this module uses ports.
+part long_lines
+
 import cli
 import io
 import system
@@ -88,46 +90,8 @@ fn Input.open(path: Path?) -> Input {
   }
 }
 
-// A stretch of zeros has no line break, so a long line is read in parts of this size. What's left
-// after each part is longer than a CR LF, which is therefore never split.
-const part_size = 65_536
-const max_short_line = part_size + "\r\n".size
-
-fn Input.next_line(edit self, framer: Framer) -> List<u8>? {
-  {
-    @reader.read_line(max_short_line) catch io.Error { reason: :too_large, .. } {
-      @read_long_line(framer)
-    }
-  } catch e {
-    fail BadInput { message: "{e}" }
-  }
-}
-
-fn Input.read_long_line(edit self, framer: Framer) -> List<u8>? {
-  _ = @reader.fill(part_size)
-  if framer.may_copy_zeros(@reader.buffered()[..part_size]) { return @reader.read_line() }
-
-  var line = List<u8>()
-  loop {
-    _ = @reader.fill(part_size)
-    extend_with_fewer_zeros(edit line, @reader.buffered()[..part_size])
-    @reader.skip(part_size)
-    end = @reader.read_line(max_short_line) catch io.Error { reason: :too_large, .. } { continue }
-    extend_with_fewer_zeros(edit line, end else panic("the line is longer than its parts"))
-    return line
-  }
-}
-
-// One zero byte stands for each stretch of them.
-fn extend_with_fewer_zeros(edit line: List<u8>, part: [u8]) {
-  var rest = part
-  while rest.find(0) is some(at) {
-    line.extend(rest[..at])
-    if line.last() != 0 { line.push(0) }
-    rest = rest[at..].trim_start_chars("\0")
-  }
-
-  line.extend(rest)
+fn Input.next_line(edit self, needs_zeros: fn([u8]) -> Bool) -> List<u8>? {
+  read_line(edit @reader, needs_zeros) catch e { fail BadInput { message: "{e}" } }
 }
 
 // A terminal or a socket can be both input and output, since what's written isn't read back.
@@ -142,7 +106,7 @@ fn destination(out: Path?) -> Path { out else "/dev/stdout" }
 
 fn slim_file(edit input: Input, edit job: Job, add: fn([u8]) fails io.Error) {
   var framer = Framer(), output = List<u8>()
-  while input.next_line(framer) is some(line) {
+  while input.next_line(start => framer.may_copy_zeros(start)) is some(line) {
     handle_all(framer.push(line), edit job, edit output)
     add(output)
     output.clear()

@@ -113,18 +113,3 @@ test "every written line ends with LF, and an event's blank lines go" {
     expect result.stderr.contains("the input is cut off: it has no closing tag")
   })
 }
-
-test "a line that's read in parts is copied as it is, whatever its length and ending" {
-  line_break = each("\n", "\r\n")
-  size = each(part_size, 2 * part_size) + each(-1..4)
-  long = "\n#{"x".repeat(size - 2)}y"
-  input = file_of([top_pair + long]).replace("\n", line_break)
-  expect_run("", input, 0, file_of([slim_top_pair + long]), clean_summary)
-}
-
-test "a long stretch of zeros is copied whole if it's before the end of <init>" {
-  place = each("<init>", "2212 2212", "</init>")
-  damaged = "\0".repeat(3 * part_size) + place
-  input = file_of([top_pair]).replace(place, damaged)
-  expect_run("", input, 1, file_of([slim_top_pair]).replace(place, damaged), "has zero bytes")
-}

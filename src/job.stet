@@ -1,20 +1,20 @@
 // Decides what's written for each piece of a file, and keeps count.
-import ./choice { Choice, Chosen }
 import ./defect { Defect }
 import ./event { Event, Tolerance }
 import ./framing { Piece }
 import ./framing/tags { end_of_file, has_lost_data }
-import ./selection { Selection }
-import ./slim { is_slimmed, slim }
+import ./particle_choice { ParticleChoice }
+import ./pruning { is_pruned_text, write_pruned }
 import ./sorting { Order }
 import ./summary { Summary }
-import ./thin { thin }
+import ./weight_choice { WeightChoice, ChosenWeights }
+import ./weight_filter { filter_weights }
 
 // Which weights to write. A choice is `waiting` until the preamble says what it comes to.
-type Weighting = all | waiting(Choice) | only(Chosen)
+type Weighting = all | waiting(WeightChoice) | only(ChosenWeights)
 
 pub type Job {
-  selection: Selection,
+  particle_choice: ParticleChoice,
   order: Order,
   tolerance: Tolerance,
   weighting: Weighting,
@@ -24,16 +24,16 @@ pub type Job {
 // An event that was left out.
 pub data Exclusion { line_number: Int, defect: Defect }
 
-// With no choice, weights are copied without being read.
+// With no choice of weights, they're copied without being read.
 pub fn Job.new(
-  take selection: Selection,
+  take particle_choice: ParticleChoice,
   order: Order,
   tolerance: Tolerance,
-  take choice: Choice?,
+  take weight_choice: WeightChoice?,
 ) -> Job {
-  summary = Summary(reports_weights: choice is not none)
-  weighting: Weighting = if choice is some(wanted) { :waiting(wanted) } else { :all }
-  Job { selection, order, tolerance, weighting, summary }
+  summary = Summary(reports_weights: weight_choice is not none)
+  weighting: Weighting = if weight_choice is some(choice) { :waiting(choice) } else { :all }
+  Job { particle_choice, order, tolerance, weighting, summary }
 }
 
 // Appends what the piece becomes, or says why it's left out. Fails if the preamble doesn't allow
@@ -64,12 +64,12 @@ pub fn Job.handle(edit self, piece: Piece, edit output: List<u8>) -> Exclusion? 
   claim if succeeds and piece is :event(_, opening_tag, lines) {
     if Event.read(lines, old @tolerance) returns event {
       if old @weighting is :only(chosen) {
-        if thin(event.extra_lines, chosen) returns thinned {
+        if filter_weights(event.extra_lines, chosen) returns filtered {
           result is none
-            and (old self).has_written(old output, output, opening_tag, event, thinned.lines)
+            and (old self).has_written(old output, output, opening_tag, event, filtered.lines)
         } else {
           result is some(exclusion)
-            and thin(event.extra_lines, chosen) fails Defect(defect)
+            and filter_weights(event.extra_lines, chosen) fails Defect(defect)
             and exclusion.defect == defect
         }
       } else {
@@ -123,12 +123,12 @@ pub fn Job.handle(edit self, piece: Piece, edit output: List<u8>) -> Exclusion? 
         :all => @write_event(opening_tag, event, event.extra_lines, edit output)
         :waiting(_) => panic("the preamble comes before any event")
         :only(chosen) => {
-          thinned = thin(event.extra_lines, chosen) catch defect {
+          filtered = filter_weights(event.extra_lines, chosen) catch defect {
             return @exclude(line_number, defect)
           }
 
-          @summary.count_weights(thinned.weights_before, thinned.weights_after)
-          @write_event(opening_tag, event, thinned.lines, edit output)
+          @summary.count_weights(filtered.weights_before, filtered.weights_after)
+          @write_event(opening_tag, event, filtered.lines, edit output)
         }
       }
     }
@@ -146,7 +146,7 @@ fn Job.write_preamble(edit self, text: [u8], edit output: List<u8>) {
   @weighting = :only(chosen)
 }
 
-// `after` is `before` and then the event, slimmed, with these extra lines.
+// `after` is `before` and then the event, pruned, with these extra lines.
 spec fn Job.has_written(
   self,
   before: [u8],
@@ -157,7 +157,7 @@ spec fn Job.has_written(
 ) -> Bool {
   any body: List<u8> {
     after == before + opening_tag + "\n" + body + "</event>\n"
-      and is_slimmed(body, event, @selection, @order, extra_lines)
+      and is_pruned_text(body, event, @particle_choice, @order, extra_lines)
   }
 }
 
@@ -170,7 +170,7 @@ fn Job.write_event(
 ) {
   output.extend(opening_tag)
   output.push('\n')
-  @summary.count_kept(slim(event, @selection, @order, extra_lines, edit output))
+  @summary.count_kept(write_pruned(event, @particle_choice, @order, extra_lines, edit output))
   output.extend("</event>\n")
 }
 

@@ -104,7 +104,7 @@ fn DrawnEvent.misfit(self, kept: [Int]) -> defect.Category? {
   none
 }
 
-fn slimmed(file: Str, choice: Choice) -> (Text, Summary) {
+fn slimmed(file: Str, choice: WeightChoice) -> (Text, Summary) {
   var job = Job(:keep_only([]), :as_read, 0.0, choice), output = List<u8>()
   for piece in frame(lines_of(file)) { _ = job.handle(piece, edit output) }
   (output.utf8_lossy(), job.summary)
@@ -119,7 +119,7 @@ test "a file's weights are chosen as a model says" (
 ) {
   all_ids: List<Int> = [0, 1, 2, 3]
   kept = all_ids.filter(id => is_named[id] or (has_group and id is 1 | 2))
-  choice = Choice {
+  choice = WeightChoice {
     ids: all_ids.filter(id => is_named[id]).map(id => copy "{id}".bytes),
     groups: lines_of(if has_group { "g" } else { "" }),
   }
@@ -165,7 +165,7 @@ test "however tags are jumbled, dropping the weights again changes nothing" (pic
   jumble = picks.map(pick => scraps[Int(pick) % scraps.size]).join("")
   (header, extra) = each((jumble, ""), ("", "<rwgt>{jumble}</rwgt>"), ("", "<x/>{jumble}"))
   start = "<LesHouchesEvents>\n<header>\n{header}\n</header>\n</init>\n"
-  no_weights = Choice { ids: [], groups: [] }
+  no_weights = WeightChoice { ids: [], groups: [] }
   text = (slimmed("{start}<event>\n{z_decay()}\n{extra}\n</event>\n", no_weights) catch _ {
     expect not header.is_empty()
     return

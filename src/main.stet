@@ -6,13 +6,13 @@ part long_lines
 import cli
 import io
 import system
-import ./choice { Choice, Mismatch }
 import ./declarations { Unreadable }
 import ./event { Tolerance }
 import ./framing { Framer, Piece, Refusal }
 import ./job { Job }
-import ./selection { Selection }
+import ./particle_choice { ParticleChoice }
 import ./sorting { Order }
+import ./weight_choice { WeightChoice, Mismatch }
 
 // The events are written in one go, to a file or to standard output, and only once that's been
 // found not to be the input. Telling whether two names are the same file is only tested.
@@ -52,7 +52,7 @@ Options is cli.Cli {
   weight_group as "--weight-group NAME"
 }
 
-fn Options.selection(self) -> Selection {
+fn Options.particle_choice(self) -> ParticleChoice {
   if @remove.is_empty() { :keep_only(@keep) } else { :remove_only(@remove) }
 }
 
@@ -60,9 +60,9 @@ fn Options.order(self) -> Order {
   if @sort { :standard } else { :as_read }
 }
 
-fn Options.choice_of_weights(self) -> Choice? {
+fn Options.weight_choice(self) -> WeightChoice? {
   if @weight.is_empty() and @weight_group.is_empty() and not @no_weights { return none }
-  Choice {
+  WeightChoice {
     ids: @weight.map(id => system.raw_name_bytes(id)),
     groups: @weight_group.map(name => system.raw_name_bytes(name)),
   }
@@ -142,7 +142,7 @@ fn refuse(message: Str) -> u8 { io.report(2, "lheslim: {system.unquoted_line(mes
 fn main() -> u8 {
   options = cli.read<Options>("lheslim") catch e { return cli.report(e) }
   var job =
-    Job(options.selection(), options.order(), options.tolerance, options.choice_of_weights())
+    Job(options.particle_choice(), options.order(), options.tolerance, options.weight_choice())
   run(options, edit job) catch failure {
     return match failure {
       BadInput(bad) => refuse(bad.message)

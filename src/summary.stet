@@ -1,6 +1,6 @@
 // The counts that are printed at the end of a run.
 import ./defect { Category }
-import ./slim { Outcome }
+import ./pruning { Outcome }
 import ./sorting { Obstacle }
 
 pub type Summary {

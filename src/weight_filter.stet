@@ -1,18 +1,18 @@
 // Checks an event's weights against the file's declarations, and cuts out those that aren't chosen.
-import ./choice { Chosen, new_place }
 import ./cutting { Cuts }
 import ./defect { Category, Defect }
 import ./extra_lines { has_particle, is_cut_short }
 import ./joining { lines_in, text_of }
+import ./weight_choice { ChosenWeights, new_place }
 import ./weights { Listed, Named, Weights }
 
 // What's left of an event's extra lines.
-pub data Thinned { lines: List<List<u8>>, weights_before: Int, weights_after: Int }
+pub data Filtered { lines: List<List<u8>>, weights_before: Int, weights_after: Int }
 
 spec fn times(named: [Named], id: List<u8>) -> Int { named.count(weight => weight.id == id) }
 
 // NOTES.md's rule for events that don't fit. A block with no weights counts as none.
-spec fn misfit(weights: Weights, chosen: Chosen) -> Category? {
+spec fn misfit(weights: Weights, chosen: ChosenWeights) -> Category? {
   if chosen.ids.is_empty() { return none }
   lacks_named = (weights.named.size > 0 and any id in chosen.ids { times(weights.named, id) == 0 })
     or any weight in weights.named {
@@ -30,7 +30,7 @@ spec fn misfit(weights: Weights, chosen: Chosen) -> Category? {
 
 // `after` has the weights that the output declares, once in each kind of block that it has, and no
 // others. Each has the text that it had in `before`, under the same id or the same declaration.
-spec fn has_the_declared(after: Weights, before: Weights, chosen: Chosen) -> Bool {
+spec fn has_the_declared(after: Weights, before: Weights, chosen: ChosenWeights) -> Bool {
   (after.has_rwgt or after.has_list) == not chosen.ids.is_empty()
     and (if after.has_rwgt {
       every id in chosen.ids { times(after.named, id) == 1 }
@@ -56,7 +56,7 @@ spec fn has_the_declared(after: Weights, before: Weights, chosen: Chosen) -> Boo
 }
 
 // Fails with a Defect if the weights don't fit.
-pub fn thin(extra_lines: [List<u8>], chosen: Chosen) -> Thinned {
+pub fn filter_weights(extra_lines: [List<u8>], chosen: ChosenWeights) -> Filtered {
   claim if succeeds {
     has_the_declared(
       Weights.read(text_of(result.lines)),
@@ -87,16 +87,18 @@ pub fn thin(extra_lines: [List<u8>], chosen: Chosen) -> Thinned {
     fail Defect.changed_by_cut
   }
 
-  Thinned { lines, weights_before: before.count(), weights_after: after.count() }
+  Filtered { lines, weights_before: before.count(), weights_after: after.count() }
 }
 
-fn is_chosen(weight: Named, chosen: Chosen) -> Bool { weight.id is some(id) and chosen.ids.has(id) }
+fn is_chosen(weight: Named, chosen: ChosenWeights) -> Bool {
+  weight.id is some(id) and chosen.ids.has(id)
+}
 
 // With --no-weights, a list may be longer than the declarations.
-fn is_chosen_place(at: Size, chosen: Chosen) -> Bool { chosen.is_kept.get(at) == true }
+fn is_chosen_place(at: Size, chosen: ChosenWeights) -> Bool { chosen.is_kept.get(at) == true }
 
 // All that makes an event incomplete comes before all that makes it malformed.
-fn check_fit(weights: Weights, chosen: Chosen) {
+fn check_fit(weights: Weights, chosen: ChosenWeights) {
   proved require not chosen.ids.is_empty()
   claim if misfit(weights, chosen) is some(category) {
     fails Defect(defect) and defect.category() == category
@@ -132,7 +134,7 @@ fn check_fit(weights: Weights, chosen: Chosen) {
   if listed > declared { fail Defect.too_many_weights(listed, declared) }
 }
 
-fn has_just_the_chosen(after: Weights, before: Weights, chosen: Chosen) -> Bool {
+fn has_just_the_chosen(after: Weights, before: Weights, chosen: ChosenWeights) -> Bool {
   claim if result and before.are_in_blocks() and misfit(before, chosen) is none {
     has_the_declared(after, before, chosen)
   }
@@ -143,7 +145,7 @@ fn has_just_the_chosen(after: Weights, before: Weights, chosen: Chosen) -> Bool 
     and are_the_chosen_values(after.listed, before.listed, chosen)
 }
 
-fn are_the_chosen_named(after: [Named], before: [Named], chosen: Chosen) -> Bool {
+fn are_the_chosen_named(after: [Named], before: [Named], chosen: ChosenWeights) -> Bool {
   claim if result {
     (every id in chosen.ids { times(after, id) == times(before, id) }) and every weight in after {
       weight.id is some(id)
@@ -166,7 +168,7 @@ fn are_the_chosen_named(after: [Named], before: [Named], chosen: Chosen) -> Bool
   next == after.size
 }
 
-fn are_the_chosen_values(after: [Listed], before: [Listed], chosen: Chosen) -> Bool {
+fn are_the_chosen_values(after: [Listed], before: [Listed], chosen: ChosenWeights) -> Bool {
   claim if result {
     known = min(before.size, chosen.is_kept.size)
     after.size == new_place(chosen.is_kept, known) and every at in 0..known {

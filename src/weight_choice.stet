@@ -3,25 +3,25 @@ import ./cutting { Cuts }
 import ./declarations { Declarations }
 
 // With no id and no group, it keeps no weight.
-pub data Choice { ids: List<List<u8>>, groups: List<List<u8>> }
+pub data WeightChoice { ids: List<List<u8>>, groups: List<List<u8>> }
 
-// What a Choice comes to for one file.
-pub type Chosen {
+// What a WeightChoice comes to for one file.
+pub type ChosenWeights {
   pub readonly preamble: List<u8>,   // With only the chosen declarations.
   pub readonly ids: Set<List<u8>>,   // Those that it still declares.
   pub readonly is_kept: List<Bool>,  // For each of the input's declarations.
 }
   claim @ids.is_empty() == not @is_kept.has(true)
 
-// The reasons that a file's declarations don't allow a Choice.
+// The reasons that a file's declarations don't allow a WeightChoice.
 pub type Mismatch =
   | no_id
   | repeated_id(List<u8>)
-  | undeclared(missing: Choice, groups: List<List<u8>>)
+  | undeclared(missing: WeightChoice, groups: List<List<u8>>)
   | changed_by_cut
 
 // The user named this declaration, or a group that it's in.
-spec fn Choice.wants(self, declared: Declarations, at: Int) -> Bool {
+spec fn WeightChoice.wants(self, declared: Declarations, at: Int) -> Bool {
   require 0 <= at < declared.weights.size
 
   (any id in @ids { declared.weights[at].id == id })
@@ -29,7 +29,7 @@ spec fn Choice.wants(self, declared: Declarations, at: Int) -> Bool {
 }
 
 // Each declaration has an id of its own, and each id and group that the user named has a weight.
-spec fn Choice.suits(self, declared: Declarations) -> Bool {
+spec fn WeightChoice.suits(self, declared: Declarations) -> Bool {
   (every at, weight in declared.weights {
     weight.id is not none and every earlier in 0..at { declared.weights[earlier].id != weight.id }
   })
@@ -51,7 +51,7 @@ pub spec fn new_place(is_kept: [Bool], at: Int) -> Int {
 }
 
 // Fails with a Mismatch, or if the declarations are Unreadable.
-pub fn Choice.apply(self, preamble: [u8]) -> Chosen {
+pub fn WeightChoice.apply(self, preamble: [u8]) -> ChosenWeights {
   claim if succeeds {
     Declarations.read(preamble) returns before
       and (@suits(before) or (@ids.is_empty() and @groups.is_empty()))
@@ -94,10 +94,10 @@ pub fn Choice.apply(self, preamble: [u8]) -> Chosen {
 
   written = cuts.apply(preamble, declared.blocks)
   if not declares_just(written, kept_ids) { fail Mismatch.changed_by_cut }
-  Chosen { preamble: written, ids: Set.of(kept_ids), is_kept }
+  ChosenWeights { preamble: written, ids: Set.of(kept_ids), is_kept }
 }
 
-fn Choice.check_against(self, declared: Declarations) {
+fn WeightChoice.check_against(self, declared: Declarations) {
   claim succeeds == @suits(declared)
 
   var ids = Set<List<u8>>()
@@ -111,7 +111,7 @@ fn Choice.check_against(self, declared: Declarations) {
     ids.add(id)
   }
 
-  missing = Choice {
+  missing = WeightChoice {
     ids: @ids.filter(id => not ids.has(id)),
     groups: @groups.filter(
       name => not declared.groups.any(group => group.name == name and group.first < group.end)
@@ -123,7 +123,7 @@ fn Choice.check_against(self, declared: Declarations) {
   }
 }
 
-fn Choice.mark_kept(self, declared: Declarations) -> List<Bool> {
+fn WeightChoice.mark_kept(self, declared: Declarations) -> List<Bool> {
   claim result.size == declared.weights.size
   claim every at, is_kept in result { is_kept == @wants(declared, at) }
 

@@ -14,8 +14,8 @@ const grouped = """
   """
 
 // The ids and the groups are each on lines of their own.
-fn chosen_from(preamble: Str, ids: Str, groups: Str = "") -> Chosen {
-  Choice { ids: lines_of(ids), groups: lines_of(groups) }.apply(preamble)
+fn chosen_from(preamble: Str, ids: Str, groups: Str = "") -> ChosenWeights {
+  WeightChoice { ids: lines_of(ids), groups: lines_of(groups) }.apply(preamble)
 }
 
 fn refusal_of(preamble: Str, ids: Str, groups: Str = "") -> Text? {

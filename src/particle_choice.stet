@@ -2,15 +2,15 @@
 import ./particle { Role }
 
 // Which types of intermediate particle to keep. A type covers its antiparticle too.
-pub type Selection = keep_only(List<Int>) | remove_only(List<Int>)
+pub type ParticleChoice = keep_only(List<Int>) | remove_only(List<Int>)
 
-pub spec fn Selection.types(self) -> [Int] {
+pub spec fn ParticleChoice.types(self) -> [Int] {
   match self {
     :keep_only(types) | :remove_only(types) => types
   }
 }
 
-pub fn Selection.wants(self, role: Role, type_code: Int) -> Bool {
+pub fn ParticleChoice.wants(self, role: Role, type_code: Int) -> Bool {
   spec is_named = any listed in @types() { listed == type_code or listed == -type_code }
   claim result == (role != :intermediate or is_named == (self is :keep_only(_)))
 
@@ -26,15 +26,15 @@ fn is_listed(type_code: Int, types: [Int]) -> Bool {
 }
 
 test "only intermediate particles can be removed" {
-  selection = each(Selection.keep_only([]), Selection.remove_only([6]))
+  choice = each(ParticleChoice.keep_only([]), ParticleChoice.remove_only([6]))
   role = each(Role.all)
-  expect selection.wants(role, 6) == (role != :intermediate)
+  expect choice.wants(role, 6) == (role != :intermediate)
 }
 
 test "a type covers its antiparticle" {
   types: List<Int> = [23, each(6, -6)]
   type_code = each(6, -6, 24, Int.min_value())
   is_top = type_code is 6 | -6
-  expect Selection.keep_only(types).wants(:intermediate, type_code) == is_top
-  expect Selection.remove_only(types).wants(:intermediate, type_code) != is_top
+  expect ParticleChoice.keep_only(types).wants(:intermediate, type_code) == is_top
+  expect ParticleChoice.remove_only(types).wants(:intermediate, type_code) != is_top
 }

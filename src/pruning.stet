@@ -3,7 +3,7 @@ import ./ancestry { Pruned }
 import ./event { Event }
 import ./extra_lines { names_particle_lines, refer_to_particles }
 import ./joining { joined, write_lines }
-import ./selection { Selection }
+import ./particle_choice { ParticleChoice }
 import ./sorting { Obstacle, Order, are_in_order, is_standard_order, standard_order }
 
 // What became of one event's particles.
@@ -17,17 +17,17 @@ pub data Outcome {
 
 // `text` is the event with just the particles that should stay, and the same descent among them.
 // `extra_lines` follow those, and have no say in them.
-pub spec fn is_slimmed(
+pub spec fn is_pruned_text(
   text: [u8],
   event: Event,
-  selection: Selection,
+  choice: ParticleChoice,
   order: Order,
   extra_lines: [List<u8>],
 ) -> Bool {
   any pruned: Pruned {
     pruned.preserves(event.family.parents)
-      and keeps_the_right_ones(pruned.kept, event, selection)
-      and is_pruning_of(pruned, event, selection)
+      and keeps_the_right_ones(pruned.kept, event, choice)
+      and is_pruning_of(pruned, event, choice)
       and any written: Pruned {
         (if order == :standard { is_sorting_of(written, pruned, event) } else { written == pruned })
           and written.has_descent_of(event.family.parents)
@@ -36,10 +36,10 @@ pub spec fn is_slimmed(
   }
 }
 
-// One event and one selection have just one pruning, so the order has no say in it.
-pub spec fn is_pruning_of(pruned: Pruned, event: Event, selection: Selection) -> Bool {
+// One event and one choice have just one pruning, so the order has no say in it.
+pub spec fn is_pruning_of(pruned: Pruned, event: Event, choice: ParticleChoice) -> Bool {
   any wanted: List<Bool> {
-    are_wanted(wanted, event, selection) and event.family.prune(wanted) == pruned
+    are_wanted(wanted, event, choice) and event.family.prune(wanted) == pruned
   }
 }
 
@@ -60,20 +60,20 @@ pub spec fn is_sorting_of(sorted: Pruned, pruned: Pruned, event: Event) -> Bool 
   }
 }
 
-spec fn are_wanted(wanted: [Bool], event: Event, selection: Selection) -> Bool {
+spec fn are_wanted(wanted: [Bool], event: Event, choice: ParticleChoice) -> Bool {
   wanted.size == event.particles.size and every at, particle in event.particles {
     wanted[at]
       == (particle.role != :intermediate
-        or selection.wants(particle.role, particle.type_code)
+        or choice.wants(particle.role, particle.type_code)
         or names_particle_lines(event.extra_lines))
   }
 }
 
-// Incoming, final and selected particles stay, and all do if a tag names their lines. Any other
+// Incoming, final and chosen particles stay, and all do if a tag names their lines. Any other
 // goes, unless it's one of several parents, which an unwritable particle needs.
-pub spec fn keeps_the_right_ones(kept: [Size], event: Event, selection: Selection) -> Bool {
+pub spec fn keeps_the_right_ones(kept: [Size], event: Event, choice: ParticleChoice) -> Bool {
   any wanted: List<Bool> {
-    are_wanted(wanted, event, selection)
+    are_wanted(wanted, event, choice)
       and event.family.keeps_only_needed(wanted, kept)
       and every at, is_wanted in wanted {
         if is_wanted {
@@ -110,19 +110,19 @@ pub spec fn are_lines_of(lines: [List<u8>], event: Event, pruned: Pruned) -> Boo
 
 // Appends the lines that go between <event> and </event>. `extra_lines` are written in place of
 // the event's own, which still decide whether it can be pruned or sorted.
-pub fn slim(
+pub fn write_pruned(
   event: Event,
-  selection: Selection,
+  choice: ParticleChoice,
   order: Order,
   extra_lines: [List<u8>],
   edit output: List<u8>,
 ) -> Outcome {
   claim (old output).is_prefix_of(output)
-  claim is_slimmed(output[old output.size..], event, selection, order, extra_lines)
+  claim is_pruned_text(output[old output.size..], event, choice, order, extra_lines)
 
-  selected = event.particles.map(particle => selection.wants(particle.role, particle.type_code))
-  is_left_whole = selected.has(false) and refer_to_particles(event.extra_lines)
-  wanted = selected.map(is_selected => is_selected or is_left_whole)
+  chosen = event.particles.map(particle => choice.wants(particle.role, particle.type_code))
+  is_left_whole = chosen.has(false) and refer_to_particles(event.extra_lines)
+  wanted = chosen.map(is_chosen => is_chosen or is_left_whole)
   var pruned = event.family.prune(wanted)
   not_sorted = if order == :standard { sort(event, edit pruned) } else { none }
   write(event, pruned, extra_lines, edit output)

@@ -1,16 +1,16 @@
 import ./samples { fusion, lines_of, slim_top_pair, top_pair }
 
-fn slimmed(text: Str, selection: Selection, order: Order = :as_read) -> (Text, Outcome) {
+fn after_pruning(text: Str, choice: ParticleChoice, order: Order = :as_read) -> (Text, Outcome) {
   var output = List<u8>()
   lines = lines_of(text)
   event = Event.read(lines, 0.0)
-  outcome = slim(event, selection, order, event.extra_lines, edit output)
+  outcome = write_pruned(event, choice, order, event.extra_lines, edit output)
   (output.utf8_lossy(), outcome)
 }
 
 test "without its intermediate particles, everything comes from the incoming pair" {
   outcome = Outcome { particles_before: 8, particles_after: 6, kept_for_ancestry: 0 }
-  expect slimmed(top_pair, :keep_only([])) == ("{slim_top_pair}\n", outcome)
+  expect after_pruning(top_pair, :keep_only([])) == ("{slim_top_pair}\n", outcome)
 }
 
 test "references to a kept particle follow it to its new line" {
@@ -24,17 +24,17 @@ test "references to a kept particle follow it to its new line" {
     -11  1  4  4   0   0 +20.0 -5.00 +.3D+02 90.0000 0.0 0. 1.
      12  1  4  4   0   0 +5.00 +15.0 +5.000 60.0000 0.0 0. -1.
     """
-  selection = each(Selection.keep_only([24]), Selection.remove_only([6]))
-  expect slimmed(top_pair, selection).0 == "{expected}\n"
+  choice = each(ParticleChoice.keep_only([24]), ParticleChoice.remove_only([6]))
+  expect after_pruning(top_pair, choice).0 == "{expected}\n"
 }
 
 test "an event that loses nothing is unchanged" {
-  expect slimmed(top_pair, :remove_only([])).0 == "{top_pair}\n"
+  expect after_pruning(top_pair, :remove_only([])).0 == "{top_pair}\n"
 }
 
 test "extra lines are copied" {
   extra = "<rwgt>\n <wgt id='1'> +4.9e+02 </wgt>\n</rwgt>\n# a comment\n"
-  expect slimmed("{top_pair}\n{extra}", :keep_only([])).0 == "{slim_top_pair}\n{extra}"
+  expect after_pruning("{top_pair}\n{extra}", :keep_only([])).0 == "{slim_top_pair}\n{extra}"
 }
 
 test "a particle that has to stay is counted" {
@@ -49,7 +49,7 @@ test "a particle that has to stay is counted" {
     25 1 4 5 0 0 0 0 -1 9 0 0 9
     """
   outcome = Outcome { particles_before: 6, particles_after: 6, kept_for_ancestry: 1 }
-  expect slimmed(event, :keep_only([24])) == ("{event}\n", outcome)
+  expect after_pruning(event, :keep_only([24])) == ("{event}\n", outcome)
 }
 
 test "an event whose tags refer to particle lines is left whole" {
@@ -60,26 +60,26 @@ test "an event whose tags refer to particle lines is left whole" {
     "<scale stype='veto' pos='6'>30.0</scale>",
     "<scale stype='veto' emitter='6'>30.0</scale>",
   )
-  (text, outcome) = slimmed("{top_pair}\n{tag}", :keep_only([]))
+  (text, outcome) = after_pruning("{top_pair}\n{tag}", :keep_only([]))
   expect text == "{top_pair}\n{tag}\n" and outcome.is_left_whole and outcome.kept_for_ancestry == 0
 }
 
 test "a tag that refers to particle lines counts wherever it is among the extra lines" {
   event = "{top_pair}\n# a comment\n<scales>\n  <scale pos='6'>30.0</scale>\n</scales>"
-  expect slimmed(event, :keep_only([])).0 == "{event}\n"
-  expect not slimmed(event, :remove_only([])).1.is_left_whole  // It had nothing to lose.
+  expect after_pruning(event, :keep_only([])).0 == "{event}\n"
+  expect not after_pruning(event, :remove_only([])).1.is_left_whole  // It had nothing to lose.
 }
 
 test "tags that only look like those don't stop the pruning" {
   tag = each("<scales muf='91.2' mur='91.2'/>", "<wgt id='xpos=1'>1.0</wgt>", "# cluster 7")
-  expect slimmed("{top_pair}\n{tag}", :keep_only([])).0 == "{slim_top_pair}\n{tag}\n"
+  expect after_pruning("{top_pair}\n{tag}", :keep_only([])).0 == "{slim_top_pair}\n{tag}\n"
 }
 
 test "an attribute that names a particle line counts however it's spaced" {
   equals = each("=", " = ", "\t=", "\n=", " \n\n\t=\n")
   attribute = "{each(" ", "\t", "\n")}{each("pos", "emitter")}{equals}'6'"
   event = "{top_pair}\n<scale{attribute}>30.0</scale>"
-  expect slimmed(event, :keep_only([])).0 == "{event}\n"
+  expect after_pruning(event, :keep_only([])).0 == "{event}\n"
 }
 
 test "sorting follows pruning, and references keep their layout" {
@@ -96,19 +96,23 @@ test "sorting follows pruning, and references keep their layout" {
 
     """
   outcome = Outcome { particles_before: 8, particles_after: 7, kept_for_ancestry: 0 }
-  expect slimmed("{top_pair}\n# stays last", :keep_only([24]), :standard) == (expected, outcome)
+  expect after_pruning("{top_pair}\n# stays last", :keep_only([24]), :standard)
+    == (expected, outcome)
 }
 
 test "an event whose tags refer to particle lines keeps its order, even with nothing to prune" {
   event = "{top_pair}\n<scale pos='6'>30.0</scale>"
-  (text, outcome) =
-    slimmed(event, each(Selection.keep_only([]), Selection.remove_only([])), :standard)
+  (text, outcome) = after_pruning(
+    event,
+    each(ParticleChoice.keep_only([]), ParticleChoice.remove_only([])),
+    :standard,
+  )
   expect text == "{event}\n" and outcome.not_sorted == :tags
 }
 
 test "an event keeps its order only if sorting would part a particle's parents" {
   // A Z and a W make the Higgs, and the other Z would come between them.
-  (text, outcome) = slimmed(fusion, :remove_only([]), :standard)
+  (text, outcome) = after_pruning(fusion, :remove_only([]), :standard)
   expect text == "{fusion}\n" and outcome.not_sorted == :scattered_parents
 
   // Without that Z, they only swap lines.
@@ -122,7 +126,8 @@ test "an event keeps its order only if sorting would part a particle's parents" 
     25 1 3 4 0 0 0 0 -1 9 0 0 9
 
     """
-  expect slimmed(fusion.replace("23 2 1", "32 2 1"), :remove_only([32]), :standard).0 == expected
+  expect after_pruning(fusion.replace("23 2 1", "32 2 1"), :remove_only([32]), :standard).0
+    == expected
 }
 
 data Offspring { first: u8, more: u8, is_final: Bool, energy: u8 }
@@ -173,7 +178,7 @@ test "remnants never decide whether an event balances, before pruning or after i
   // They may be as large as the beams, overflow the sum, or make up for what the others lack.
   momentum = each("0 0 0 0", "0 0 6450 6450", "1e308 -1e308 1e308 1e308", "0 0 0 1")
   event = event_with_remnants(offspring, is_backward, momentum, 0)
-  pruned = slimmed(event, :keep_only([])).0
+  pruned = after_pruning(event, :keep_only([])).0
   expect Event.read(lines_of(pruned), 0.0) succeeds
   expect pruned.count("\n22 1 ") == event.count("\n22 1 ")
 

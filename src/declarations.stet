@@ -5,7 +5,7 @@
 //     <weight id="up"/>
 //   </initrwgt>
 import ./cutting { Extent }
-import ./markup { Mark, attribute_of, marks_in, starts_tag_named }
+import ./markup { Token, attribute_of, tokens_in, starts_tag_named }
 
 pub data Declaration { id: List<u8>?, extent: Extent }
 
@@ -30,28 +30,28 @@ pub fn Unreadable.message(self) -> Text {
 }
 
 // `first` is how many declarations came before its tag.
-data Opened { element: Element, tag: Mark, first: Size }
+data Opened { element: Element, tag: Token, first: Size }
 
 // Fails if they're Unreadable.
 pub fn Declarations.read(preamble: [u8]) -> Declarations {
-  marks = marks_of(preamble)
-  if marks.any(mark => mark.is_named("weightinfo")) { fail Unreadable.weightinfo }
+  tokens = tokens_of(preamble)
+  if tokens.any(token => token.is_named("weightinfo")) { fail Unreadable.weightinfo }
 
   var declarations = Declarations {}, open = List<Opened>()
-  for mark in marks {
+  for token in tokens {
     inside = open.last()?.element
-    element = Element.all.first_where(one => mark.is_named(one.name)) else {
-      if inside is some(outer) and mark.is_named("header") { fail Unreadable.never_closed(outer) }
+    element = Element.all.first_where(one => token.is_named(one.name)) else {
+      if inside is some(outer) and token.is_named("header") { fail Unreadable.never_closed(outer) }
       continue
     }
 
-    match effect_of(inside, element, is_closing: mark.kind == :closing) {
+    match effect_of(inside, element, is_closing: token.kind == :closing) {
       :nothing => {}
       :interrupts => fail Unreadable.never_closed(inside else panic("an element is open"))
-      :closes => declarations.add(open.pop() else panic("an element is open"), mark.end())
+      :closes => declarations.add(open.pop() else panic("an element is open"), token.end())
       :opens => {
-        opened = Opened { element, tag: mark, first: declarations.weights.size }
-        if mark.kind == :empty { declarations.add(opened, mark.end()) } else { open.push(opened) }
+        opened = Opened { element, tag: token, first: declarations.weights.size }
+        if token.kind == :empty { declarations.add(opened, token.end()) } else { open.push(opened) }
       }
     }
   }
@@ -91,11 +91,11 @@ fn Declarations.add(edit self, opened: Opened, end: Size) {
 }
 
 // A comment that's left open in the header ends with the header, as it does for an Enclosure.
-fn marks_of(preamble: [u8]) -> List<Mark> {
-  marks = marks_in(preamble, 0, is_known_tag)
-  some(Mark { kind: :open_comment, start, text }) = marks.last() else return marks
-  header_end = start + (text.find_bytes("</header") else return marks)
-  marks + marks_in(preamble, header_end, is_known_tag)
+fn tokens_of(preamble: [u8]) -> List<Token> {
+  tokens = tokens_in(preamble, 0, is_known_tag)
+  some(Token { kind: :open_comment, start, text }) = tokens.last() else return tokens
+  header_end = start + (text.find_bytes("</header") else return tokens)
+  tokens + tokens_in(preamble, header_end, is_known_tag)
 }
 
 // The rest of a header is free text, in which `m<cut isn't` mustn't start a tag and a quotation.

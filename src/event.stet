@@ -3,8 +3,8 @@ part proofs/event
 
 import ./ancestry { Family, Loop, Pruned, Span, Steps, descends, descends_within, is_ranked }
 import ./defect { Axis, Defect }
+import ./event_header { EventHeader }
 import ./extra_lines { has_particle, is_cut_short, is_plainly_extra }
-import ./header { Header }
 import ./particle { Particle, Role }
 
 // How far momentum may be out of balance, as a fraction of the incoming energy.
@@ -12,7 +12,7 @@ pub type Tolerance = F64 where it >= 0.0, "can't be negative"
 
 // An event that has passed every check.
 pub type Event {
-  pub readonly header: Header,
+  pub readonly header: EventHeader,
   pub readonly particles: List<Particle>,
   pub readonly family: Family,
   pub readonly extra_lines: [List<u8>],  // What follows the particles, such as other weights.
@@ -99,7 +99,7 @@ pub fn Event.read(lines: [List<u8>], tolerance: Tolerance) -> Event {
   }
 
   first_line = lines.first() else fail Defect.no_header
-  header = Header.parse(first_line) else fail Defect.unreadable_header
+  header = EventHeader.parse(first_line) else fail Defect.unreadable_header
   particles = read_particles(lines[1..], header.count.number)
   family = read_family(particles)
   check_balance(particles, family, tolerance)

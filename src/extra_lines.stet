@@ -35,9 +35,9 @@ pub fn has_particle(lines: [List<u8>]) -> Bool {
 
 // Merging scales, shower scales and clustering histories name particles by their lines, each
 // generator in its own way. After pruning or sorting they would silently describe the wrong ones.
-const reference_markers: List<Text> = ["pt_clust_", "pt_start_", "scalup_", "<clus"]
+const reference_prefixes: List<Text> = ["pt_clust_", "pt_start_", "scalup_", "<clus"]
 
-// NOTES.md's list, written out again so that the code's can't lose a marker unnoticed.
+// NOTES.md's list, written out again so that the code's can't lose a prefix unnoticed.
 pub spec fn names_particle_lines(lines: [List<u8>]) -> Bool {
   text = joined(lines)
   text.contains("pt_clust_")
@@ -60,7 +60,7 @@ pub fn refer_to_particles(lines: [List<u8>]) -> Bool {
   claim result == names_particle_lines(lines)
 
   text = text_of(lines)
-  reference_markers.any(marker => text.contains(marker))
+  reference_prefixes.any(prefix => text.contains(prefix))
     or has_attribute(text, "pos")
     or has_attribute(text, "emitter")
 }

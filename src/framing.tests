@@ -137,7 +137,7 @@ test "the preamble may mention tags" {
   expect pieces_of(start) == [start]
 }
 
-test "zero bytes mark lost data, even in a comment or a tag" {
+test "zero bytes part lost data, even in a comment or a tag" {
   damaged = each("<event>\na\n<wgt>1\0\02</wgt>\n</event>", "<event n='\0'>\na\n</event>", "# a\0b")
   expect pieces_after_preamble("{damaged}\n<event>\nc\n</event>")
     == ["4: fragment", "{5 + damaged.count("\n")}: <event> c"]
@@ -277,21 +277,21 @@ test "an attribute of an event may have a > in it" {
 }
 
 // XML only forbids a < in a value, and the quote that's around it.
-table Mark | text: Str {
-  letter   | "t"
-  space    | " "
-  greater  | ">"
-  equals   | "="
-  slash    | "/"
-  dashes   | "--"
-  hash     | "#"
-  quote    | "\""
+table ValuePart | text: Str {
+  letter        | "t"
+  space         | " "
+  greater       | ">"
+  equals        | "="
+  slash         | "/"
+  dashes        | "--"
+  hash          | "#"
+  quote         | "\""
 }
 
 test "an event is found whatever its attributes say, and not if its tag is torn" (
-  values: List<[Mark; 3]>,
+  values: List<[ValuePart; 3]>,
 ) {
-  attributes = values.map(marks => " a='{marks.map(mark => mark.text).join("")}'").join("")
+  attributes = values.map(parts => " a='{parts.map(part => part.text).join("")}'").join("")
   tag = "<event{attributes}{each(">", " >")}"
   expect pieces_after_preamble("{tag}\na\n</event>") == ["4: {tag} a"]
   for size in 1..tag.size {
@@ -307,11 +307,11 @@ table Spacing | text: Str {
   blank_line  | " \n\n "
 }
 
-data Attribute { spacing: [Spacing; 3], marks: [Mark; 3], has_double_quotes: Bool }
+data Attribute { spacing: [Spacing; 3], parts: [ValuePart; 3], has_double_quotes: Bool }
 
 fn Attribute.text(self) -> Text {
   (quote, other_quote) = if @has_double_quotes { ("\"", "'") } else { ("'", "\"") }
-  value = @marks.map(mark => mark.text).join("").replace("\"", other_quote)
+  value = @parts.map(part => part.text).join("").replace("\"", other_quote)
   before = if @spacing[0] == :tight { " " } else { @spacing[0].text }
   "{before}a{@spacing[1].text}={@spacing[2].text}{quote}{value}{quote}"
 }

@@ -3,7 +3,7 @@
 part proofs/layout
 
 pub const blanks = ascii_set(" \t")
-pub const marks = ascii_set_where(byte => byte != ' ' and byte != '\t')
+pub const nonblanks = ascii_set_where(byte => byte != ' ' and byte != '\t')
 pub const whitespace = ascii_set_where(byte => byte.is_space())
 
 // Where the first `count` columns end. Each is some blanks, and then all up to the next blank.
@@ -12,7 +12,7 @@ pub spec fn end_of_columns(line: [u8], count: Int) -> Int {
   claim 0 <= result <= line.size
 
   if count <= 0 { return 0 }
-  line.skip(line.skip(end_of_columns(line, count - 1), blanks), marks)
+  line.skip(line.skip(end_of_columns(line, count - 1), blanks), nonblanks)
 }
 
 pub spec fn column(line: [u8], index: Int) -> [u8] {

@@ -1,5 +1,5 @@
 // Follows XML's tags from line to line, in an event's extra lines and in the weights' declarations.
-part marks
+part tokens
 
 import ./comments
 
@@ -18,7 +18,7 @@ pub type Markup {
   is_closing: Bool = false,
 }
 
-const tag_marks = ascii_set("<>'\"")
+const tag_delimiters = ascii_set("<>'\"")
 
 pub fn Markup.new() -> Markup { Markup {} }
 
@@ -30,7 +30,7 @@ pub fn Markup.is_in_weights(self) -> Bool { @unclosed[Int(Block.weights)] > 0 }
 pub fn Markup.read(edit self, line: [u8]) {
   if @skips(line) { return }
   var rest = line.trim()
-  while @next_mark_end(rest) is some(end) { rest = rest[end..] }
+  while @pass_delimiter(rest) is some(end) { rest = rest[end..] }
 }
 
 // A # line is a comment, unless it's inside a quoted value, an XML comment or a CDATA section.
@@ -38,8 +38,9 @@ fn Markup.skips(self, line: [u8]) -> Bool {
   @place is :text | :tag and comments.starts_with_hash(line)
 }
 
-// Moves past the text's first mark that matters here, and returns where it ends.
-fn Markup.next_mark_end(edit self, text: [u8]) -> Int? {
+// Moves past the text's first delimiter that matters here, such as a < or a -->, and returns where
+// it ends.
+fn Markup.pass_delimiter(edit self, text: [u8]) -> Int? {
   match @place {
     :text => {
       at = try text.find('<')
@@ -47,7 +48,7 @@ fn Markup.next_mark_end(edit self, text: [u8]) -> Int? {
       at + 1
     }
     :tag => {
-      at = try text.find_in(tag_marks)
+      at = try text.find_in(tag_delimiters)
       match text[at] {
         '<' => @begin(text[at..])  // So the earlier < was only text.
         '>' => @end_tag(is_empty: text[..at].ends_with("/"))
@@ -66,10 +67,10 @@ fn Markup.next_mark_end(edit self, text: [u8]) -> Int? {
   }
 }
 
-fn Markup.end_comment(edit self, text: [u8], mark: Str) -> Int? {
-  at = try text.find_bytes(mark)
+fn Markup.end_comment(edit self, text: [u8], closer: Str) -> Int? {
+  at = try text.find_bytes(closer)
   @place = :text
-  at + mark.size
+  at + closer.size
 }
 
 // `text` is the rest of a line, from a < on.

@@ -1,10 +1,10 @@
-fn described(text: Str, marks: [Mark]) -> List<Text> {
-  marks.map(mark => "{mark.kind.name} {text[mark.start..mark.end()]}")
+fn described(text: Str, tokens: [Token]) -> List<Text> {
+  tokens.map(token => "{token.kind.name} {text[token.start..token.end()]}")
 }
 
-fn marks_of(text: Str) -> List<Text> { described(text, marks_in(text, 0, _ => true)) }
+fn tokens_of(text: Str) -> List<Text> { described(text, tokens_in(text, 0, _ => true)) }
 
-test marks_of {
+test tokens_of {
   "1 <a>2</a > <b c='/>'/>"      => ["opening <a>", "closing </a >", "empty <b c='/>'/>"]
   " <a\n b=\"it's\n# <c>\"\n>"   => ["opening <a\n b=\"it's\n# <c>\"\n>"]
   "<!-- <a>\n# --><b>"           => ["comment <!-- <a>\n# -->", "opening <b>"]
@@ -17,13 +17,13 @@ test marks_of {
 
 test "a < that's ruled to be text opens no quotation" {
   text = "<a> m<cut isn't <!-- <a> --> </a>"
-  expect described(text, marks_in(text, 1, tag => starts_tag_named(tag, "a")))
+  expect described(text, tokens_in(text, 1, tag => starts_tag_named(tag, "a")))
     == ["comment <!-- <a> -->", "closing </a>"]
 }
 
 test "a tag has just its own name" {
-  marks = marks_in("<wgt></wgt ><wgt/><wgt\n><wgts><WGT><!--wgt -->", 0, _ => true)
-  expect marks.map(mark => mark.is_named("wgt")) == [true, true, true, true, false, false, false]
+  tokens = tokens_in("<wgt></wgt ><wgt/><wgt\n><wgts><WGT><!--wgt -->", 0, _ => true)
+  expect tokens.map(token => token.is_named("wgt")) == [true, true, true, true, false, false, false]
 }
 
 fn id_of(tag: Str) -> Text? { attribute_of(tag, "id").map(id => id.utf8_lossy()) }

@@ -74,7 +74,7 @@ pub fn WeightChoice.apply(self, preamble: [u8]) -> ChosenWeights {
 
   declared = Declarations.read(preamble)
   if not (@ids.is_empty() and @groups.is_empty()) { @check_against(declared) }
-  is_kept = @mark_kept(declared)
+  is_kept = @find_kept(declared)
 
   var cuts = Cuts(), kept_ids = List<List<u8>>()
   for at, weight in declared.weights {
@@ -123,7 +123,7 @@ fn WeightChoice.check_against(self, declared: Declarations) {
   }
 }
 
-fn WeightChoice.mark_kept(self, declared: Declarations) -> List<Bool> {
+fn WeightChoice.find_kept(self, declared: Declarations) -> List<Bool> {
   claim result.size == declared.weights.size
   claim every at, is_kept in result { is_kept == @wants(declared, at) }
 

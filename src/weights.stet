@@ -4,7 +4,7 @@
 //   <weights> 1.25 1.75 </weights>
 import ./cutting { Extent }
 import ./layout { whitespace }
-import ./markup { Mark, attribute_of, marks_in }
+import ./markup { Token, attribute_of, tokens_in }
 
 // A <wgt> element, whose `text` includes its tags.
 pub data Named { id: [u8]?, text: [u8], extent: Extent, is_closed: Bool }
@@ -31,41 +31,41 @@ pub fn Weights.read(text: [u8]) -> Weights {
   claim result.are_in_blocks()
 
   var weights = Weights {}, rwgt_starts = List<Size>(), list_starts = List<Size>()
-  var open_wgt: Mark? = none, previous_end = 0
-  for mark in marks_in(text, 0, _ => true) {
+  var open_wgt: Token? = none, previous_end = 0
+  for token in tokens_in(text, 0, _ => true) {
     invariant weights.has_rwgt or (rwgt_starts.is_empty() and open_wgt is none)
     invariant weights.has_list or list_starts.is_empty()
 
     if not list_starts.is_empty() and open_wgt is none {
-      weights.add_values(text, previous_end, mark.start)
+      weights.add_values(text, previous_end, token.start)
     }
 
-    previous_end = mark.end()
-    is_wgt = not rwgt_starts.is_empty() and mark.is_named("wgt")
-    if not (is_wgt or mark.is_named("rwgt") or mark.is_named("weights")) { continue }
+    previous_end = token.end()
+    is_wgt = not rwgt_starts.is_empty() and token.is_named("wgt")
+    if not (is_wgt or token.is_named("rwgt") or token.is_named("weights")) { continue }
 
     if open_wgt.take() is some(tag) {
-      is_closed = is_wgt and mark.kind == :closing
-      end = if is_closed { mark.end() } else { text[..mark.start].trim_end().size }
+      is_closed = is_wgt and token.kind == :closing
+      end = if is_closed { token.end() } else { text[..token.start].trim_end().size }
       weights.named.push(named_by(tag, text, end, is_closed))
     }
 
     if is_wgt {
-      if mark.kind == :opening { open_wgt = mark }
-      if mark.kind == :empty { weights.named.push(named_by(mark, text, mark.end(), true)) }
-    } else if mark.is_named("rwgt") {
-      if mark.kind != :closing { weights.has_rwgt = true }
-      weights.follow_block(mark, edit rwgt_starts)
+      if token.kind == :opening { open_wgt = token }
+      if token.kind == :empty { weights.named.push(named_by(token, text, token.end(), true)) }
+    } else if token.is_named("rwgt") {
+      if token.kind != :closing { weights.has_rwgt = true }
+      weights.follow_block(token, edit rwgt_starts)
     } else {
-      if mark.kind != :closing { weights.has_list = true }
-      weights.follow_block(mark, edit list_starts)
+      if token.kind != :closing { weights.has_list = true }
+      weights.follow_block(token, edit list_starts)
     }
   }
 
   weights
 }
 
-fn named_by(tag: Mark, text: [u8], end: Size, is_closed: Bool) -> Named {
+fn named_by(tag: Token, text: [u8], end: Size, is_closed: Bool) -> Named {
   extent = Extent { start: tag.start, end }
   Named { id: attribute_of(tag.text, "id"), text: text[tag.start..end], extent, is_closed }
 }
@@ -88,7 +88,7 @@ fn Weights.add_values(edit self, text: [u8], first: Size, end: Size) {
 }
 
 // Takes a block's tag, and the starts of the open blocks of its kind.
-fn Weights.follow_block(edit self, tag: Mark, edit starts: List<Size>) {
+fn Weights.follow_block(edit self, tag: Token, edit starts: List<Size>) {
   if tag.kind != :closing { starts.push(tag.start) }
   if tag.kind == :opening { return }
   @blocks.push(Extent { start: starts.pop() else return, end: tag.end() })

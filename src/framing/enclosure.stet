@@ -2,9 +2,9 @@
 import ../comments
 import ../markup { starts_with_name }
 
-// What a place in the preamble is inside. The tags are the header's, which may span lines, and
-// `value` is one of its attributes'.
-pub type Enclosure = nothing | comment | opening_tag | value(quote: u8) | header | closing_tag
+// What a place in the preamble is inside. The tags are those of the file's <header>, which may span
+// lines, and `value` is one of its attributes'.
+pub type Enclosure = nothing | comment | opening_tag | value(quote: u8) | file_header | closing_tag
 
 // Where the end of the line is, if its start is in this enclosure. Nothing nests, so a comment
 // that's left open in the header ends with the header.
@@ -32,12 +32,12 @@ fn Enclosure.past(self, line: [u8], at: Size, is_hash_line: Bool) -> Enclosure {
     :nothing | :opening_tag | :value(_) if byte == '<' => opened_by(rest, is_hash_line)
     :comment if rest.starts_with(comments.closer) => :nothing
     :opening_tag if rest.starts_with("/>") => :nothing
-    :opening_tag if byte == '>' => :header
+    :opening_tag if byte == '>' => :file_header
     :opening_tag if byte is '"' | '\'' => :value(byte)
     :value(quote) if byte == quote => :opening_tag
-    :header if line[..at + 1].ends_with("</header") => :closing_tag
+    :file_header if line[..at + 1].ends_with("</header") => :closing_tag
     :closing_tag if byte == '>' => :nothing
-    :closing_tag if not byte.is_space() => :header
+    :closing_tag if not byte.is_space() => :file_header
     else => self
   }
 }
@@ -49,8 +49,8 @@ fn opened_by(text: [u8], is_hash_line: Bool) -> Enclosure {
 
 test "a comment or the header lasts until its own end" {
   expect Enclosure.nothing.after("<!-- a --> <header></header> <!-- </header>") == :comment
-  expect Enclosure.nothing.after("<header> <!-- a -->") == :header
+  expect Enclosure.nothing.after("<header> <!-- a -->") == :file_header
   expect Enclosure.comment.after("<header> -->") == :nothing
-  expect Enclosure.header.after("<!-- </header>") == :nothing
+  expect Enclosure.file_header.after("<!-- </header>") == :nothing
   expect Enclosure.nothing.after("<header/> <init>") == :nothing
 }

@@ -10,7 +10,7 @@ pub proof fn column_stands_alone(line: [u8], index: Int, text: [u8], number: Int
 }
 
 // What follows a column can't be taken for more of it.
-pub spec fn ends_column(rest: [u8]) -> Bool { rest.size == 0 or not marks.has(rest[0]) }
+pub spec fn ends_column(rest: [u8]) -> Bool { rest.size == 0 or not nonblanks.has(rest[0]) }
 
 pub proof fn reads_in_place(
   line: [u8],

@@ -3,14 +3,14 @@ part of markup
 
 // An `empty` tag ends with />. A `comment` may also be a CDATA section or a # line, and an
 // `open_comment` is one that the text ends in.
-pub type MarkKind = opening | closing | empty | comment | open_comment
+pub type TokenKind = opening | closing | empty | comment | open_comment
 
-// A whole tag or comment. What lies between the marks is plain text.
-pub data Mark { kind: MarkKind, start: Size, text: [u8] }
+// A whole tag or comment. What lies between the tokens is plain text.
+pub data Token { kind: TokenKind, start: Size, text: [u8] }
 
-pub fn Mark.end(self) -> Size { @start + @text.size }
+pub fn Token.end(self) -> Size { @start + @text.size }
 
-pub fn Mark.is_named(self, name: Str) -> Bool {
+pub fn Token.is_named(self, name: Str) -> Bool {
   @kind is :opening | :closing | :empty and starts_tag_named(@text, name)
 }
 
@@ -20,43 +20,43 @@ pub fn starts_tag_named(text: [u8], name: Str) -> Bool {
   starts_with_name(rest, name)
 }
 
-// Lists the marks from `first` on, in order. `is_tag` gets the rest of a line from a < that would
+// Lists the tokens from `first` on, in order. `is_tag` gets the rest of a line from a < that would
 // start a tag, and can rule that it's only text.
-pub fn marks_in(text: [u8], first: Size, is_tag: fn([u8]) -> Bool) -> List<Mark> {
-  var markup = Markup(), marks = List<Mark>(), line_start = first, start = first
+pub fn tokens_in(text: [u8], first: Size, is_tag: fn([u8]) -> Bool) -> List<Token> {
+  var markup = Markup(), tokens = List<Token>(), line_start = first, start = first
   for line in text[first..].split('\n') {
     var at = line_start
     line_end = line_start + line.trim_end().size
     line_start += line.size + 1
     if markup.skips(line) {
-      marks.push(Mark { kind: :comment, start: at, text: line })
+      tokens.push(Token { kind: :comment, start: at, text: line })
       continue
     }
 
     loop {
       place = markup.place
-      at += markup.next_mark_end(text[at..line_end]) else break
+      at += markup.pass_delimiter(text[at..line_end]) else break
       if place is :text | :tag and text[at - 1] == '<' {
         if not starts_markup(text[at..line_end]) { continue }
         start = at - 1
         if markup.place == :tag and not is_tag(text[start..line_end]) { markup.place = :text }
       } else if markup.place == :text {
         // A # line in the middle of a tag is part of it.
-        while marks.last() is some(last) and last.start > start { _ = marks.pop() }
+        while tokens.last() is some(last) and last.start > start { _ = tokens.pop() }
         kind = if place == :tag { kind_of_tag(text[start..at]) } else { :comment }
-        marks.push(Mark { kind, start, text: text[start..at] })
+        tokens.push(Token { kind, start, text: text[start..at] })
       }
     }
   }
 
   if markup.place is :comment | :character_data {
-    marks.push(Mark { kind: :open_comment, start, text: text[start..] })
+    tokens.push(Token { kind: :open_comment, start, text: text[start..] })
   }
 
-  marks
+  tokens
 }
 
-fn kind_of_tag(tag: [u8]) -> MarkKind {
+fn kind_of_tag(tag: [u8]) -> TokenKind {
   if tag.starts_with("</") { :closing } else if tag.ends_with("/>") { :empty } else { :opening }
 }
 

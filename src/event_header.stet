@@ -4,13 +4,13 @@
 import ./columns { Columns, Field }
 import ./layout { differs_only_in, end_of_columns, has_columns, integer_in }
 
-pub type Header { pub readonly count: Field, pub readonly after_count: [u8] }
+pub type EventHeader { pub readonly count: Field, pub readonly after_count: [u8] }
   where count.number >= 0
 
-pub spec fn Header.line(self) -> [u8] { @count.text + @after_count }
+pub spec fn EventHeader.line(self) -> [u8] { @count.text + @after_count }
 
 // The count is what the line's first column says.
-pub spec fn Header.is_read_from(self, line: [u8]) -> Bool {
+pub spec fn EventHeader.is_read_from(self, line: [u8]) -> Bool {
   opaque
 
   @line() == line
@@ -19,7 +19,7 @@ pub spec fn Header.is_read_from(self, line: [u8]) -> Bool {
     and has_columns(line, 6)
 }
 
-pub fn Header.parse(line: [u8]) -> Header? {
+pub fn EventHeader.parse(line: [u8]) -> EventHeader? {
   claim if result is some(header) { header.is_read_from(line) }
 
   var columns = Columns(line)
@@ -35,18 +35,18 @@ pub fn Header.parse(line: [u8]) -> Header? {
 
   if count.number < 0 or not columns.is_finished() { return none }
 
-  Header { count, after_count }
+  EventHeader { count, after_count }
 }
 
 // `written` is the header's line, with nothing changed but its count, which reads as `count`.
-pub spec fn Header.is_rewritten_as(self, written: [u8], count: Int) -> Bool {
+pub spec fn EventHeader.is_rewritten_as(self, written: [u8], count: Int) -> Bool {
   opaque
 
   differs_only_in(written, @line(), 0, 1) and integer_in(written, 0) == count
 }
 
 // Appends the header's line, with this count of particles in place of its own.
-pub fn Header.write(self, count: Size, edit output: List<u8>) {
+pub fn EventHeader.write(self, count: Size, edit output: List<u8>) {
   claim output.size > old output.size
     and output == old output + output[old output.size..output.size - 1] + "\n"
   claim if @is_read_from(@line()) {
@@ -67,7 +67,7 @@ pub fn Header.write(self, count: Size, edit output: List<u8>) {
 
 fn with_count(line: Str, count: Size) -> Text? {
   var output = List<u8>()
-  (try Header.parse(line)).write(count, edit output)
+  (try EventHeader.parse(line)).write(count, edit output)
   output.into_text()
 }
 
@@ -79,5 +79,5 @@ test "only the count changes" {
 
 test "refuses a header that isn't six numbers, or has a negative count" {
   line = each("", "5 1 1 91 0", "5 1 1 91 0 0 0", "-5 1 1 91 0 0", "5 1 NaN 91 0 0")
-  expect Header.parse(line) is none
+  expect EventHeader.parse(line) is none
 }

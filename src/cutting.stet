@@ -1,5 +1,4 @@
 // Cuts weights out of a text, along with the blocks and the lines that they leave empty.
-import ./layout { blanks }
 
 // Some bytes of a text.
 pub data Extent { start: Size, end: Size } where start <= end
@@ -25,6 +24,7 @@ pub fn Cuts.apply(take self, text: [u8], blocks: [Extent]) -> List<u8> {
   without(text, @dropped)
 }
 
+const spaces_and_tabs = ascii_set(" \t")
 const spaces_in_a_line = ascii_set_where(byte => byte.is_space() and byte != '\n')
 
 // The extents are in the order of their starts, and may overlap.
@@ -32,7 +32,10 @@ fn without(text: [u8], extents: [Extent]) -> List<u8> {
   var output = List<u8>(), at = 0
   for extent in extents {
     if extent.end <= at { continue }
-    if extent.start > at { output.extend(text[at..extent.start].trim_end_chars(blanks)) }
+    if extent.start > at {
+      output.extend(text[at..extent.start].trim_end_chars(spaces_and_tabs))
+    }
+
     at = extent.end
 
     // The line is dropped if it's blank on both sides of the cut.

@@ -3,7 +3,6 @@
 //   <rwgt> <wgt id="1"> 1.25 </wgt> </rwgt>
 //   <weights> 1.25 1.75 </weights>
 import ./cutting { Extent }
-import ./layout { whitespace }
 import ./markup { Token, attribute_of, tokens_in }
 
 // A <wgt> element, whose `text` includes its tags.
@@ -69,6 +68,8 @@ fn named_by(tag: Token, text: [u8], end: Size, is_closed: Bool) -> Named {
   extent = Extent { start: tag.start, end }
   Named { id: attribute_of(tag.text, "id"), text: text[tag.start..end], extent, is_closed }
 }
+
+const whitespace = ascii_set_where(byte => byte.is_space())
 
 // Adds each word from `first` up to `end`.
 fn Weights.add_values(edit self, text: [u8], first: Size, end: Size) {

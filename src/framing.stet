@@ -118,6 +118,8 @@ pub fn Framer.push(edit self, line: [u8]) -> List<Piece> {
   @line_number += 1
   if @top.has_opened_file() and starts_a_file(line) { fail @refusal(:second_file) }
 
+  // The preamble or an event is whole at its closing tag, so the rest of that line is read by
+  // itself.
   var pieces = List<Piece>(), rest = line
   proof if end_of_event(line) is some(end) { splits_after_closing_tag(line, end) }
   if not @top.has_ended() {

@@ -131,6 +131,10 @@ test "stray text before the file gets it refused, even between two comments" {
   expect pieces_of("<!-- a -->Killed<!-- b -->\n{preamble}") fails :not_les_houches
 }
 
+test "the file's opening tag may follow the XML declaration, and gets a line of its own" {
+  expect pieces_of("<?xml version='1.0'?>{preamble}") == ["<?xml version='1.0'?>\n{preamble}"]
+}
+
 test "the preamble may mention tags" {
   start =
     "<LesHouchesEvents>\nweights are in each <event>\nafter </init> and </event> too\n</init>\n"
@@ -201,6 +205,11 @@ test "a comment may mention the file's opening tag" {
 
 test "another file is noticed even if its first line goes on" {
   expect pieces_after_preamble("<event>\n21 -1<LesHouchesEvents><header>\n") fails :second_file
+}
+
+test "in every section, an opening tag that starts a line is another file's, though words follow" {
+  first = each("<LesHouchesEvents>\n", preamble, "{preamble}{end_of_file}\n")
+  expect pieces_of("{first}<LesHouchesEvents> again") fails :second_file
 }
 
 test "wherever a file is cut, another that's appended to it is noticed" {

@@ -7,7 +7,7 @@ import ./particle_choice { ParticleChoice }
 import ./pruning { is_pruned_text, write_pruned }
 import ./sorting { Order }
 import ./summary { Summary }
-import ./weight_choice { WeightChoice, ChosenWeights }
+import ./weight_choice { ChosenWeights, WeightChoice }
 import ./weight_filter { filter_weights }
 
 // Which weights to write. A choice is `waiting` until the preamble says what it comes to.

@@ -62,7 +62,7 @@ pub fn Body.read(edit self, line: [u8], line_number: Int, edit pieces: List<Piec
     :text => @add_text(line, line_number, edit pieces)
   }
 
-  // Even an opening tag may end so, if it was torn in its attributes.
+  // This isn't just for text, since the torn `<event n='1'</init>` reads as an opening tag.
   if ends_with_init_tag(line) and edit @stretch is some(stretch) and stretch.init_line is none {
     stretch.init_line = line_number
   }
@@ -78,29 +78,25 @@ pub fn Body.finish(edit self, edit pieces: List<Piece>) {
 fn Body.add_text(edit self, line: [u8], line_number: Int, edit pieces: List<Piece>) {
   proved require not @has_ended
 
-  if @stretch is none {
-    if is_torn_file_end(line) {
-      @stretch = Stretch { first_line: line_number, content: :torn_file_end }
-      return
-    }
-
-    // Other text between events is taken for a comment, until it turns out to be stray.
-    @stretch = Stretch { first_line: line_number, content: :comment(HeldComment()) }
+  if @stretch is none and is_torn_file_end(line) {
+    @stretch = Stretch { first_line: line_number, content: :torn_file_end }
+    return
   }
 
-  edit stretch = @stretch else panic("a stretch has been started")
+  // Other text between events is taken for a comment, until it turns out to be stray.
+  var stretch = @stretch.take()
+    else Stretch { first_line: line_number, content: :comment(HeldComment()) }
   match edit stretch.content {
     :event(_, lines) if not has_lost_data(line) => add_unless_blank(line, edit lines)
     :comment(comment) => match comment.add(line) {
       :held => {}
       :stray => stretch.content = :damage
-      :whole(text) => {
-        pieces.push(:text(text))
-        @stretch = none
-      }
+      :whole(text) => return pieces.push(:text(text))
     }
     :event(_, _) | :torn_file_end | :damage => stretch.content = :damage
   }
+
+  @stretch = stretch
 }
 
 // Takes a line that ends with </event>.

@@ -1,11 +1,13 @@
 # lheslim
 
-Checks the simulated collisions in a Les Houches event file (LHE), and writes them again without
-their intermediate particles. Each particle that's left gets its nearest remaining ancestors as
-parents, renumbered. An event that was cut off, or fails a check, is left out whole and counted.
-It can also drop the event weights that you don't need, and write the particles in a standard order.
+lheslim makes files of simulated particle collisions smaller. It reads a Les Houches event file (LHE),
+checks each event's ancestry and momentum, and writes it again without its intermediate particles. Each
+particle that's left gets its nearest remaining ancestors as parents, and its other numbers are copied
+digit for digit. An event that a failed job cut off, or that fails a check, is left out whole and counted.
 
-Build it with `stet release -o out/lheslim`. Then:
+## Running it
+Build it with `stet release -o out/lheslim`. Then try it on the output of a job that died in its third
+event:
 
     $ out/lheslim examples/failed-job.lhe -o out/slim.lhe
     line 28: event left out (incomplete): it's cut off
@@ -17,54 +19,31 @@ Build it with `stet release -o out/lheslim`. Then:
     particles in kept events: 16 read, 12 kept
     the input is cut off: it has no closing tag
 
+out/slim.lhe is a properly closed file with the two whole events, each without its decayed top and W.
+
 With no file it reads standard input, and with no `-o` it writes standard output. The summary goes to
-standard error. So a compressed file goes through a pipe, here keeping its tops and Ws:
+standard error. So a compressed file can go through a pipe, here keeping its tops and Ws:
 
     gzip -c examples/failed-job.lhe > out/job.lhe.gz
     gzip -dc out/job.lhe.gz | out/lheslim --keep 6 --keep 24 | gzip > out/slim.lhe.gz
 
-Weights are copied unless you choose among them. This keeps the two scale variations and one PDF member,
-and cuts the other weights from the header and from every event:
+Event weights are copied unless you choose among them. This keeps two scale variations and one PDF member,
+and cuts the others from the header and from every event. An event that lacks a chosen weight is left out.
 
-    $ out/lheslim examples/weights.lhe --weight-group scale --weight 10 -o out/slim.lhe
-    events: 2 read, 2 kept
-      incomplete: 0
-      malformed: 0
-      broken ancestry: 0
-      unbalanced momentum: 0
-    particles in kept events: 16 read, 12 kept
-    weights in kept events: 10 read, 6 kept
+    out/lheslim examples/weights.lhe --weight-group scale --weight 10 -o out/slim.lhe
 
-An event that lacks a chosen weight is left out. If you name an id or a group that the file doesn't
-declare, nothing is written, and the message lists its groups.
+This keeps the Z, and writes the particles in a standard order, so that an electron always comes before a
+positron:
 
-`--sort` writes beams, then incoming, intermediate and final particles. The last two kinds go by type, as
-in 5, -5, 11, -11, 12, and references are renumbered to match. This event came with its positron before
-its electron, and its Z last:
-
-    $ out/lheslim examples/unsorted.lhe --sort --keep 23
-    …
-    <event>
-     5 1 1.0 100.0 0.0075 0.118
-      2 -1 0 0 501   0   0.0 0.0  50.0  50.0   0.0 0. 9.
-     -2 -1 0 0   0 501   0.0 0.0 -50.0  50.0   0.0 0. 9.
-     23  2 1 2   0   0   0.0 0.0   0.0 100.0 100.0 0. 9.
-     11  1 3 3   0   0 -30.0 0.0 -40.0  50.0   0.0 0. 9.
-    -11  1 3 3   0   0  30.0 0.0  40.0  50.0   0.0 0. 9.
-    </event>
-    …
-
-An event keeps its order if its tags refer to particle lines, or if sorting would put a stranger between
-a particle's parents, which a line can only name as a range. That doesn't change the exit code. So if your
-script relies on the order, look for `events not sorted` in the summary.
+    out/lheslim examples/unsorted.lhe --sort --keep 23
 
 | Option | Meaning |
 |-|-|
-| `-o`, `--out FILE` | Save to this file, whole or not at all. It can't be the input, but one that's piped in isn't recognized. |
+| `-o`, `--out FILE` | Save to this file, whole or not at all. It can't be the input. |
 | `-k`, `--keep TYPE` | Keep intermediate particles of this PDG type, and their antiparticles. Repeatable. |
 | `-r`, `--remove TYPE` | Instead, remove only those of this type, and their antiparticles. Repeatable. |
-| `--sort` | After pruning, write each event's particles in the standard order. |
-| `--tolerance FRACTION` | How far px, py, pz and energy may each be out of balance, as a fraction of the incoming energy. The default is 0.00001. |
+| `--sort` | Write beams, then incoming, intermediate and final particles, the last two kinds by type. |
+| `--tolerance FRACTION` | Allow px, py, pz and energy to be out of balance by this fraction of the incoming energy. The default is 0.00001. |
 | `--weight ID` | Keep the weight with this id, and drop those that aren't chosen. Repeatable. |
 | `--weight-group NAME` | Keep all of this group's weights. Repeatable, and can be mixed with `--weight`. |
 | `--no-weights` | Instead, drop them all. The event's own weight and `<mgrwt>` always stay. |
@@ -74,171 +53,85 @@ script relies on the order, look for `events not sorted` in the summary.
 |-|-|
 | 0 | Every event was kept, and the input was complete. |
 | 1 | Events were left out, the input was cut off, its header has zero bytes, or text after its closing tag was dropped. The output is still a closed file. |
-| 2 | The command line or the input can't be used. |
+| 2 | The command line or the input is refused. Anything that had gone to standard output is incomplete. |
 | 3 | The output couldn't be written. |
 
-It holds one event in memory at a time: a file of 130 MB took 1.5 s and under 15 MB. Choosing 9 of 145
-weights in one of 380 MB took 3 s and no more memory. Sorting events of a dozen particles added up to a
-fifth to the time. After the `<init>` block, a stretch of zero bytes adds nothing to the memory, however
-long it is. NOTES.md has the exact checks, the rules for weights and sorting, and the two cases in which
-an unwanted particle stays.
+It holds one event in memory at a time, so a file of 130 MB took about a second and under 15 MB.
+[NOTES.md](NOTES.md) has the exact rules.
 
 ## Limits
+A real production is likely to meet these:
+- **A merged sample, with `pt_clust_` in every event, isn't pruned or sorted at all.** Such tags name
+  particles by their lines, and aren't renumbered. The events are still checked, and their weights can be
+  chosen. Only the summary shows this, and not the exit code.
 - **Line numbers in `#aMCatNLO` lines aren't corrected.** Such a line is copied while its event is pruned or
-  sorted, with no warning. Only the tags that NOTES.md lists keep an event's particles on their lines.
-- If a script closes a torn event with `</event>`, the tear only shows if it's inside a tag, an XML
-  comment, or a `<rwgt>`, `<weights>` or `<mgrwt>` block. A cut between two blocks can't be seen, so that
-  event is written without its later weights. Nor can a cut be seen in the last particle's last number, or
-  if the script closes the block too.
-- A comment lasts until its first `-->`. So one that's torn, as in `<!-- eve<!-- event 2 -->`, is copied with
-  all up to the next one's end, unless an event's tag or a zero byte comes first.
-- `<!-->` and `<!--->` only open a comment between events and after the last one, but are whole comments
-  in an event and at the top of the file. So a longer comment that starts that way can get a file refused.
-- A file that a restarted job began again is refused, whole events and all, since it may repeat some.
-  That takes its `<LesHouchesEvents>` tag, or an `<init>` or `</init>` that ends a line other than a `#`
-  line. A restart that lost all three can't be seen, so its events are written twice.
-- Stray text after `</LesHouchesEvents>` is dropped, unless it holds an event's opening tag or another
-  file, which gets the file refused. Text on the closing tag's own line, even a comment, counts as a
-  cut-off event.
-- `-o` replaces any file but the input, and can't see behind a pipe. So `cat a.lhe | lheslim -o a.lhe`
-  replaces the original. It also clears a killed run's `.saving~` file, even if that's the input.
-- The weight options refuse a file that declares its weights by `<weightinfo>`.
-- Choosing weights leaves out an event, or refuses the file, if a cut would change how the rest reads, as
-  when it leaves a chosen weight on a line that starts with `#`.
-- Momentum is added up in the input's order. A sorted event's sums can round differently, so a second run
-  could leave out one that's within rounding of the tolerance, as under `--tolerance 0`.
+  sorted, with no warning.
+- The header's cross section and event count aren't corrected for events that are left out.
+- A particle can only name a range of lines as its parents. To keep its ancestry exact, an unwanted particle
+  sometimes stays, or an event isn't sorted. If you rely on the order, look for `events not sorted` in the
+  summary, since the exit code doesn't change.
+- A file that a restarted job began again is refused, since it may repeat events. So are joined files, and
+  those that use `<eventgroup>`. The weight options also refuse a file that uses `<weightinfo>`.
+- If a script closes a torn event with `</event>`, the tear can go unseen. That happens if it's in the last
+  particle's last number or between two blocks of weights, or if the script closes the block too.
+- `-o` can't see behind a pipe, so `cat a.lhe | lheslim -o a.lhe` replaces the original.
 
-**These pass with no warning:**
-- Huge momenta that cancel, such as 1e30 and -1e30, and so hide an imbalance.
-- An `<init>` block with no numbers, and a chosen weight that isn't a number.
-- Two events spliced together with no zero bytes between, unless that repeats or loses a chosen weight.
-- A `<weight>` tag in an event, which stays even under `--no-weights`.
-- Declarations between a comment that's left open in the header and a later one. `--no-weights` keeps them,
-  and they can't be chosen.
-- A cut weight that leaves `<event>` at the end of a line. A second run loses that event.
-
-**These cost a sound event,** which is reported:
-- An `<event>` that ends a comment line, or a `</event>` in a comment that spans lines or shares its line with
-  other text. An event that's commented out is written.
-- A `</event>` between two comments on one line, a comment after `<event>` on its line, or one before the
-  event's header.
-- A line that reads as a particle in a comment, a CDATA section or any tag but `<weights>`.
-- A lone apostrophe in a processing instruction, such as `<?note it's LO?>`.
-
-**These get a sound file refused:**
-- A header that quotes another file's header and `<init>` block.
-- A `</init>` that's mentioned at the end of a `#` line or in a CDATA section, outside the header.
-- The real `</init>`, if it has text on both sides.
-- A comment line among the events that ends with `</LesHouchesEvents>`. In the last event, it costs just that.
-- After the opening tag, a comment with a line that starts or ends with `<LesHouchesEvents>`.
-- A `#` line that opens a `<!--` comment which is never closed, before `</init>` and outside the header.
-- A DOCTYPE, or `<?xml …?><LesHouchesEvents …><header>` on one line.
+These take unusual text or bad luck:
+- A comment lasts until its first `-->`. So a torn one, as in `<!-- eve<!-- event 2 -->`, is copied with no
+  warning, and an XML reader will refuse the output.
+- `<!-->` and `<!--->` only open a comment between events and after them, but are whole comments in an
+  event and at the top of the file. So a longer comment that starts that way can get a file refused.
+- The file is read by lines, and not as XML. So a tag that's only mentioned or is oddly placed can cost a
+  sound event or get a sound file refused, which is always reported. Examples are a comment line that ends
+  with `<event>`, a comment after `<event>` on its line, and a DOCTYPE.
+- Some damage passes with no warning. Two events may be spliced together with no zero bytes between them,
+  or the `<init>` block may have no numbers. A restart that lost its opening tag and both `<init>` tags has
+  its events written twice.
+- Momentum is added up in floating point, in the input's order. So huge values that cancel can hide an
+  imbalance, and a second run could leave out a sorted event that's within rounding of the tolerance.
 
 ## What's proved
-The proofs are about runs that finish. That no input crashes the program is only tested.
+Stet's prover has shown that these hold for every input, in any run that finishes and isn't refused.
 
-**Finding the events** in a file's lines, unless the file is refused. Seeing where the header, the `<init>`
-block and the file end is only tested. A tag that's just mentioned can be taken for one of those ends, or
-for an event's (see Limits).
-- A whole event is found, with all its lines, whatever damage comes before or after it, provided that:
-  - it comes after a line that's just `</init>`, outside the header and any comment;
-  - its opening tag ends a line, and its closing tag starts one;
-  - no line between them has a zero byte, `<event` or `LesHouchesEvents`, even in a comment, and only
-    lines that start with `#` have `</event>`.
-- Whatever is taken for an event is all the text from an opening tag to a closing one, but for blank
-  lines. It has no zero byte, and it's taken once. None of its inner lines ends with an opening tag,
-  and only a `#` line may end with a closing one. A `#` line never closes it.
-- After that `</init>`, each line that ends with an opening tag starts an event that's either found or
-  reported as cut off.
-- Among the events, only a line with `LesHouchesEvents`, `<eventgroup` or `init>` can get the file refused.
-- Once the file's closing tag has been seen, no event is found or counted, and each line is either
-  passed on to be copied or reported as dropped, which counts as a fault in the file.
+**No damage costs a plainly written event.** That's one whose opening tag ends a line, whose closing tag
+starts one, and whose other lines have no zero byte, `<event`, `</event>` or `LesHouchesEvents`. It has to
+follow a line that's just `</init>`, outside the header and any comment. From there on, every line that ends
+with an opening tag starts an event that's either found or reported as cut off. Whatever is found is all the
+text between an opening and a closing tag, but for blank lines. It has no zero byte, and is found only once.
+After the file's closing tag, no event is found, and no text is dropped without a report.
 
-**Checking an event:**
-- Its count, and each particle's type, status and references, are what their columns say. Each
-  momentum is read from its own column.
-- An event that passes has as many particles as its header says, and every parent exists. A beam has
-  no parent, an incoming particle has only beams, any other has a parent, no parent is final, and
-  nobody is their own ancestor.
-- Its final particles, apart from beam remnants, balance its incoming ones in px, py, pz and energy,
-  to within the tolerance times the incoming energy. That's of sums in 64-bit floating point, so huge
-  values that cancel can hide an imbalance.
-- A remnant's momentum never decides that balance. In an event that has an incoming particle, the
-  remnants are the final ones that descend from none.
-- Those two checks, of ancestry and of momentum, refuse nothing else. What's left after pruning still
-  keeps the same rules, and has the same remnants. So does a sorted event, but for how its sums round.
-- An event is written if its lines are accepted and it passes, and only then. With a weight option, that
-  includes the checks on weights below. That well-formed lines are accepted is only tested.
-- An event that fails, or is reported as cut off, writes nothing and adds one to the count.
+**Only sound events are written.** Such an event has as many particles as it says. Every parent exists and
+suits its child's status, nobody is their own ancestor, and the sums of momentum balance to within the
+tolerance. Beam remnants never decide that balance. The checks of ancestry and momentum refuse nothing else,
+and the pruned event would pass them too. An event that can be read and passes every check is written. Any
+other writes nothing, and is counted once.
 
-**The text that's written for an event.** Its extra lines are those that follow its particles.
-- The text is the opening tag, the header, a line for each kept particle, the extra lines and the
-  closing tag. The header counts those particles. Without `--sort`, they're in their old order.
-- By the references as they're written, one particle descends from another exactly when it did before.
-- The header and the particles' lines are the same byte for byte, apart from the count and the references.
-  So are the extra lines, unless you use a weight option. But blank lines go, and every line ends with LF.
-- It has every incoming and final particle, every beam, and every particle that you asked for. If its
-  extra lines name particle lines in a way that NOTES.md lists, such as `pt_clust_`, no particle goes.
-  Any other line numbers in them aren't corrected.
-- No other particle stays, unless a kept one's nearest remaining ancestors wouldn't be on consecutive
-  lines. Then its parents stay, or those of an ancestor that it inherits the gap from. That needn't be
-  the fewest that would do.
-- Pruning always ends.
+**Pruning keeps ancestry and digits.** In the written text, one particle descends from another exactly when
+it did before. Every beam, incoming and final particle stays, and so does each one that you asked for. No
+other stays, unless the event has one of the tags that NOTES.md lists as naming lines, or someone's parents
+would no longer be a range. The event's lines are the same byte for byte, apart from the count, the
+references, blank lines, line endings and any change from choosing weights.
 
-**Sorting:**
-- All that's said above of the text holds with `--sort` too. It has no say in which events are written,
-  or in which particles and weights they keep.
-- The particles are written in NOTES.md's standard order, each with just the parents that pruning gave it.
-  The only exceptions are an event whose extra lines name particle lines, as above, and one in which that
-  order would put another particle between someone's parents.
-- Those events, and any that's in order already, have the same particles on the same lines as without
-  `--sort`, with the same parents.
+**Sorting changes only the order.** All of the above still holds, but for how the sums would round in a
+second run. Each particle has the parents that pruning gave it, and the order is the standard one. The only
+exceptions are an event with those tags, and one in which someone's parents would no longer be a range.
 
-**Choosing weights.** These are about the declarations and weights that were found in the text. Finding
-them is only tested, and so is that the text around them, such as `<mgrwt>` and comments, is copied.
-- All that's said above of an event's particles and references holds whichever weights are chosen, and is
-  judged by the extra lines that it had in the input.
-- The declarations that are kept are just those that you named, by id or by group. If you named any, the
-  file is refused unless every declaration has an id of its own and each name has a weight. A file that's
-  refused for its declarations has none of its header written.
-- If you chose any weights, an event that lacks or repeats one, or whose list is the wrong length, is left
-  out and counted as NOTES.md says. Any other is only left out for its weights if the next check fails.
-- The weights that are left after cutting are checked on every call, by reading them again. So the output
-  declares just the kept weights, in their old order. A written event has each of those once in each kind
-  of block that it has, and no others, with the id and the text that it had before. If any is chosen, it
-  has such a block. The check doesn't notice a cut that leaves an `<event>` tag at the end of a line.
+**Choosing weights keeps just the chosen ones,** and changes no particle. An event that lacks or repeats a
+chosen weight is left out. That the written weights are the declared ones, each with its old id and digits,
+is checked on every call by reading them again. All this is about the weights that were found in the text,
+and finding them is only tested.
 
-**Saving:** events go to one file or to standard output, and only after a check has said that this
-isn't the input.
+**Nothing is saved until a check has said that the output isn't the input.** That check is only tested.
 
 ## What's only tested
-- The loop in main that reads lines, passes them on and writes what comes back, and how the options
-  reach the checks. The claims on a whole file are proved of a loop that feeds the same code from a
-  list.
-- All the text outside the events: that the header, the `<init>` block and comments are copied and
-  nothing else is, seeing where each ends, counting stray text, and noticing a second file. After the
-  closing tag, that includes which lines are dropped and which get the file refused. Tests draw mixes of
-  comments and damage, and join two files at every byte.
-- Reading a long line in parts, and that zero bytes take no memory. A script puts 60 MB of them at each
-  kind of place after the `<init>` block, and 1,000 MB at two.
-- That a torn event is reported just once, and finding an event whose closing tag follows other text.
-  Tests cut an event at every byte, and mix whole, cut and zeroed ones.
-- Seeing that an event's extra lines end inside a block of weights, a tag or a comment. It's proved
-  that no event is written without passing that check, and tests cut drawn lines at every byte.
-- Turning a column's digits into a floating-point number, that well-formed lines are accepted, and
-  that a particle beyond the header's count is noticed, unless it's in a `<weights>` block.
-- That the new parents are the nearest remaining ancestors, and not just ones that give the same
-  descent. A script compares 20,000 random events with the originals, for that, for their digits and
-  for which particles went.
-- That a changed column keeps its width.
-- That an event which `--sort` doesn't move is the same byte for byte as without it, down to the spacing
-  of its references. The script checks that on its 20,000 events, and compares the rest with a model.
-- Finding declarations, groups and weights, refusing those that are never closed or use `<weightinfo>`,
-  and that sound ones are accepted. Also the layout after a cut, and that the rest of the text is copied.
-  Tests compare drawn files with a model, and a script reads events of 2,000 weights with an XML parser.
-- The summary's text and its counts of particles, weights and unsorted events, the category of each other
-  fault, and the exit code.
-- Seeing that two names are the same file, and that a kill or a power cut never leaves half an output
-  file.
-
-All the test files are synthetic. None came from a real generator.
+The rest is only tested, and all the test files are synthetic. None came from a real generator.
+- Tests cut files at every byte and mix comments with damage. They check that the header and comments are
+  copied, that stray text is counted, and that the file's end, a second file or a torn block is noticed.
+- Tests check that numbers are read correctly, that well-formed lines are accepted, and that a surplus
+  particle is noticed.
+- A script compares 20,000 random events with a model. That's what shows that the new parents are the
+  nearest remaining ancestors, and that `--sort` leaves an event that's in order the same byte for byte.
+- Finding weights, and copying the text around them, is compared with a model and with an XML parser.
+- Tests run the whole command, for its options, messages and exit codes, and the loop that reads and writes.
+  They also look for crashes, and check that a kill or a power cut never leaves half an output file, and
+  that 1,000 MB of zero bytes among the events take under 50 MB.

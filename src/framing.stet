@@ -132,9 +132,18 @@ pub fn Framer.push(edit self, line: [u8]) -> List<Piece> {
     proof part_has_no_more(line, at)
   }
 
+  // These say what the first part has settled, which keeps the search for the proof short.
   prove (old @body).explains_events(pieces, line)
   prove if @body.is_in_event() {
     pieces.size == 0 and rest == line and identical(@body, old @body)
+  }
+
+  prove if old @body.is_in_event() and closes_event(line) {
+    if pieces.size > 0 {
+      (old @body).holds(pieces[0], [])
+    } else {
+      @body.is_in_event() and @splice_point(rest) is none
+    }
   }
 
   if @splice_point(rest) is some(at) {

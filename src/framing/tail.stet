@@ -1,10 +1,11 @@
 // Reads the text after a file's closing tag. Its comments are copied until there's stray text, and
 // from there on everything is dropped.
+import ../comments { starts_with_hash }
 import ../framing { Piece, Reason, copies_no_zeros }
 import ../markup { starts_with_name }
 import ./held_comment { HeldComment }
 import ./proofs/line_shapes { is_opening_tag, mentions_opening_tag }
-import ./tags { kind_of }
+import ./tags { has_lost_data, kind_of }
 
 pub type Tail { pub readonly comment: HeldComment = HeldComment(), is_dropping: Bool = false }
 
@@ -38,6 +39,9 @@ pub fn Tail.read(edit self, line: [u8], edit pieces: List<Piece>) {
     :stray => {
       @drop_held_comment(edit pieces)
       if line.trim_start().starts_with("<LesHouchesEvents") { fail Reason.second_file }
+
+      // A # line goes with the comment that it broke, but a tag on it is still only a mention.
+      if starts_with_hash(line) and not has_lost_data(line) { return pieces.push(:dropped_text) }
       @drop_stray_text(line, edit pieces)
     }
   }

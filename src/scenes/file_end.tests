@@ -18,6 +18,17 @@ test "an event after the closing tag gets the file refused, even behind stray te
   expect_run("--check", "{file_of([top_pair])}Killed\n{tagged(top_pair)}", 2, "")
 }
 
+test "a # line may still mention <event> if it shows that a comment was stray text" {
+  input = "{file_of([top_pair])}<!--\n# --> one <event> at a time\n"
+  expect result_of("", input)
+    == CommandResult { exit_code: 1, stdout: file_of([slim_top_pair]), stderr: dropped_summary }
+}
+
+test "a line that ends a comment with <!--> and then goes on doesn't open another" {
+  input = "{file_of([top_pair])}<!--\n<!--> one <event> at a time -->\n"
+  expect_run("--check", input, 2, "", "there's more after </LesHouchesEvents>")
+}
+
 // What may follow the closing tag, each on lines of its own.
 table Trailer      | is_stray: Bool | text: Str {
   blank            | false          | " "
